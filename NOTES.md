@@ -1,0 +1,40 @@
+# Notes
+
+## Open questions
+
+- **Is a called-off opening "ready" if it has a full crew?** Read to the letter, the brief says so. That
+  could get a paying tenant's lock cut, so it shows as called off and never as ready. Likewise, one
+  whose day is over shows as past.
+- **Can someone who has no site be a witness?** The district manager may have none. The brief asks for a
+  witness who "works at another site", so for now they can cut or record, but can't witness.
+- **Can there be more than one manager?** For now a manager can appoint another, so that an opening can
+  be called off while she's away. Any manager can demote or disable any other.
+- **May someone sign up at two sites at the same time?** The brief doesn't forbid it, and the app doesn't
+  know how long a drive takes. For now they're warned, and not refused.
+
+## Rules that always hold
+
+Who may see and do what:
+
+- A visitor sees nothing but the sign-in form. Nobody joins unless a manager invites them.
+- Staff see every site and opening, and who is on each crew. They claim and give up their own places.
+- A manager can do that too. Only a manager posts an opening, calls one off, takes someone else off a
+  crew, changes the sites, says where someone works, or sees anyone's email address.
+
+Crews:
+
+- An opening has one place each for a cutter, a recorder and a witness, and nobody holds two of them.
+- An opening that's still on shows as ready exactly when three different people hold its places and the
+  witness works at another site.
+- Nobody becomes the witness unless they work at another site.
+- Nobody is put in a place by someone else, and nobody takes a place that someone holds.
+- If two people reach for one place, one gets it, and the other keeps whatever they already held.
+
+Openings:
+
+- A called-off opening accepts nobody, keeps its crew's names, and is never on again.
+- The crew of a called-off opening are told to leave the lock alone.
+- An opening's site, unit and time never change, and no opening is ever deleted.
+- Once an opening's day is over at its site, its crew can't change and it can't be called off.
+
+## Other rules

@@ -1,0 +1,60 @@
+// The district's storage sites.
+import calls { Edit }
+import fields
+import tzdata
+import unicode
+import server/backend { Tx, User }
+import ./access
+import ./state { Address, SiteName, State }
+
+// The zone is optional only so that the form can be without one. Saving it that way is refused.
+pub data Details { name: SiteName, address: Address, time_zone: Text? }
+pub Details is fields.Fields
+
+pub data Site { key id: Text, details: Details }
+pub Site is fields.Fields
+
+fn Details.new(saved: state.Site) -> Details {
+  Details { name: saved.name, address: saved.address, time_zone: saved.time_zone }
+}
+
+export query list(_user: User, db: State) -> List<Site> {
+  sites = db.sites.all().map(row => Site { id: row.key(), details: Details(row.value()) })
+  sites.sorted_by(site => unicode.name_key(site.details.name))
+}
+
+export query time_zones(_user: User, _db: State) -> List<Text> { tzdata.names() }
+
+export mutation add(edit db: State, edit tx: Tx, details: Details) -> Text {
+  access.check_manager(tx.role, "add a site")
+  id = tx.new_id()
+  db.sites.insert(id, checked(db, id, details))
+  id
+}
+
+export mutation update(edit db: State, edit tx: Tx, id: Text, change: Edit<Details>) -> Details {
+  access.check_manager(tx.role, "change a site")
+  site = checked(db, id, change.over(Details(find(db, id))))
+  db.sites.put(id, site)
+  Details(site)
+}
+
+pub fn find(db: State, id: Str) -> state.Site {
+  db.sites.get(id) else fail calls.not_found("There's no such site.")
+}
+
+// If one site were listed twice, its staff could witness their own site's openings.
+fn checked(db: State, id: Str, details: Details) -> state.Site {
+  for row in db.sites.all() {
+    if row.key() != id and unicode.name_key(row.value().name) == unicode.name_key(details.name) {
+      fail calls.invalid("There's already a site with that name.", field: "name")
+    }
+  }
+
+  time_zone = details.time_zone else ""
+  if tzdata.load(time_zone) is none {
+    fail calls.invalid("Choose a time zone from the list.", field: "time_zone")
+  }
+
+  state.Site { name: details.name, address: details.address, time_zone }
+}

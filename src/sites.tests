@@ -1,0 +1,46 @@
+import test_tabs { css }
+import server/scenarios
+import ./account { joined, signed_in }
+import ./main { play }
+
+pub fn site_details(name: SiteName, time_zone: Str = "UTC") -> Details {
+  Details { name, address: "", time_zone: Text(time_zone) }
+}
+
+test "the manager adds a site and corrects it" with scenarios, test_tabs {
+  play(() => {
+    tab = signed_in("admin").open_tab("/")
+    tab.click("Add a site")
+    tab.type("Name", "Nortgate")
+    tab.type("Address", "12 Mill Road")
+    tab.type("Time zone", "new york")
+    tab.click("America/New York")
+    tab.click("Save")
+    tab.click("Edit Nortgate")
+    tab.type("Name", "Northgate")
+    tab.click("Save")
+    expect tab.texts(css("tbody td")) == ["Northgate", "12 Mill Road", "America/New York", "Edit"]
+  })
+}
+
+test "a site needs a name of its own and a real time zone" with scenarios {
+  play(() => {
+    manager = signed_in("admin")
+    _ = manager.send(Server.sites.add(site_details("Northgate")))
+    expect manager.send(Server.sites.add(site_details(" NORTHGATE"))) fails e
+      and e.message == "There's already a site with that name."
+    expect manager.send(Server.sites.add(site_details("Riverside", "Mars/Olympus"))) fails e
+      and e.message == "Choose a time zone from the list."
+  })
+}
+
+test "staff can't add or change a site" with scenarios {
+  play(() => {
+    (ann, details) = (joined("ann"), site_details("Northgate"))
+    id = signed_in("admin").send(Server.sites.add(details))
+    expect ann.send(Server.sites.add(site_details("Riverside"))) fails e
+      and e.message == "Only a manager can add a site."
+    expect ann.send(Server.sites.update(id, Edit.of(details, site_details("Mine")))) fails e
+      and e.message == "Only a manager can change a site."
+  })
+}

@@ -1,56 +1,61 @@
 import server/access_test { Customer }
 import server/scenarios { anonymous }
 import server/two_worlds
-import ./account { joined, signed_in }
+import ./account { signed_in }
 import ./main { play }
 import ./people { invited }
+import ./sites { site_details }
 
-// This fails if a user can see or change what's another's, or use what's only for staff. It finds
-// each export by itself, so keep it when you replace the example. If the app is meant to share
-// something, list that here.
-test "each route keeps users apart" with scenarios {
+// The staff all work on one roster, so its routes are shared. This tries every export, including
+// any that's added later, as an employee, as someone who has signed out and as someone who has
+// left.
+test "each route refuses those who may not use it" with scenarios {
   set_time_limit(5m)
-  access_test.run(play, set_up_users, [
-    :shared("/_calls/account/join"),
-    :shared("/_calls/reset/*"),
-    :shared("/_calls/sites/list"),
-  ])
+  access_test.run(play, set_up_users, [:shared("/*")])
 }
 
 // The test above lets a `:shared` route send anything. This one plays a scene twice, changing only
 // a secret, and fails if any route then sends an outsider something different. Copy it for each
 // thing that your app hides, such as a private title or a bid.
-test "only staff can tell what a member's email address is" with scenarios {
+test "only a manager can tell what someone's email address is" with scenarios {
   set_time_limit(5m)
   two_worlds.run(play, worlds => {
-    (admin, (bo, _)) = (signed_in("admin"), invited("bo"))
+    (manager, (bo, _)) = (signed_in("manager"), invited("bo"))
     _ = worlds.secretly_either(
-      owner: admin,
+      owner: manager,
       outsiders: [bo, anonymous()],
-      () => admin.post_call(Server.people.invite("Ann", "ann@example.com", :member)),
-      () => admin.post_call(Server.people.invite("Ann", "amy@example.com", :member)),
+      () => manager.post_call(Server.people.invite("Ann", "ann@example.com", :employee)),
+      () => manager.post_call(Server.people.invite("Ann", "amy@example.com", :employee)),
     )
   })
 }
 
 // List what a lower role may use after `except`, so that a route that's added later is refused too.
-const only_for_admins = """
-  /_calls/people/* except /_calls/people/list /_calls/people/invite /_calls/people/withdraw
-  /_calls/people/set_disabled
+const only_for_managers = """
+  /_calls/* except /_calls/account/* /_calls/reset/* /_calls/session /_calls/sign_out
+  /_calls/sites/list /_calls/sites/time_zones
   """
 
-// This is called for each of two users, on one server. If the test can't make an export work, it
-// prints a line to add here, and a release waits for that.
+const only_when_signed_in = """
+  /_calls/* except /_calls/account/sign_in /_calls/reset/* /_calls/session /_calls/sign_out
+  """
+
+// This is called for each of two users, on one server.
 fn set_up_users(name: Str) -> Customer {
-  (user, signed_out, admin) = (joined(name), joined("old-{name}"), signed_in("admin"))
+  manager = signed_in("manager")
+  ((employee, _), (signed_out, _)) = (invited(name), invited("old-{name}"))
   expect signed_out.post("/_calls/sign_out", "").status() == 204
-  ((clerk, _), (leaver, leaver_id)) =
-    (invited("clerk-{name}", :staff), invited("left-{name}", :staff))
+  (leaver, leaver_id) = invited("left-{name}")
+  manager.send(Server.people.set_disabled(leaver_id, true))
+  _ = manager.send(Server.sites.add(site_details("Site {name}")))
   Customer {
-    people: [user],
-    staff: [copy admin, copy clerk],  // They may see every user's data.
+    people: [copy employee],
+    staff: [manager],
     staff_only: ["/_calls/people/*", "/_calls/sites/add", "/_calls/sites/update"],
-    refused: [(signed_out, "/_calls/account/my_name"), (clerk, only_for_admins)],
-    leavers: [(leaver, admin.new_call(Server.people.set_disabled(leaver_id, true)))],
+    refused: [
+      (employee, only_for_managers),
+      (signed_out, only_when_signed_in),
+      (leaver, only_when_signed_in),
+    ],
   }
 }

@@ -1,7 +1,8 @@
 import test_tabs { css }
 import server/scenarios
-import ./account { joined, signed_in }
+import ./account { signed_in }
 import ./main { play }
+import ./people { invited }
 
 pub fn site_details(name: SiteName, time_zone: Str = "UTC") -> Details {
   Details { name, address: "", time_zone: Text(time_zone) }
@@ -9,7 +10,7 @@ pub fn site_details(name: SiteName, time_zone: Str = "UTC") -> Details {
 
 test "the manager adds a site and corrects it" with scenarios, test_tabs {
   play(() => {
-    tab = signed_in("admin").open_tab("/")
+    tab = signed_in("manager").open_tab("/")
     tab.click("Add a site")
     tab.type("Name", "Nortgate")
     tab.type("Address", "12 Mill Road")
@@ -25,7 +26,7 @@ test "the manager adds a site and corrects it" with scenarios, test_tabs {
 
 test "a site needs a name of its own and a real time zone" with scenarios {
   play(() => {
-    manager = signed_in("admin")
+    manager = signed_in("manager")
     _ = manager.send(Server.sites.add(site_details("Northgate")))
     expect manager.send(Server.sites.add(site_details(" NORTHGATE"))) fails e
       and e.message == "There's already a site with that name."
@@ -36,8 +37,8 @@ test "a site needs a name of its own and a real time zone" with scenarios {
 
 test "staff can't add or change a site" with scenarios {
   play(() => {
-    (ann, details) = (joined("ann"), site_details("Northgate"))
-    id = signed_in("admin").send(Server.sites.add(details))
+    (ann, details) = (invited("ann").0, site_details("Northgate"))
+    id = signed_in("manager").send(Server.sites.add(details))
     expect ann.send(Server.sites.add(site_details("Riverside"))) fails e
       and e.message == "Only a manager can add a site."
     expect ann.send(Server.sites.update(id, Edit.of(details, site_details("Mine")))) fails e

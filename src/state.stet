@@ -33,16 +33,15 @@ pub const store_options: saved_state.Options = saved_state.Options {
   members: members.Options {
     token_transport: :cookie,
     names: :confirmed_emails,
-    // So that an admin who leaves can be removed by another. Any admin can then demote or disable
-    // the rest, so say that in your README.
-    top_role: Role.admin.rank(),
+    // This lets one manager remove another who has left.
+    top_role: Role.manager.rank(),
   },
 }
 
 pub State is saved_state.Stored {
   keeps_members = true
   keeps_jobs = true
-  staff_role = Role.staff.rank()  // The lowest rank for an export that takes `Staff`.
+  staff_role = Role.manager.rank()  // The lowest rank for an export that takes `Staff`.
 
   // This runs after every change, whichever mutation, job or sign-up made it. If a rule is broken,
   // nothing is saved. To add a rule, copy one of these, and test it in state.tests.
@@ -50,13 +49,15 @@ pub State is saved_state.Stored {
     // A new table won't compile until it's listed here. Give it a rule, or write `name: _`.
     State { names, sites } = after
 
-    only_own_name = names.all_changes(before.names, (member_id, _, _) => member_id == tx.user_id)
+    is_manager = roles.is_manager(tx.role)
+    same_names = names.all_changes(before.names, (_, _, _) => false)
+    is_first_account = before.names.size() == 0
     tx.guard_rule(
-      "only staff can set someone else's name",
-      only_own_name or tx.role >= Role.staff.rank(),
+      "only a manager changes the staff list",
+      same_names or is_manager or is_first_account,
     )
 
     same_sites = sites.all_changes(before.sites, (_, _, _) => false)
-    tx.guard_rule("only a manager changes the sites", same_sites or tx.role >= Role.admin.rank())
+    tx.guard_rule("only a manager changes the sites", same_sites or is_manager)
   }
 }

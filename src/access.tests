@@ -24,8 +24,8 @@ test "only a manager can tell what someone's email address is" with scenarios {
     _ = worlds.secretly_either(
       owner: manager,
       outsiders: [bo, anonymous()],
-      () => manager.post_call(Server.people.invite("Ann", "ann@example.com", :employee)),
-      () => manager.post_call(Server.people.invite("Ann", "amy@example.com", :employee)),
+      () => manager.post_call(Server.people.invite("Ann", "ann@example.com", :employee, none)),
+      () => manager.post_call(Server.people.invite("Ann", "amy@example.com", :employee, none)),
     )
   })
 }

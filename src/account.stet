@@ -3,14 +3,14 @@ import server/backend { Password, Session, User }
 import ./roles
 import ./state { database, State }
 
-pub type UserName = state.UserName
-
-pub fn name_of(db: State, user_id: Str) -> Text { db.names.get(user_id) else "" }
-
-pub data Me { name: Text, is_manager: Bool }
+pub data Me { name: Text, workplace: Text, is_manager: Bool }
 
 export query me(user: User, db: State) -> Me {
-  Me { name: name_of(db, user.id), is_manager: roles.is_manager(user.role) }
+  Me {
+    name: db.name_of(user.id),
+    workplace: db.workplace_name(user.id),
+    is_manager: roles.is_manager(user.role),
+  }
 }
 
 export mutation sign_in(edit session: Session, email: Text, password: Password) by anyone {

@@ -4,15 +4,16 @@
 //
 // Nothing here sets a password or an address, since whoever can do that can sign in as anyone, and
 // read what's private to them. People choose their own passwords, by a link that's mailed to them.
+import calls { Edit }
+import fields
 import server/backend { After, Staff, Tx }
 import server/members
 import server/password_reset
-import ./account
-import ./account { UserName }
 import ./account_mail
 import ./roles
 import ./roles { Role }
-import ./state { database, State }
+import ./sites
+import ./state { database, State, UserName }
 
 // If the role went to whoever joined first, a stranger could take over a new server. If no manager
 // can sign in, a new ADMIN_EMAIL adds another, who can then disable the old ones.
@@ -22,54 +23,88 @@ pub fn add_first_manager() {
     "ADMIN_PASSWORD",
     database,
     Role.manager.rank(),
-    (draft, manager) => { draft.state.names.insert(manager.id, "District Manager") },
+    (draft, manager) => {
+      draft.state.people.insert(manager.id, state.Person {
+        name: "District Manager",
+        site_id: none,
+      })
+    },
   )
 }
 
+pub data Profile { name: UserName, site_id: Text? }
+pub Profile is fields.Fields
+
 pub data Person {
   key id: Text,
-  name: Text,
+  profile: Profile,
+  workplace: Text,
   email: Text,
   role: Role,
   is_invited: Bool,
   is_disabled: Bool,
-  may_change: Bool,
+  is_me: Bool,
+}
+
+pub Person is fields.Fields
+
+fn profile_of(db: State, id: Str) -> Profile {
+  saved = db.people.get(id) else fail calls.not_found("They're no longer on the staff list.")
+  Profile { name: saved.name, site_id: saved.site_id }
+}
+
+fn save_profile(edit db: State, id: Str, profile: Profile) {
+  if profile.site_id is some(site_id) { _ = sites.find(db, site_id) }
+  db.people.put(id, state.Person { name: profile.name, site_id: profile.site_id })
 }
 
 export query list(manager: Staff) -> List<Person> {
   database.members().list().items.map(member => Person {
     id: member.id,
-    name: account.name_of(database.state(), member.id),
+    profile: profile_of(database.state(), member.id),
+    workplace: database.state().workplace_name(member.id),
     email: member.name,
     role: roles.with_rank(member.role),
     is_invited: member.invited,
     is_disabled: member.disabled,
-    may_change: member.id != manager.id,
+    is_me: member.id == manager.id,
   })
+}
+
+export mutation update(_: Staff, edit db: State, id: Text, change: Edit<Profile>) -> Profile {
+  profile = change.over(profile_of(db, id))
+  save_profile(edit db, id, profile)
+  profile
 }
 
 // Adds a member, and mails them a link. Until they've used it, inviting them again sends a new one.
 // Checking the mail settings needs a port, which a transaction can't use. So this returns `After`,
 // and Invitation's `save` is the transaction.
-export mutation invite(_: Staff, name: UserName, email: Text, role: Role) -> After<Invitation, ()> {
+export mutation invite(
+  _: Staff,
+  name: UserName,
+  email: Text,
+  role: Role,
+  site_id: Text?,
+) -> After<Invitation, ()> {
   account_mail.check_can_send()
-  After(Invitation { name, email, role })
+  After(Invitation { name, email, role, site_id })
 }
 
-data Invitation { name: UserName, email: Text, role: Role }
+data Invitation { name: UserName, email: Text, role: Role, site_id: Text? }
 
 Invitation is backend.Change {
   fn save(self, manager: Staff, edit db: State, edit tx: Tx) {
     member = password_reset.invite(edit tx, @email, members.as_staff(manager), database)
     members.set_role(edit tx, member.id, @role.rank(), members.as_staff(manager), database)
-    db.names.put(member.id, @name)
+    save_profile(edit db, member.id, Profile { name: @name, site_id: @site_id })
   }
 }
 
 // Removes someone who hasn't accepted, which ends their link and frees their address.
 export mutation withdraw(manager: Staff, edit db: State, edit tx: Tx, id: Text) {
   members.withdraw_invitation(edit tx, id, members.as_staff(manager), database)
-  db.names.remove(id)
+  db.people.remove(id)
 }
 
 export mutation set_role(manager: Staff, edit _db: State, edit tx: Tx, id: Text, role: Role) {

@@ -1,15 +1,16 @@
-import test_tabs { open_tab }
+import test_tabs { css }
 import server/scenarios { TestClient, anonymous, checkpoint }
 import ./account { mailed_code, signed_in }
 import ./main { play }
 import ./people
 import ./reset
 import ./roles { Role }
+import ./sites { site_details }
 
 // Returns someone whom the manager has invited, and their account's id.
-pub fn invited(name: Str, role: Role = :employee) -> (TestClient, Text) {
+pub fn invited(name: Str, role: Role = :employee, site_id: Text? = none) -> (TestClient, Text) {
   (manager, since) = (signed_in("manager"), checkpoint())
-  manager.send(Server.people.invite(name, "{name}@example.com", role))
+  manager.send(Server.people.invite(name, "{name}@example.com", role, site_id))
   anonymous().send(Server.reset.set_password(mailed_code(name, since), "a-password"))
   (signed_in(name), id_of(manager, name))
 }
@@ -23,32 +24,39 @@ test "the manager invites a deputy, demotes them, and disables them" with scenar
   play(() => {
     (office, since) = (signed_in("manager").open_tab("/account"), checkpoint())
     office.click("People")
+    office.click("Invite someone")
     office.type("Their name", "ann")
     office.type("Their email", "ann@example.com")
-    office.type("Their role", "manager")
+    office.type("Their role", "Manager")
     office.click("Invite")
     anonymous().send(Server.reset.set_password(mailed_code("ann", since), "a-password"))
 
     ann = signed_in("ann")
     expect ann.send(Server.people.list()).size == 2
-    office.click("Make ann@example.com employee")
+    office.click("Change ann")
+    office.click("Remove as manager")
     expect ann.send(Server.people.list()) fails e and e.kind is :forbidden
-    office.click("Disable ann@example.com")
+    office.click("Change ann")
+    office.click("Disable")
     expect ann.send(Server.people.list()) fails e and e.kind is :signed_out
   })
 }
 
-test "staff can't invite, promote or disable anyone" with scenarios {
+test "staff can't invite, promote, disable or edit anyone" with scenarios {
   play(() => {
     ((ann, ann_id), (_, bo_id)) = (invited("ann"), invited("bo"))
     for call in [
-      Server.people.invite("cy", "cy@example.com", :employee),
+      Server.people.invite("cy", "cy@example.com", :employee, none),
       Server.people.set_role(ann_id, :manager),
       Server.people.set_disabled(bo_id, true),
       Server.people.withdraw(bo_id),
     ] {
       expect ann.send(call) fails e and e.kind is :forbidden
     }
+
+    change =
+      Edit.of(Profile { name: "ann", site_id: none }, Profile { name: "Boss", site_id: none })
+    expect ann.send(Server.people.update(ann_id, change)) fails e and e.kind is :forbidden
   })
 }
 
@@ -58,5 +66,21 @@ test "a manager can disable another, even the first, but not themselves" with sc
     ann.send(Server.people.set_disabled(id_of(ann, "manager"), true))
     expect first.send(Server.people.list()) fails e and e.kind is :signed_out
     expect ann.send(Server.people.set_disabled(ann_id, true)) fails e and e.kind is :forbidden
+  })
+}
+
+test "the manager says where someone works, which has to be a real site" with scenarios, test_tabs {
+  play(() => {
+    (manager, (ann, _)) = (signed_in("manager"), invited("ann"))
+    _ = manager.send(Server.sites.add(site_details("Northgate")))
+    office = manager.open_tab("/people")
+    office.click("Change ann")
+    office.click("Edit name or site")
+    office.type("Works at", "Northgate")
+    office.click("Save")
+    expect office.texts(css("tbody td:nth-child(2)")) == ["Northgate", "No site"]
+    expect ann.send(Server.account.me()).workplace == "Northgate"
+    expect manager.send(Server.people.invite("bo", "bo@example.com", :employee, "nowhere")) fails e
+      and e.message == "There's no such site."
   })
 }

@@ -17,14 +17,26 @@ pub type Address = Text where it.char_count() <= 120, "Keep the address to 120 c
 // `time_zone` is a name such as America/Chicago.
 pub data Site { name: SiteName, address: Address, time_zone: Text }
 
+// `site_id` is where they work. A district manager may have no site.
+pub data Person { name: UserName, site_id: Text? }
+
 // Everyone who is signed in may see all of these rows, so none of the tables is private.
 pub type State {
-  // By user id. Show these to others, and not email addresses.
-  pub names: store.Table<Text, UserName> = store.Table(),
-  pub sites: store.Table<Text, Site> = store.Table(),  // by id
+  pub people: store.Table<Text, Person> = store.Table(),  // by account id
+  pub sites: store.Table<Text, Site> = store.Table(),     // by id
 }
 
 pub State is store.Tables
+
+pub fn State.name_of(self, person_id: Str) -> Text { @people.get(person_id)?.name else "" }
+pub fn State.site_name(self, site_id: Str) -> Text { @sites.get(site_id)?.name else "" }
+
+// Returns the id of the site where someone works.
+pub fn State.workplace(self, person_id: Str) -> Text? { copy (try @people.get(person_id)).site_id }
+
+pub fn State.workplace_name(self, person_id: Str) -> Text {
+  if @workplace(person_id) is some(site_id) { @site_name(site_id) } else { "No site" }
+}
 
 pub const database = saved_state.Database<State>.new()
 
@@ -47,14 +59,14 @@ pub State is saved_state.Stored {
   // nothing is saved. To add a rule, copy one of these, and test it in state.tests.
   fn rules(before: State, after: State, edit tx: saved_state.Tx) {
     // A new table won't compile until it's listed here. Give it a rule, or write `name: _`.
-    State { names, sites } = after
+    State { people, sites } = after
 
     is_manager = roles.is_manager(tx.role)
-    same_names = names.all_changes(before.names, (_, _, _) => false)
-    is_first_account = before.names.size() == 0
+    same_people = people.all_changes(before.people, (_, _, _) => false)
+    is_first_account = before.people.size() == 0
     tx.guard_rule(
       "only a manager changes the staff list",
-      same_names or is_manager or is_first_account,
+      same_people or is_manager or is_first_account,
     )
 
     same_sites = sites.all_changes(before.sites, (_, _, _) => false)

@@ -4,7 +4,7 @@
 // Returns whether the rules let `user_id` make this edit, starting from a State that has Ann in it.
 fn is_allowed(user_id: Str, role: Int = 0, make_edit: fn(edit State)) -> Bool {
   var before = State {}
-  before.names.put("ann", "Ann")
+  before.people.put("ann", Person { name: "Ann", site_id: "north" })
   var after = copy before, tx = saved_state.fake_tx(user_id, Moment.epoch(), role)
   make_edit(edit after)
   saved_state.run_rules(before, after, edit tx)
@@ -12,8 +12,9 @@ fn is_allowed(user_id: Str, role: Int = 0, make_edit: fn(edit State)) -> Bool {
 }
 
 test "only a manager changes the staff list" {
-  expect not is_allowed(each("ann", "bo"), current => current.names.put("ann", "Annie"))
-  expect is_allowed("mia", Role.manager.rank(), current => current.names.put("ann", "Annie"))
+  moved = Person { name: "Ann", site_id: "river" }
+  expect not is_allowed(each("ann", "bo"), current => current.people.put("ann", moved))
+  expect is_allowed("mia", Role.manager.rank(), current => current.people.put("ann", moved))
 }
 
 test "only a manager changes the sites" {

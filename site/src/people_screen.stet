@@ -1,71 +1,89 @@
-// The staff's list of accounts. For anyone else the query is refused, and they get the error page.
+// The manager's list of accounts. For anyone else the query is refused, and they get the error
+// page.
+import icons { Icon }
+import extra/data_table
+import widgets/menus { Menu, MenuItem }
 import ../../src/people { Person }
-import ../../src/roles { Role }
-import ./layout { Field, Shell }
+import ../../src/sites { Site }
+import ./layout { Shell }
+import ./person_forms { InviteDialog, PersonEditor }
 
 view PeopleScreen() at "/people" in Shell {
   live everyone = await Server.people.list()
+  live all_sites = await Server.sites.list()
+  live columns = [
+    data_table.column("profile.name", "Person"),
+    data_table.column("workplace", "Site"),
+    data_table.column("email", "Email"),
+    data_table.actions_column("Actions"),
+  ]
+  live table = data_table.table(
+    @everyone,
+    person => person.id,
+    @columns,
+    default_sort: "profile.name",
+    is_paged: false,
+  )
+  var is_inviting = false
+  var edited_id = ""
 
   <title>"People"</title>
-  <h1>"People"</h1>
-  <ul class="list">
-    for person in @everyone { <PersonRow person={person}/> }
-  </ul>
-  <h2>"Invite someone"</h2>
-  <form
-    class="card"
-    on.submit={
-      await Server.people.invite(form)
-      form.reset()
+  <header>
+    <hgroup>
+      <h1>"People"</h1>
+      <p>"Staff can witness at every site but the one where they work."</p>
+    </hgroup>
+    <button class="primary" on.click={@is_inviting = true}>"Invite someone"</button>
+  </header>
+  <data_table.Table table={@table} label="The district's staff">
+    view cell(person, field) {
+      match field {
+        "profile.name" => <NameAndStanding person={person}/>
+        "actions" => <PersonMenu person={person} on.edit={@edited_id = person.id}/>
+        else => "{@table.cell_text(person, field)}"
+      }
     }
-  >
-    <Field label="Their name" name="name" required autocomplete="off"/>
-    <Field label="Their email" name="email" type="email" required autocomplete="off"/>
-    <label>
-      "Their role"
-      <select name="role">
-        for role in Role.all key role {
-          <option value={role}>{role.name}</option>
-        }
-      </select>
-    </label>
-    <button class="primary">"Invite"</button>
-  </form>
+  </data_table.Table>
+  if @is_inviting {
+    <InviteDialog all_sites={@all_sites} on.close={@is_inviting = false}/>
+  }
+  if @everyone.first_where(person => person.id == @edited_id) is some(edited) {
+    <PersonEditor person={edited} all_sites={@all_sites} on.close={@edited_id = ""}/>
+  }
 }
 
-view PersonRow(person: Person) {
-  <li tabindex="-1">
-    <div>
-      "{person.name} ({person.email})"
-      <small>
-        {person.role.name}
-        if person.is_invited { ", invited" }
-      </small>
-    </div>
-    if person.may_change {
-      for role in Role.all.filter(it => it != person.role) key role {
-        <button
-          aria-label="Make {person.email} {role.name}"
-          on.click={await Server.people.set_role(person.id, role)}
-        >
-          "Make {role.name}"
-        </button>
+view NameAndStanding(person: Person) {
+  <span class="row">
+    {person.profile.name}
+    if person.role is :manager { <span class="badge primary">"Manager"</span> }
+    if person.is_invited { <span class="badge warning">"Invited"</span> }
+    if person.is_disabled { <span class="badge">"Disabled"</span> }
+  </span>
+}
+
+view PersonMenu(person: Person, on.edit) {
+  <Menu class="ghost icon small" aria-label="Change {person.profile.name}">
+    view label() { <Icon name={icons.ellipsis}/> }
+    <MenuItem on.click={on.edit()}>"Edit name or site"</MenuItem>
+    if not person.is_me {
+      if person.role is :manager {
+        <MenuItem on.click={await Server.people.set_role(person.id, :employee)}>
+          "Remove as manager"
+        </MenuItem>
+      } else {
+        <MenuItem on.click={await Server.people.set_role(person.id, :manager)}>
+          "Make a manager"
+        </MenuItem>
       }
-      verb = if person.is_disabled { "Enable" } else { "Disable" }
-      <button
-        aria-label="{verb} {person.email}"
-        on.click={await Server.people.set_disabled(person.id, not person.is_disabled)}
-      >
-        {verb}
-      </button>
       if person.is_invited {
-        <button
-          aria-label="Delete {person.email}"
-          on.click={await Server.people.withdraw(person.id)}
-        >
-          "Delete"
-        </button>
+        <MenuItem on.click={await Server.people.withdraw(person.id)}>
+          "Withdraw the invitation"
+        </MenuItem>
+      } else if person.is_disabled {
+        <MenuItem on.click={await Server.people.set_disabled(person.id, false)}>"Enable"</MenuItem>
+      } else {
+        <MenuItem on.click={await Server.people.set_disabled(person.id, true)}>"Disable"</MenuItem>
       }
     }
-  </li>
+  </Menu>
 }

@@ -1,0 +1,95 @@
+// One opening: when it's ready, and who may take a place on it. Nothing here reads the store.
+import time
+import ../share/terms { Place, Reason }
+import ./crew { Crew }
+
+pub type Unit = Text
+  where not it.is_blank() and it.char_count() <= 12, "Enter a unit number of up to 12 characters."
+
+pub type Note = Text where it.char_count() <= 140, "Keep the note to 140 characters."
+
+// What the manager posted, which never changes. `day` and `time` are on the site's clock, `starts`
+// is that instant, and `closes` is the site's next midnight.
+pub data Posting {
+  site_id: Text,
+  unit: Unit,
+  note: Note,
+  day: time.Date,
+  time: time.TimeOfDay,
+  starts: Moment,
+  closes: Moment,
+}
+
+pub data Opening { posting: Posting, crew: Crew = Crew {}, called_off: Reason? = none }
+
+pub type Status = needs_crew | ready | called_off | past
+pub type Refusal = called_off | past | taken | works_here | has_no_site
+
+// Whether it's still going ahead. That lasts all day, since a crew may be running late.
+pub fn Opening.is_on(self, now: Moment) -> Bool { @called_off is none and now < @posting.closes }
+
+// `witness_site` is where its witness works, if it has one who has a site.
+pub fn Opening.status(self, witness_site: Text?, now: Moment) -> Status {
+  claim (result is :ready)
+    == (@called_off is none
+      and now < @posting.closes
+      and @crew.cutter is some(cutter)
+      and @crew.recorder is some(recorder)
+      and @crew.witness is some(witness)
+      and cutter != recorder
+      and cutter != witness
+      and recorder != witness
+      and witness_site is some(site_id)
+      and site_id != @posting.site_id)
+
+  // Neither a full crew nor the date ever hides that the lock has to be left alone.
+  claim (result is :called_off) == (@called_off is not none)
+
+  if @called_off is not none { return :called_off }
+  if now >= @posting.closes { return :past }
+  if @crew.is_full() and @witness_refusal(witness_site) is none { :ready } else { :needs_crew }
+}
+
+fn Opening.witness_refusal(self, workplace: Text?) -> Refusal? {
+  site_id = workplace else return :has_no_site
+  if site_id == @posting.site_id { :works_here } else { none }
+}
+
+// Returns why someone who works at `workplace` can't take a place, or none if they can. The roster
+// asks this too, so the page offers only what the server would allow.
+pub fn Opening.refusal(self, place: Place, workplace: Text?, now: Moment) -> Refusal? {
+  if @called_off is not none { return :called_off }
+  if now >= @posting.closes { return :past }
+  if @crew.holder(place) is not none { return :taken }
+  if place is :witness { @witness_refusal(workplace) } else { none }
+}
+
+// Gives someone a place, or returns why they can't have it.
+pub fn Opening.sign_up(
+  edit self,
+  place: Place,
+  person_id: Str,
+  workplace: Text?,
+  now: Moment,
+) -> Refusal? {
+  // An open place goes to anyone who is fit for it, and to nobody else.
+  claim (result is none)
+    == (old @called_off is none
+      and now < old @posting.closes
+      and (old @crew).holder(place) is none
+      and (place is not :witness
+        or (workplace is some(site_id) and site_id != old @posting.site_id)))
+  claim if result is none { @crew.holder(place) == person_id }
+
+  // Whoever is refused keeps what they held, and nobody else ever loses a place.
+  claim if result is not none { identical(self, old self) }
+  claim every other: Place {
+    if (old @crew).holder(other) is some(holder) and holder != person_id {
+      @crew.holder(other) == holder
+    }
+  }
+
+  refusal = @refusal(place, workplace, now)
+  if refusal is none { @crew = @crew.with_holder(place, person_id) }
+  refusal
+}

@@ -2,9 +2,11 @@ import server/access_test { Customer }
 import server/scenarios { anonymous }
 import server/two_worlds
 import ./account { signed_in }
+import ./district { details }
 import ./main { play }
 import ./people { invited }
 import ./sites { site_details }
+import ./postings
 
 // The staff all work on one roster, so its routes are shared. This tries every export, including
 // any that's added later, as an employee, as someone who has signed out and as someone who has
@@ -27,6 +29,10 @@ test "only a manager can tell what someone's email address is" with scenarios {
       () => manager.post_call(Server.people.invite("Ann", "ann@example.com", :employee, none)),
       () => manager.post_call(Server.people.invite("Ann", "amy@example.com", :employee, none)),
     )
+
+    // The test can't think of arguments for these by itself.
+    _ = bo.post_call(Server.sites.add(site_details("Northgate")))
+    _ = bo.post_call(Server.postings.post(details("nowhere", "A1")))
   })
 }
 
@@ -47,11 +53,14 @@ fn set_up_users(name: Str) -> Customer {
   expect signed_out.post("/_calls/sign_out", "").status() == 204
   (leaver, leaver_id) = invited("left-{name}")
   manager.send(Server.people.set_disabled(leaver_id, true))
-  _ = manager.send(Server.sites.add(site_details("Site {name}")))
+  site_id = manager.send(Server.sites.add(site_details("Site {name}")))
+  _ = manager.send(Server.postings.post(details(site_id, "A1")))
   Customer {
     people: [copy employee],
     staff: [manager],
-    staff_only: ["/_calls/people/*", "/_calls/sites/add", "/_calls/sites/update"],
+    staff_only: [
+      "/_calls/people/*", "/_calls/postings/*", "/_calls/sites/add", "/_calls/sites/update",
+    ],
     refused: [
       (employee, only_for_managers),
       (signed_out, only_when_signed_in),

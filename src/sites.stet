@@ -3,6 +3,7 @@ import calls { Edit }
 import fields
 import tzdata
 import unicode
+import zone
 import server/backend { Tx, User }
 import ./access
 import ./state { Address, SiteName, State }
@@ -41,6 +42,10 @@ export mutation update(edit db: State, edit tx: Tx, id: Text, change: Edit<Detai
 
 pub fn find(db: State, id: Str) -> state.Site {
   db.sites.get(id) else fail calls.not_found("There's no such site.")
+}
+
+pub fn clock_at(site: state.Site) -> zone.Zone {
+  tzdata.load(site.time_zone) else panic("a site's zone is checked when it's saved")
 }
 
 // If one site were listed twice, its staff could witness their own site's openings.

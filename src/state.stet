@@ -3,6 +3,8 @@
 import server/members
 import server/saved_state
 import server/store
+import ./crew { Crew }
+import ./opening { Opening }
 import ./roles { Role }
 
 // A form shows the message that follows each `where`.
@@ -20,10 +22,17 @@ pub data Site { name: SiteName, address: Address, time_zone: Text }
 // `site_id` is where they work. A district manager may have no site.
 pub data Person { name: UserName, site_id: Text? }
 
+pub data OpeningIndexes { closes: store.Index<Moment> }
+
+pub OpeningIndexes is store.Indexes<Text, Opening> {
+  fn add_keys(edit self, _id: Text, saved: Opening) { @closes.add(saved.posting.closes) }
+}
+
 // Everyone who is signed in may see all of these rows, so none of the tables is private.
 pub type State {
   pub people: store.Table<Text, Person> = store.Table(),  // by account id
   pub sites: store.Table<Text, Site> = store.Table(),     // by id
+  pub openings: store.Table<Text, Opening, store.InMemory, OpeningIndexes> = store.Table(),
 }
 
 pub State is store.Tables
@@ -36,6 +45,11 @@ pub fn State.workplace(self, person_id: Str) -> Text? { copy (try @people.get(pe
 
 pub fn State.workplace_name(self, person_id: Str) -> Text {
   if @workplace(person_id) is some(site_id) { @site_name(site_id) } else { "No site" }
+}
+
+// The ids of the openings whose day isn't over, including those that are called off.
+pub fn State.upcoming(self, now: Moment) -> List<Text> {
+  @openings.all_by(it => it.closes).after(now).keys()
 }
 
 pub const database = saved_state.Database<State>.new()
@@ -55,21 +69,71 @@ pub State is saved_state.Stored {
   keeps_jobs = true
   staff_role = Role.manager.rank()  // The lowest rank for an export that takes `Staff`.
 
-  // This runs after every change, whichever mutation, job or sign-up made it. If a rule is broken,
-  // nothing is saved. To add a rule, copy one of these, and test it in state.tests.
+  // These run after every change, and nothing is saved if one is broken. Each `proved require`
+  // also has `stet prove` show that no mutation, even one that's added later, breaks its rule.
   fn rules(before: State, after: State, edit tx: saved_state.Tx) {
-    // A new table won't compile until it's listed here. Give it a rule, or write `name: _`.
-    State { people, sites } = after
-
+    // A new table won't compile until it's listed here.
+    State { people, sites, openings } = after
     is_manager = roles.is_manager(tx.role)
+
+    // The server adds the first manager before it takes any requests.
     same_people = people.all_changes(before.people, (_, _, _) => false)
-    is_first_account = before.people.size() == 0
     tx.guard_rule(
       "only a manager changes the staff list",
-      same_people or is_manager or is_first_account,
+      same_people or is_manager or before.people.size() == 0,
     )
 
     same_sites = sites.all_changes(before.sites, (_, _, _) => false)
-    tx.guard_rule("only a manager changes the sites", same_sites or is_manager)
+    kept_sites = tx.keeps_rule("only a manager changes the sites", same_sites or is_manager)
+    proved require kept_sites
+
+    only_crews_change = openings.all_changes(before.openings, (_, was, now) => {
+      was is some(earlier) and now is some(later) and earlier.called_off == later.called_off
+    })
+
+    kept_authority =
+      tx.keeps_rule("only a manager posts or calls off an opening", only_crews_change or is_manager)
+    proved require kept_authority
+
+    same_postings = openings.all_changes(before.openings, (_, was, now) => {
+      was is none or was?.posting == now?.posting
+    })
+
+    kept_postings = tx.keeps_rule("what was posted is never changed or deleted", same_postings)
+    proved require kept_postings
+
+    were_on = openings.all_old_rows(
+      before.openings,
+      was => was.called_off is none and tx.now < was.posting.closes,
+    )
+    kept_closed = tx.keeps_rule("a called-off or past opening never changes", were_on)
+    proved require kept_closed
+
+    are_fair = openings.all_changes(before.openings, (_, was, now) => {
+      (earlier, later) = (was?.crew else Crew {}, now?.crew else Crew {})
+      is_fair(earlier.cutter, later.cutter, tx.user_id, is_manager)
+        and is_fair(earlier.recorder, later.recorder, tx.user_id, is_manager)
+        and is_fair(earlier.witness, later.witness, tx.user_id, is_manager)
+    })
+
+    kept_places = tx.keeps_rule("a place changes hands only fairly", are_fair)
+    proved require kept_places
+
+    are_outsiders = openings.all_changes(before.openings, (_, was, now) => {
+      later = now else return true
+      witness = later.crew.witness else return true
+      was?.crew.witness == witness
+        or (after.workplace(witness) is some(site_id) and site_id != later.posting.site_id)
+    })
+
+    kept_witnesses = tx.keeps_rule("a new witness works at another site", are_outsiders)
+    proved require kept_witnesses
   }
+}
+
+// People take only open places, and only for themselves. Only its holder or a manager opens one.
+fn is_fair(old_holder: Text?, new_holder: Text?, user_id: Str, is_manager: Bool) -> Bool {
+  if old_holder == new_holder { return true }
+  if new_holder is none { return old_holder == user_id or is_manager }
+  old_holder is none and new_holder == user_id
 }

@@ -1,24 +1,79 @@
 // These tests break each rule in `State.rules` on purpose. The mutations never do, so nothing else
-// would notice if a rule were weakened or removed. The same works for a rule that you add.
+// would notice if a rule were weakened or removed.
+import ./opening { midnight, morning, sample_opening }
 
-// Returns whether the rules let `user_id` make this edit, starting from a State that has Ann in it.
-fn is_allowed(user_id: Str, role: Int = 0, make_edit: fn(edit State)) -> Bool {
-  var before = State {}
-  before.people.put("ann", Person { name: "Ann", site_id: "north" })
-  var after = copy before, tx = saved_state.fake_tx(user_id, Moment.epoch(), role)
+// Ann works at "north", where the openings are, and is cutting their locks. Bo works at "river".
+// Mia is the manager, and has no site.
+fn sample_state() -> State {
+  var sample = State {}
+  sample.people.put("ann", Person { name: "Ann", site_id: "north" })
+  sample.people.put("bo", Person { name: "Bo", site_id: "river" })
+  sample.people.put("mia", Person { name: "Mia", site_id: none })
+  sample.openings.put("on", anns_opening())
+  sample.openings.put("off", Opening { ..anns_opening(), called_off: :paid })
+  sample
+}
+
+fn anns_opening() -> Opening { sample_opening(Crew { cutter: "ann" }) }
+
+fn is_allowed(user_id: Str, now: Moment = morning, make_edit: fn(edit State)) -> Bool {
+  before = sample_state()
+  role = if user_id == "mia" { Role.manager } else { Role.employee }
+  var after = copy before, tx = saved_state.fake_tx(user_id, now, role.rank())
   make_edit(edit after)
   saved_state.run_rules(before, after, edit tx)
-  tx.broken_rule is none  // It's an Error, whose text() is the rule's message, or else its name.
+  tx.broken_rule is none
 }
 
-test "only a manager changes the staff list" {
-  moved = Person { name: "Ann", site_id: "river" }
-  expect not is_allowed(each("ann", "bo"), current => current.people.put("ann", moved))
-  expect is_allowed("mia", Role.manager.rank(), current => current.people.put("ann", moved))
+fn may_set_crew(user_id: Str, new_crew: Crew, id: Str = "on", now: Moment = morning) -> Bool {
+  is_allowed(user_id, now, db => _ = db.openings.update(id, it => { it.crew = new_crew }))
 }
 
-test "only a manager changes the sites" {
-  site = Site { name: "Northgate", address: "", time_zone: "UTC" }
-  expect is_allowed("mia", Role.manager.rank(), current => current.sites.put("north", site))
-  expect not is_allowed("ann", current => current.sites.put("north", site))
+fn only_manager_may(make_edit: fn(edit State)) -> Bool {
+  is_allowed("mia", db => make_edit(edit db)) and not is_allowed("ann", db => make_edit(edit db))
+}
+
+test "only a manager changes the staff list or the sites" {
+  expect only_manager_may(db => db.people.put("ann", Person { name: "Ann", site_id: "river" }))
+  expect only_manager_may(db => db.sites.put("new", Site {
+    name: "New",
+    address: "",
+    time_zone: "UTC",
+  }))
+}
+
+test "only a manager posts or calls off an opening" {
+  expect only_manager_may(db => db.openings.put("new", sample_opening(Crew {})))
+  expect only_manager_may(db => db.openings.put("on", Opening {
+    ..anns_opening(),
+    called_off: :paid,
+  }))
+}
+
+test "what was posted is never changed or deleted" {
+  expect not is_allowed("mia", db => _ = db.openings.update("on", it => { it.posting.unit = "B2" }))
+  expect not is_allowed("mia", db => db.openings.remove("on"))
+}
+
+test "a called-off or past opening never changes" {
+  with_bo = Crew { cutter: "ann", recorder: "bo" }
+  expect may_set_crew("bo", with_bo)
+  expect not may_set_crew("bo", with_bo, id: "off")
+  expect not may_set_crew("bo", with_bo, now: midnight)
+  expect not is_allowed("mia", db => db.openings.put("off", anns_opening()))
+}
+
+test "a place changes hands only fairly" {
+  expect not may_set_crew(each("ann", "mia"), Crew { cutter: "ann", recorder: "bo" })
+  expect not may_set_crew("mia", Crew { cutter: "ann", witness: "bo" })
+  expect not may_set_crew("bo", Crew { cutter: "bo" })
+  expect not may_set_crew("mia", Crew { cutter: "mia" })
+  expect not may_set_crew("bo", Crew {})
+  expect may_set_crew("ann", Crew {}) and may_set_crew("mia", Crew {})
+}
+
+test "a new witness works at another site" {
+  expect may_set_crew("bo", Crew { cutter: "ann", witness: "bo" })
+  expect not may_set_crew("ann", Crew { witness: "ann" })
+  expect not may_set_crew("mia", Crew { cutter: "ann", witness: "mia" })
 }

@@ -1,0 +1,37 @@
+// The district that most scenes are set in. A scene starts on Monday 2027-03-01, just after 09:00.
+import time
+import server/scenarios { TestClient }
+import ./account { signed_in }
+import ./opening { Unit }
+import ./postings { Details }
+import ./sites { site_details }
+
+// `north` and `river` are the ids of its two sites.
+pub data District { manager: TestClient, north: Text, river: Text }
+
+pub fn District.new() -> District {
+  manager = signed_in("manager")
+  river = manager.send(Server.sites.add(site_details("Riverside")))
+  north = manager.send(Server.sites.add(site_details("Northgate")))
+  District { manager, north, river }
+}
+
+pub fn details(site_id: Str, unit: Unit, day: Str = "2027-03-02", at: Str = "10:00") -> Details {
+  Details {
+    site_id,
+    unit,
+    day: time.Date.parse(day) else panic("not a date"),
+    time: time.TimeOfDay.parse(at) else panic("not a time"),
+  }
+}
+
+// Posts an opening, and returns its id.
+pub fn District.post(
+  self,
+  site_id: Str,
+  unit: Unit,
+  day: Str = "2027-03-02",
+  at: Str = "10:00",
+) -> Text {
+  @manager.send(Server.postings.post(details(site_id, unit, day, at)))
+}

@@ -1,0 +1,82 @@
+// Posting an opening.
+import calls
+import time
+import unicode
+import zone
+import server/backend { Tx }
+import ./access
+import ./opening { Note, Opening, Posting, Unit }
+import ./sites
+import ./state { State }
+
+// A later date is more likely to be a slip than a plan.
+const max_days_ahead = 366
+
+pub data Details {
+  site_id: Text,
+  unit: Unit,
+  day: time.Date,
+  time: time.TimeOfDay,
+  note: Note = "",
+}
+
+export mutation post(edit db: State, edit tx: Tx, details: Details) -> Text {
+  access.check_manager(tx.role, "post an opening")
+  posting = scheduled(details, sites.clock_at(sites.find(db, details.site_id)), tx.now)
+  check_not_posted(db, posting, tx.now)
+  id = tx.new_id()
+  db.openings.insert(id, Opening { posting })
+  id
+}
+
+fn scheduled(details: Details, clock: zone.Zone, now: Moment) -> Posting {
+  Details { site_id, unit, day, note, .. } = details
+  days_ahead = time.days_between(clock.to_local(now).date, day)
+  if days_ahead < 0 {
+    fail calls.invalid("That day has already passed.", field: "day")
+  }
+
+  if days_ahead > max_days_ahead {
+    fail calls.invalid("Choose a day within the next year.", field: "day")
+  }
+
+  starts = match clock.to_moment(zone.LocalTime { date: day, time: details.time }) {
+    :unique(moment) | :ambiguous(moment, _) => moment
+    :skipped(_, _) => fail calls.invalid("The clocks skip that time on that day.", field: "time")
+  }
+
+  if starts < now {
+    fail calls.invalid("That time has already passed at the site.", field: "time")
+  }
+
+  next_day = day.plus_days(1) else panic("the day is within a year of now")
+  Posting {
+    site_id,
+    unit,
+    note,
+    day,
+    time: details.time,
+    starts,
+    closes: clock.start_of_day(next_day),
+  }
+}
+
+// If a unit were posted twice, calling off one would leave the other crew to cut its lock.
+fn check_not_posted(db: State, posting: Posting, now: Moment) {
+  for id in db.upcoming(now) {
+    other = access.find_opening(db, id)
+    if other.is_on(now)
+        and other.posting.site_id == posting.site_id
+        and unit_key(other.posting.unit) == unit_key(posting.unit) {
+      fail calls.invalid(
+        "Unit {other.posting.unit} is already on the roster. Call that opening off first.",
+        field: "unit",
+      )
+    }
+  }
+}
+
+// People write one unit as B-12, b12 or #B 12.
+fn unit_key(unit: Str) -> Text {
+  unicode.name_key(unit).replace("-", "").replace(" ", "").replace("#", "")
+}

@@ -1,0 +1,44 @@
+import server/scenarios { anonymous }
+import ./district { District, details }
+import ./main { play }
+import ./people { invited }
+import ./sites { site_details }
+
+with scenarios
+
+test "only the manager can post an opening" {
+  play(() => {
+    posting = Server.postings.post(details(District().north, "A1"))
+    expect invited("ann").0.send(posting) fails e
+      and e.message == "Only a manager can post an opening."
+    expect anonymous().send(posting) fails e and e.kind is :signed_out
+  })
+}
+
+test "an opening has to be in the coming year, by its own site's clock" {
+  play(() => {
+    area = District()
+    expect area.post(area.north, "A1", "2027-02-28") fails e
+      and e.message == "That day has already passed."
+    expect area.post(area.north, "A1", "2027-03-01", "08:59") fails e and e.field == "time"
+    expect area.post(area.north, "A1", "9999-12-31") fails e
+      and e.message == "Choose a day within the next year."
+    expect area.post("nowhere", "A1") fails e and e.message == "There's no such site."
+
+    // It's three in the morning there, and its clocks go forward on March 14.
+    lake = area.manager.send(Server.sites.add(site_details("Lakeview", "America/Chicago")))
+    _ = area.post(lake, "A1", "2027-03-01", "08:00")
+    expect area.post(lake, "A2", "2027-03-14", "02:30") fails e
+      and e.message == "The clocks skip that time on that day."
+  })
+}
+
+test "a unit can't be on the roster twice, however it's written" {
+  play(() => {
+    area = District()
+    _ = area.post(area.north, "B-12")
+    expect area.post(area.north, "#b 12", "2027-03-09") fails e
+      and e.message == "Unit B-12 is already on the roster. Call that opening off first."
+    _ = area.post(area.river, "B-12")
+  })
+}

@@ -3,7 +3,7 @@
 /* Blue ink on warm paper, set tight like a ledger. Red is kept for openings that are called off. */
 @palette { color: #24508f; gray: warm }
 
-:root { --spacing: 3.5px; --radius: 5px }
+:root { --spacing: 3.5px; --radius: 5px; --stop: #b3191f }
 
 .shell > main { max-width: 76rem }
 .short-form { max-width: 28rem }
@@ -15,3 +15,17 @@
 .sign-in-again > .row { order: -1 }
 .sign-in-again::backdrop { background: var(--background) }
 fieldset[name=code] { display: contents }
+
+/* The ledger. */
+.ledger td { padding-block: 0.25rem; height: 2.35rem }
+.ledger :is(td, thead th) + :is(td, th) { border-inline-start: 1px solid var(--border) }
+.ledger .trip th { padding-block: 0.35rem; background: var(--muted); border-block: 1px solid var(--border); color: var(--muted-foreground); font-weight: 400; text-align: start }
+.ledger tbody + tbody .trip th { border-top: 3px double var(--input) }
+.trip h2 { margin: 0; font-size: 1em; color: var(--foreground) }
+.trip-address { display: inline-flex; align-items: center; gap: 0.2rem }
+.time-and-unit { display: grid; grid-template-columns: 4.75rem 1fr; align-items: baseline; font-variant-numeric: tabular-nums }
+.time-and-unit small { grid-column: 2; color: var(--muted-foreground); font-weight: 400; overflow-wrap: anywhere }
+.unit { font-weight: 650 }
+.badge.stop { background: var(--stop); border-color: var(--stop); color: white }
+.opening[data-status=called_off] { --row-background: color-mix(in srgb, var(--stop) 9%, var(--background)) }
+.opening[data-status=called_off] :is(time, .unit) { text-decoration: line-through }

@@ -1,10 +1,12 @@
 // The list of sites, which a manager keeps.
 import extra/data_table
+import ../../src/account
 import ../../src/sites { Site }
 import ./layout { Shell }
 import ./site_forms { NewSiteDialog, SiteEditor, zone_label }
 
-view SitesScreen() at "/" in Shell {
+view SitesScreen() at "/sites" in Shell {
+  live me = await Server.account.me()
   live all_sites = await Server.sites.list()
   live columns = [
     data_table.column("details.name", "Site"),
@@ -21,12 +23,14 @@ view SitesScreen() at "/" in Shell {
       <h1>"Sites"</h1>
       <p>"An opening's time is on its own site's clock."</p>
     </hgroup>
-    <button class="primary" on.click={@is_adding = true}>"Add a site"</button>
+    if @me.is_manager {
+      <button class="primary" on.click={@is_adding = true}>"Add a site"</button>
+    }
   </header>
   <data_table.Table table={@table} label="The district's sites" empty="There are no sites yet.">
     view cell(site, field) {
       match field {
-        "actions" => <EditButton site={site}/>
+        "actions" => if @me.is_manager { <EditButton site={site}/> }
         "details.time_zone" => "{zone_label(site.details.time_zone else "")}"
         else => "{@table.cell_text(site, field)}"
       }

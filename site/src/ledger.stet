@@ -1,0 +1,102 @@
+// The table of openings, with a heading for each trip.
+import icons { Icon }
+import locale
+import extra/data_table
+import ../../share/terms { Place }
+import ../../src/entries { Entry }
+import ../../src/roster { Trip }
+import ./place_cell { PlaceCell }
+import ./wording { day_label }
+
+pub view Ledger(trips: [Trip], empty: Str) {
+  // Nothing is sortable, since another order would scatter a trip's openings.
+  live columns = [
+    data_table.column("unit", "Time and unit", sortable: false, cell_class: "wrap"),
+    place_column(:cutter),
+    place_column(:recorder),
+    place_column(:witness),
+    data_table.column("status", "Status", sortable: false, width: 185, cell_class: "card-top"),
+  ]
+  live table = data_table.table(
+    trips.flat_map(trip => trip.openings),
+    entry => entry.id,
+    @columns,
+    is_paged: false,
+  )
+
+  <data_table.Table table={@table} label="Openings" empty={empty} class="ledger in-pane">
+    view body() {
+      for trip in trips key "{trip.day} {trip.site_id}" {
+        <tbody>
+          <TripHeading trip={trip} span={@columns.size}/>
+          for entry in trip.openings {
+            <data_table.TableRow
+              table={@table}
+              index={@table.records.find_where(other => other.id == entry.id) else 0}
+              row={data_table.Row { id: entry.id, label: entry.unit, record: entry }}
+              cell={Cell}
+              class="opening"
+              data-status={entry.status.name}
+            />
+          }
+        </tbody>
+      }
+    }
+  </data_table.Table>
+}
+
+fn place_column(place: Place) -> data_table.Column {
+  data_table.column(place.name, place.title, width: 205, cell_class: "place", has_data: false)
+}
+
+view TripHeading(trip: Trip, span: Int) {
+  live going_ahead = trip.openings.count(entry => entry.status is not :called_off)
+
+  <tr class="trip">
+    <th scope="rowgroup" colspan={span}>
+      <div class="row">
+        <h2>"{day_label(trip.day)} · {trip.site_name}"</h2>
+        if trip.days_away == 0 { <span class="badge primary">"Today"</span> }
+        if trip.days_away == 1 { <span class="badge">"Tomorrow"</span> }
+        <span class="trip-size">{@going_ahead.with_noun("opening", "openings")}</span>
+        if not trip.address.is_blank() {
+          <span class="trip-address"><Icon name={icons.map_pin}/>{trip.address}</span>
+        }
+      </div>
+    </th>
+  </tr>
+}
+
+view Cell(entry: Entry, field: Text) {
+  if entry.slots.first_where(it => it.place.name == field) is some(slot) {
+    <PlaceCell slot={slot}/>
+  } else if field == "status" {
+    <StatusBadge entry={entry}/>
+  } else {
+    <div class="time-and-unit">
+      <time>{locale.time(entry.time)}</time>
+      <b class="unit">{entry.unit}</b>
+      if not entry.note.is_blank() { <small>{entry.note}</small> }
+    </div>
+  }
+}
+
+pub view StatusBadge(entry: Entry) {
+  match entry.status {
+    :ready => <span class="badge standing success"><Icon name={icons.check}/>"Ready"</span>
+    :needs_crew => <span class="badge standing warning">{shortfall(entry)}</span>
+    :called_off => <span class="badge standing stop">
+      <Icon name={icons.lock}/>"Leave the lock alone"
+    </span>
+    :past => <span class="badge standing">"Past"</span>
+  }
+}
+
+fn shortfall(entry: Entry) -> Text {
+  open = entry.slots.filter(slot => slot.holder is none)
+  match open {
+    [] => "Needs another witness"
+    [only] => "Needs a {only.place.noun}"
+    else => "Needs {open.size} people"
+  }
+}

@@ -1,0 +1,57 @@
+// An opening as it's shown to one person.
+import fields
+import time
+import ../share/terms { Place }
+import ./access
+import ./opening { Opening, Refusal, Status }
+import ./state { State }
+
+pub data Holder { id: Text, name: Text, workplace: Text, is_me: Bool }
+pub Holder is fields.Fields
+
+// One of an opening's places. `refusal` is why this person can't take it, if they can't.
+pub data Slot { key place: Place, holder: Holder?, refusal: Refusal? }
+pub Slot is fields.Fields
+
+pub data Entry {
+  key id: Text,
+  site_id: Text,
+  site_name: Text,
+  unit: Text,
+  note: Text,
+  day: time.Date,
+  time: time.TimeOfDay,
+  status: Status,
+  slots: List<Slot>,
+  my_place: Place?,
+}
+
+pub Entry is fields.Fields
+
+pub fn Entry.new(db: State, id: Str, viewer_id: Str, now: Moment) -> Entry {
+  saved = access.find_opening(db, id)
+  witness_site = if saved.crew.witness is some(witness) { db.workplace(witness) } else { none }
+  Entry {
+    id,
+    site_id: saved.posting.site_id,
+    site_name: db.site_name(saved.posting.site_id),
+    unit: saved.posting.unit,
+    note: saved.posting.note,
+    day: saved.posting.day,
+    time: saved.posting.time,
+    status: saved.status(witness_site, now),
+    slots: Place.all.map(place => slot(db, saved, place, viewer_id, now)),
+    my_place: saved.crew.place_of(viewer_id),
+  }
+}
+
+fn slot(db: State, saved: Opening, place: Place, viewer_id: Str, now: Moment) -> Slot {
+  holder = saved.crew.holder(place).map(id => Holder {
+    id,
+    name: db.name_of(id),
+    workplace: db.workplace_name(id),
+    is_me: id == viewer_id,
+  })
+
+  Slot { place, holder, refusal: saved.refusal(place, db.workplace(viewer_id), now) }
+}

@@ -1,0 +1,37 @@
+// The ledger of openings.
+import time
+import unicode
+import server/backend { Now, User }
+import ./entries { Entry }
+import ./sites
+import ./state { State }
+
+// All of one site's openings on one day, which one drive would cover. `days_away` is 0 while it's
+// that day at the site.
+pub data Trip {
+  site_id: Text,
+  site_name: Text,
+  address: Text,
+  day: time.Date,
+  days_away: Int,
+  openings: List<Entry>,
+}
+
+export query upcoming(user: User, db: State, now: Now) -> List<Trip> {
+  in_trips(db, db.upcoming(now).map(id => Entry(db, id, user.id, now)), now)
+}
+
+// The trips are in order of day and then site, and each one's openings in order of time.
+fn in_trips(db: State, listed: [Entry], now: Moment) -> List<Trip> {
+  var groups = Map<(Text, time.Date), List<Entry>>()
+  for entry in listed.sorted_by(it => (it.day, unicode.name_key(it.site_name), it.time)) {
+    groups.get_or_insert((entry.site_id, entry.day), []).push(entry)
+  }
+
+  groups.map((key, openings) => {
+    (site_id, day) = key
+    site = sites.find(db, site_id)
+    days_away = time.days_between(sites.clock_at(site).to_local(now).date, day)
+    Trip { site_id, site_name: site.name, address: site.address, day, days_away, openings }
+  })
+}

@@ -17,10 +17,8 @@
 fieldset[name=code] { display: contents }
 
 /* The ledger. */
-.ledger td { padding-block: 0.25rem; height: 2.35rem }
-.ledger :is(td, thead th) + :is(td, th) { border-inline-start: 1px solid var(--border) }
-.ledger .trip th { padding-block: 0.35rem; background: var(--muted); border-block: 1px solid var(--border); color: var(--muted-foreground); font-weight: 400; text-align: start }
-.ledger tbody + tbody .trip th { border-top: 3px double var(--input) }
+.ledger .trip { --row-background: var(--muted); background: var(--muted) }
+.ledger .trip td { color: var(--muted-foreground); font-weight: 400; white-space: normal }
 .trip h2 { margin: 0; font-size: 1em; color: var(--foreground) }
 .trip-address { display: inline-flex; align-items: center; gap: 0.2rem }
 .time-and-unit { display: grid; grid-template-columns: 4.75rem 1fr; align-items: baseline; font-variant-numeric: tabular-nums }
@@ -29,3 +27,11 @@ fieldset[name=code] { display: contents }
 .badge.stop { background: var(--stop); border-color: var(--stop); color: white }
 .opening[data-status=called_off] { --row-background: color-mix(in srgb, var(--stop) 9%, var(--background)) }
 .opening[data-status=called_off] :is(time, .unit) { text-decoration: line-through }
+
+@media (width >= 40rem) {
+  .ledger { border: 1px solid var(--input); border-radius: var(--radius) }
+  .ledger :is(td, th) { padding: 0.2rem 0.6rem; height: 2.25rem }
+  .ledger :is(td, th) + :is(td, th) { border-inline-start: 1px solid var(--border) }
+  .ledger .trip:not(:first-child) td { border-top: 3px double var(--input) }
+  .ledger td.place { width: 19%; white-space: normal }
+}

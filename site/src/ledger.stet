@@ -15,7 +15,7 @@ pub view Ledger(trips: [Trip], empty: Str) {
     place_column(:cutter),
     place_column(:recorder),
     place_column(:witness),
-    data_table.column("status", "Status", sortable: false, width: 185, cell_class: "card-top"),
+    data_table.column("status", "Status", sortable: false, cell_class: "card-top"),
   ]
   live table = data_table.table(
     trips.flat_map(trip => trip.openings),
@@ -24,36 +24,34 @@ pub view Ledger(trips: [Trip], empty: Str) {
     is_paged: false,
   )
 
-  <data_table.Table table={@table} label="Openings" empty={empty} class="ledger in-pane">
+  <data_table.Table table={@table} label="Openings" empty={empty} class="ledger">
     view body() {
       for trip in trips key "{trip.day} {trip.site_id}" {
-        <tbody>
-          <TripHeading trip={trip} span={@columns.size}/>
-          for entry in trip.openings {
-            <data_table.TableRow
-              table={@table}
-              index={@table.records.find_where(other => other.id == entry.id) else 0}
-              row={data_table.Row { id: entry.id, label: entry.unit, record: entry }}
-              cell={Cell}
-              class="opening"
-              data-status={entry.status.name}
-            />
-          }
-        </tbody>
+        <TripHeading trip={trip} span={@columns.size}/>
+        for entry in trip.openings {
+          <data_table.TableRow
+            table={@table}
+            index={@table.records.find_where(other => other.id == entry.id) else 0}
+            row={data_table.Row { id: entry.id, label: entry.unit, record: entry }}
+            cell={Cell}
+            class="opening"
+            data-status={entry.status.name}
+          />
+        }
       }
     }
   </data_table.Table>
 }
 
 fn place_column(place: Place) -> data_table.Column {
-  data_table.column(place.name, place.title, width: 205, cell_class: "place", has_data: false)
+  data_table.column(place.name, place.title, cell_class: "place", has_data: false)
 }
 
 view TripHeading(trip: Trip, span: Int) {
   live going_ahead = trip.openings.count(entry => entry.status is not :called_off)
 
   <tr class="trip">
-    <th scope="rowgroup" colspan={span}>
+    <td colspan={span}>
       <div class="row">
         <h2>"{day_label(trip.day)} · {trip.site_name}"</h2>
         if trip.days_away == 0 { <span class="badge primary">"Today"</span> }
@@ -63,7 +61,7 @@ view TripHeading(trip: Trip, span: Int) {
           <span class="trip-address"><Icon name={icons.map_pin}/>{trip.address}</span>
         }
       </div>
-    </th>
+    </td>
   </tr>
 }
 

@@ -38,3 +38,8 @@ Openings:
 - Once an opening's day is over at its site, its crew can't change and it can't be called off.
 
 ## Other rules
+
+- An opening's day and time are on its site's clock. It has to be in the future, and within a year.
+- A unit can have only one opening that's still on. Case, spaces, hyphens and # don't tell units apart.
+- Two sites can't have one name, and a site can't be deleted.
+- Changing a site's time zone doesn't move the moment when its posted openings close.

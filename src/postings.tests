@@ -1,3 +1,4 @@
+import test_tabs { css }
 import server/scenarios { anonymous }
 import ./district { District, details }
 import ./main { play }
@@ -40,5 +41,29 @@ test "a unit can't be on the roster twice, however it's written" {
     expect area.post(area.north, "#b 12", "2027-03-09") fails e
       and e.message == "Unit B-12 is already on the roster. Call that opening off first."
     _ = area.post(area.river, "B-12")
+  })
+}
+
+test "the manager posts a trip's units one after another, and is told of a mistake" with test_tabs {
+  play(() => {
+    tab = District().manager.open_tab("/")
+    tab.click("Post an opening")
+    tab.type("Site", "Riverside")
+    tab.type("Day", "2027-02-03")
+    tab.type("Time at the site", "09:15")
+    tab.type("Unit", "A1")
+    tab.type("Note for the crew (optional)", "Disc lock")
+    tab.click("Post")
+    expect tab.is_visible("That day has already passed.") and tab.value("Unit") == "A1"
+
+    tab.type("Day", "2027-03-03")
+    tab.click("Post")
+    expect tab.value("Unit") == "" and tab.is_focused("Unit")
+    tab.type("Unit", "A2")
+    tab.click("Post")
+    expect tab.is_visible("Posted A1, A2.")
+    tab.click("Close")
+    expect tab.texts(css(".trip h2, .time-and-unit > *"))
+      == ["Wed, Mar 3 · Riverside", "9:15 AM", "A1", "Disc lock", "9:15 AM", "A2"]
   })
 }

@@ -1,14 +1,40 @@
 // The first screen, which has every opening from today on.
+import icons { Icon }
+import ../../src/account
 import ../../src/roster
+import ../../src/sites
 import ./layout { Shell }
 import ./ledger { Ledger }
+import ./post_dialog { PostDialog }
 
 view RosterScreen() at "/" in Shell {
+  live me = await Server.account.me()
+  live all_sites = await Server.sites.list()
   live trips = await Server.roster.upcoming()
+  var is_posting = false
 
   <title>"Roster"</title>
   <header>
     <h1>"Roster"</h1>
+    if @me.is_manager and not @all_sites.is_empty() {
+      <button class="primary" on.click={@is_posting = true}><Icon name={icons.plus}/>"Post an opening"</button>
+    }
   </header>
-  <Ledger trips={@trips} empty="No openings are coming up."/>
+  if @me.is_manager and @all_sites.is_empty() {
+    <FirstSteps/>
+  } else {
+    <Ledger trips={@trips} empty="No openings are coming up."/>
+  }
+  if @is_posting { <PostDialog all_sites={@all_sites} on.close={@is_posting = false}/> }
+}
+
+view FirstSteps() {
+  <div class="card stack short-form">
+    <h2>"Set up your district"</h2>
+    <ol>
+      <li><a href="/sites">"Add your sites"</a>". A witness has to come from a second one."</li>
+      <li><a href="/people">"Invite your staff"</a>", and say where each works."</li>
+      <li>"Come back here to post the first opening."</li>
+    </ol>
+  </div>
 }

@@ -43,3 +43,5 @@ Openings:
 - A unit can have only one opening that's still on. Case, spaces, hyphens and # don't tell units apart.
 - Two sites can't have one name, and a site can't be deleted.
 - Changing a site's time zone doesn't move the moment when its posted openings close.
+- Places can be taken and given up until midnight at the site, since a crew may be running late.
+- The cutter and the recorder may work at any site. Taking a second place on an opening gives up the first.

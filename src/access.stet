@@ -1,5 +1,6 @@
 // Who may do what. Queries and mutations ask here, and don't test the user themselves.
 import calls
+import server/backend { Tx }
 import ./opening { Opening }
 import ./roles
 import ./state { State }
@@ -12,4 +13,23 @@ pub fn check_manager(rank: Int, deed: Str) {
 // Everyone who is signed in may see every opening.
 pub fn find_opening(db: State, id: Str) -> Opening {
   db.openings.get(id) else fail calls.not_found("There's no such opening.")
+}
+
+// Nobody may change one that has been called off, or whose day is over.
+pub fn opening_to_change(db: State, id: Str, now: Moment) -> Opening {
+  saved = find_opening(db, id)
+  if not saved.is_on(now) { fail calls.invalid(why_closed(saved)) }
+  saved
+}
+
+pub fn why_closed(saved: Opening) -> Text {
+  if saved.called_off is none {
+    return "That opening's day has passed, so it can't be changed."
+  }
+
+  "Unit {saved.posting.unit} has been called off. Leave the lock alone."
+}
+
+pub fn check_may_vacate(tx: Tx, holder_id: Str) {
+  if holder_id != tx.user_id { check_manager(tx.role, "take someone else off a crew") }
 }

@@ -7,6 +7,7 @@ import ./main { play }
 import ./people { invited }
 import ./sites { site_details }
 import ./postings
+import ./places
 
 // The staff all work on one roster, so its routes are shared. This tries every export, including
 // any that's added later, as an employee, as someone who has signed out and as someone who has
@@ -39,7 +40,7 @@ test "only a manager can tell what someone's email address is" with scenarios {
 // List what a lower role may use after `except`, so that a route that's added later is refused too.
 const only_for_managers = """
   /_calls/* except /_calls/account/* /_calls/reset/* /_calls/session /_calls/sign_out
-  /_calls/roster/* /_calls/sites/list /_calls/sites/time_zones
+  /_calls/places/* /_calls/roster/* /_calls/sites/list /_calls/sites/time_zones
   """
 
 const only_when_signed_in = """
@@ -49,12 +50,15 @@ const only_when_signed_in = """
 // This is called for each of two users, on one server.
 fn set_up_users(name: Str) -> Customer {
   manager = signed_in("manager")
-  ((employee, _), (signed_out, _)) = (invited(name), invited("old-{name}"))
+  ((employee, employee_id), (signed_out, _)) = (invited(name), invited("old-{name}"))
   expect signed_out.post("/_calls/sign_out", "").status() == 204
   (leaver, leaver_id) = invited("left-{name}")
   manager.send(Server.people.set_disabled(leaver_id, true))
   site_id = manager.send(Server.sites.add(site_details("Site {name}")))
-  _ = manager.send(Server.postings.post(details(site_id, "A1")))
+  id = manager.send(Server.postings.post(details(site_id, "A1")))
+  employee.send(Server.places.sign_up(id, :cutter))
+  employee.send(Server.places.vacate(id, :cutter, employee_id))
+  employee.send(Server.places.sign_up(id, :cutter))
   Customer {
     people: [copy employee],
     staff: [manager],

@@ -4,6 +4,7 @@ import server/http
 import ./account
 import ./account_mail
 import ./people
+import ./places
 import ./postings
 import ./reset
 import ./roster
@@ -21,6 +22,7 @@ pub fn config() -> http.Config {
 pub fn add(edit router: backend.Router) {
   account.add_routes(edit router)
   people.add_routes(edit router)
+  places.add_routes(edit router)
   postings.add_routes(edit router)
   reset.add_routes(edit router)
   roster.add_routes(edit router)

@@ -46,5 +46,10 @@ pub view PostDialog(all_sites: [Site], on.close) {
 // A new key empties these for the next unit.
 view UnitFields(has_focus: Bool) {
   <Field label="Unit" name="unit" required autocomplete="off" autofocus={has_focus}/>
-  <Field label="Note for the crew (optional)" name="note" autocomplete="off" placeholder="Disc lock, so bring the grinder"/>
+  <Field
+    label="Note for the crew (optional)"
+    name="note"
+    autocomplete="off"
+    placeholder="Disc lock, so bring the grinder"
+  />
 }

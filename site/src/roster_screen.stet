@@ -17,7 +17,9 @@ view RosterScreen() at "/" in Shell {
   <header>
     <h1>"Roster"</h1>
     if @me.is_manager and not @all_sites.is_empty() {
-      <button class="primary" on.click={@is_posting = true}><Icon name={icons.plus}/>"Post an opening"</button>
+      <button class="primary" on.click={@is_posting = true}>
+        <Icon name={icons.plus}/>"Post an opening"
+      </button>
     }
   </header>
   if @me.is_manager and @all_sites.is_empty() {
@@ -25,7 +27,9 @@ view RosterScreen() at "/" in Shell {
   } else {
     <Ledger trips={@trips} empty="No openings are coming up."/>
   }
-  if @is_posting { <PostDialog all_sites={@all_sites} on.close={@is_posting = false}/> }
+  if @is_posting {
+    <PostDialog all_sites={@all_sites} on.close={@is_posting = false}/>
+  }
 }
 
 view FirstSteps() {

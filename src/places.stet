@@ -1,0 +1,47 @@
+// Taking a place on an opening, and leaving one. Mutations run one at a time, so of two people who
+// reach for a place, the second finds it taken.
+import calls
+import server/backend { Tx }
+import ../share/terms { Place }
+import ./access
+import ./opening { Opening, Refusal }
+import ./state { State }
+
+export mutation sign_up(edit db: State, edit tx: Tx, id: Text, place: Place) {
+  var saved = access.opening_to_change(db, id, tx.now)
+  if saved.crew.holder(place) == tx.user_id { return }
+  if saved.sign_up(place, tx.user_id, db.workplace(tx.user_id), tx.now) is some(refusal) {
+    fail calls.invalid(explanation(db, saved, place, refusal) + what_is_kept(saved, tx.user_id))
+  }
+
+  db.openings.put(id, saved)
+}
+
+// This names the place and its holder, so that a screen that's out of date can't open the wrong
+// one.
+export mutation vacate(edit db: State, edit tx: Tx, id: Text, place: Place, holder_id: Text) {
+  access.check_may_vacate(tx, holder_id)
+  var saved = access.opening_to_change(db, id, tx.now)
+  if saved.crew.holder(place) != holder_id {
+    fail calls.invalid("That place has changed since you saw it, so it was left as it is.")
+  }
+
+  saved.crew = saved.crew.without(holder_id)
+  db.openings.put(id, saved)
+}
+
+fn explanation(db: State, saved: Opening, place: Place, refusal: Refusal) -> Text {
+  match refusal {
+    :called_off | :past => access.why_closed(saved)
+    :works_here => "The witness has to work at another site, and you work at this one."
+    :has_no_site => "The witness has to work at another site, and you have no site yet."
+    :taken => {
+      holder = db.name_of(saved.crew.holder(place) else "")
+      "{holder} got there first, and is the {place.noun} for unit {saved.posting.unit}."
+    }
+  }
+}
+
+fn what_is_kept(saved: Opening, person_id: Str) -> Text {
+  if saved.crew.place_of(person_id) is some(held) { " You're still the {held.noun}." } else { "" }
+}

@@ -1,0 +1,103 @@
+import tasks
+import server/scenarios { anonymous, kill, move_clock, start }
+import ./district { District, hired }
+import ./main { play }
+import ./sites { site_details }
+
+with scenarios
+
+test "an opening is ready once its third place is taken, until someone leaves" {
+  play(() => {
+    area = District()
+    (ann, bo, cy) = (hired("ann", area.north), hired("bo", area.north), hired("cy", area.river))
+    id = area.post(area.north, "A1")
+    ann.sign_up(id, :cutter)
+    cy.sign_up(id, :recorder)
+    cy.sign_up(id, :witness)
+    expect area.crew(id) == ["ann", "", "cy"] and area.entry(id).status is :needs_crew
+    bo.sign_up(id, :recorder)
+    expect area.entry(id).status is :ready
+    ann.client.send(Server.places.vacate(id, :cutter, ann.id))
+    expect area.crew(id) == ["", "bo", "cy"] and area.entry(id).status is :needs_crew
+  })
+}
+
+test "only someone from another site can be the witness" {
+  play(() => {
+    area = District()
+    (ann, id) = (hired("ann", area.north), area.post(area.north, "A1"))
+    ann.sign_up(id, :cutter)
+    witnessing = Server.places.sign_up(id, :witness)
+    expect ann.client.send(witnessing) fails e
+      and e.message.ends_with("you work at this one. You're still the lock cutter.")
+    expect area.manager.send(witnessing) fails e and e.message.ends_with("you have no site yet.")
+    expect anonymous().send(witnessing) fails e and e.kind is :signed_out
+    expect area.crew(id) == ["ann", "", ""]
+  })
+}
+
+test "two people race for the last place, and the loser keeps what they held" {
+  set_time_limit(5m)
+  play(() => {
+    area = District()
+    racers = [hired("ann", area.river), hired("bo", area.river)]
+    id = area.post(area.north, "A1")
+    racers[0].sign_up(id, :cutter)
+    racers[1].sign_up(id, :recorder)
+    simulate(only: [], () => {
+      replies =
+        tasks.map_index(2, i => racers[i].client.post_call(Server.places.sign_up(id, :witness)))
+      expect replies.count(reply => reply.status() == 200) == 1
+      if replies[0].status() == 200 {
+        expect area.crew(id) == ["", "bo", "ann"]
+      } else {
+        expect area.crew(id) == ["ann", "", "bo"]
+      }
+    })
+  })
+}
+
+test "only the manager takes someone else off, and only the person whom she saw" {
+  play(() => {
+    area = District()
+    (ann, bo, id) = (hired("ann", area.north), hired("bo", area.north), area.post(area.north, "A1"))
+    ann.sign_up(id, :cutter)
+    removing_ann = Server.places.vacate(id, :cutter, ann.id)
+    expect bo.client.send(removing_ann) fails e
+      and e.message == "Only a manager can take someone else off a crew."
+    area.manager.send(removing_ann)
+    bo.sign_up(id, :cutter)
+    expect area.manager.send(removing_ann) fails e
+      and e.message.contains("changed since you saw it")
+    expect area.crew(id) == ["bo", "", ""]
+  })
+}
+
+test "a crew can change until midnight at the site" {
+  play(() => {
+    area = District()
+    lake = area.manager.send(Server.sites.add(site_details("Lakeview", "America/Chicago")))
+    (ann, id) = (hired("ann", lake), area.post(lake, "A1", "2027-03-01"))
+    move_clock(20h)  // It's 23:00 in Chicago, and already tomorrow in UTC.
+    ann.sign_up(id, :cutter)
+    move_clock(1h)
+    for call in [Server.places.sign_up(id, :recorder), Server.places.vacate(id, :cutter, ann.id)] {
+      expect ann.client.send(call) fails e and e.message.contains("day has passed")
+    }
+  })
+}
+
+test "a move is saved whole or not at all, even if the server crashes or its disk fails" {
+  set_time_limit(5m)
+  play(() => {
+    area = District()
+    (ann, id) = (hired("ann", area.river), area.post(area.north, "A1"))
+    ann.sign_up(id, :cutter)
+    _ = simulate(() => ann.client.post_call(Server.places.sign_up(id, :witness)))
+    expect area.crew(id) == ["ann", "", ""] or area.crew(id) == ["", "", "ann"]
+    ann.sign_up(id, :witness)
+    kill()
+    start([])
+    expect area.crew(id) == ["", "", "ann"]
+  })
+}

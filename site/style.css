@@ -35,3 +35,11 @@ fieldset[name=code] { display: contents }
   .ledger .trip:not(:first-child) td { border-top: 3px double var(--input) }
   .ledger td.place { width: 19%; white-space: normal }
 }
+
+/* A place on an opening. */
+.slot { display: flex; align-items: center; justify-content: space-between; gap: 0.25rem; outline: none; white-space: normal }
+.holder { min-width: 0; overflow-wrap: anywhere }
+.holder small { display: inline-block }
+.me { display: inline-block; padding: 0.05rem 0.6rem; border-radius: var(--radius); background: var(--primary); color: var(--primary-foreground) }
+.sign-up { border: 1px dashed var(--primary-text); background: none; box-shadow: none; color: var(--primary-text) }
+.sign-up:hover { border-style: solid; background: var(--accent) }

@@ -1,6 +1,7 @@
 import server/access_test { Customer }
 import server/scenarios { anonymous }
 import server/two_worlds
+import ../share/terms { Place }
 import ./account { signed_in }
 import ./district { details }
 import ./main { play }
@@ -50,14 +51,19 @@ const only_when_signed_in = """
 // This is called for each of two users, on one server.
 fn set_up_users(name: Str) -> Customer {
   manager = signed_in("manager")
-  ((employee, employee_id), (signed_out, _)) = (invited(name), invited("old-{name}"))
+  home_id = manager.send(Server.sites.add(site_details("Home {name}")))
+  ((employee, employee_id), (signed_out, _)) =
+    (invited(name, site_id: home_id), invited("old-{name}"))
   expect signed_out.post("/_calls/sign_out", "").status() == 204
   (leaver, leaver_id) = invited("left-{name}")
   manager.send(Server.people.set_disabled(leaver_id, true))
   site_id = manager.send(Server.sites.add(site_details("Site {name}")))
   id = manager.send(Server.postings.post(details(site_id, "A1")))
-  employee.send(Server.places.sign_up(id, :cutter))
-  employee.send(Server.places.vacate(id, :cutter, employee_id))
+  for place in Place.all {
+    employee.send(Server.places.sign_up(id, place))
+    employee.send(Server.places.vacate(id, place, employee_id))
+  }
+
   employee.send(Server.places.sign_up(id, :cutter))
   Customer {
     people: [copy employee],

@@ -1,5 +1,6 @@
 import tasks
-import server/scenarios { anonymous, kill, move_clock, start }
+import test_tabs { css }
+import server/scenarios { anonymous, becomes_true, kill, move_clock, start, wait }
 import ./district { District, hired }
 import ./main { play }
 import ./sites { site_details }
@@ -99,5 +100,58 @@ test "a move is saved whole or not at all, even if the server crashes or its dis
     kill()
     start([])
     expect area.crew(id) == ["", "", "ann"]
+  })
+}
+
+// ## Through the page
+
+test "a row shows its crew, what's missing and what this person can take" with test_tabs {
+  play(() => {
+    area = District()
+    (ann, bo, cy) = (hired("ann", area.north), hired("bo", area.north), hired("cy", area.river))
+    id = area.post(area.north, "A1")
+    (tab, row) = (ann.client.open_tab("/"), css(".slot, .standing"))
+    expect tab.texts(row) == ["Sign up", "Sign up", "Open to other sites", "Needs 3 people"]
+    tab.click("Sign up as recorder for A1 at Northgate")
+    expect tab.texts(row) == ["Move here", "You", "Open to other sites", "Needs 2 people"]
+
+    bo.sign_up(id, :cutter)
+    expect becomes_true(15s, () => tab.is_visible("Needs a witness"))
+    cy.sign_up(id, :witness)
+    expect becomes_true(15s, () => tab.texts(row) == ["bo", "You", "cy Riverside", "Ready"])
+
+    tab.click("Give up recorder for A1 at Northgate")
+    tab.click("Give it up")
+    expect tab.texts(row) == ["bo", "Sign up", "cy Riverside", "Needs a recorder"]
+  })
+}
+
+test "whoever is beaten to the last place is told who got it, and what they still hold"
+    with test_tabs {
+  play(() => {
+    area = District()
+    (ann, bo, cy) = (hired("ann", area.north), hired("bo", area.river), hired("cy", area.river))
+    id = area.post(area.north, "A1")
+    ann.sign_up(id, :cutter)
+    bo.sign_up(id, :recorder)
+    tab = bo.client.open_tab("/")
+    tab.set_network(:late_request(2s))
+    tab.click("Move here as witness for A1 at Northgate")
+    cy.sign_up(id, :witness)
+    told = "cy got there first, and is the witness for unit A1. You're still the recorder."
+    expect becomes_true(10s, () => tab.is_visible(told))
+    expect area.crew(id) == ["ann", "bo", "cy"]
+  })
+}
+
+test "a sign-up gets through when its request or its reply is lost" with test_tabs {
+  play(() => {
+    area = District()
+    id = area.post(area.north, "A1")
+    tab = hired("ann", area.north).client.open_tab("/")
+    tab.set_network(each(:lost_request(1), :lost_reply(1)))
+    tab.click("Sign up as lock cutter for A1 at Northgate")
+    wait(45s)
+    expect area.crew(id) == ["ann", "", ""] and tab.is_visible("You")
   })
 }

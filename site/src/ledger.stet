@@ -67,7 +67,7 @@ view TripHeading(trip: Trip, span: Int) {
 
 view Cell(entry: Entry, field: Text) {
   if entry.slots.first_where(it => it.place.name == field) is some(slot) {
-    <PlaceCell slot={slot}/>
+    <PlaceCell entry={entry} slot={slot}/>
   } else if field == "status" {
     <StatusBadge entry={entry}/>
   } else {

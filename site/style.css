@@ -23,7 +23,7 @@ fieldset[name=code] { display: contents }
 .trip-address { display: inline-flex; align-items: center; gap: 0.2rem }
 .time-and-unit { display: grid; grid-template-columns: 4.75rem 1fr; align-items: baseline; font-variant-numeric: tabular-nums }
 .time-and-unit small { grid-column: 2; color: var(--muted-foreground); font-weight: 400; overflow-wrap: anywhere }
-.unit { font-weight: 650 }
+.unit { justify-self: start; font-weight: 650 }
 .badge.stop { background: var(--stop); border-color: var(--stop); color: white }
 .opening[data-status=called_off] { --row-background: color-mix(in srgb, var(--stop) 9%, var(--background)) }
 .opening[data-status=called_off] :is(time, .unit) { text-decoration: line-through }
@@ -43,3 +43,5 @@ fieldset[name=code] { display: contents }
 .me { display: inline-block; padding: 0.05rem 0.6rem; border-radius: var(--radius); background: var(--primary); color: var(--primary-foreground) }
 .sign-up { border: 1px dashed var(--primary-text); background: none; box-shadow: none; color: var(--primary-text) }
 .sign-up:hover { border-style: solid; background: var(--accent) }
+.crew li { min-height: 3rem }
+.place-title { flex: none; width: 6rem }

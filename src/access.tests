@@ -41,7 +41,7 @@ test "only a manager can tell what someone's email address is" with scenarios {
 // List what a lower role may use after `except`, so that a route that's added later is refused too.
 const only_for_managers = """
   /_calls/* except /_calls/account/* /_calls/reset/* /_calls/session /_calls/sign_out
-  /_calls/places/* /_calls/roster/* /_calls/sites/list /_calls/sites/time_zones
+  /_calls/history/* /_calls/places/* /_calls/roster/* /_calls/sites/list /_calls/sites/time_zones
   """
 
 const only_when_signed_in = """

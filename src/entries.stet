@@ -22,6 +22,7 @@ pub data Entry {
   day: time.Date,
   time: time.TimeOfDay,
   status: Status,
+  is_on: Bool,
   slots: List<Slot>,
   my_place: Place?,
 }
@@ -40,6 +41,7 @@ pub fn Entry.new(db: State, id: Str, viewer_id: Str, now: Moment) -> Entry {
     day: saved.posting.day,
     time: saved.posting.time,
     status: saved.status(witness_site, now),
+    is_on: saved.is_on(now),
     slots: Place.all.map(place => slot(db, saved, place, viewer_id, now)),
     my_place: saved.crew.place_of(viewer_id),
   }

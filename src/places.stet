@@ -9,12 +9,14 @@ import ./state { State }
 
 export mutation sign_up(edit db: State, edit tx: Tx, id: Text, place: Place) {
   var saved = access.opening_to_change(db, id, tx.now)
-  if saved.crew.holder(place) == tx.user_id { return }
+  held = saved.crew.place_of(tx.user_id)
+  if held == place { return }
   if saved.sign_up(place, tx.user_id, db.workplace(tx.user_id), tx.now) is some(refusal) {
     fail calls.invalid(explanation(db, saved, place, refusal) + what_is_kept(saved, tx.user_id))
   }
 
   db.openings.put(id, saved)
+  db.record(edit tx, id, if held is some(left) { :moved(left, place) } else { :signed_up(place) })
 }
 
 // This names the place and its holder, so that a screen that's out of date can't open the wrong
@@ -28,6 +30,11 @@ export mutation vacate(edit db: State, edit tx: Tx, id: Text, place: Place, hold
 
   saved.crew = saved.crew.without(holder_id)
   db.openings.put(id, saved)
+  db.record(
+    edit tx,
+    id,
+    if holder_id == tx.user_id { :gave_up(place) } else { :took_off(place, holder_id) },
+  )
 }
 
 fn explanation(db: State, saved: Opening, place: Place, refusal: Refusal) -> Text {

@@ -26,6 +26,7 @@ export mutation post(edit db: State, edit tx: Tx, details: Details) -> Text {
   check_not_posted(db, posting, tx.now)
   id = tx.new_id()
   db.openings.insert(id, Opening { posting })
+  db.record(edit tx, id, :posted)
   id
 }
 

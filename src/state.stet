@@ -3,6 +3,7 @@
 import server/members
 import server/saved_state
 import server/store
+import ../share/terms { Place }
 import ./crew { Crew }
 import ./opening { Opening }
 import ./roles { Role }
@@ -28,11 +29,21 @@ pub OpeningIndexes is store.Indexes<Text, Opening> {
   fn add_keys(edit self, _id: Text, saved: Opening) { @closes.add(saved.posting.closes) }
 }
 
+pub type Deed =
+  | posted
+  | signed_up(Place)
+  | moved(left: Place, taken: Place)
+  | gave_up(Place)
+  | took_off(place: Place, person_id: Text)
+
+pub data Event { at: Moment, by_id: Text, deed: Deed }
+
 // Everyone who is signed in may see all of these rows, so none of the tables is private.
 pub type State {
   pub people: store.Table<Text, Person> = store.Table(),  // by account id
   pub sites: store.Table<Text, Site> = store.Table(),     // by id
   pub openings: store.Table<Text, Opening, store.InMemory, OpeningIndexes> = store.Table(),
+  pub events: store.Table<(Text, Text), Event> = store.Table(),  // by opening, oldest first
 }
 
 pub State is store.Tables
@@ -50,6 +61,11 @@ pub fn State.workplace_name(self, person_id: Str) -> Text {
 // The ids of the openings whose day isn't over, including those that are called off.
 pub fn State.upcoming(self, now: Moment) -> List<Text> {
   @openings.all_by(it => it.closes).after(now).keys()
+}
+
+// Adds a line to an opening's history.
+pub fn State.record(edit self, edit tx: saved_state.Tx, opening_id: Str, take deed: Deed) {
+  @events.insert((opening_id, tx.new_id()), Event { at: tx.now, by_id: tx.user_id, deed })
 }
 
 pub const database = saved_state.Database<State>.new()
@@ -73,7 +89,7 @@ pub State is saved_state.Stored {
   // also has `stet prove` show that no mutation, even one that's added later, breaks its rule.
   fn rules(before: State, after: State, edit tx: saved_state.Tx) {
     // A new table won't compile until it's listed here.
-    State { people, sites, openings } = after
+    State { people, sites, openings, events } = after
     is_manager = roles.is_manager(tx.role)
 
     // The server adds the first manager before it takes any requests.
@@ -128,6 +144,10 @@ pub State is saved_state.Stored {
 
     kept_witnesses = tx.keeps_rule("a new witness works at another site", are_outsiders)
     proved require kept_witnesses
+
+    same_history = events.all_old_rows(before.events, _ => false)
+    kept_history = tx.keeps_rule("the history is never rewritten", same_history)
+    proved require kept_history
   }
 }
 

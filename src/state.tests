@@ -11,6 +11,7 @@ fn sample_state() -> State {
   sample.people.put("mia", Person { name: "Mia", site_id: none })
   sample.openings.put("on", anns_opening())
   sample.openings.put("off", Opening { ..anns_opening(), called_off: :paid })
+  sample.events.put(("on", "1"), Event { at: morning, by_id: "mia", deed: :posted })
   sample
 }
 
@@ -76,4 +77,8 @@ test "a new witness works at another site" {
   expect may_set_crew("bo", Crew { cutter: "ann", witness: "bo" })
   expect not may_set_crew("ann", Crew { witness: "ann" })
   expect not may_set_crew("mia", Crew { cutter: "ann", witness: "mia" })
+}
+
+test "the history is never rewritten" {
+  expect not is_allowed("mia", db => db.events.remove(("on", "1")))
 }

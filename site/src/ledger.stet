@@ -73,7 +73,7 @@ view Cell(entry: Entry, field: Text) {
   } else {
     <div class="time-and-unit">
       <time>{locale.time(entry.time)}</time>
-      <b class="unit">{entry.unit}</b>
+      <a class="unit" href="/openings/{entry.id}">{entry.unit}</a>
       if not entry.note.is_blank() { <small>{entry.note}</small> }
     </div>
   }

@@ -24,7 +24,7 @@ pub view PlaceCell(entry: Entry, slot: Slot) {
   <div class="slot" tabindex="-1">
     if slot.holder is some(holder) {
       <HolderName holder={holder} is_visiting={holder.workplace != entry.site_name}/>
-      if holder.is_me and entry.status is :needs_crew | :ready {
+      if holder.is_me and entry.is_on {
         <button
           class="ghost icon small"
           aria-label="Give up {@job}"

@@ -1,0 +1,67 @@
+// One opening, with its crew and its history.
+import locale
+import widgets/dialog
+import ../../src/account
+import ../../src/entries { Entry, Holder, Slot }
+import ../../src/history
+import ../../src/places
+import ./layout { Shell }
+import ./ledger { StatusBadge }
+import ./place_cell { PlaceCell }
+import ./wording { unit_label }
+
+view OpeningScreen(id: Text) at "/openings/{id}" in Shell {
+  live me = await Server.account.me()
+  live record = await Server.history.of_opening(id)
+  live entry = @record.entry
+
+  <title>"Unit {unit_label(@entry)}"</title>
+  <header>
+    <hgroup>
+      <h1>"Unit {unit_label(@entry)}"</h1>
+      <p>
+        "{locale.date(@entry.day, :full)}, at {locale.time(@entry.time)}"
+        if not @record.address.is_blank() { " · {@record.address}" }
+      </p>
+    </hgroup>
+  </header>
+  if not @entry.note.is_blank() { <p class="alert">{@entry.note}</p> }
+  <div class="columns">
+    <section>
+      <div class="row"><h2>"Crew"</h2><StatusBadge entry={@entry}/></div>
+      <ul class="list crew">
+        for slot in @entry.slots {
+          <CrewRow entry={@entry} slot={slot} is_manager={@me.is_manager}/>
+        }
+      </ul>
+    </section>
+    <section>
+      <h2>"History"</h2>
+      <ul class="list history">
+        for line in @record.lines {
+          <li><div>{line.text}</div><small class="muted">{line.when}</small></li>
+        }
+      </ul>
+    </section>
+  </div>
+}
+
+view CrewRow(entry: Entry, slot: Slot, is_manager: Bool) {
+  action take_off(holder: Holder) {
+    skip if running
+
+    if await dialog.confirm("Take {holder.name} off this crew?", accept: "Take them off") {
+      await Server.places.vacate(entry.id, slot.place, holder.id)
+    }
+  }
+
+  <li>
+    <span class="muted place-title">{slot.place.title}</span>
+    <PlaceCell entry={entry} slot={slot}/>
+    if is_manager and entry.is_on and slot.holder is some(holder) and not holder.is_me {
+      <button class="small" aria-label="Take off {holder.name}" on.click={take_off(holder)}>
+        "Take off"
+      </button>
+    }
+  </li>
+}

@@ -1,0 +1,35 @@
+// One opening, with the record of who did what to it.
+import server/backend { Now, User }
+import ./entries { Entry }
+import ./sites
+import ./state { Deed, State }
+
+// `when` is on the site's clock, as the opening's own time is.
+pub data Line { key id: Text, when: Text, text: Text }
+pub data Record { entry: Entry, address: Text, lines: List<Line> }
+
+export query of_opening(user: User, db: State, now: Now, id: Text) -> Record {
+  entry = Entry(db, id, user.id, now)
+  site = sites.find(db, entry.site_id)
+  clock = sites.clock_at(site)
+  lines = db.events.all().under(id).reversed().map(row => {
+    event = row.value()
+    Line {
+      id: row.key().1,
+      when: clock.format("%b %-d, %-I:%M %p", event.at),
+      text: "{db.name_of(event.by_id)} {described(db, event.deed)}",
+    }
+  })
+
+  Record { entry, address: site.address, lines }
+}
+
+fn described(db: State, deed: Deed) -> Text {
+  match deed {
+    :posted => "posted the opening."
+    :signed_up(place) => "signed up as {place.noun}."
+    :moved(left, taken) => "moved from {left.noun} to {taken.noun}."
+    :gave_up(place) => "gave up being the {place.noun}."
+    :took_off(place, person_id) => "took {db.name_of(person_id)} off as {place.noun}."
+  }
+}

@@ -33,8 +33,8 @@ Crews:
 Openings:
 
 - A called-off opening accepts nobody, keeps its crew's names, and is never on again.
-- The crew of a called-off opening are told to leave the lock alone.
-- An opening's site, unit and time never change, and no opening is ever deleted.
+- The crew of a called-off opening are told to leave the lock alone, each until they confirm it themselves.
+- An opening's site, unit and time never change, and neither it nor its history is ever deleted.
 - Once an opening's day is over at its site, its crew can't change and it can't be called off.
 
 ## Other rules
@@ -45,3 +45,5 @@ Openings:
 - Changing a site's time zone doesn't move the moment when its posted openings close.
 - Places can be taken and given up until midnight at the site, since a crew may be running late.
 - The cutter and the recorder may work at any site. Taking a second place on an opening gives up the first.
+- An opening can also be called off as postponed or as a mistake. To move one, call it off and post it again.
+- A confirmed warning comes back from 24 hours before the opening's time until its day is over.

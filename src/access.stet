@@ -33,3 +33,10 @@ pub fn why_closed(saved: Opening) -> Text {
 pub fn check_may_vacate(tx: Tx, holder_id: Str) {
   if holder_id != tx.user_id { check_manager(tx.role, "take someone else off a crew") }
 }
+
+pub fn check_may_confirm(db: State, tx: Tx, id: Str) {
+  saved = find_opening(db, id)
+  if saved.called_off is none or saved.crew.place_of(tx.user_id) is none {
+    fail calls.forbidden("Only the crew of a called-off opening can confirm that.")
+  }
+}

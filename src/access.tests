@@ -9,6 +9,7 @@ import ./people { invited }
 import ./sites { site_details }
 import ./postings
 import ./places
+import ./call_offs
 
 // The staff all work on one roster, so its routes are shared. This tries every export, including
 // any that's added later, as an employee, as someone who has signed out and as someone who has
@@ -41,6 +42,7 @@ test "only a manager can tell what someone's email address is" with scenarios {
 // List what a lower role may use after `except`, so that a route that's added later is refused too.
 const only_for_managers = """
   /_calls/* except /_calls/account/* /_calls/reset/* /_calls/session /_calls/sign_out
+  /_calls/call_offs/confirm /_calls/call_offs/my_warnings
   /_calls/history/* /_calls/places/* /_calls/roster/* /_calls/sites/list /_calls/sites/time_zones
   """
 
@@ -65,11 +67,16 @@ fn set_up_users(name: Str) -> Customer {
   }
 
   employee.send(Server.places.sign_up(id, :cutter))
+  paid_id = manager.send(Server.postings.post(details(site_id, "A2")))
+  employee.send(Server.places.sign_up(paid_id, :cutter))
+  manager.send(Server.call_offs.call_off(paid_id, :paid))
+  employee.send(Server.call_offs.confirm(paid_id))
   Customer {
     people: [copy employee],
     staff: [manager],
     staff_only: [
-      "/_calls/people/*", "/_calls/postings/*", "/_calls/sites/add", "/_calls/sites/update",
+      "/_calls/call_offs/call_off", "/_calls/people/*", "/_calls/postings/*", "/_calls/sites/add",
+      "/_calls/sites/update",
     ],
     refused: [
       (employee, only_for_managers),

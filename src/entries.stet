@@ -1,12 +1,13 @@
 // An opening as it's shown to one person.
 import fields
 import time
-import ../share/terms { Place }
+import ../share/terms { Place, Reason }
 import ./access
 import ./opening { Opening, Refusal, Status }
 import ./state { State }
 
-pub data Holder { id: Text, name: Text, workplace: Text, is_me: Bool }
+// `has_confirmed` is whether they've said that they know that it's called off.
+pub data Holder { id: Text, name: Text, workplace: Text, is_me: Bool, has_confirmed: Bool }
 pub Holder is fields.Fields
 
 // One of an opening's places. `refusal` is why this person can't take it, if they can't.
@@ -23,6 +24,7 @@ pub data Entry {
   time: time.TimeOfDay,
   status: Status,
   is_on: Bool,
+  called_off: Reason?,
   slots: List<Slot>,
   my_place: Place?,
 }
@@ -42,18 +44,22 @@ pub fn Entry.new(db: State, id: Str, viewer_id: Str, now: Moment) -> Entry {
     time: saved.posting.time,
     status: saved.status(witness_site, now),
     is_on: saved.is_on(now),
-    slots: Place.all.map(place => slot(db, saved, place, viewer_id, now)),
+    called_off: saved.called_off,
+    slots: Place.all.map(place => Slot {
+      place,
+      holder: saved.crew.holder(place).map(holder_id => Holder(db, id, holder_id, viewer_id)),
+      refusal: saved.refusal(place, db.workplace(viewer_id), now),
+    }),
     my_place: saved.crew.place_of(viewer_id),
   }
 }
 
-fn slot(db: State, saved: Opening, place: Place, viewer_id: Str, now: Moment) -> Slot {
-  holder = saved.crew.holder(place).map(id => Holder {
+fn Holder.new(db: State, opening_id: Str, id: Str, viewer_id: Str) -> Holder {
+  Holder {
     id,
     name: db.name_of(id),
     workplace: db.workplace_name(id),
     is_me: id == viewer_id,
-  })
-
-  Slot { place, holder, refusal: saved.refusal(place, db.workplace(viewer_id), now) }
+    has_confirmed: db.has_confirmed(opening_id, id),
+  }
 }

@@ -31,5 +31,7 @@ fn described(db: State, deed: Deed) -> Text {
     :moved(left, taken) => "moved from {left.noun} to {taken.noun}."
     :gave_up(place) => "gave up being the {place.noun}."
     :took_off(place, person_id) => "took {db.name_of(person_id)} off as {place.noun}."
+    :called_off(reason) => "called it off. {reason.sentence}"
+    :confirmed => "will leave the lock alone."
   }
 }

@@ -3,7 +3,7 @@
 import server/members
 import server/saved_state
 import server/store
-import ../share/terms { Place }
+import ../share/terms { Place, Reason }
 import ./crew { Crew }
 import ./opening { Opening }
 import ./roles { Role }
@@ -23,10 +23,17 @@ pub data Site { name: SiteName, address: Address, time_zone: Text }
 // `site_id` is where they work. A district manager may have no site.
 pub data Person { name: UserName, site_id: Text? }
 
-pub data OpeningIndexes { closes: store.Index<Moment> }
+// `stood_down` finds a called-off opening by each person on its crew.
+pub data OpeningIndexes { closes: store.Index<Moment>, stood_down: store.Index<Text> }
 
 pub OpeningIndexes is store.Indexes<Text, Opening> {
-  fn add_keys(edit self, _id: Text, saved: Opening) { @closes.add(saved.posting.closes) }
+  fn add_keys(edit self, _id: Text, saved: Opening) {
+    @closes.add(saved.posting.closes)
+    if saved.called_off is none { return }
+    if saved.crew.cutter is some(cutter) { @stood_down.add(cutter) }
+    if saved.crew.recorder is some(recorder) { @stood_down.add(recorder) }
+    if saved.crew.witness is some(witness) { @stood_down.add(witness) }
+  }
 }
 
 pub type Deed =
@@ -35,6 +42,8 @@ pub type Deed =
   | moved(left: Place, taken: Place)
   | gave_up(Place)
   | took_off(place: Place, person_id: Text)
+  | called_off(Reason)
+  | confirmed
 
 pub data Event { at: Moment, by_id: Text, deed: Deed }
 
@@ -44,6 +53,9 @@ pub type State {
   pub sites: store.Table<Text, Site> = store.Table(),     // by id
   pub openings: store.Table<Text, Opening, store.InMemory, OpeningIndexes> = store.Table(),
   pub events: store.Table<(Text, Text), Event> = store.Table(),  // by opening, oldest first
+
+  // When each of a called-off crew said that they'd leave the lock alone, by opening and person.
+  pub confirmations: store.Table<(Text, Text), Moment> = store.Table(),
 }
 
 pub State is store.Tables
@@ -61,6 +73,10 @@ pub fn State.workplace_name(self, person_id: Str) -> Text {
 // The ids of the openings whose day isn't over, including those that are called off.
 pub fn State.upcoming(self, now: Moment) -> List<Text> {
   @openings.all_by(it => it.closes).after(now).keys()
+}
+
+pub fn State.has_confirmed(self, opening_id: Str, person_id: Str) -> Bool {
+  @confirmations.has((opening_id, person_id))
 }
 
 // Adds a line to an opening's history.
@@ -89,7 +105,7 @@ pub State is saved_state.Stored {
   // also has `stet prove` show that no mutation, even one that's added later, breaks its rule.
   fn rules(before: State, after: State, edit tx: saved_state.Tx) {
     // A new table won't compile until it's listed here.
-    State { people, sites, openings, events } = after
+    State { people, sites, openings, events, confirmations } = after
     is_manager = roles.is_manager(tx.role)
 
     // The server adds the first manager before it takes any requests.
@@ -148,6 +164,10 @@ pub State is saved_state.Stored {
     same_history = events.all_old_rows(before.events, _ => false)
     kept_history = tx.keeps_rule("the history is never rewritten", same_history)
     proved require kept_history
+
+    are_own = confirmations.all_changes(before.confirmations, (key, _, _) => key.1 == tx.user_id)
+    kept_confirmations = tx.keeps_rule("nobody confirms a call-off for someone else", are_own)
+    proved require kept_confirmations
   }
 }
 

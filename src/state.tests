@@ -82,3 +82,8 @@ test "a new witness works at another site" {
 test "the history is never rewritten" {
   expect not is_allowed("mia", db => db.events.remove(("on", "1")))
 }
+
+test "nobody confirms a call-off for someone else" {
+  expect is_allowed("ann", db => db.confirmations.put(("off", "ann"), morning))
+  expect not is_allowed("mia", db => db.confirmations.put(("off", "ann"), morning))
+}

@@ -1,0 +1,52 @@
+// Calling an opening off, and making sure that its crew know.
+import calls
+import server/backend { Now, Tx, User }
+import ../share/terms { Reason }
+import ./access
+import ./entries { Entry }
+import ./state { State }
+
+// This takes no `Seen`, since a change in the crew must never hold up a call-off.
+export mutation call_off(edit db: State, edit tx: Tx, id: Text, reason: Reason) {
+  access.check_manager(tx.role, "call off an opening")
+  var saved = access.opening_to_change(db, id, tx.now)
+  saved.called_off = reason
+  db.openings.put(id, saved)
+  db.record(edit tx, id, :called_off(reason))
+}
+
+// One of the crew says that they'll leave the lock alone, so the manager needn't phone them.
+export mutation confirm(edit db: State, edit tx: Tx, id: Text) {
+  access.check_may_confirm(db, tx, id)
+  if db.has_confirmed(id, tx.user_id) { return }
+  db.confirmations.put((id, tx.user_id), tx.now)
+  db.record(edit tx, id, :confirmed)
+}
+
+// The openings that this person is told to leave alone at the top of every screen, soonest first.
+export query my_warnings(user: User, db: State, now: Now) -> List<Entry> {
+  warnings = warnings_for(db, user.id, now).map(id => Entry(db, id, user.id, now))
+  warnings.sorted_by(entry => (entry.day, entry.time))
+}
+
+fn warnings_for(db: State, person_id: Text, now: Moment) -> List<Text> {
+  // However long ago it was called off, each of its crew is warned until they've confirmed.
+  claim every id: Text {
+    if db.openings.row(id) is some(saved)
+        and saved.called_off is not none
+        and (saved.crew.cutter == person_id
+          or saved.crew.recorder == person_id
+          or saved.crew.witness == person_id)
+        and db.confirmations.row((id, person_id)) is none {
+      result.has(id)
+    }
+  }
+
+  called_off = db.openings.all_with_key(it => it.stood_down, person_id).keys()
+  called_off.filter(id => not db.has_confirmed(id, person_id) or is_imminent(db, id, now))
+}
+
+// Someone who confirmed a week ago may have forgotten by the day.
+fn is_imminent(db: State, id: Str, now: Moment) -> Bool {
+  db.openings.get(id) is some(saved) and saved.posting.starts - 24h <= now < saved.posting.closes
+}

@@ -1,0 +1,78 @@
+import tasks
+import server/scenarios { anonymous, kill, move_clock, start }
+import ./district { District, Worker, hired }
+import ./main { play }
+import ./places
+
+with scenarios
+
+fn warned_of(worker: Worker) -> List<Text> {
+  worker.client.send(Server.call_offs.my_warnings()).map(entry => copy entry.unit)
+}
+
+test "only the manager calls off an opening, and only its crew confirm" {
+  play(() => {
+    area = District()
+    (ann, bo, id) = (hired("ann", area.north), hired("bo", area.north), area.post(area.north, "A1"))
+    ann.sign_up(id, :cutter)
+    calling_off = Server.call_offs.call_off(id, :paid)
+    expect ann.client.send(calling_off) fails e
+      and e.message == "Only a manager can call off an opening."
+    expect anonymous().send(calling_off) fails e and e.kind is :signed_out
+    expect ann.client.send(Server.call_offs.confirm(id)) fails e and e.kind is :forbidden
+    area.manager.send(calling_off)
+    expect bo.client.send(Server.call_offs.confirm(id)) fails e and e.kind is :forbidden
+    expect warned_of(ann) == ["A1"] and warned_of(bo).is_empty()
+  })
+}
+
+test "a called-off opening accepts nobody, even after a restart, but its unit can be posted again" {
+  play(() => {
+    area = District()
+    (ann, bo, id) = (hired("ann", area.north), hired("bo", area.river), area.post(area.north, "A1"))
+    ann.sign_up(id, :cutter)
+    area.manager.send(Server.call_offs.call_off(id, :postponed))
+    kill()
+    start([])
+    refusal = "Unit A1 has been called off. Leave the lock alone."
+    expect bo.sign_up(id, :witness) fails e and e.message == refusal
+    expect ann.sign_up(id, :recorder) fails e and e.message == refusal
+    expect ann.client.send(Server.places.vacate(id, :cutter, ann.id)) fails e
+      and e.message == refusal
+    expect area.crew(id) == ["ann", "", ""]
+    expect area.crew(area.post(area.north, "A1", "2027-03-09")) == ["", "", ""]
+  })
+}
+
+test "someone who signs up just as it's called off is either refused or warned" {
+  set_time_limit(5m)
+  play(() => {
+    area = District()
+    (ann, id) = (hired("ann", area.north), area.post(area.north, "A1"))
+    senders = [copy ann.client, copy area.manager]
+    sent = [Server.places.sign_up(id, :cutter), Server.call_offs.call_off(id, :paid)]
+    simulate(only: [], () => {
+      replies = tasks.map_index(2, i => senders[i].post_call(sent[i]))
+      expect replies[1].status() == 200
+      expect (replies[0].status() == 200) == (warned_of(ann) == ["A1"])
+    })
+  })
+}
+
+test "a warning stays until it's confirmed, and comes back for the day itself" {
+  play(() => {
+    area = District()
+    (ann, bo) = (hired("ann", area.north), hired("bo", area.river))
+    id = area.post(area.north, "A1", "2027-03-03")
+    ann.sign_up(id, :recorder)
+    bo.sign_up(id, :witness)
+    area.manager.send(Server.call_offs.call_off(id, :paid))
+    ann.client.send(Server.call_offs.confirm(id))
+    move_clock(24h)
+    expect warned_of(ann).is_empty()
+    move_clock(1h)
+    expect warned_of(ann) == ["A1"]
+    move_clock(38h)
+    expect warned_of(ann).is_empty() and warned_of(bo) == ["A1"]
+  })
+}

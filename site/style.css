@@ -24,6 +24,8 @@ fieldset[name=code] { display: contents }
 .time-and-unit { display: grid; grid-template-columns: 4.75rem 1fr; align-items: baseline; font-variant-numeric: tabular-nums }
 .time-and-unit small { grid-column: 2; color: var(--muted-foreground); font-weight: 400; overflow-wrap: anywhere }
 .unit { justify-self: start; font-weight: 650 }
+.status-cell { display: flex; align-items: center; justify-content: space-between; gap: 0.5rem }
+.call-off { white-space: normal; text-align: start }
 .badge.stop { background: var(--stop); border-color: var(--stop); color: white }
 .opening[data-status=called_off] { --row-background: color-mix(in srgb, var(--stop) 9%, var(--background)) }
 .opening[data-status=called_off] :is(time, .unit) { text-decoration: line-through }
@@ -45,3 +47,12 @@ fieldset[name=code] { display: contents }
 .sign-up:hover { border-style: solid; background: var(--accent) }
 .crew li { min-height: 3rem }
 .place-title { flex: none; width: 6rem }
+
+/* The instruction to leave a lock alone. */
+.warnings { --gap: 0.4rem }
+.warnings.unconfirmed { position: sticky; top: 3.5rem; z-index: 5; max-height: 65dvh; overflow-y: auto }
+.stop-sign { display: flex; flex-wrap: wrap; align-items: center; gap: 0.75rem 1rem; padding: 1rem 1.25rem; border-radius: var(--radius); background: var(--stop); color: white; print-color-adjust: exact }
+.stop-sign > svg { width: 2.25rem; height: 2.25rem }
+.stop-sign > div { flex: 1 1 14rem }
+.stop-sign h2 { margin: 0; font-size: 1.4rem; color: inherit }
+.stop-sign button { border-color: white; background: white; color: var(--stop); font-weight: 650; outline-color: white }

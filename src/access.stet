@@ -1,6 +1,6 @@
 // Who may do what. Queries and mutations ask here, and don't test the user themselves.
 import calls
-import server/backend { Tx }
+import server/backend { Tx, User }
 import ./opening { Opening }
 import ./roles
 import ./state { State }
@@ -28,6 +28,11 @@ pub fn why_closed(saved: Opening) -> Text {
   }
 
   "Unit {saved.posting.unit} has been called off. Leave the lock alone."
+}
+
+// Whether to offer the buttons that call an opening off and take others off its crew.
+pub fn may_manage(user: User, saved: Opening, now: Moment) -> Bool {
+  roles.is_manager(user.role) and saved.is_on(now)
 }
 
 pub fn check_may_vacate(tx: Tx, holder_id: Str) {

@@ -25,7 +25,7 @@ export mutation confirm(edit db: State, edit tx: Tx, id: Text) {
 
 // The openings that this person is told to leave alone at the top of every screen, soonest first.
 export query my_warnings(user: User, db: State, now: Now) -> List<Entry> {
-  warnings = warnings_for(db, user.id, now).map(id => Entry(db, id, user.id, now))
+  warnings = warnings_for(db, user.id, now).map(id => Entry(db, id, user, now))
   warnings.sorted_by(entry => (entry.day, entry.time))
 }
 

@@ -1,5 +1,6 @@
 import tasks
-import server/scenarios { anonymous, kill, move_clock, start }
+import test_tabs { css }
+import server/scenarios { anonymous, becomes_true, kill, move_clock, start }
 import ./district { District, Worker, hired }
 import ./main { play }
 import ./places
@@ -74,5 +75,38 @@ test "a warning stays until it's confirmed, and comes back for the day itself" {
     expect warned_of(ann) == ["A1"]
     move_clock(38h)
     expect warned_of(ann).is_empty() and warned_of(bo) == ["A1"]
+  })
+}
+
+test "the tenant pays that morning, the crew are told, and the manager sees who has confirmed"
+    with test_tabs {
+  set_time_limit(2m)
+  play(() => {
+    area = District()
+    (ann, bo, cy) = (hired("ann", area.north), hired("bo", area.north), hired("cy", area.river))
+    id = area.post(area.north, "A1", "2027-03-01")
+    ann.sign_up(id, :cutter)
+    bo.sign_up(id, :recorder)
+    (office, yard) = (area.manager.open_tab("/"), ann.client.open_tab("/sites"))
+    office.click("Call off A1 at Northgate")
+    cy.sign_up(id, :witness)
+    office.click("Call it off")
+    expect office.texts(css(".standing, .trip-size")) == ["0 openings", "Leave the lock alone"]
+
+    instruction: List<Text> = [
+      "Leave the lock alone: unit A1 at Northgate",
+      "The opening on Mon, Mar 1 at 10:00 AM is called off. The tenant has paid.",
+    ]
+    sign = css(".stop-sign h2, .stop-sign p")
+    expect becomes_true(15s, () => yard.texts(sign) == instruction)
+    expect yard.title() == "Leave the lock alone"
+    expect office.has_text(css(".to-phone"), "no word yet from ann, bo, and cy.")
+
+    yard.click("I won't open A1 at Northgate")
+    expect becomes_true(15s, () => office.has_text(css(".to-phone"), "no word yet from bo and cy."))
+    for tab in [yard, office] {
+      tab.visit("/openings/{id}")
+      expect tab.texts(sign) == instruction and tab.count(css("main button")) == 0
+    }
   })
 }

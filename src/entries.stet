@@ -1,6 +1,7 @@
 // An opening as it's shown to one person.
 import fields
 import time
+import server/backend { User }
 import ../share/terms { Place, Reason }
 import ./access
 import ./opening { Opening, Refusal, Status }
@@ -27,11 +28,12 @@ pub data Entry {
   called_off: Reason?,
   slots: List<Slot>,
   my_place: Place?,
+  may_manage: Bool,
 }
 
 pub Entry is fields.Fields
 
-pub fn Entry.new(db: State, id: Str, viewer_id: Str, now: Moment) -> Entry {
+pub fn Entry.new(db: State, id: Str, viewer: User, now: Moment) -> Entry {
   saved = access.find_opening(db, id)
   witness_site = if saved.crew.witness is some(witness) { db.workplace(witness) } else { none }
   Entry {
@@ -47,10 +49,11 @@ pub fn Entry.new(db: State, id: Str, viewer_id: Str, now: Moment) -> Entry {
     called_off: saved.called_off,
     slots: Place.all.map(place => Slot {
       place,
-      holder: saved.crew.holder(place).map(holder_id => Holder(db, id, holder_id, viewer_id)),
-      refusal: saved.refusal(place, db.workplace(viewer_id), now),
+      holder: saved.crew.holder(place).map(holder_id => Holder(db, id, holder_id, viewer.id)),
+      refusal: saved.refusal(place, db.workplace(viewer.id), now),
     }),
-    my_place: saved.crew.place_of(viewer_id),
+    my_place: saved.crew.place_of(viewer.id),
+    may_manage: access.may_manage(viewer, saved, now),
   }
 }
 

@@ -9,7 +9,7 @@ pub data Line { key id: Text, when: Text, text: Text }
 pub data Record { entry: Entry, address: Text, lines: List<Line> }
 
 export query of_opening(user: User, db: State, now: Now, id: Text) -> Record {
-  entry = Entry(db, id, user.id, now)
+  entry = Entry(db, id, user, now)
   site = sites.find(db, entry.site_id)
   clock = sites.clock_at(site)
   lines = db.events.all().under(id).reversed().map(row => {

@@ -18,7 +18,7 @@ pub data Trip {
 }
 
 export query upcoming(user: User, db: State, now: Now) -> List<Trip> {
-  in_trips(db, db.upcoming(now).map(id => Entry(db, id, user.id, now)), now)
+  in_trips(db, db.upcoming(now).map(id => Entry(db, id, user, now)), now)
 }
 
 // The trips are in order of day and then site, and each one's openings in order of time.

@@ -5,7 +5,9 @@ import router
 import widgets/dialog
 import widgets/tooltips
 import ../../src/account
+import ../../src/call_offs
 import ./sign_in { SignInAgain }
+import ./warnings { MyWarnings, needs_my_word }
 
 // Goes around every screen.
 pub view Layout(children: view()) {
@@ -27,8 +29,17 @@ pub view VisitorLayout(children: view()) in Layout {
 // Goes around the screens for people who are signed in.
 pub view Shell(children: view()) in Layout {
   live me = await Server.account.me()
+  live my_warnings = await Server.call_offs.my_warnings()
 
   task live { await Server.follow_changes() }
+
+  // Nothing is saved when a day ends, so a screen that's left open wouldn't otherwise notice.
+  task follow_the_clock {
+    loop {
+      await sleep(5m)
+      Server.refresh()
+    }
+  }
 
   <div class="shell">
     <header>
@@ -47,8 +58,12 @@ pub view Shell(children: view()) in Layout {
         <button class="ghost" on.click={Server.sign_out("/")}>"Sign out"</button>
       </div>
     </header>
-    <main class="flow">children()</main>
+    <main class="flow">
+      <MyWarnings warnings={@my_warnings}/>
+      children()
+    </main>
   </div>
+  if @my_warnings.any(entry => needs_my_word(entry)) { <title>"Leave the lock alone"</title> }
   <dialog.ConfirmDialog/>
   <tooltips.Tooltips/>
 }

@@ -5,6 +5,7 @@ import extra/data_table
 import ../../share/terms { Place }
 import ../../src/entries { Entry }
 import ../../src/roster { Trip }
+import ./call_off_button { CallOffButton }
 import ./place_cell { PlaceCell }
 import ./wording { day_label }
 
@@ -69,7 +70,10 @@ view Cell(entry: Entry, field: Text) {
   if entry.slots.first_where(it => it.place.name == field) is some(slot) {
     <PlaceCell entry={entry} slot={slot}/>
   } else if field == "status" {
-    <StatusBadge entry={entry}/>
+    <div class="status-cell">
+      <StatusBadge entry={entry}/>
+      if entry.may_manage { <CallOffButton entry={entry} class="ghost small"/> }
+    </div>
   } else {
     <div class="time-and-unit">
       <time>{locale.time(entry.time)}</time>

@@ -1,18 +1,20 @@
 // One opening, with its crew and its history.
 import locale
 import widgets/dialog
-import ../../src/account
+import ../../src/call_offs
 import ../../src/entries { Entry, Holder, Slot }
 import ../../src/history
 import ../../src/places
+import ./call_off_button { CallOffButton }
 import ./layout { Shell }
 import ./ledger { StatusBadge }
 import ./place_cell { PlaceCell }
+import ./warnings { Warning }
 import ./wording { unit_label }
 
 view OpeningScreen(id: Text) at "/openings/{id}" in Shell {
-  live me = await Server.account.me()
   live record = await Server.history.of_opening(id)
+  live my_warnings = await Server.call_offs.my_warnings()
   live entry = @record.entry
 
   <title>"Unit {unit_label(@entry)}"</title>
@@ -24,14 +26,20 @@ view OpeningScreen(id: Text) at "/openings/{id}" in Shell {
         if not @record.address.is_blank() { " · {@record.address}" }
       </p>
     </hgroup>
+    if @entry.may_manage { <CallOffButton entry={@entry} class="danger"/> }
   </header>
+
+  // The shell may be showing this warning already.
+  if @entry.status is :called_off and not @my_warnings.any(warned => warned.id == id) {
+    <Warning entry={@entry}/>
+  }
   if not @entry.note.is_blank() { <p class="alert">{@entry.note}</p> }
   <div class="columns">
     <section>
       <div class="row"><h2>"Crew"</h2><StatusBadge entry={@entry}/></div>
       <ul class="list crew">
         for slot in @entry.slots {
-          <CrewRow entry={@entry} slot={slot} is_manager={@me.is_manager}/>
+          <CrewRow entry={@entry} slot={slot}/>
         }
       </ul>
     </section>
@@ -46,7 +54,7 @@ view OpeningScreen(id: Text) at "/openings/{id}" in Shell {
   </div>
 }
 
-view CrewRow(entry: Entry, slot: Slot, is_manager: Bool) {
+view CrewRow(entry: Entry, slot: Slot) {
   action take_off(holder: Holder) {
     skip if running
 
@@ -58,7 +66,7 @@ view CrewRow(entry: Entry, slot: Slot, is_manager: Bool) {
   <li>
     <span class="muted place-title">{slot.place.title}</span>
     <PlaceCell entry={entry} slot={slot}/>
-    if is_manager and entry.is_on and slot.holder is some(holder) and not holder.is_me {
+    if entry.may_manage and slot.holder is some(holder) and not holder.is_me {
       <button class="small" aria-label="Take off {holder.name}" on.click={take_off(holder)}>
         "Take off"
       </button>

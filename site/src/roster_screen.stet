@@ -6,11 +6,13 @@ import ../../src/sites
 import ./layout { Shell }
 import ./ledger { Ledger }
 import ./post_dialog { PostDialog }
+import ./warnings { UnconfirmedCrews }
 
 view RosterScreen() at "/" in Shell {
   live me = await Server.account.me()
   live all_sites = await Server.sites.list()
   live trips = await Server.roster.upcoming()
+  live listed = @trips.flat_map(trip => trip.openings)
   var is_posting = false
 
   <title>"Roster"</title>
@@ -22,6 +24,7 @@ view RosterScreen() at "/" in Shell {
       </button>
     }
   </header>
+  if @me.is_manager { <UnconfirmedCrews listed={@listed}/> }
   if @me.is_manager and @all_sites.is_empty() {
     <FirstSteps/>
   } else {

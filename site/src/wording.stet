@@ -10,3 +10,6 @@ pub fn day_label(day: time.Date) -> Text {
 
 // As in "A1 at Northgate".
 pub fn unit_label(entry: Entry) -> Text { "{entry.unit} at {entry.site_name}" }
+
+// As in "Tue, Mar 2 at 10:00 AM".
+pub fn when_label(entry: Entry) -> Text { "{day_label(entry.day)} at {locale.time(entry.time)}" }

@@ -1,0 +1,57 @@
+// What the page says when an opening has been called off.
+import icons { Icon }
+import locale
+import ../../src/call_offs
+import ../../src/entries { Entry }
+import ./wording { unit_label, when_label }
+
+// The instructions to this person, which follow them down the page until they've confirmed.
+pub view MyWarnings(warnings: [Entry]) {
+  if not warnings.is_empty() {
+    <div class="stack warnings" class.unconfirmed={warnings.any(entry => needs_my_word(entry))}>
+      for entry in warnings { <Warning entry={entry}/> }
+    </div>
+  }
+}
+
+pub view Warning(entry: Entry) {
+  <div class="stop-sign" role="alert">
+    <Icon name={icons.lock}/>
+    <div>
+      <h2>"Leave the lock alone: unit {unit_label(entry)}"</h2>
+      <p>
+        "The opening on {when_label(entry)} is called off. {entry.called_off?.sentence else ""}"
+      </p>
+    </div>
+    if needs_my_word(entry) {
+      <button
+        aria-label="I won't open {unit_label(entry)}"
+        on.click={await Server.call_offs.confirm(entry.id)}
+      >
+        "I won't open it"
+      </button>
+    }
+  </div>
+}
+
+pub fn needs_my_word(entry: Entry) -> Bool {
+  entry.slots.any(slot => slot.holder is some(holder) and holder.is_me and not holder.has_confirmed)
+}
+
+// Tells the manager whom she may still have to phone.
+pub view UnconfirmedCrews(listed: [Entry]) {
+  for entry in listed if entry.status is :called_off {
+    names = unconfirmed_names(entry)
+    if not names.is_empty() {
+      <p class="alert warning to-phone">
+        <Icon name={icons.phone}/>
+        "Unit {unit_label(entry)} is called off, but there's no word yet from {locale.list(names)}."
+      </p>
+    }
+  }
+}
+
+fn unconfirmed_names(entry: Entry) -> List<Text> {
+  holders = entry.slots.filter_map(slot => slot.holder)
+  holders.filter(holder => not holder.has_confirmed).map(holder => holder.name)
+}

@@ -1,8 +1,9 @@
 // Calling an opening off, and making sure that its crew know.
 import calls
 import server/backend { Now, Tx, User }
-import ../share/terms { Reason }
+import ../share/terms { Place, Reason }
 import ./access
+import ./crew_mail
 import ./entries { Entry }
 import ./state { State }
 
@@ -13,6 +14,9 @@ export mutation call_off(edit db: State, edit tx: Tx, id: Text, reason: Reason) 
   saved.called_off = reason
   db.openings.put(id, saved)
   db.record(edit tx, id, :called_off(reason))
+  for place in Place.all {
+    if saved.crew.holder(place) is some(holder) { crew_mail.tell(edit tx, holder, id, :called_off) }
+  }
 }
 
 // One of the crew says that they'll leave the lock alone, so the manager needn't phone them.

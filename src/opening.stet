@@ -1,10 +1,10 @@
 // One opening: when it's ready, and who may take a place on it. Nothing here reads the store.
 import time
+import ../share/labels { is_label }
 import ../share/terms { Place, Reason }
 import ./crew { Crew }
 
-pub type Unit = Text
-  where not it.is_blank() and it.char_count() <= 12, "Enter a unit number of up to 12 characters."
+pub type Unit = Text where is_label(it, 12), "Enter a unit number of up to 12 characters."
 
 pub type Note = Text where it.char_count() <= 140, "Keep the note to 140 characters."
 

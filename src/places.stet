@@ -4,6 +4,7 @@ import calls
 import server/backend { Tx }
 import ../share/terms { Place }
 import ./access
+import ./crew_mail
 import ./opening { Opening, Refusal }
 import ./state { State }
 
@@ -30,11 +31,12 @@ export mutation vacate(edit db: State, edit tx: Tx, id: Text, place: Place, hold
 
   saved.crew = saved.crew.without(holder_id)
   db.openings.put(id, saved)
-  db.record(
-    edit tx,
-    id,
-    if holder_id == tx.user_id { :gave_up(place) } else { :took_off(place, holder_id) },
-  )
+  if holder_id == tx.user_id {
+    db.record(edit tx, id, :gave_up(place))
+  } else {
+    db.record(edit tx, id, :took_off(place, holder_id))
+    crew_mail.tell(edit tx, holder_id, id, :taken_off)
+  }
 }
 
 fn explanation(db: State, saved: Opening, place: Place, refusal: Refusal) -> Text {

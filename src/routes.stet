@@ -4,6 +4,7 @@ import server/http
 import ./account
 import ./account_mail
 import ./call_offs
+import ./crew_mail
 import ./history
 import ./people
 import ./places
@@ -33,6 +34,7 @@ pub fn add(edit router: backend.Router) {
   sites.add_routes(edit router)
   backend.add_sign_out(edit router, database)
   router.background(() => account_mail.send_links(database))
+  router.background(() => crew_mail.send_queued())
 }
 
 // Says who sent each request.

@@ -3,6 +3,7 @@
 import server/members
 import server/saved_state
 import server/store
+import ../share/labels { is_label }
 import ../share/terms { Place, Reason }
 import ./crew { Crew }
 import ./opening { Opening }
@@ -12,8 +13,7 @@ import ./roles { Role }
 pub type UserName = Text
   where not it.is_blank() and it.char_count() <= 100, "Enter a name of up to 100 characters."
 
-pub type SiteName = Text
-  where not it.is_blank() and it.char_count() <= 40, "Enter a name of up to 40 characters."
+pub type SiteName = Text where is_label(it, 40), "Enter a name of up to 40 characters."
 
 pub type Address = Text where it.char_count() <= 120, "Keep the address to 120 characters."
 

@@ -1,0 +1,59 @@
+import server/scenarios { Checkpoint, checkpoint, kill, last_as_reply, set_peer, start, wait }
+import ./call_offs
+import ./district { District, hired }
+import ./main { play }
+import ./places
+
+with scenarios
+
+// The lines of the newest mail to them, if there's been one.
+pub fn mailed(name: Str, since: Checkpoint) -> List<Text> {
+  sent = since.outgoing_calls("MAIL {name}@example.com")
+  if sent.is_empty() { [] } else { last_as_reply(sent).body.lines().map(line => Text(line)) }
+}
+
+test "a call-off is mailed to just its crew, even through an outage and a restart" {
+  play(() => {
+    area = District()
+    (ann, bo, _) = (hired("ann", area.north), hired("bo", area.river), hired("cy", area.north))
+    id = area.post(area.north, "A1")
+    ann.sign_up(id, :cutter)
+    bo.sign_up(id, :witness)
+    set_peer("smtp", :down)
+    area.manager.send(Server.call_offs.call_off(id, :paid))
+    wait(5s)
+    kill()
+    set_peer("smtp", :ok)
+    since = checkpoint()
+    start([])
+    wait(2m)
+    for name in ["ann", "bo"] {
+      expect mailed(name, since) == [
+        "Leave the lock alone on unit A1 at Northgate.",
+        "The opening on Tue, Mar 2 at 10:00 AM is called off.",
+        "The tenant has paid.",
+      ]
+    }
+
+    expect mailed("cy", since).is_empty()
+  })
+}
+
+test "someone who is taken off a crew is told, and someone who leaves isn't" {
+  play(() => {
+    area = District()
+    (ann, bo, id) = (hired("ann", area.north), hired("bo", area.river), area.post(area.north, "A1"))
+    ann.sign_up(id, :cutter)
+    bo.sign_up(id, :witness)
+    since = checkpoint()
+    area.manager.send(Server.places.vacate(id, :cutter, ann.id))
+    bo.client.send(Server.places.vacate(id, :witness, bo.id))
+    wait(30s)
+    expect mailed("ann", since)[0] == "You're no longer on the crew for unit A1 at Northgate,"
+    expect mailed("bo", since).is_empty()
+  })
+}
+
+test "a unit or a site can't have a line break, which would spoil a mail's subject" {
+  expect opening.Unit.of("A\n1") is none and state.SiteName.of("North\rgate") is none
+}

@@ -50,7 +50,7 @@ pub fn Opening.status(self, witness_site: Text?, now: Moment) -> Status {
   if @crew.is_full() and @witness_refusal(witness_site) is none { :ready } else { :needs_crew }
 }
 
-fn Opening.witness_refusal(self, workplace: Text?) -> Refusal? {
+pub fn Opening.witness_refusal(self, workplace: Text?) -> Refusal? {
   site_id = workplace else return :has_no_site
   if site_id == @posting.site_id { :works_here } else { none }
 }

@@ -10,6 +10,7 @@ import server/backend { After, Staff, Tx }
 import server/members
 import server/password_reset
 import ./account_mail
+import ./places
 import ./roles
 import ./roles { Role }
 import ./sites
@@ -53,9 +54,10 @@ fn profile_of(db: State, id: Str) -> Profile {
   Profile { name: saved.name, site_id: saved.site_id }
 }
 
-fn save_profile(edit db: State, id: Str, profile: Profile) {
+fn save_profile(edit db: State, edit tx: Tx, id: Str, profile: Profile) {
   if profile.site_id is some(site_id) { _ = sites.find(db, site_id) }
   db.people.put(id, state.Person { name: profile.name, site_id: profile.site_id })
+  places.release_unfit(edit db, edit tx, id, has_left: false)
 }
 
 export query list(manager: Staff) -> List<Person> {
@@ -71,9 +73,15 @@ export query list(manager: Staff) -> List<Person> {
   })
 }
 
-export mutation update(_: Staff, edit db: State, id: Text, change: Edit<Profile>) -> Profile {
+export mutation update(
+  _: Staff,
+  edit db: State,
+  edit tx: Tx,
+  id: Text,
+  change: Edit<Profile>,
+) -> Profile {
   profile = change.over(profile_of(db, id))
-  save_profile(edit db, id, profile)
+  save_profile(edit db, edit tx, id, profile)
   profile
 }
 
@@ -97,7 +105,7 @@ Invitation is backend.Change {
   fn save(self, manager: Staff, edit db: State, edit tx: Tx) {
     member = password_reset.invite(edit tx, @email, members.as_staff(manager), database)
     members.set_role(edit tx, member.id, @role.rank(), members.as_staff(manager), database)
-    save_profile(edit db, member.id, Profile { name: @name, site_id: @site_id })
+    save_profile(edit db, edit tx, member.id, Profile { name: @name, site_id: @site_id })
   }
 }
 
@@ -111,16 +119,17 @@ export mutation set_role(manager: Staff, edit _db: State, edit tx: Tx, id: Text,
   members.set_role(edit tx, id, role.rank(), members.as_staff(manager), database)
 }
 
-// For someone who has left. They're signed out and can't sign in, and their rows stay.
+// For someone who has left. They're signed out and can't sign in, but their past work stays.
 export mutation set_disabled(
   manager: Staff,
-  edit _db: State,
+  edit db: State,
   edit tx: Tx,
   id: Text,
   is_disabled: Bool,
 ) {
   if is_disabled {
     members.disable(edit tx, id, members.as_staff(manager), database)
+    places.release_unfit(edit db, edit tx, id, has_left: true)
   } else {
     members.enable(edit tx, id, members.as_staff(manager), database)
   }

@@ -1,6 +1,8 @@
 import test_tabs { css }
-import server/scenarios { TestClient, anonymous, checkpoint }
+import server/scenarios { TestClient, anonymous, checkpoint, move_clock }
 import ./account { mailed_code, signed_in }
+import ./call_offs
+import ./district { District, Worker, hired }
 import ./main { play }
 import ./people
 import ./reset
@@ -38,6 +40,7 @@ test "the manager invites a deputy, demotes them, and disables them" with scenar
     expect ann.send(Server.people.list()) fails e and e.kind is :forbidden
     office.click("Change ann")
     office.click("Disable")
+    office.click("Disable them")
     expect ann.send(Server.people.list()) fails e and e.kind is :signed_out
   })
 }
@@ -82,5 +85,46 @@ test "the manager says where someone works, which has to be a real site" with sc
     expect ann.send(Server.account.me()).workplace == "Northgate"
     expect manager.send(Server.people.invite("bo", "bo@example.com", :employee, "nowhere")) fails e
       and e.message == "There's no such site."
+  })
+}
+
+fn move_north(area: District, worker: Worker) {
+  change = Edit.of(
+    Profile { name: "cy", site_id: area.river },
+    Profile { name: "cy", site_id: area.north },
+  )
+  _ = area.manager.send(Server.people.update(worker.id, change))
+}
+
+test "someone who moves to a site stops being its witness, and someone who leaves stops everything"
+    with scenarios {
+  play(() => {
+    area = District()
+    cy = hired("cy", area.river)
+    (witnessed, cut, paid) =
+      (area.post(area.north, "A1"), area.post(area.north, "A2"), area.post(area.north, "A3"))
+    cy.sign_up(witnessed, :witness)
+    cy.sign_up(cut, :cutter)
+    cy.sign_up(paid, :witness)
+    area.manager.send(Server.call_offs.call_off(paid, :paid))
+
+    move_north(area, cy)
+    expect area.crew(witnessed) == ["", "", ""] and area.crew(cut) == ["cy", "", ""]
+    area.manager.send(Server.people.set_disabled(cy.id, true))
+    expect area.crew(cut) == ["", "", ""] and area.crew(paid) == ["", "", "cy"]
+  })
+}
+
+test "an opening that has begun keeps a witness who moves to its site, but isn't ready"
+    with scenarios {
+  play(() => {
+    area = District()
+    (cy, id) = (hired("cy", area.river), area.post(area.north, "A1", "2027-03-01"))
+    hired("ann", area.north).sign_up(id, :cutter)
+    hired("bo", area.river).sign_up(id, :recorder)
+    cy.sign_up(id, :witness)
+    move_clock(2h)
+    move_north(area, cy)
+    expect area.crew(id) == ["ann", "bo", "cy"] and area.entry(id).status is :needs_crew
   })
 }

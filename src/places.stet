@@ -24,6 +24,25 @@ export mutation sign_up(edit db: State, edit tx: Tx, id: Text, place: Place) {
 // one.
 export mutation vacate(edit db: State, edit tx: Tx, id: Text, place: Place, holder_id: Text) {
   access.check_may_vacate(tx, holder_id)
+  open_up(edit db, edit tx, id, place, holder_id)
+}
+
+// Opens the places that someone can no longer fill, once they've left or moved to another site. An
+// opening that has begun is left as it is, since they may already have worked it.
+pub fn release_unfit(edit db: State, edit tx: Tx, person_id: Str, has_left: Bool) {
+  access.check_may_vacate(tx, person_id)
+  for id in db.upcoming(tx.now) {
+    saved = access.find_opening(db, id)
+    place = saved.crew.place_of(person_id) else continue
+    is_unfit =
+      has_left or (place is :witness and saved.witness_refusal(db.workplace(person_id)) is not none)
+    if is_unfit and saved.is_on(tx.now) and tx.now < saved.posting.starts {
+      open_up(edit db, edit tx, id, place, person_id)
+    }
+  }
+}
+
+fn open_up(edit db: State, edit tx: Tx, id: Str, place: Place, holder_id: Str) {
   var saved = access.opening_to_change(db, id, tx.now)
   if saved.crew.holder(place) != holder_id {
     fail calls.invalid("That place has changed since you saw it, so it was left as it is.")

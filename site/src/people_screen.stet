@@ -2,6 +2,7 @@
 // page.
 import icons { Icon }
 import extra/data_table
+import widgets/dialog
 import widgets/menus { Menu, MenuItem }
 import ../../src/people { Person }
 import ../../src/sites { Site }
@@ -62,6 +63,20 @@ view NameAndStanding(person: Person) {
 }
 
 view PersonMenu(person: Person, on.edit) {
+  action disable() {
+    skip if running
+
+    detail = "They'll be signed out, and their places on coming openings will open up."
+    if await dialog.confirm(
+      "Disable {person.profile.name}?",
+      detail,
+      accept: "Disable them",
+      is_destructive: true,
+    ) {
+      await Server.people.set_disabled(person.id, true)
+    }
+  }
+
   <Menu class="ghost icon small" aria-label="Change {person.profile.name}">
     view label() { <Icon name={icons.ellipsis}/> }
     <MenuItem on.click={on.edit()}>"Edit name or site"</MenuItem>
@@ -82,7 +97,7 @@ view PersonMenu(person: Person, on.edit) {
       } else if person.is_disabled {
         <MenuItem on.click={await Server.people.set_disabled(person.id, false)}>"Enable"</MenuItem>
       } else {
-        <MenuItem on.click={await Server.people.set_disabled(person.id, true)}>"Disable"</MenuItem>
+        <MenuItem on.click={disable()}>"Disable"</MenuItem>
       }
     }
   </Menu>

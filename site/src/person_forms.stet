@@ -53,6 +53,9 @@ pub view PersonEditor(person: Person, all_sites: [Site], on.close) {
         "Works at"
         <select value={edit @draft.site_id}><WorkplaceOptions all_sites={all_sites}/></select>
       </label>
+      <p class="muted">
+        "If they're down to witness at their new site, those places will open up."
+      </p>
       <footer>
         <button type="button" on.click={on.close()}>"Cancel"</button>
         <button class="primary">"Save"</button>

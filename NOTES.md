@@ -50,3 +50,4 @@ Openings:
 - A call-off is mailed to its crew, and someone who is taken off a crew is mailed too.
 - Disabling someone opens their places, and moving them opens the witness places that they're no longer fit
   for. Openings that have begun keep their crews.
+- Witnessing a whole trip takes every place that was offered, or none of them.

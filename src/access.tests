@@ -66,6 +66,7 @@ fn set_up_users(name: Str) -> Customer {
     employee.send(Server.places.vacate(id, place, employee_id))
   }
 
+  employee.send(Server.places.witness_all([id]))
   employee.send(Server.places.sign_up(id, :cutter))
   paid_id = manager.send(Server.postings.post(details(site_id, "A2")))
   employee.send(Server.places.sign_up(paid_id, :cutter))

@@ -23,6 +23,7 @@ pub data Entry {
   note: Text,
   day: time.Date,
   time: time.TimeOfDay,
+  starts: Moment,
   status: Status,
   is_on: Bool,
   called_off: Reason?,
@@ -44,6 +45,7 @@ pub fn Entry.new(db: State, id: Str, viewer: User, now: Moment) -> Entry {
     note: saved.posting.note,
     day: saved.posting.day,
     time: saved.posting.time,
+    starts: saved.posting.starts,
     status: saved.status(witness_site, now),
     is_on: saved.is_on(now),
     called_off: saved.called_off,

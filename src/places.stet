@@ -9,6 +9,28 @@ import ./opening { Opening, Refusal }
 import ./state { State }
 
 export mutation sign_up(edit db: State, edit tx: Tx, id: Text, place: Place) {
+  fill(edit db, edit tx, id, place)
+}
+
+// Takes the witness's place on each of a trip's openings, or on none if any of them is refused.
+export mutation witness_all(edit db: State, edit tx: Tx, ids: List<Text>) {
+  for id in ids {
+    saved = access.find_opening(db, id)
+    if saved.crew.place_of(tx.user_id) is some(held) and held is not :witness {
+      fail calls.invalid(
+        "You're already the {held.noun} for unit {saved.posting.unit}. {none_taken}"
+      )
+    }
+
+    fill(edit db, edit tx, id, :witness) catch refusal {
+      fail calls.invalid("{refusal.message} {none_taken}")
+    }
+  }
+}
+
+const none_taken = "None of your places have changed."
+
+fn fill(edit db: State, edit tx: Tx, id: Str, place: Place) {
   var saved = access.opening_to_change(db, id, tx.now)
   held = saved.crew.place_of(tx.user_id)
   if held == place { return }

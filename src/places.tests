@@ -155,3 +155,28 @@ test "a sign-up gets through when its request or its reply is lost" with test_ta
     expect area.crew(id) == ["ann", "", ""] and tab.is_visible("You")
   })
 }
+
+test "one press witnesses all that a trip still needs, or else nothing" with test_tabs {
+  play(() => {
+    area = District()
+    (bo, cy) = (hired("bo", area.river), hired("cy", area.river))
+    ids = ["A1", "A2", "A3", "A4"].map(unit => area.post(area.north, unit))
+    next_day = area.post(area.north, "A5", "2027-03-03")
+    bo.sign_up(ids[0], :cutter)
+    expect bo.client.send(Server.places.witness_all(ids)) fails e
+      and e.message.starts_with("You're already the lock cutter for unit A1.")
+
+    tab = bo.client.open_tab("/")
+    tab.set_network(:late_request(2s))
+    tab.click("Witness 3 in one trip")
+    cy.sign_up(ids[3], :witness)
+    told = "cy got there first, and is the witness for unit A4. None of your places have changed."
+    expect becomes_true(10s, () => tab.is_visible(told))
+    expect ids.map(id => area.crew(id).join("/")) == ["bo//", "//", "//", "//cy"]
+
+    tab.set_network(:ok)
+    tab.click("Witness 2 in one trip")
+    expect ids.map(id => area.crew(id).join("/")) == ["bo//", "//bo", "//bo", "//cy"]
+    expect area.crew(next_day) == ["", "", ""]
+  })
+}

@@ -4,6 +4,7 @@ import locale
 import extra/data_table
 import ../../share/terms { Place }
 import ../../src/entries { Entry }
+import ../../src/places
 import ../../src/roster { Trip }
 import ./call_off_button { CallOffButton }
 import ./place_cell { PlaceCell }
@@ -50,6 +51,7 @@ fn place_column(place: Place) -> data_table.Column {
 
 view TripHeading(trip: Trip, span: Int) {
   live going_ahead = trip.openings.count(entry => entry.status is not :called_off)
+  live to_witness = trip.openings.filter(entry => could_witness(entry)).map(entry => entry.id)
 
   <tr class="trip">
     <td colspan={span}>
@@ -61,9 +63,19 @@ view TripHeading(trip: Trip, span: Int) {
         if not trip.address.is_blank() {
           <span class="trip-address"><Icon name={icons.map_pin}/>{trip.address}</span>
         }
+        if @to_witness.size > 1 {
+          <button class="small end" on.click={await Server.places.witness_all(@to_witness)}>
+            <Icon name={icons.car}/>"Witness {@to_witness.size} in one trip"
+          </button>
+        }
       </div>
     </td>
   </tr>
+}
+
+fn could_witness(entry: Entry) -> Bool {
+  entry.my_place is none
+    and entry.slots.any(slot => slot.place is :witness and slot.refusal is none)
 }
 
 view Cell(entry: Entry, field: Text) {

@@ -51,3 +51,5 @@ Openings:
 - Disabling someone opens their places, and moving them opens the witness places that they're no longer fit
   for. Openings that have begun keep their crews.
 - Witnessing a whole trip takes every place that was offered, or none of them.
+- A filter shows the whole of each trip that has a match. Counts leave out called-off openings.
+- Someone is warned if two of their places are at different sites and less than an hour apart.

@@ -16,6 +16,8 @@
 .sign-in-again::backdrop { background: var(--background) }
 fieldset[name=code] { display: contents }
 
+.filters select { width: auto }
+
 /* The ledger. */
 .ledger .trip { --row-background: var(--muted); background: var(--muted) }
 .ledger .trip td { color: var(--muted-foreground); font-weight: 400; white-space: normal }

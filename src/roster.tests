@@ -1,6 +1,7 @@
 import test_tabs { css }
 import server/scenarios
-import ./district { District }
+import ./call_offs
+import ./district { District, hired }
 import ./main { play }
 
 with scenarios
@@ -27,5 +28,48 @@ test "the ledger groups openings by day and site, in order of time" with test_ta
       == ["4:00 PM", "9:30 AM", "2:00 PM", "11:00 AM", "8:00 AM"]
     expect tab.texts(css(".trip .badge")) == ["Today", "Tomorrow", "Tomorrow"]
     expect tab.texts(css(".trip-size")) == ["1 opening", "2 openings", "1 opening", "1 opening"]
+  })
+}
+
+test "the counts leave out what's called off, and a filter keeps whole trips" with test_tabs {
+  play(() => {
+    area = District()
+    (ann, bo, cy) = (hired("ann", area.north), hired("bo", area.north), hired("cy", area.river))
+    (full, lacks_witness) = (area.post(area.north, "N1"), area.post(area.north, "N2"))
+    ann.sign_up(full, :cutter)
+    bo.sign_up(full, :recorder)
+    cy.sign_up(full, :witness)
+    bo.sign_up(lacks_witness, :cutter)
+    cy.sign_up(lacks_witness, :recorder)
+    for unit in ["R1", "R2"] { _ = area.post(area.river, unit) }
+    area.manager.send(Server.call_offs.call_off(area.post(area.river, "R3", "2027-03-05"), :paid))
+
+    (tab, units) = (ann.client.open_tab("/"), css(".unit"))
+    expect tab.is_visible("1 of 4 openings ready")
+    tab.click("Need people 3")
+    expect tab.texts(units) == ["N1", "N2", "R1", "R2"]
+    tab.click("Open to me 2")
+    expect tab.texts(units) == ["R1", "R2"]
+    tab.click("Mine 1")
+    expect tab.texts(units) == ["N1", "N2"]
+    tab.click("All 4")
+    tab.type("Show one site", "Riverside")
+    expect tab.texts(units) == ["R1", "R2", "R3"] and tab.is_visible("All 2")
+    expect not tab.is_visible("Post an opening") and not tab.is_visible("Call off R1 at Riverside")
+  })
+}
+
+test "someone is warned only if they're down for two sites within an hour" with test_tabs {
+  play(() => {
+    area = District()
+    ann = hired("ann", area.north)
+    ann.sign_up(area.post(area.river, "R1", at: "09:01"), :witness)
+    ann.sign_up(area.post(area.north, "N1", at: "10:00"), :cutter)
+    ann.sign_up(area.post(area.north, "N2", at: "10:30"), :cutter)
+    ann.sign_up(area.post(area.river, "R2", at: "11:30"), :witness)
+    _ = area.post(area.north, "N3", at: "11:45")
+    expect ann.client.open_tab("/").texts(css(".clash")) == [
+      "You're down for R1 at Riverside on Tue, Mar 2 at 9:01 AM, and for N1 at Northgate within the hour.",
+    ]
   })
 }

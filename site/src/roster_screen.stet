@@ -3,21 +3,32 @@ import icons { Icon }
 import ../../src/account
 import ../../src/roster
 import ../../src/sites
+import ./clashes { Clashes }
+import ./filters { Filters, Show }
 import ./layout { Shell }
 import ./ledger { Ledger }
 import ./post_dialog { PostDialog }
 import ./warnings { UnconfirmedCrews }
 
-view RosterScreen() at "/" in Shell {
+view RosterScreen(edit show: Show = :everything, edit site: Text = "") at "/" in Shell {
   live me = await Server.account.me()
   live all_sites = await Server.sites.list()
   live trips = await Server.roster.upcoming()
   live listed = @trips.flat_map(trip => trip.openings)
+  live at_site = @trips.filter(trip => @site.is_empty() or trip.site_id == @site)
+  live shown = @at_site.filter(trip => trip.openings.any(entry => @show.includes(entry)))
+  live going_ahead = @listed.count(entry => entry.is_on)
+  live ready = @listed.count(entry => entry.status is :ready)
   var is_posting = false
 
   <title>"Roster"</title>
   <header>
-    <h1>"Roster"</h1>
+    <hgroup>
+      <h1>"Roster"</h1>
+      if @going_ahead > 0 {
+        <p>"{@ready} of {@going_ahead.with_noun("opening", "openings")} ready"</p>
+      }
+    </hgroup>
     if @me.is_manager and not @all_sites.is_empty() {
       <button class="primary" on.click={@is_posting = true}>
         <Icon name={icons.plus}/>"Post an opening"
@@ -27,8 +38,17 @@ view RosterScreen() at "/" in Shell {
   if @me.is_manager { <UnconfirmedCrews listed={@listed}/> }
   if @me.is_manager and @all_sites.is_empty() {
     <FirstSteps/>
+  } else if @trips.is_empty() {
+    <p class="empty">"No openings are coming up."</p>
   } else {
-    <Ledger trips={@trips} empty="No openings are coming up."/>
+    <Clashes listed={@listed}/>
+    <Filters
+      listed={@at_site.flat_map(trip => trip.openings)}
+      all_sites={@all_sites}
+      show={edit @show}
+      site_id={edit @site}
+    />
+    <Ledger trips={@shown} empty="No openings fit that filter."/>
   }
   if @is_posting {
     <PostDialog all_sites={@all_sites} on.close={@is_posting = false}/>

@@ -21,6 +21,32 @@ export query upcoming(user: User, db: State, now: Now) -> List<Trip> {
   in_trips(db, db.upcoming(now).map(id => Entry(db, id, user, now)), now)
 }
 
+// `earlier` and `later` are the nearest other months that have past openings.
+pub data PastMonth {
+  month: time.YearMonth,
+  trips: List<Trip>,
+  earlier: time.YearMonth?,
+  later: time.YearMonth?,
+}
+
+// Without a month, this gives the latest that has any.
+export query past(user: User, db: State, now: Now, wanted: time.YearMonth?) -> PastMonth {
+  closed = db.openings
+    .all_by(it => it.closes)
+    .through(now)
+    .map(row => (row.key(), row.value().posting.day.year_month()))
+  months = closed.map(((_, its_month)) => its_month)
+  month = wanted else months.max() else time.date(now).year_month()
+  listed =
+    closed.filter(((_, its_month)) => its_month == month).map(((id, _)) => Entry(db, id, user, now))
+  PastMonth {
+    month,
+    trips: in_trips(db, listed, now),
+    earlier: months.filter(other => other < month).max(),
+    later: months.filter(other => other > month).min(),
+  }
+}
+
 // The trips are in order of day and then site, and each one's openings in order of time.
 fn in_trips(db: State, listed: [Entry], now: Moment) -> List<Trip> {
   var groups = Map<(Text, time.Date), List<Entry>>()

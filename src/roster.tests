@@ -1,5 +1,6 @@
 import test_tabs { css }
-import server/scenarios
+import server/scenarios { move_clock, wait }
+import ./account { signed_in }
 import ./call_offs
 import ./district { District, hired }
 import ./main { play }
@@ -71,5 +72,27 @@ test "someone is warned only if they're down for two sites within an hour" with 
     expect ann.client.open_tab("/").texts(css(".clash")) == [
       "You're down for R1 at Riverside on Tue, Mar 2 at 9:01 AM, and for N1 at Northgate within the hour.",
     ]
+  })
+}
+
+test "at midnight an opening moves from the roster to its month of the past" with test_tabs {
+  set_time_limit(2m)
+  play(() => {
+    area = District()
+    hired("ann", area.north).sign_up(area.post(area.north, "N1", "2027-03-20"), :cutter)
+    _ = area.post(area.north, "N2", "2027-04-01")
+    _ = area.post(area.north, "N3", "2027-04-02")
+    move_clock(24h * 31 + 14h + 58m)
+    (tab, units) = (signed_in("manager").open_tab("/"), css(".unit"))
+    expect tab.texts(units) == ["N2", "N3"]
+    wait(6m)
+    expect tab.texts(units) == ["N3"]
+
+    tab.click("Past")
+    expect tab.texts(units) == ["N2"]
+    tab.click("March 2027")
+    expect tab.texts(css(".unit, .slot, .status-cell")) == ["N1", "ann", "—", "—", "Past"]
+    tab.click("April 2027")
+    expect tab.texts(units) == ["N2"]
   })
 }

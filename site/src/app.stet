@@ -5,6 +5,7 @@ import site
 import ./layout { Layout }
 import ./account_screen
 import ./opening_screen
+import ./past_screen
 import ./people_screen
 import ./reset_screens
 import ./roster_screen

@@ -46,6 +46,7 @@ pub view Shell(children: view()) in Layout {
       <a class="brand" href="/"><Icon name={icons.warehouse}/>"Unit Opening Roster"</a>
       <nav>
         <a href="/" aria-current={current_if("")}><Icon name={icons.clipboard_list}/>"Roster"</a>
+        <a href="/past" aria-current={current_if("past")}><Icon name={icons.archive}/>"Past"</a>
         <a href="/sites" aria-current={current_if("sites")}><Icon name={icons.map_pin}/>"Sites"</a>
         if @me.is_manager {
           <a href="/people" aria-current={current_if("people")}>

@@ -6,15 +6,17 @@
 :root { --spacing: 3.5px; --radius: 5px; --stop: #b3191f }
 
 .shell > main { max-width: 76rem }
+.alert { max-width: none }
+input[role=combobox] { width: 100% }
 .short-form { max-width: 28rem }
 
-.sign-in { width: 100%; max-width: 24rem; margin-inline: auto }
+.sign-in { width: 100%; max-width: 24rem; margin-inline: auto; padding: 1.75rem; border-top: 5px solid var(--primary) }
+main > .sign-in { margin-top: 12vh }
 .signed-out { visibility: hidden }
 .sign-in-again { width: 26rem; border: 0; background: none; box-shadow: none }
 .sign-in-again[open] { display: grid; gap: 1rem }
 .sign-in-again > .row { order: -1 }
 .sign-in-again::backdrop { background: var(--background) }
-fieldset[name=code] { display: contents }
 
 .filters select { width: auto }
 
@@ -22,18 +24,28 @@ fieldset[name=code] { display: contents }
 .ledger .trip { --row-background: var(--muted); background: var(--muted) }
 .ledger .trip td { color: var(--muted-foreground); font-weight: 400; white-space: normal }
 .trip h2 { margin: 0; font-size: 1em; color: var(--foreground) }
+.trip button { border: 1px solid var(--primary-text); background: var(--card); color: var(--primary-text) }
 .trip-address { display: inline-flex; align-items: center; gap: 0.2rem }
 .time-and-unit { display: grid; grid-template-columns: 4.75rem 1fr; align-items: baseline; font-variant-numeric: tabular-nums }
-.time-and-unit small { grid-column: 2; color: var(--muted-foreground); font-weight: 400; overflow-wrap: anywhere }
+.time-and-unit small { grid-column: 1 / -1; color: var(--muted-foreground); font-weight: 400; overflow-wrap: anywhere }
 .unit { justify-self: start; font-weight: 650 }
 .status-cell { display: flex; align-items: center; justify-content: space-between; gap: 0.5rem }
 .call-off { white-space: normal; text-align: start }
 .badge.stop { background: var(--stop); border-color: var(--stop); color: white }
 .opening[data-status=called_off] { --row-background: color-mix(in srgb, var(--stop) 9%, var(--background)) }
-.opening[data-status=called_off] :is(time, .unit) { text-decoration: line-through }
+.opening[data-status=called_off] time { text-decoration: line-through }
 
-@media (width >= 40rem) {
-  .ledger { border: 1px solid var(--input); border-radius: var(--radius) }
+/* Up to this width, the data table draws each row as a card. */
+@media (width <= 48rem) {
+  .ledger { margin-inline: -1rem; padding: 0; max-width: none }
+  .ledger tbody tr { padding: 0.6rem 1rem }
+  .ledger .trip { display: block; border-top: 3px double var(--input) }
+  .ledger .trip td { display: block }
+  .trip .row { row-gap: 0.25rem }
+}
+
+@media (width > 48rem) {
+  .ledger { margin-inline: 0; padding: 0; border: 1px solid var(--input); border-radius: var(--radius) }
   .ledger :is(td, th) { padding: 0.2rem 0.6rem; height: 2.25rem }
   .ledger :is(td, th) + :is(td, th) { border-inline-start: 1px solid var(--border) }
   .ledger .trip:not(:first-child) td { border-top: 3px double var(--input) }
@@ -41,17 +53,17 @@ fieldset[name=code] { display: contents }
 }
 
 /* A place on an opening. */
-.slot { display: flex; align-items: center; justify-content: space-between; gap: 0.25rem; outline: none; white-space: normal }
+.slot { display: flex; align-items: center; gap: 0.25rem; outline: none; white-space: normal }
 .holder { min-width: 0; overflow-wrap: anywhere }
 .holder small { display: inline-block }
 .me { display: inline-block; padding: 0.05rem 0.6rem; border-radius: var(--radius); background: var(--primary); color: var(--primary-foreground) }
 .sign-up { border: 1px dashed var(--primary-text); background: none; box-shadow: none; color: var(--primary-text) }
 .sign-up:hover { border-style: solid; background: var(--accent) }
-.crew li { min-height: 3rem }
+.crew li { align-items: center; min-height: 3rem }
 .place-title { flex: none; width: 6rem }
 
 /* The instruction to leave a lock alone. */
-.warnings { --gap: 0.4rem }
+.warnings { --gap: 0.4rem; padding-bottom: 0.5rem }
 .warnings.unconfirmed { position: sticky; top: 3.5rem; z-index: 5; max-height: 65dvh; overflow-y: auto }
 .stop-sign { display: flex; flex-wrap: wrap; align-items: center; gap: 0.75rem 1rem; padding: 1rem 1.25rem; border-radius: var(--radius); background: var(--stop); color: white; print-color-adjust: exact }
 .stop-sign > svg { width: 2.25rem; height: 2.25rem }

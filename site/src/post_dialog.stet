@@ -27,7 +27,7 @@ pub view PostDialog(all_sites: [Site], on.close) {
           </select>
         </label>
       </div>
-      <div class="columns day-and-time">
+      <div class="columns">
         <Field label="Day" name="day" type="date" required/>
         <Field label="Time at the site" name="time" type="time" required/>
       </div>

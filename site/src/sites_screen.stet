@@ -16,6 +16,7 @@ view SitesScreen() at "/sites" in Shell {
   ]
   live table = data_table.table(@all_sites, site => site.id, @columns, is_paged: false)
   var is_adding = false
+  var edited_id = ""
 
   <title>"Sites"</title>
   <header>
@@ -30,20 +31,22 @@ view SitesScreen() at "/sites" in Shell {
   <data_table.Table table={@table} label="The district's sites" empty="There are no sites yet.">
     view cell(site, field) {
       match field {
-        "actions" => if @me.is_manager { <EditButton site={site}/> }
+        "actions" => if @me.is_manager {
+          <button
+            class="small"
+            aria-label="Edit {site.details.name}"
+            on.click={@edited_id = site.id}
+          >
+            "Edit"
+          </button>
+        }
         "details.time_zone" => "{zone_label(site.details.time_zone else "")}"
         else => "{@table.cell_text(site, field)}"
       }
     }
   </data_table.Table>
   if @is_adding { <NewSiteDialog on.close={@is_adding = false}/> }
-}
-
-view EditButton(site: Site) {
-  var is_editing = false
-
-  <button class="small" aria-label="Edit {site.details.name}" on.click={@is_editing = true}>
-    "Edit"
-  </button>
-  if @is_editing { <SiteEditor site={site} on.close={@is_editing = false}/> }
+  if @all_sites.first_where(site => site.id == @edited_id) is some(edited) {
+    <SiteEditor site={edited} on.close={@edited_id = ""}/>
+  }
 }

@@ -110,3 +110,17 @@ test "the tenant pays that morning, the crew are told, and the manager sees who 
     }
   })
 }
+
+test "a warning says if its unit has been posted again" with test_tabs {
+  play(() => {
+    area = District()
+    (ann, id) = (hired("ann", area.north), area.post(area.north, "A1"))
+    ann.sign_up(id, :cutter)
+    area.manager.send(Server.call_offs.call_off(id, :postponed))
+    _ = area.post(area.north, "A1", at: "14:00")
+    expect ann.client.open_tab("/").texts(css(".stop-sign p")) == [
+      "The opening on Tue, Mar 2 at 10:00 AM is called off. It has been postponed.",
+      "The unit has a new opening, with its own crew, on Tue, Mar 2 at 2:00 PM.",
+    ]
+  })
+}

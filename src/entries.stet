@@ -5,6 +5,7 @@ import server/backend { User }
 import ../share/terms { Place, Reason }
 import ./access
 import ./opening { Opening, Refusal, Status }
+import ./postings
 import ./state { State }
 
 // `has_confirmed` is whether they've said that they know that it's called off.
@@ -14,6 +15,10 @@ pub Holder is fields.Fields
 // One of an opening's places. `refusal` is why this person can't take it, if they can't.
 pub data Slot { key place: Place, holder: Holder?, refusal: Refusal? }
 pub Slot is fields.Fields
+
+// The day and time of a new opening for a unit that was called off.
+pub data Reposting { day: time.Date, time: time.TimeOfDay }
+pub Reposting is fields.Fields
 
 pub data Entry {
   key id: Text,
@@ -27,6 +32,7 @@ pub data Entry {
   status: Status,
   is_on: Bool,
   called_off: Reason?,
+  reposted: Reposting?,
   slots: List<Slot>,
   my_place: Place?,
   may_manage: Bool,
@@ -49,6 +55,7 @@ pub fn Entry.new(db: State, id: Str, viewer: User, now: Moment) -> Entry {
     status: saved.status(witness_site, now),
     is_on: saved.is_on(now),
     called_off: saved.called_off,
+    reposted: reposting(db, saved, now),
     slots: Place.all.map(place => Slot {
       place,
       holder: saved.crew.holder(place).map(holder_id => Holder(db, id, holder_id, viewer.id)),
@@ -67,4 +74,10 @@ fn Holder.new(db: State, opening_id: Str, id: Str, viewer_id: Str) -> Holder {
     is_me: id == viewer_id,
     has_confirmed: db.has_confirmed(opening_id, id),
   }
+}
+
+fn reposting(db: State, saved: Opening, now: Moment) -> Reposting? {
+  if saved.called_off is none { return none }
+  posting = try postings.standing_posting(db, saved.posting.site_id, saved.posting.unit, now)
+  Reposting { day: posting.day, time: posting.time }
 }

@@ -64,17 +64,26 @@ fn scheduled(details: Details, clock: zone.Zone, now: Moment) -> Posting {
 
 // If a unit were posted twice, calling off one would leave the other crew to cut its lock.
 fn check_not_posted(db: State, posting: Posting, now: Moment) {
+  if standing_posting(db, posting.site_id, posting.unit, now) is some(other) {
+    fail calls.invalid(
+      "Unit {other.unit} is already on the roster. Call that opening off first.",
+      field: "unit",
+    )
+  }
+}
+
+// Returns what was posted for a unit's opening that's still on, if it has one.
+pub fn standing_posting(db: State, site_id: Str, unit: Str, now: Moment) -> Posting? {
   for id in db.upcoming(now) {
-    other = access.find_opening(db, id)
-    if other.is_on(now)
-        and other.posting.site_id == posting.site_id
-        and unit_key(other.posting.unit) == unit_key(posting.unit) {
-      fail calls.invalid(
-        "Unit {other.posting.unit} is already on the roster. Call that opening off first.",
-        field: "unit",
-      )
+    Opening { posting, called_off, .. } = db.openings.get(id) else continue
+    if called_off is none
+        and posting.site_id == site_id
+        and unit_key(posting.unit) == unit_key(unit) {
+      return posting
     }
   }
+
+  none
 }
 
 // People write one unit as B-12, b12 or #B 12.

@@ -3,7 +3,7 @@ import icons { Icon }
 import locale
 import ../../src/call_offs
 import ../../src/entries { Entry }
-import ./wording { unit_label, when_label }
+import ./wording { day_label, unit_label, when_label }
 
 // The instructions to this person, which follow them down the page until they've confirmed.
 pub view MyWarnings(warnings: [Entry]) {
@@ -22,6 +22,11 @@ pub view Warning(entry: Entry) {
       <p>
         "The opening on {when_label(entry)} is called off. {entry.called_off?.sentence else ""}"
       </p>
+      if entry.reposted is some(next) {
+        <p>
+          "The unit has a new opening, with its own crew, on {day_label(next.day)} at {locale.time(next.time)}."
+        </p>
+      }
     </div>
     if needs_my_word(entry) {
       <button

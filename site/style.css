@@ -52,6 +52,13 @@ main > .sign-in { margin-top: 12vh }
   .ledger td.place { width: 19%; white-space: normal }
 }
 
+/* On a tablet, the status would otherwise be pushed out of view. */
+@media (48rem < width < 64rem) {
+  .ledger table { width: 100%; min-width: 0 !important; table-layout: fixed }
+  .ledger thead th:first-child, .ledger thead th:last-child { width: 11rem }
+  .status-cell { flex-wrap: wrap; row-gap: 0 }
+}
+
 /* A place on an opening. */
 .slot { display: flex; align-items: center; gap: 0.25rem; outline: none; white-space: normal }
 .holder { min-width: 0; overflow-wrap: anywhere }

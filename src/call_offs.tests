@@ -124,3 +124,21 @@ test "a warning says if its unit has been posted again" with test_tabs {
     ]
   })
 }
+
+test "a phone with no signal says not to trust it, and then catches up" with test_tabs {
+  set_time_limit(2m)
+  play(() => {
+    area = District()
+    (ann, id) = (hired("ann", area.north), area.post(area.north, "A1"))
+    ann.sign_up(id, :cutter)
+    phone = ann.client.open_tab("/")
+    phone.set_network(:offline)
+    area.manager.send(Server.call_offs.call_off(id, :paid))
+    expect becomes_true(1m, () => phone.is_visible(css(".out-of-touch")))
+    phone.set_network(:ok)
+    expect becomes_true(
+      1m,
+      () => phone.is_visible(css(".stop-sign")) and not phone.is_visible(css(".out-of-touch")),
+    )
+  })
+}

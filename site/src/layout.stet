@@ -7,7 +7,7 @@ import widgets/tooltips
 import ../../src/account
 import ../../src/call_offs
 import ./sign_in { SignInAgain }
-import ./warnings { MyWarnings, needs_my_word }
+import ./warnings { MyWarnings, OutOfTouch, needs_my_word }
 
 // Goes around every screen.
 pub view Layout(children: view()) {
@@ -61,6 +61,7 @@ pub view Shell(children: view()) in Layout {
     </header>
     <main class="flow">
       <MyWarnings warnings={@my_warnings}/>
+      <OutOfTouch/>
       children()
     </main>
   </div>

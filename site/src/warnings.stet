@@ -1,6 +1,7 @@
 // What the page says when an opening has been called off.
 import icons { Icon }
 import locale
+import notices
 import ../../src/call_offs
 import ../../src/entries { Entry }
 import ./wording { day_label, unit_label, when_label }
@@ -41,6 +42,16 @@ pub view Warning(entry: Entry) {
 
 pub fn needs_my_word(entry: Entry) -> Bool {
   entry.slots.any(slot => slot.holder is some(holder) and holder.is_me and not holder.has_confirmed)
+}
+
+// A phone often has no signal inside a storage building, and would go on showing "Ready".
+pub view OutOfTouch() {
+  if notices.all.any(notice => notice.kind is :out_of_date) {
+    <p class="alert danger out-of-touch" role="alert">
+      <Icon name={icons.wifi_off}/>
+      "This page may have missed a call-off. Check with the manager before you cut a lock."
+    </p>
+  }
 }
 
 // Tells the manager whom she may still have to phone.

@@ -1,3 +1,4 @@
+import time
 import server/access_test { Customer }
 import server/scenarios { anonymous }
 import server/two_worlds
@@ -10,6 +11,7 @@ import ./sites { site_details }
 import ./postings
 import ./places
 import ./call_offs
+import ./roster
 
 // The staff all work on one roster, so its routes are shared. This tries every export, including
 // any that's added later, as an employee, as someone who has signed out and as someone who has
@@ -72,6 +74,7 @@ fn set_up_users(name: Str) -> Customer {
   employee.send(Server.places.sign_up(paid_id, :cutter))
   manager.send(Server.call_offs.call_off(paid_id, :paid))
   employee.send(Server.call_offs.confirm(paid_id))
+  _ = employee.send(Server.roster.past(time.YearMonth.parse("2027-02")))
   Customer {
     people: [copy employee],
     staff: [manager],

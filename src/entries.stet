@@ -41,6 +41,23 @@ pub data Entry {
 pub Entry is fields.Fields
 
 pub fn Entry.new(db: State, id: Str, viewer: User, now: Moment) -> Entry {
+  // This goes by the saved rows, so it also covers looking up where the witness works.
+  claim if succeeds {
+    (result.status is :ready)
+      == (db.openings.row(id) is some(stored)
+        and stored.called_off is none
+        and now < stored.posting.closes
+        and stored.crew.cutter is some(cutter)
+        and stored.crew.recorder is some(recorder)
+        and stored.crew.witness is some(third)
+        and cutter != recorder
+        and cutter != third
+        and recorder != third
+        and db.people.row(third) is some(person)
+        and person.site_id is some(site_id)
+        and site_id != stored.posting.site_id)
+  }
+
   saved = access.find_opening(db, id)
   witness_site = if saved.crew.witness is some(witness) { db.workplace(witness) } else { none }
   Entry {

@@ -108,12 +108,8 @@ pub State is saved_state.Stored {
     State { people, sites, openings, events, confirmations } = after
     is_manager = roles.is_manager(tx.role)
 
-    // The server adds the first manager before it takes any requests.
     same_people = people.all_changes(before.people, (_, _, _) => false)
-    tx.guard_rule(
-      "only a manager changes the staff list",
-      same_people or is_manager or before.people.size() == 0,
-    )
+    tx.guard_rule("only a manager changes the staff list", same_people or is_manager)
 
     same_sites = sites.all_changes(before.sites, (_, _, _) => false)
     kept_sites = tx.keeps_rule("only a manager changes the sites", same_sites or is_manager)

@@ -108,6 +108,9 @@ test "someone who moves to a site stops being its witness, and someone who leave
     cy.sign_up(paid, :witness)
     area.manager.send(Server.call_offs.call_off(paid, :paid))
 
+    same = Profile { name: "cy", site_id: area.river }
+    _ = area.manager.send(Server.people.update(cy.id, Edit.of(same, same)))
+    expect area.crew(witnessed) == ["", "", "cy"]
     move_north(area, cy)
     expect area.crew(witnessed) == ["", "", ""] and area.crew(cut) == ["cy", "", ""]
     area.manager.send(Server.people.set_disabled(cy.id, true))
@@ -116,7 +119,7 @@ test "someone who moves to a site stops being its witness, and someone who leave
 }
 
 test "an opening that has begun keeps a witness who moves to its site, but isn't ready"
-    with scenarios {
+    with scenarios, test_tabs {
   play(() => {
     area = District()
     (cy, id) = (hired("cy", area.river), area.post(area.north, "A1", "2027-03-01"))
@@ -126,5 +129,6 @@ test "an opening that has begun keeps a witness who moves to its site, but isn't
     move_clock(2h)
     move_north(area, cy)
     expect area.crew(id) == ["ann", "bo", "cy"] and area.entry(id).status is :needs_crew
+    expect area.manager.open_tab("/").texts(css(".standing")) == ["Needs another witness"]
   })
 }

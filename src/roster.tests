@@ -4,6 +4,7 @@ import ./account { signed_in }
 import ./call_offs
 import ./district { District, hired }
 import ./main { play }
+import ./sites { site_details }
 
 with scenarios
 
@@ -69,6 +70,9 @@ test "someone is warned only if they're down for two sites within an hour" with 
     ann.sign_up(area.post(area.north, "N2", at: "10:30"), :cutter)
     ann.sign_up(area.post(area.river, "R2", at: "11:30"), :witness)
     _ = area.post(area.north, "N3", at: "11:45")
+    paid = area.post(area.north, "N4", at: "11:50")
+    ann.sign_up(paid, :cutter)
+    area.manager.send(Server.call_offs.call_off(paid, :paid))
     expect ann.client.open_tab("/").texts(css(".clash")) == [
       "You're down for R1 at Riverside on Tue, Mar 2 at 9:01 AM, and for N1 at Northgate within the hour.",
     ]
@@ -94,5 +98,15 @@ test "at midnight an opening moves from the roster to its month of the past" wit
     expect tab.texts(css(".unit, .slot, .status-cell")) == ["N1", "ann", "—", "—", "Past"]
     tab.click("April 2027")
     expect tab.texts(units) == ["N2"]
+  })
+}
+
+test "today is the site's today" with test_tabs {
+  play(() => {
+    area = District()
+    island = area.manager.send(Server.sites.add(site_details("Island", "Pacific/Honolulu")))
+    _ = area.post(island, "H1", "2027-03-01")
+    _ = area.post(area.north, "N1", "2027-03-01")
+    expect area.manager.open_tab("/").texts(css(".trip .badge")) == ["Tomorrow", "Today"]
   })
 }

@@ -10,7 +10,8 @@ pub fn site_details(name: SiteName, time_zone: Str = "UTC") -> Details {
 
 test "the manager adds a site and corrects it" with scenarios, test_tabs {
   play(() => {
-    tab = signed_in("manager").open_tab("/sites")
+    tab = signed_in("manager").open_tab("/")
+    tab.click("Add your sites")
     tab.click("Add a site")
     tab.type("Name", "Nortgate")
     tab.type("Address", "12 Mill Road")

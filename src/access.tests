@@ -4,14 +4,14 @@ import server/scenarios { anonymous }
 import server/two_worlds
 import ../share/terms { Place }
 import ./account { signed_in }
+import ./call_offs
 import ./district { details }
 import ./main { play }
 import ./people { invited }
-import ./sites { site_details }
-import ./postings
 import ./places
-import ./call_offs
+import ./postings
 import ./roster
+import ./sites { site_details }
 
 // The staff all work on one roster, so its routes are shared. This tries every export, including
 // any that's added later, as an employee, as someone who has signed out and as someone who has
@@ -22,8 +22,7 @@ test "each route refuses those who may not use it" with scenarios {
 }
 
 // The test above lets a `:shared` route send anything. This one plays a scene twice, changing only
-// a secret, and fails if any route then sends an outsider something different. Copy it for each
-// thing that your app hides, such as a private title or a bid.
+// a secret, and fails if any route then sends an outsider something different.
 test "only a manager can tell what someone's email address is" with scenarios {
   set_time_limit(5m)
   two_worlds.run(play, worlds => {
@@ -41,7 +40,7 @@ test "only a manager can tell what someone's email address is" with scenarios {
   })
 }
 
-// List what a lower role may use after `except`, so that a route that's added later is refused too.
+// These list what's allowed, so that a route that's added later has to be refused or listed.
 const only_for_managers = """
   /_calls/* except /_calls/account/* /_calls/reset/* /_calls/session /_calls/sign_out
   /_calls/call_offs/confirm /_calls/call_offs/my_warnings

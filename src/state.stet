@@ -115,16 +115,16 @@ pub State is saved_state.Stored {
     kept_sites = tx.keeps_rule("only a manager changes the sites", same_sites or is_manager)
     proved require kept_sites
 
-    only_crews_change = openings.all_changes(before.openings, (_, was, now) => {
-      was is some(earlier) and now is some(later) and earlier.called_off == later.called_off
+    only_crews_change = openings.all_changes(before.openings, (_, old_row, new_row) => {
+      old_row is some(earlier) and new_row is some(later) and earlier.called_off == later.called_off
     })
 
     kept_authority =
       tx.keeps_rule("only a manager posts or calls off an opening", only_crews_change or is_manager)
     proved require kept_authority
 
-    same_postings = openings.all_changes(before.openings, (_, was, now) => {
-      was is none or was?.posting == now?.posting
+    same_postings = openings.all_changes(before.openings, (_, old_row, new_row) => {
+      old_row is none or old_row?.posting == new_row?.posting
     })
 
     kept_postings = tx.keeps_rule("what was posted is never changed or deleted", same_postings)
@@ -132,13 +132,13 @@ pub State is saved_state.Stored {
 
     were_on = openings.all_old_rows(
       before.openings,
-      was => was.called_off is none and tx.now < was.posting.closes,
+      old_row => old_row.called_off is none and tx.now < old_row.posting.closes,
     )
     kept_closed = tx.keeps_rule("a called-off or past opening never changes", were_on)
     proved require kept_closed
 
-    are_fair = openings.all_changes(before.openings, (_, was, now) => {
-      (earlier, later) = (was?.crew else Crew {}, now?.crew else Crew {})
+    are_fair = openings.all_changes(before.openings, (_, old_row, new_row) => {
+      (earlier, later) = (old_row?.crew else Crew {}, new_row?.crew else Crew {})
       is_fair(earlier.cutter, later.cutter, tx.user_id, is_manager)
         and is_fair(earlier.recorder, later.recorder, tx.user_id, is_manager)
         and is_fair(earlier.witness, later.witness, tx.user_id, is_manager)
@@ -147,10 +147,10 @@ pub State is saved_state.Stored {
     kept_places = tx.keeps_rule("a place changes hands only fairly", are_fair)
     proved require kept_places
 
-    are_outsiders = openings.all_changes(before.openings, (_, was, now) => {
-      later = now else return true
+    are_outsiders = openings.all_changes(before.openings, (_, old_row, new_row) => {
+      later = new_row else return true
       witness = later.crew.witness else return true
-      was?.crew.witness == witness
+      old_row?.crew.witness == witness
         or (after.workplace(witness) is some(site_id) and site_id != later.posting.site_id)
     })
 

@@ -24,7 +24,7 @@ src/state.stet and src/access.stet. The page is in site/src.
 These hold for every change that the server can make, assuming that Stet's store works as it says. They're
 also checked each time one is saved.
 
-- Only a manager posts an opening, calls one off, or changes the sites.
+- Only a manager posts an opening, calls one off, changes the sites, or says where someone works.
 - A called-off opening accepts nobody and never changes again. Nor does one that's past its closing time.
   That this time is midnight at the site is only tested.
 - People take only open places, and only for themselves. Only its holder or a manager opens a place.
@@ -43,7 +43,7 @@ These are proved of the functions that decide. Saving their answers and drawing 
 ## What's only tested
 
 - Signing in, invitations and roles, that a visitor gets nothing, and that only a manager sees email
-  addresses. That only a manager changes someone's name or site is also checked on every change.
+  addresses.
 - Races, lost replies, crashes and restarts.
 - Dates and time zones, a unit that's posted twice, and opening the places of someone who moves or leaves.
 - The mail, what the history says, and all that the page shows.

@@ -25,6 +25,8 @@ pub fn add_first_manager() {
     database,
     Role.manager.rank(),
     (draft, manager) => {
+      // Stet makes this change as the new manager, but the proof of `State.rules` can't see that.
+      if not roles.is_manager(draft.tx.role) { panic("the first manager has a manager's rank") }
       draft.state.people.insert(manager.id, state.Person {
         name: "District Manager",
         site_id: none,

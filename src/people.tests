@@ -1,5 +1,5 @@
 import test_tabs { css }
-import server/scenarios { TestClient, anonymous, checkpoint, move_clock }
+import server/scenarios { TestClient, anonymous, checkpoint, kill, move_clock, start }
 import ./account { mailed_code, signed_in }
 import ./call_offs
 import ./district { District, Worker, hired }
@@ -69,6 +69,21 @@ test "a manager can disable another, even the first, but not themselves" with sc
     ann.send(Server.people.set_disabled(id_of(ann, "manager"), true))
     expect first.send(Server.people.list()) fails e and e.kind is :signed_out
     expect ann.send(Server.people.set_disabled(ann_id, true)) fails e and e.kind is :forbidden
+  })
+}
+
+test "a new ADMIN_EMAIL adds a manager, but an employee's address changes nothing" with scenarios {
+  play(() => {
+    ann = hired("ann", District().north)
+    for name in ["ann", "mia"] {
+      kill()
+      start(["ADMIN_EMAIL={name}@example.com"])
+    }
+
+    (employee, added) =
+      (ann.client.send(Server.account.me()), signed_in("mia").send(Server.account.me()))
+    expect not employee.is_manager and employee.workplace == "Northgate"
+    expect added.is_manager and added.workplace == "No site"
   })
 }
 

@@ -109,7 +109,8 @@ pub State is saved_state.Stored {
     is_manager = roles.is_manager(tx.role)
 
     same_people = people.all_changes(before.people, (_, _, _) => false)
-    tx.guard_rule("only a manager changes the staff list", same_people or is_manager)
+    kept_people = tx.keeps_rule("only a manager changes the staff list", same_people or is_manager)
+    proved require kept_people
 
     same_sites = sites.all_changes(before.sites, (_, _, _) => false)
     kept_sites = tx.keeps_rule("only a manager changes the sites", same_sites or is_manager)

@@ -36,6 +36,8 @@ fn only_manager_may(make_edit: fn(edit State)) -> Bool {
 
 test "only a manager changes the staff list or the sites" {
   expect only_manager_may(db => db.people.put("ann", Person { name: "Ann", site_id: "river" }))
+  expect only_manager_may(db => db.people.put("cy", Person { name: "Cy", site_id: "river" }))
+  expect only_manager_may(db => db.people.remove("bo"))
   expect only_manager_may(db => db.sites.put("new", Site {
     name: "New",
     address: "",

@@ -40,7 +40,8 @@ Openings:
 ## Other rules
 
 - An opening's day and time are on its site's clock. It has to be in the future, and within a year.
-- A unit can have only one opening that's still on. Case, spaces, hyphens and # don't tell units apart.
+- A unit can have only one opening that's still on. Case, width, #, characters that don't show, and spaces
+  and dashes of any kind don't tell units apart.
 - Two sites can't have one name, and a site can't be deleted.
 - Changing a site's time zone doesn't move the moment when its posted openings close.
 - Places can be taken and given up until midnight at the site, since a crew may be running late.

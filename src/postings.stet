@@ -88,5 +88,12 @@ pub fn standing_posting(db: State, site_id: Str, unit: Str, now: Moment) -> Post
 
 // People write one unit as B-12, b12 or #B 12.
 fn unit_key(unit: Str) -> Text {
-  unicode.name_key(unit).replace("-", "").replace(" ", "").replace("#", "")
+  unicode.split_where(unicode.name_key(unicode.nfkc(unit)), is_filler).join("")
+}
+
+// Pasted text has its own dashes and spaces, and characters that don't show at all.
+fn is_filler(character: Char) -> Bool {
+  character is '#' | '\u{2212}'  // The second is a minus sign.
+    or unicode.category(character) is :dash_punctuation | :space_separator
+    or unicode.is_default_ignorable(character)
 }

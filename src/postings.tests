@@ -38,9 +38,25 @@ test "a unit can't be on the roster twice, however it's written" {
   play(() => {
     area = District()
     _ = area.post(area.north, "B-12")
-    expect area.post(area.north, "#b 12", "2027-03-09") fails e
-      and e.message == "Unit B-12 is already on the roster. Call that opening off first."
+
+    // The later ones are what pasting from a mail or a spreadsheet can give.
+    spellings: List<Unit> = [
+      "B-12",
+      "#b 12",
+      "B\u{2011}12",
+      "B\u{2013}12",
+      "B\u{2212}12",
+      "B\u{a0}12",
+      "\u{200b}B-12",
+      "\u{ff22}12",
+    ]
+    for unit in spellings {
+      expect area.post(area.north, unit, "2027-03-09") fails e
+        and e.message == "Unit B-12 is already on the roster. Call that opening off first."
+    }
+
     _ = area.post(area.river, "B-12")
+    for unit in ["B-21", "B-120", "12", "B1.2"] { _ = area.post(area.north, unit) }
   })
 }
 

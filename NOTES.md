@@ -32,6 +32,7 @@ Crews:
 
 Openings:
 
+- A unit has only one opening that's still on.
 - A called-off opening accepts nobody, keeps its crew's names, and is never on again.
 - The crew of a called-off opening are told to leave the lock alone, each until they confirm it themselves.
 - An opening's site, unit and time never change, and neither it nor its history is ever deleted.
@@ -40,8 +41,7 @@ Openings:
 ## Other rules
 
 - An opening's day and time are on its site's clock. It has to be in the future, and within a year.
-- A unit can have only one opening that's still on. Case, width, #, characters that don't show, and spaces
-  and dashes of any kind don't tell units apart.
+- Case, width, #, characters that don't show, and spaces and dashes of any kind don't tell units apart.
 - Two sites can't have one name, and a site can't be deleted.
 - Changing a site's time zone doesn't move the moment when its posted openings close.
 - Places can be taken and given up until midnight at the site, since a crew may be running late.

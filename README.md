@@ -27,6 +27,8 @@ also checked each time one is saved.
 - Only a manager posts an opening, calls one off, changes the sites, or says where someone works.
 - A called-off opening accepts nobody and never changes again. Nor does one that's past its closing time.
   That this time is midnight at the site is only tested.
+- A unit never has two openings that are still on, as long as the server's clock isn't set back. Which
+  spellings count as one unit is only tested.
 - People take only open places, and only for themselves. Only its holder or a manager opens a place.
 - Whoever becomes a witness works at another site.
 - An opening's site, unit and time never change, and neither it nor a line of its history is deleted.
@@ -45,7 +47,7 @@ These are proved of the functions that decide. Saving their answers and drawing 
 - Signing in, invitations and roles, that a visitor gets nothing, and that only a manager sees email
   addresses.
 - Races, lost replies, crashes and restarts.
-- Dates and time zones, a unit that's posted twice, and opening the places of someone who moves or leaves.
+- Dates and time zones, and opening the places of someone who moves or leaves.
 - The mail, what the history says, and all that the page shows.
 
 ## The page's parts

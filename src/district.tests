@@ -1,6 +1,6 @@
 // The district that most scenes are set in. A scene starts on Monday 2027-03-01, just after 09:00.
 import time
-import server/scenarios { TestClient }
+import server/scenarios { Reply, TestClient }
 import ../share/terms { Place }
 import ./account { signed_in }
 import ./entries { Entry }
@@ -60,4 +60,10 @@ pub fn District.entry(self, id: Str) -> Entry {
 // The names of an opening's cutter, recorder and witness, with "" for an open place.
 pub fn District.crew(self, id: Str) -> List<Text> {
   @entry(id).slots.map(slot => Text(slot.holder?.name else ""))
+}
+
+// Expects that just one of these calls was accepted, and returns which.
+pub fn sole_winner(replies: [Reply]) -> Int {
+  expect replies.count(reply => reply.status() == 400) == replies.size - 1
+  replies.find_where(reply => reply.status() == 200) else panic("no call was accepted")
 }

@@ -14,6 +14,8 @@ export mutation sign_up(edit db: State, edit tx: Tx, id: Text, place: Place) {
 
 // Takes the witness's place on each of a trip's openings, or on none if any of them is refused.
 export mutation witness_all(edit db: State, edit tx: Tx, ids: List<Text>) {
+  claim only_crews_differ(old db, db)
+
   for id in ids {
     saved = access.find_opening(db, id)
     if saved.crew.place_of(tx.user_id) is some(held) and held is not :witness {
@@ -52,6 +54,8 @@ export mutation vacate(edit db: State, edit tx: Tx, id: Text, place: Place, hold
 // Opens the places that someone can no longer fill, once they've left or moved to another site. An
 // opening that has begun is left as it is, since they may already have worked it.
 pub fn release_unfit(edit db: State, edit tx: Tx, person_id: Str, has_left: Bool) {
+  claim only_crews_differ(old db, db)
+
   access.check_may_vacate(tx, person_id)
   for id in db.upcoming(tx.now) {
     saved = access.find_opening(db, id)
@@ -94,4 +98,11 @@ fn explanation(db: State, saved: Opening, place: Place, refusal: Refusal) -> Tex
 
 fn what_is_kept(saved: Opening, person_id: Str) -> Text {
   if saved.crew.place_of(person_id) is some(held) { " You're still the {held.noun}." } else { "" }
+}
+
+spec fn only_crews_differ(before: State, after: State) -> Bool {
+  every id: Text {
+    after.openings.row(id)?.posting == before.openings.row(id)?.posting
+      and after.openings.row(id)?.called_off == before.openings.row(id)?.called_off
+  }
 }

@@ -1,7 +1,6 @@
 // Posting an opening.
 import calls
 import time
-import unicode
 import zone
 import server/backend { Tx }
 import ./access
@@ -74,26 +73,6 @@ fn check_not_posted(db: State, posting: Posting, now: Moment) {
 
 // Returns what was posted for a unit's opening that's still on, if it has one.
 pub fn standing_posting(db: State, site_id: Str, unit: Str, now: Moment) -> Posting? {
-  for id in db.upcoming(now) {
-    Opening { posting, called_off, .. } = db.openings.get(id) else continue
-    if called_off is none
-        and posting.site_id == site_id
-        and unit_key(posting.unit) == unit_key(unit) {
-      return posting
-    }
-  }
-
-  none
-}
-
-// People write one unit as B-12, b12 or #B 12.
-fn unit_key(unit: Str) -> Text {
-  unicode.split_where(unicode.name_key(unicode.nfkc(unit)), is_filler).join("")
-}
-
-// Pasted text has its own dashes and spaces, and characters that don't show at all.
-fn is_filler(character: Char) -> Bool {
-  character is '#' | '\u{2212}'  // The second is a minus sign.
-    or unicode.category(character) is :dash_punctuation | :space_separator
-    or unicode.is_default_ignorable(character)
+  ids = db.standing(site_id, unit, now)
+  db.openings.get(try ids.first())?.posting
 }

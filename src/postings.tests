@@ -1,8 +1,10 @@
+import tasks
 import test_tabs { css }
 import server/scenarios { anonymous }
-import ./district { District, details }
+import ./district { District, details, sole_winner }
 import ./main { play }
 import ./people { invited }
+import ./roster
 import ./sites { site_details }
 
 with scenarios
@@ -57,6 +59,23 @@ test "a unit can't be on the roster twice, however it's written" {
 
     _ = area.post(area.river, "B-12")
     for unit in ["B-21", "B-120", "12", "B1.2"] { _ = area.post(area.north, unit) }
+  })
+}
+
+test "of two managers who post one unit at the same time, one is refused" {
+  set_time_limit(5m)
+  play(() => {
+    area = District()
+    managers = [copy area.manager, invited("mia", :manager).0]
+    wanted = [details(area.north, "B-12"), details(area.north, "b12", "2027-03-09")]
+    replies = simulate(only: [], () => {
+      tasks.map_index(2, i => managers[i].post_call(Server.postings.post(wanted[i])))
+    })
+
+    winner = sole_winner(replies)
+    expect replies[1 - winner].contains("Unit {wanted[winner].unit} is already on the roster.")
+    listed = area.manager.send(Server.roster.upcoming()).flat_map(trip => trip.openings)
+    expect listed.map(entry => copy entry.unit) == [Text(wanted[winner].unit)]
   })
 }
 

@@ -8,6 +8,7 @@ import ../share/terms { Place, Reason }
 import ./crew { Crew }
 import ./opening { Opening }
 import ./roles { Role }
+import ./units { unit_key, would_open }
 
 // A form shows the message that follows each `where`.
 pub type UserName = Text
@@ -72,7 +73,30 @@ pub fn State.workplace_name(self, person_id: Str) -> Text {
 
 // The ids of the openings whose day isn't over, including those that are called off.
 pub fn State.upcoming(self, now: Moment) -> List<Text> {
+  claim every id in result {
+    @openings.row(id) is some(saved) and now < saved.posting.closes
+  }
+
+  claim every id: Text {
+    if @openings.row(id) is some(saved) and now < saved.posting.closes { result.has(id) }
+  }
+
   @openings.all_by(it => it.closes).after(now).keys()
+}
+
+// The ids of a unit's openings that are still on. The rules allow only one.
+pub fn State.standing(self, site_id: Str, unit: Str, now: Moment) -> List<Text> {
+  claim every id: Text {
+    result.has(id) == (@openings.row(id) is some(saved) and would_open(saved, site_id, unit, now))
+  }
+
+  wanted = unit_key(unit)
+  @upcoming(now).filter(id => {
+    @openings.get(id) is some(saved)
+      and saved.called_off is none
+      and saved.posting.site_id == site_id
+      and unit_key(saved.posting.unit) == wanted
+  })
 }
 
 pub fn State.has_confirmed(self, opening_id: Str, person_id: Str) -> Bool {
@@ -137,6 +161,21 @@ pub State is saved_state.Stored {
     )
     kept_closed = tx.keeps_rule("a called-off or past opening never changes", were_on)
     proved require kept_closed
+
+    are_alone = openings.all_changes(before.openings, (id, old_row, new_row) => {
+      added = new_row else return true
+      old_row is not none
+        or after.standing(added.posting.site_id, added.posting.unit, tx.now)
+          .all(other => other == id)
+    })
+
+    kept_units = tx.keeps_rule("a unit has only one opening that's still on", are_alone)
+    proved require kept_units
+
+    // That rule looks only at new openings. This shows that no other change can add a second crew.
+    if not tx.skips_proof {
+      proved require units.adds_no_second_crew(before, after, tx.now)
+    }
 
     are_fair = openings.all_changes(before.openings, (_, old_row, new_row) => {
       (earlier, later) = (old_row?.crew else Crew {}, new_row?.crew else Crew {})

@@ -1,6 +1,6 @@
 // These tests break each rule in `State.rules` on purpose. The mutations never do, so nothing else
 // would notice if a rule were weakened or removed.
-import ./opening { midnight, morning, sample_opening }
+import ./opening { Posting, Unit, midnight, morning, sample_opening }
 
 // Ann works at "north", where the openings are, and is cutting their locks. Bo works at "river".
 // Mia is the manager, and has no site.
@@ -16,6 +16,10 @@ fn sample_state() -> State {
 }
 
 fn anns_opening() -> Opening { sample_opening(Crew { cutter: "ann" }) }
+
+fn opening_for(unit: Unit, site_id: Str = "north") -> Opening {
+  Opening { posting: Posting { ..anns_opening().posting, unit, site_id } }
+}
 
 fn is_allowed(user_id: Str, now: Moment = morning, make_edit: fn(edit State)) -> Bool {
   before = sample_state()
@@ -46,7 +50,7 @@ test "only a manager changes the staff list or the sites" {
 }
 
 test "only a manager posts or calls off an opening" {
-  expect only_manager_may(db => db.openings.put("new", sample_opening(Crew {})))
+  expect only_manager_may(db => db.openings.put("new", opening_for("B2")))
   expect only_manager_may(db => db.openings.put("on", Opening {
     ..anns_opening(),
     called_off: :paid,
@@ -64,6 +68,26 @@ test "a called-off or past opening never changes" {
   expect not may_set_crew("bo", with_bo, id: "off")
   expect not may_set_crew("bo", with_bo, now: midnight)
   expect not is_allowed("mia", db => db.openings.put("off", anns_opening()))
+}
+
+test "a unit has only one opening that's still on" {
+  expect not is_allowed("mia", db => db.openings.put("new", opening_for("#a-1")))
+  expect not is_allowed("mia", db => {
+    for id in ["new", "newer"] { db.openings.put(id, opening_for("B2")) }
+  })
+}
+
+test "a unit can be posted once its opening is called off or past, or at another site" {
+  expect is_allowed("mia", db => {
+    db.openings.put("on", Opening { ..anns_opening(), called_off: :postponed })
+    db.openings.put("new", opening_for("A1"))
+  })
+
+  var next_day = opening_for("A1")
+  next_day.posting.closes = midnight + 24h
+  expect not is_allowed("mia", midnight - 1ms, db => db.openings.put("new", next_day))
+  expect is_allowed("mia", midnight, db => db.openings.put("new", next_day))
+  expect is_allowed("mia", db => db.openings.put("new", opening_for("A1", "river")))
 }
 
 test "a place changes hands only fairly" {

@@ -9,6 +9,17 @@ import ./opening { Opening, Refusal }
 import ./state { State }
 
 export mutation sign_up(edit db: State, edit tx: Tx, id: Text, place: Place) {
+  claim succeeds == may_have(old db, old tx, id, place)
+
+  // Whoever is refused keeps all that they held, on this opening and on every other.
+  claim if fails { identical(db, old db) }
+
+  // Otherwise they have this place, any other that they had here is open, and no more has changed.
+  claim if succeeds { has_moved_to(old db, db, id, place, old tx.user_id) }
+  claim every other_id: Text {
+    if other_id != id { db.openings.row(other_id) == (old db).openings.row(other_id) }
+  }
+
   fill(edit db, edit tx, id, place)
 }
 
@@ -98,6 +109,40 @@ fn explanation(db: State, saved: Opening, place: Place, refusal: Refusal) -> Tex
 
 fn what_is_kept(saved: Opening, person_id: Str) -> Text {
   if saved.crew.place_of(person_id) is some(held) { " You're still the {held.noun}." } else { "" }
+}
+
+// ## What the claims mean
+// These read the saved rows for themselves, so that they can't share a mistake with the code.
+
+spec fn saved_holder(db: State, id: Text, place: Place) -> Text? {
+  crew = (try db.openings.row(id)).crew
+  match place {
+    :cutter => crew.cutter
+    :recorder => crew.recorder
+    :witness => crew.witness
+  }
+}
+
+// The opening is still on, and the place is already the caller's, or is open and they're fit for
+// it.
+spec fn may_have(db: State, tx: Tx, id: Text, place: Place) -> Bool {
+  saved = db.openings.row(id) else return false
+  if saved.called_off is not none or tx.now >= saved.posting.closes { return false }
+  if saved_holder(db, id, place) is some(holder) { return holder == tx.user_id }
+  place is not :witness
+    or (db.people.row(tx.user_id)?.site_id is some(site_id) and site_id != saved.posting.site_id)
+}
+
+spec fn has_moved_to(before: State, after: State, id: Text, place: Place, person_id: Text) -> Bool {
+  every other: Place {
+    if other == place {
+      saved_holder(after, id, other) == person_id
+    } else if saved_holder(before, id, other) == person_id {
+      saved_holder(after, id, other) is none
+    } else {
+      saved_holder(after, id, other) == saved_holder(before, id, other)
+    }
+  }
 }
 
 spec fn only_crews_differ(before: State, after: State) -> Bool {

@@ -25,6 +25,14 @@ export mutation sign_up(edit db: State, edit tx: Tx, id: Text, place: Place) {
 
 // Takes the witness's place on each of a trip's openings, or on none if any of them is refused.
 export mutation witness_all(edit db: State, edit tx: Tx, ids: List<Text>) {
+  claim succeeds == ids.all(id => may_witness_too(old db, old tx, id))
+  claim if fails { identical(db, old db) }
+  claim if succeeds {
+    every id in ids { saved_holder(db, id, :witness) == old tx.user_id }
+  }
+
+  // Nobody loses a place, not even the caller, and no place is filled but those.
+  claim only_adds_witness(old db, db, ids, old tx.user_id)
   claim only_crews_differ(old db, db)
 
   for id in ids {
@@ -35,24 +43,33 @@ export mutation witness_all(edit db: State, edit tx: Tx, ids: List<Text>) {
       )
     }
 
-    fill(edit db, edit tx, id, :witness) catch refusal {
+    _ = signed_up(db, tx, id, :witness) catch refusal {
       fail calls.invalid("{refusal.message} {none_taken}")
     }
   }
+
+  for id in ids { fill(edit db, edit tx, id, :witness) }
 }
 
 const none_taken = "None of your places have changed."
 
 fn fill(edit db: State, edit tx: Tx, id: Str, place: Place) {
-  var saved = access.opening_to_change(db, id, tx.now)
-  held = saved.crew.place_of(tx.user_id)
+  held = access.find_opening(db, id).crew.place_of(tx.user_id)
+  filled = signed_up(db, tx, id, place)
   if held == place { return }
+  db.openings.put(id, filled)
+  db.record(edit tx, id, if held is some(left) { :moved(left, place) } else { :signed_up(place) })
+}
+
+// Returns the opening as it would be with the caller in that place, or fails and says why not.
+fn signed_up(db: State, tx: Tx, id: Str, place: Place) -> Opening {
+  var saved = access.opening_to_change(db, id, tx.now)
+  if saved.crew.holder(place) == tx.user_id { return saved }
   if saved.sign_up(place, tx.user_id, db.workplace(tx.user_id), tx.now) is some(refusal) {
     fail calls.invalid(explanation(db, saved, place, refusal) + what_is_kept(saved, tx.user_id))
   }
 
-  db.openings.put(id, saved)
-  db.record(edit tx, id, if held is some(left) { :moved(left, place) } else { :signed_up(place) })
+  saved
 }
 
 // This names the place and its holder, so that a screen that's out of date can't open the wrong
@@ -131,6 +148,24 @@ spec fn may_have(db: State, tx: Tx, id: Text, place: Place) -> Bool {
   if saved_holder(db, id, place) is some(holder) { return holder == tx.user_id }
   place is not :witness
     or (db.people.row(tx.user_id)?.site_id is some(site_id) and site_id != saved.posting.site_id)
+}
+
+// A trip never moves someone out of a place that they hold.
+spec fn may_witness_too(db: State, tx: Tx, id: Text) -> Bool {
+  may_have(db, tx, id, :witness)
+    and saved_holder(db, id, :cutter) != tx.user_id
+    and saved_holder(db, id, :recorder) != tx.user_id
+}
+
+spec fn only_adds_witness(before: State, after: State, ids: [Text], person_id: Text) -> Bool {
+  every id: Text {
+    saved_holder(after, id, :cutter) == saved_holder(before, id, :cutter)
+      and saved_holder(after, id, :recorder) == saved_holder(before, id, :recorder)
+      and (saved_holder(after, id, :witness) == saved_holder(before, id, :witness)
+        or (ids.has(id)
+          and saved_holder(before, id, :witness) is none
+          and saved_holder(after, id, :witness) == person_id))
+  }
 }
 
 spec fn has_moved_to(before: State, after: State, id: Text, place: Place, person_id: Text) -> Bool {

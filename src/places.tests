@@ -1,7 +1,9 @@
 import tasks
 import test_tabs { css }
 import server/scenarios { anonymous, becomes_true, kill, move_clock, start, wait }
+import ./call_offs
 import ./district { District, hired }
+import ./history
 import ./main { play }
 import ./sites { site_details }
 
@@ -55,6 +57,33 @@ test "two people race for the last place, and the loser keeps what they held" {
         expect area.crew(id) == ["ann", "", "bo"]
       }
     })
+  })
+}
+
+test "a trip may repeat an opening, but one that can't be witnessed refuses all of it" {
+  play(() => {
+    area = District()
+    (bo, id, paid) =
+      (hired("bo", area.river), area.post(area.north, "A1"), area.post(area.north, "A2"))
+    area.manager.send(Server.call_offs.call_off(paid, :paid))
+    for (other, why) in [
+      (paid, "Unit A2 has been called off. Leave the lock alone."),
+      (
+        area.post(area.river, "R1"),
+        "The witness has to work at another site, and you work at this one.",
+      ),
+    ] {
+      expect bo.client.send(Server.places.witness_all([id, other])) fails e
+        and e.message == "{why} None of your places have changed."
+    }
+
+    expect bo.client.send(Server.places.witness_all([id, "unknown"])) fails e
+      and e.kind is :not_found
+    bo.client.send(Server.places.witness_all([]))
+    expect area.crew(id) == ["", "", ""]
+    bo.client.send(Server.places.witness_all([id, id]))
+    expect bo.client.send(Server.history.of_opening(id)).lines.map(line => copy line.text)
+      == ["bo signed up as witness.", "District Manager posted the opening."]
   })
 }
 

@@ -2,7 +2,7 @@ import tasks
 import test_tabs { css }
 import server/scenarios { anonymous, becomes_true, kill, move_clock, start, wait }
 import ./call_offs
-import ./district { District, hired }
+import ./district { District, hired, sole_winner }
 import ./history
 import ./main { play }
 import ./sites { site_details }
@@ -57,6 +57,73 @@ test "two people race for the last place, and the loser keeps what they held" {
         expect area.crew(id) == ["ann", "", "bo"]
       }
     })
+  })
+}
+
+test "two newcomers race for the place that makes an opening ready" {
+  set_time_limit(5m)
+  play(() => {
+    area = District()
+    racers = [hired("ann", area.river), hired("bo", area.river)]
+    (id, elsewhere) = (area.post(area.north, "A1"), area.post(area.north, "A2"))
+    racers[0].sign_up(elsewhere, :cutter)
+    racers[1].sign_up(elsewhere, :witness)
+    (last, filled) = each((Place.witness, Place.cutter), (Place.cutter, Place.witness))
+    hired("cy", area.river).sign_up(id, filled)
+    area.manager.send(Server.places.sign_up(id, :recorder))
+    expect area.entry(id).status is :needs_crew
+
+    replies = simulate(only: [], () => {
+      tasks.map_index(2, i => racers[i].client.post_call(Server.places.sign_up(id, last)))
+    })
+
+    winner = sole_winner(replies)
+    name = ["ann", "bo"][winner]
+    expect replies[1 - winner].contains("{name} got there first")
+    names = area.crew(id)
+    expect names[Int(last)] == name
+      and names[Int(filled)] == "cy"
+      and names[1] == "District Manager"
+    expect area.entry(id).status is :ready
+    expect area.crew(elsewhere) == ["ann", "", "bo"]
+  })
+}
+
+test "two people race for a whole trip from its two ends, and one gets all of it" {
+  set_time_limit(5m)
+  play(() => {
+    area = District()
+    racers = [hired("ann", area.river), hired("bo", area.river)]
+    (ids, elsewhere) =
+      (["A1", "A2", "A3"].map(unit => area.post(area.north, unit)), area.post(area.north, "A4"))
+    racers[0].sign_up(elsewhere, :cutter)
+    racers[1].sign_up(elsewhere, :witness)
+    sent = [Server.places.witness_all(ids), Server.places.witness_all(ids.reversed())]
+    replies = simulate(only: [], () => tasks.map_index(2, i => racers[i].client.post_call(sent[i])))
+
+    winner = sole_winner(replies)
+    expect replies[1 - winner].contains("None of your places have changed.")
+    for id in ids { expect area.crew(id).join("/") == ["//ann", "//bo"][winner] }
+    expect area.crew(elsewhere) == ["ann", "", "bo"]
+  })
+}
+
+test "a whole trip races a move on its last opening, and the loser keeps what they held" {
+  set_time_limit(5m)
+  play(() => {
+    area = District()
+    racers = [hired("ann", area.river), hired("bo", area.river)]
+    ids = ["A1", "A2"].map(unit => area.post(area.north, unit))
+    racers[1].sign_up(ids[1], :recorder)
+    sent = [Server.places.witness_all(ids), Server.places.sign_up(ids[1], :witness)]
+    replies = simulate(only: [], () => tasks.map_index(2, i => racers[i].client.post_call(sent[i])))
+
+    crews = ids.map(id => area.crew(id).join("/"))
+    if sole_winner(replies) == 0 {
+      expect crews == ["//ann", "/bo/ann"]
+    } else {
+      expect crews == ["//", "//bo"]
+    }
   })
 }
 
@@ -129,6 +196,17 @@ test "a move is saved whole or not at all, even if the server crashes or its dis
     kill()
     start([])
     expect area.crew(id) == ["", "", "ann"]
+  })
+}
+
+test "a trip is saved whole or not at all, even if the server crashes or its disk fails" {
+  set_time_limit(5m)
+  play(() => {
+    area = District()
+    (bo, ids) = (hired("bo", area.river), ["A1", "A2"].map(unit => area.post(area.north, unit)))
+    reply = simulate(() => bo.client.post_call(Server.places.witness_all(ids)))
+    witnesses = ids.map(id => copy area.crew(id)[2])
+    expect witnesses == ["bo", "bo"] or (witnesses == ["", ""] and reply.end is not :status(200))
   })
 }
 

@@ -29,22 +29,27 @@ export mutation confirm(edit db: State, edit tx: Tx, id: Text) {
 
 // The openings that this person is told to leave alone at the top of every screen, soonest first.
 export query my_warnings(user: User, db: State, now: Now) -> List<Entry> {
+  claim succeeds
+
+  // Nobody is warned off an opening that's still on, or one whose crew they aren't on.
+  claim if succeeds {
+    every entry in result {
+      entry.status is :called_off and is_stood_down(db, entry.id, user.id)
+    }
+  }
+
+  claim if succeeds {
+    every id: Text {
+      result.any(entry => entry.id == id) == needs_warning(db, id, user.id, now)
+    }
+  }
+
   warnings = warnings_for(db, user.id, now).map(id => Entry(db, id, user, now))
   warnings.sorted_by(entry => (entry.day, entry.time))
 }
 
 fn warnings_for(db: State, person_id: Text, now: Moment) -> List<Text> {
-  // However long ago it was called off, each of its crew is warned until they've confirmed.
-  claim every id: Text {
-    if db.openings.row(id) is some(saved)
-        and saved.called_off is not none
-        and (saved.crew.cutter == person_id
-          or saved.crew.recorder == person_id
-          or saved.crew.witness == person_id)
-        and db.confirmations.row((id, person_id)) is none {
-      result.has(id)
-    }
-  }
+  claim every id: Text { result.has(id) == needs_warning(db, id, person_id, now) }
 
   called_off = db.openings.all_with_key(it => it.stood_down, person_id).keys()
   called_off.filter(id => not db.has_confirmed(id, person_id) or is_imminent(db, id, now))
@@ -53,4 +58,24 @@ fn warnings_for(db: State, person_id: Text, now: Moment) -> List<Text> {
 // Someone who confirmed a week ago may have forgotten by the day.
 fn is_imminent(db: State, id: Str, now: Moment) -> Bool {
   db.openings.get(id) is some(saved) and saved.posting.starts - 24h <= now < saved.posting.closes
+}
+
+// ## What the claims mean
+
+// The opening is called off, and they're on its crew.
+spec fn is_stood_down(db: State, id: Text, person_id: Text) -> Bool {
+  db.openings.row(id) is some(saved)
+    and saved.called_off is not none
+    and (saved.crew.cutter == person_id
+      or saved.crew.recorder == person_id
+      or saved.crew.witness == person_id)
+}
+
+// However long ago it was called off, each of its crew is warned until they've confirmed. They're
+// also warned from 24 hours before its time until its day is over.
+spec fn needs_warning(db: State, id: Text, person_id: Text, now: Moment) -> Bool {
+  saved = db.openings.row(id) else return false
+  is_stood_down(db, id, person_id)
+    and (db.confirmations.row((id, person_id)) is none
+      or saved.posting.starts - 24h <= now < saved.posting.closes)
 }

@@ -58,6 +58,13 @@ pub fn Entry.new(db: State, id: Str, viewer: User, now: Moment) -> Entry {
         and site_id != stored.posting.site_id)
   }
 
+  claim if succeeds {
+    result.id == id
+      and (result.status is :called_off) == (db.openings.row(id)?.called_off is not none)
+  }
+
+  claim succeeds == (db.openings.row(id) is not none)
+
   saved = access.find_opening(db, id)
   witness_site = if saved.crew.witness is some(witness) { db.workplace(witness) } else { none }
   Entry {

@@ -140,6 +140,10 @@ pub State is saved_state.Stored {
     kept_sites = tx.keeps_rule("only a manager changes the sites", same_sites or is_manager)
     proved require kept_sites
 
+    sites_remain = sites.all_changes(before.sites, (_, _, new_row) => new_row is not none)
+    kept_site_list = tx.keeps_rule("a site is never deleted", sites_remain)
+    proved require kept_site_list
+
     only_crews_change = openings.all_changes(before.openings, (_, old_row, new_row) => {
       old_row is some(earlier) and new_row is some(later) and earlier.called_off == later.called_off
     })
@@ -204,6 +208,16 @@ pub State is saved_state.Stored {
     are_own = confirmations.all_changes(before.confirmations, (key, _, _) => key.1 == tx.user_id)
     kept_confirmations = tx.keeps_rule("nobody confirms a call-off for someone else", are_own)
     proved require kept_confirmations
+
+    // A confirmation that was saved before the call-off would hide its warning.
+    are_due = confirmations.all_changes(before.confirmations, (key, _, _) => {
+      before.openings.get(key.0) is some(saved)
+        and saved.called_off is not none
+        and saved.crew.place_of(key.1) is not none
+    })
+
+    kept_warnings = tx.keeps_rule("only the crew of a called-off opening confirm", are_due)
+    proved require kept_warnings
   }
 }
 

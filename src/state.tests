@@ -6,6 +6,7 @@ import ./opening { Posting, Unit, midnight, morning, sample_opening }
 // Mia is the manager, and has no site.
 fn sample_state() -> State {
   var sample = State {}
+  sample.sites.put("north", Site { name: "Northgate", address: "", time_zone: "UTC" })
   sample.people.put("ann", Person { name: "Ann", site_id: "north" })
   sample.people.put("bo", Person { name: "Bo", site_id: "river" })
   sample.people.put("mia", Person { name: "Mia", site_id: none })
@@ -48,6 +49,8 @@ test "only a manager changes the staff list or the sites" {
     time_zone: "UTC",
   }))
 }
+
+test "a site is never deleted" { expect not is_allowed("mia", db => db.sites.remove("north")) }
 
 test "only a manager posts or calls off an opening" {
   expect only_manager_may(db => db.openings.put("new", opening_for("B2")))
@@ -112,4 +115,9 @@ test "the history is never rewritten" {
 test "nobody confirms a call-off for someone else" {
   expect is_allowed("ann", db => db.confirmations.put(("off", "ann"), morning))
   expect not is_allowed("mia", db => db.confirmations.put(("off", "ann"), morning))
+}
+
+test "only the crew of a called-off opening confirm" {
+  expect not is_allowed("ann", db => db.confirmations.put(("on", "ann"), morning))
+  expect not is_allowed("bo", db => db.confirmations.put(("off", "bo"), morning))
 }

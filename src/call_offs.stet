@@ -5,10 +5,27 @@ import ../share/terms { Place, Reason }
 import ./access
 import ./crew_mail
 import ./entries { Entry }
+import ./opening { Opening }
+import ./roles
 import ./state { State }
 
 // This takes no `Seen`, since a change in the crew must never hold up a call-off.
 export mutation call_off(edit db: State, edit tx: Tx, id: Text, reason: Reason) {
+  // Nothing stops a manager from calling off an opening that's still on, even once it has begun.
+  claim succeeds
+    == (roles.is_manager(old tx.role)
+      and (old db).openings.row(id) is some(earlier)
+      and earlier.called_off is none
+      and old tx.now < earlier.posting.closes)
+  claim if succeeds {
+    (old db).openings.row(id) is some(earlier)
+      and db.openings.row(id) == some(Opening { ..earlier, called_off: reason })
+  }
+
+  claim every other_id: Text {
+    if other_id != id { db.openings.row(other_id) == (old db).openings.row(other_id) }
+  }
+
   access.check_manager(tx.role, "call off an opening")
   var saved = access.opening_to_change(db, id, tx.now)
   saved.called_off = reason
@@ -21,6 +38,14 @@ export mutation call_off(edit db: State, edit tx: Tx, id: Text, reason: Reason) 
 
 // One of the crew says that they'll leave the lock alone, so the manager needn't phone them.
 export mutation confirm(edit db: State, edit tx: Tx, id: Text) {
+  claim succeeds == is_stood_down(old db, id, old tx.user_id)
+  claim if succeeds { db.confirmations.row((id, old tx.user_id)) is not none }
+
+  // Confirming one call-off doesn't hide the warning about another.
+  claim every key: (Text, Text) {
+    if key.0 != id { db.confirmations.row(key) == (old db).confirmations.row(key) }
+  }
+
   access.check_may_confirm(db, tx, id)
   if db.has_confirmed(id, tx.user_id) { return }
   db.confirmations.put((id, tx.user_id), tx.now)

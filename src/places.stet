@@ -6,6 +6,7 @@ import ../share/terms { Place }
 import ./access
 import ./crew_mail
 import ./opening { Opening, Refusal }
+import ./roles
 import ./state { State }
 
 export mutation sign_up(edit db: State, edit tx: Tx, id: Text, place: Place) {
@@ -75,6 +76,19 @@ fn signed_up(db: State, tx: Tx, id: Str, place: Place) -> Opening {
 // This names the place and its holder, so that a screen that's out of date can't open the wrong
 // one.
 export mutation vacate(edit db: State, edit tx: Tx, id: Text, place: Place, holder_id: Text) {
+  claim succeeds
+    == ((holder_id == old tx.user_id or roles.is_manager(old tx.role))
+      and is_still_on(old db, id, old tx.now)
+      and saved_holder(old db, id, place) == holder_id)
+  claim if succeeds { saved_holder(db, id, place) is none }
+  claim every other_id: Text {
+    every other: Place {
+      if other_id != id or other != place {
+        saved_holder(db, other_id, other) == saved_holder(old db, other_id, other)
+      }
+    }
+  }
+
   access.check_may_vacate(tx, holder_id)
   open_up(edit db, edit tx, id, place, holder_id)
 }
@@ -140,11 +154,15 @@ spec fn saved_holder(db: State, id: Text, place: Place) -> Text? {
   }
 }
 
+spec fn is_still_on(db: State, id: Text, now: Moment) -> Bool {
+  db.openings.row(id) is some(saved) and saved.called_off is none and now < saved.posting.closes
+}
+
 // The opening is still on, and the place is already the caller's, or is open and they're fit for
 // it.
 spec fn may_have(db: State, tx: Tx, id: Text, place: Place) -> Bool {
   saved = db.openings.row(id) else return false
-  if saved.called_off is not none or tx.now >= saved.posting.closes { return false }
+  if not is_still_on(db, id, tx.now) { return false }
   if saved_holder(db, id, place) is some(holder) { return holder == tx.user_id }
   place is not :witness
     or (db.people.row(tx.user_id)?.site_id is some(site_id) and site_id != saved.posting.site_id)

@@ -7,6 +7,7 @@ import ./access
 import ./opening { Note, Opening, Posting, Unit }
 import ./sites
 import ./state { State }
+import ./units { would_open }
 
 // A later date is more likely to be a slip than a plan.
 const max_days_ahead = 366
@@ -20,6 +21,16 @@ pub data Details {
 }
 
 export mutation post(edit db: State, edit tx: Tx, details: Details) -> Text {
+  // The crew is sent to the unit that she asked for, on her day and at her time.
+  claim if succeeds {
+    db.openings.row(result) is some(saved)
+      and saved.called_off is none
+      and saved.posting.site_id == details.site_id
+      and saved.posting.unit == details.unit
+      and saved.posting.day == details.day
+      and saved.posting.time == details.time
+  }
+
   access.check_manager(tx.role, "post an opening")
   posting = scheduled(details, sites.clock_at(sites.find(db, details.site_id)), tx.now)
   check_not_posted(db, posting, tx.now)
@@ -63,6 +74,11 @@ fn scheduled(details: Details, clock: zone.Zone, now: Moment) -> Posting {
 
 // If a unit were posted twice, calling off one would leave the other crew to cut its lock.
 fn check_not_posted(db: State, posting: Posting, now: Moment) {
+  // So an opening that's called off or past never stands in the way.
+  claim fails == any id: Text {
+    db.openings.row(id) is some(saved) and would_open(saved, posting.site_id, posting.unit, now)
+  }
+
   if standing_posting(db, posting.site_id, posting.unit, now) is some(other) {
     fail calls.invalid(
       "Unit {other.unit} is already on the roster. Call that opening off first.",

@@ -96,10 +96,26 @@ export mutation vacate(edit db: State, edit tx: Tx, id: Text, place: Place, hold
 // Opens the places that someone can no longer fill, once they've left or moved to another site. An
 // opening that has begun is left as it is, since they may already have worked it.
 pub fn release_unfit(edit db: State, edit tx: Tx, person_id: Str, has_left: Bool) {
+  claim if succeeds {
+    every id: Text {
+      db.openings.row(id) == once_released(old db, id, person_id, has_left, old tx.now)
+    }
+  }
+
   claim only_crews_differ(old db, db)
 
   access.check_may_vacate(tx, person_id)
-  for id in db.upcoming(tx.now) {
+  ids = db.upcoming(tx.now)
+  for done, id in ids {
+    invariant every other_id: Text {
+      if ids[..done].has(other_id) {
+        db.openings.row(other_id)
+          == once_released(old db, other_id, person_id, has_left, old tx.now)
+      } else {
+        db.openings.row(other_id) == (old db).openings.row(other_id)
+      }
+    }
+
     saved = access.find_opening(db, id)
     place = saved.crew.place_of(person_id) else continue
     is_unfit =
@@ -111,6 +127,12 @@ pub fn release_unfit(edit db: State, edit tx: Tx, person_id: Str, has_left: Bool
 }
 
 fn open_up(edit db: State, edit tx: Tx, id: Str, place: Place, holder_id: Str) {
+  claim if succeeds {
+    (old db).openings.row(id) is some(earlier)
+      and db.openings.row(id) == some(Opening { ..earlier, crew: earlier.crew.without(holder_id) })
+      and db.openings.differs_only_at((old db).openings, id)
+  }
+
   var saved = access.opening_to_change(db, id, tx.now)
   if saved.crew.holder(place) != holder_id {
     fail calls.invalid("That place has changed since you saw it, so it was left as it is.")
@@ -158,14 +180,17 @@ spec fn is_still_on(db: State, id: Text, now: Moment) -> Bool {
   db.openings.row(id) is some(saved) and saved.called_off is none and now < saved.posting.closes
 }
 
+spec fn works_elsewhere(db: State, person_id: Str, saved: Opening) -> Bool {
+  db.people.row(person_id)?.site_id is some(site_id) and site_id != saved.posting.site_id
+}
+
 // The opening is still on, and the place is already the caller's, or is open and they're fit for
 // it.
 spec fn may_have(db: State, tx: Tx, id: Text, place: Place) -> Bool {
   saved = db.openings.row(id) else return false
   if not is_still_on(db, id, tx.now) { return false }
   if saved_holder(db, id, place) is some(holder) { return holder == tx.user_id }
-  place is not :witness
-    or (db.people.row(tx.user_id)?.site_id is some(site_id) and site_id != saved.posting.site_id)
+  place is not :witness or works_elsewhere(db, tx.user_id, saved)
 }
 
 // A trip never moves someone out of a place that they hold.
@@ -195,6 +220,24 @@ spec fn has_moved_to(before: State, after: State, id: Text, place: Place, person
     } else {
       saved_holder(after, id, other) == saved_holder(before, id, other)
     }
+  }
+}
+
+// What an opening has to be after someone has left, or has been given a site.
+spec fn once_released(
+  db: State,
+  id: Text,
+  person_id: Str,
+  has_left: Bool,
+  now: Moment,
+) -> Opening? {
+  saved = try db.openings.row(id)
+  must_leave =
+    has_left or (saved.crew.witness == person_id and not works_elsewhere(db, person_id, saved))
+  if must_leave and is_still_on(db, id, now) and now < saved.posting.starts {
+    Opening { ..saved, crew: saved.crew.without(person_id) }
+  } else {
+    saved
   }
 }
 

@@ -9,6 +9,10 @@ limits src/main.stet
   may edit ($DATA or data) including $MORE_DATA
   // No change is let off the proofs of `State.rules`.
   nobody may use saved_state.Tx.skip_proof
+  // An account holds an email address, so only signing in, mail and the People screen may read one.
+  only src/account, src/crew_mail, src/reset, src/routes may use members.Members.get
+  only src/people may use members.Members.list
+  nobody may use members.Members.by_name, members.Members.any_by_name
 
 // The sites that the page may load from or send to. It checks each address against this as it runs (stet doc NEEDS, Pages).
 limits site

@@ -1,15 +1,16 @@
 import time
 import server/access_test { Customer }
-import server/scenarios { anonymous }
+import server/scenarios { Reply, anonymous, checkpoint }
 import server/two_worlds
 import ../share/terms { Place }
-import ./account { signed_in }
+import ./account { mailed_code, signed_in }
 import ./call_offs
-import ./district { details }
+import ./district { District, details, hired }
 import ./main { play }
 import ./people { invited }
 import ./places
 import ./postings
+import ./reset
 import ./roster
 import ./sites { site_details }
 
@@ -38,6 +39,45 @@ test "only a manager can tell what someone's email address is" with scenarios {
     _ = bo.post_call(Server.sites.add(site_details("Northgate")))
     _ = bo.post_call(Server.postings.post(details("nowhere", "A1")))
   })
+}
+
+test "a crew, a history, a warning or a refusal doesn't give away an address" with scenarios {
+  set_time_limit(5m)
+
+  // The search would sign in with Ann's own password, so the scene tries a wrong one instead.
+  with_her_password = "POST /_calls/account/sign_in"
+  two_worlds.run(
+    play,
+    worlds => {
+      area = District()
+      (bo, id, paid) =
+        (hired("bo", area.river), area.post(area.north, "A1"), area.post(area.north, "A2"))
+      bo.sign_up(paid, :cutter)
+      _ = worlds.secretly_either(
+        owner: area.manager,
+        outsiders: [copy bo.client, anonymous()],
+        () => ann_witnesses(area, "ann", [id, paid]),
+        () => ann_witnesses(area, "amy", [id, paid]),
+      )
+
+      area.manager.send(Server.call_offs.call_off(paid, :paid))
+      for call in [Server.places.sign_up(id, :witness), Server.places.witness_all([id])] {
+        expect bo.client.post_call(call).contains("Ann got there first")
+      }
+
+      guess = Server.account.sign_in("ann@example.com", "a-wrong-one")
+      expect anonymous().post_call(guess).status() == 400
+    },
+    except: [with_her_password],
+  )
+}
+
+// She has the same name in both worlds, and only her `mailbox` differs.
+fn ann_witnesses(area: District, mailbox: Str, ids: List<Text>) -> Reply {
+  since = checkpoint()
+  area.manager.send(Server.people.invite("Ann", "{mailbox}@example.com", :employee, area.river))
+  anonymous().send(Server.reset.set_password(mailed_code(mailbox, since), "a-password"))
+  signed_in(mailbox).post_call(Server.places.witness_all(ids))
 }
 
 // These list what's allowed, so that a route that's added later has to be refused or listed.

@@ -63,6 +63,14 @@ pub fn Entry.new(db: State, id: Str, viewer: User, now: Moment) -> Entry {
       and (result.status is :called_off) == (db.openings.row(id)?.called_off is not none)
   }
 
+  claim if succeeds {
+    db.openings.row(id) is some(stored)
+      and result.site_id == stored.posting.site_id
+      and result.unit == stored.posting.unit
+      and result.day == stored.posting.day
+      and result.time == stored.posting.time
+  }
+
   claim succeeds == (db.openings.row(id) is not none)
 
   saved = access.find_opening(db, id)

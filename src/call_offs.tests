@@ -2,6 +2,7 @@ import tasks
 import test_tabs { css }
 import server/scenarios { anonymous, becomes_true, kill, move_clock, start }
 import ./district { District, Worker, hired }
+import ./history
 import ./main { play }
 import ./places
 
@@ -75,6 +76,37 @@ test "a warning stays until it's confirmed, and comes back for the day itself" {
     expect warned_of(ann) == ["A1"]
     move_clock(38h)
     expect warned_of(ann).is_empty() and warned_of(bo) == ["A1"]
+  })
+}
+
+test "confirming twice is recorded once, and leaves another warning up" {
+  play(() => {
+    area = District()
+    ann = hired("ann", area.north)
+    ids = ["A1", "A2", "A3"].map(unit => area.post(area.north, unit, "2027-03-09"))
+    for id in ids { ann.sign_up(id, :cutter) }
+    for id in ids[..2] { area.manager.send(Server.call_offs.call_off(id, :paid)) }
+    for _ in 0..2 { ann.client.send(Server.call_offs.confirm(ids[0])) }
+    expect warned_of(ann) == ["A2"]
+    lines = ann.client.send(Server.history.of_opening(ids[0])).lines
+    expect lines.count(line => line.text == "ann will leave the lock alone.") == 1
+  })
+}
+
+test "a warning is on each of the screens that staff have" with test_tabs {
+  set_time_limit(2m)
+  play(() => {
+    area = District()
+    (ann, paid, other) =
+      (hired("ann", area.north), area.post(area.north, "A1"), area.post(area.north, "A2"))
+    ann.sign_up(paid, :recorder)
+    area.manager.send(Server.call_offs.call_off(paid, :paid))
+    tab = ann.client.open_tab("/")
+    paths: List<Text> = ["/", "/past", "/sites", "/account", "/openings/{other}"]
+    for path in paths {
+      tab.visit(path)
+      expect tab.texts(css(".stop-sign h2")) == ["Leave the lock alone: unit A1 at Northgate"]
+    }
   })
 }
 

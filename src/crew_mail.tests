@@ -19,6 +19,7 @@ test "a call-off is mailed to just its crew, even through an outage and a restar
     id = area.post(area.north, "A1")
     ann.sign_up(id, :cutter)
     bo.sign_up(id, :witness)
+    hired("di", area.north).sign_up(id, :recorder)
     set_peer("smtp", :down)
     area.manager.send(Server.call_offs.call_off(id, :paid))
     wait(5s)
@@ -27,7 +28,7 @@ test "a call-off is mailed to just its crew, even through an outage and a restar
     since = checkpoint()
     start([])
     wait(2m)
-    for name in ["ann", "bo"] {
+    for name in ["ann", "bo", "di"] {
       expect mailed(name, since) == [
         "Leave the lock alone on unit A1 at Northgate.",
         "The opening on Tue, Mar 2 at 10:00 AM is called off.",

@@ -72,6 +72,21 @@ test "a manager can disable another, even the first, but not themselves" with sc
   })
 }
 
+test "an invitation can be withdrawn until it's accepted, so no place is left to a missing person"
+    with scenarios {
+  play(() => {
+    area = District()
+    (ann, id) = (hired("ann", area.river), area.post(area.north, "A1"))
+    ann.sign_up(id, :witness)
+    expect area.manager.send(Server.people.withdraw(ann.id)) fails e and e.kind is :invalid
+    expect area.crew(id) == ["", "", "ann"]
+
+    area.manager.send(Server.people.invite("bo", "bo@example.com", :employee, area.north))
+    area.manager.send(Server.people.withdraw(id_of(area.manager, "bo")))
+    expect area.manager.send(Server.people.list()).size == 2
+  })
+}
+
 test "a new ADMIN_EMAIL adds a manager, but an employee's address changes nothing" with scenarios {
   play(() => {
     ann = hired("ann", District().north)

@@ -24,8 +24,12 @@ test "an opening has to be in the coming year, by its own site's clock" {
     expect area.post(area.north, "A1", "2027-02-28") fails e
       and e.message == "That day has already passed."
     expect area.post(area.north, "A1", "2027-03-01", "08:59") fails e and e.field == "time"
-    expect area.post(area.north, "A1", "9999-12-31") fails e
-      and e.message == "Choose a day within the next year."
+    for day in ["2028-03-02", "9999-12-31"] {
+      expect area.post(area.north, "A1", day) fails e
+        and e.message == "Choose a day within the next year."
+    }
+
+    _ = area.post(area.north, "A1", "2028-03-01")
     expect area.post("nowhere", "A1") fails e and e.message == "There's no such site."
 
     // It's three in the morning there, and its clocks go forward on March 14.

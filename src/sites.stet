@@ -51,7 +51,7 @@ pub fn clock_at(site: state.Site) -> zone.Zone {
 // If one site were listed twice, its staff could witness their own site's openings.
 fn checked(db: State, id: Str, details: Details) -> state.Site {
   for row in db.sites.all() {
-    if row.key() != id and unicode.name_key(row.value().name) == unicode.name_key(details.name) {
+    if row.key() != id and site_key(row.value().name) == site_key(details.name) {
       fail calls.invalid("There's already a site with that name.", field: "name")
     }
   }
@@ -62,4 +62,11 @@ fn checked(db: State, id: Str, details: Details) -> state.Site {
   }
 
   state.Site { name: details.name, address: details.address, time_zone }
+}
+
+// A pasted name may look like another, and differ in its spaces, its dashes or what doesn't show.
+fn site_key(name: Str) -> Text {
+  visible = unicode.split_where(unicode.nfkc(name), unicode.is_default_ignorable).join("")
+  parts = unicode.split_where(visible, it => unicode.category(it) is :dash_punctuation)
+  unicode.name_key(parts.join("-"))
 }

@@ -36,6 +36,21 @@ test "a site needs a name of its own and a real time zone" with scenarios {
   })
 }
 
+test "a site's name is taken even if it's pasted with another kind of space or dash"
+    with scenarios {
+  play(() => {
+    manager = signed_in("manager")
+    _ = manager.send(Server.sites.add(site_details("I-35 North")))
+    spellings: List<SiteName> = ["I-35\u{a0}North", "I\u{2011}35 North", "I-35 North\u{200b}"]
+    for name in spellings {
+      expect manager.send(Server.sites.add(site_details(name))) fails e
+        and e.message == "There's already a site with that name."
+    }
+
+    _ = manager.send(Server.sites.add(site_details("I-35 South")))
+  })
+}
+
 test "staff can't add or change a site" with scenarios {
   play(() => {
     (ann, details) = (invited("ann").0, site_details("Northgate"))

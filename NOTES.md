@@ -11,6 +11,8 @@
   be called off while she's away. Any manager can demote or disable any other.
 - **May someone sign up at two sites at the same time?** The brief doesn't forbid it, and the app doesn't
   know how long a drive takes. For now they're warned, and not refused.
+- **Is B-012 the same unit as B-12?** That depends on how a site numbers its units. For now they're two
+  units, so each can have a crew, while 1-12 and 11-2 are one.
 
 ## Rules that always hold
 
@@ -35,6 +37,7 @@ Openings:
 - A unit has only one opening that's still on.
 - A called-off opening accepts nobody, keeps its crew's names, and is never on again.
 - The crew of a called-off opening are told to leave the lock alone, each until they confirm it themselves.
+- Nobody is warned off an opening that's still on, and nobody confirms a call-off before it's made.
 - An opening's site, unit and time never change, and neither it nor its history is ever deleted.
 - Once an opening's day is over at its site, its crew can't change and it can't be called off.
 

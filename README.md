@@ -21,34 +21,57 @@ src/state.stet and src/access.stet. The page is in site/src.
 
 ## What's proved
 
-These hold for every change that the server can make, assuming that Stet's store works as it says. They're
-also checked each time one is saved.
+These hold for every change that the server can make, and none skips its proof. They're also checked each
+time one is saved.
 
 - Only a manager posts an opening, calls one off, changes the sites, or says where someone works.
 - A called-off opening accepts nobody and never changes again. Nor does one that's past its closing time.
-  That this time is midnight at the site is only tested.
-- A unit never has two openings that are still on, as long as the server's clock isn't set back. Which
-  spellings count as one unit is only tested.
+- A unit never has two openings that are still on, as long as the server's clock isn't set back.
 - People take only open places, and only for themselves. Only its holder or a manager opens a place.
 - Whoever becomes a witness works at another site.
-- An opening's site, unit and time never change, and neither it nor a line of its history is deleted.
-- Nobody confirms a call-off for someone else.
+- An opening's site, unit and time never change. No opening, site or line of history is deleted.
+- Only the crew of an opening that's already called off confirm it, and each only for themselves.
 
-These are proved of the functions that decide. Saving their answers and drawing them are only tested.
+These are proved of what each of today's requests saves or answers.
+
+- On an opening that's still on, an open place goes to anyone who asks and is fit for it. That costs nobody
+  else a place, and changes no other opening. Whoever is refused keeps all that they held, everywhere.
+- A trip is witnessed whole if the person can witness each of its openings without leaving another place.
+  Otherwise nothing changes. Either way, nobody loses a place.
+- While an opening is on, a place's holder or a manager can always open that place, and no other changes.
+- A manager can always call off an opening that's still on. It keeps its crew, and no other opening changes.
+- Someone's warnings are exactly the called-off openings whose crew they're on, and that they haven't
+  confirmed or that are between 24 hours before their time and their closing time. They can always confirm.
+- A posting is saved with the site, unit, day and time that were asked for.
+- The roster lists each opening under its own site and day, until its closing time.
+
+These are proved of a function that requests call. That they call it as they should is only tested.
 
 - An opening that's still on is ready exactly when three different people hold its places and the witness
   works at another site. A called-off one is never ready.
-- An open place goes to anyone who is fit for it. Whoever is refused keeps what they held on that opening,
-  and a sign-up never costs anyone else their place.
-- A called-off opening is among the warnings for each of its crew until they confirm it.
+- A unit is refused as a repeat only if it has an opening that's still on.
+- Someone who leaves loses their places, and someone who moves loses the witness places that they're unfit
+  for, on the openings that are still on and haven't begun. No other place changes.
+
+### Where the proofs stop
+
+- They assume that Stet's libraries work as they say. The store has to make changes one at a time and save
+  each whole, and signing in has to give the caller's real id and role.
+- They say nothing of a request that panics, or that's turned away before it runs.
+- They cover changes, and not rows that an earlier release saved. If one let a unit be posted twice, in two
+  spellings, both stay on until one is called off or past.
+- They take an opening's starting and closing times as given, and likewise which spellings are one unit.
 
 ## What's only tested
 
-- Signing in, invitations and roles, that a visitor gets nothing, and that only a manager sees email
-  addresses.
-- Races, lost replies, crashes and restarts.
-- Dates and time zones, and opening the places of someone who moves or leaves.
-- The mail, what the history says, and all that the page shows.
+- Signing in, invitations and roles, and that a visitor gets nothing.
+- That only a manager can learn an email address, even from a refusal. The compiler also checks that only
+  the modules that package.stet names look up an account.
+- Requests that really overlap: for the last place, for a trip, to post one unit, and against a call-off.
+  Each race is run in only about a dozen orders. Lost replies, crashes and restarts are simulated too.
+- Dates and time zones, that an opening closes at its site's midnight, and that a valid posting is accepted.
+- Which spellings are one unit, and that two sites can't have one name.
+- The roster's order, past months, the mail, what the history says, and all that the page shows.
 
 ## The page's parts
 

@@ -43,7 +43,8 @@ These are proved of what each of today's requests saves or answers.
 - Someone's warnings are exactly the called-off openings whose crew they're on, and that they haven't
   confirmed or that are between 24 hours before their time and their closing time. They can always confirm.
 - A posting is saved with the site, unit, day and time that were asked for.
-- The roster lists each opening under its own site and day, until its closing time.
+- The roster lists each opening under its own site and day, until its closing time. That it loads at all is
+  only tested.
 
 These are proved of a function that requests call. That they call it as they should is only tested.
 

@@ -36,6 +36,7 @@ export mutation witness_all(edit db: State, edit tx: Tx, ids: List<Text>) {
   claim only_adds_witness(old db, db, ids, old tx.user_id)
   claim only_crews_differ(old db, db)
 
+  // Every opening is checked before any is edited.
   for id in ids {
     saved = access.find_opening(db, id)
     if saved.crew.place_of(tx.user_id) is some(held) and held is not :witness {
@@ -166,6 +167,7 @@ fn what_is_kept(saved: Opening, person_id: Str) -> Text {
 
 // ## What the claims mean
 // These read the saved rows for themselves, so that they can't share a mistake with the code.
+// The exception is `Crew.without`, which has a claim of its own.
 
 spec fn saved_holder(db: State, id: Text, place: Place) -> Text? {
   crew = (try db.openings.row(id)).crew

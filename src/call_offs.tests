@@ -174,3 +174,31 @@ test "a phone with no signal says not to trust it, and then catches up" with tes
     )
   })
 }
+
+test "on a phone, a new call-off isn't hidden under those that are confirmed or past"
+    with test_tabs {
+  set_time_limit(2m)
+  play(() => {
+    area = District()
+    (ann, id) = (hired("ann", area.north), area.post(area.north, "A1"))
+    ann.sign_up(id, :cutter)
+    are_past = each(false, true)
+    for unit in ["B1", "B2", "B3", "B4"] {
+      earlier = area.post(area.north, unit, "2027-03-01")
+      ann.sign_up(earlier, :cutter)
+      area.manager.send(Server.call_offs.call_off(earlier, :paid))
+      if not are_past { ann.client.send(Server.call_offs.confirm(earlier)) }
+    }
+
+    if are_past { move_clock(24h) }
+    phone = ann.client.open_tab("/")
+    phone.resize(390, 700)
+    area.manager.send(Server.call_offs.call_off(id, :paid))
+    expect becomes_true(15s, () => phone.count(css(".stop-sign")) == 5)
+
+    // The warnings scroll inside a box of their own.
+    box = phone.bounding_box(css(".warnings"))
+    button = phone.bounding_box("I won't open A1 at Northgate")
+    expect 0.0 <= box.y <= button.y and button.y + button.height <= box.y + box.height <= 700.0
+  })
+}

@@ -69,6 +69,14 @@ export query my_warnings(user: User, db: State, now: Now) -> List<Entry> {
     }
   }
 
+  // A phone shows only the first few. So a call-off that they may not know of, for a lock that they
+  // might yet cut, never comes after one of any other kind.
+  claim if succeeds {
+    every i in 1..result.size {
+      if is_news(db, result[i].id, user.id, now) { is_news(db, result[i - 1].id, user.id, now) }
+    }
+  }
+
   warnings = warnings_for(db, user.id, now).map(id => Entry(db, id, user, now))
   warnings.sorted_by(entry => (entry.day, entry.time))
 }
@@ -103,4 +111,10 @@ spec fn needs_warning(db: State, id: Text, person_id: Text, now: Moment) -> Bool
   is_stood_down(db, id, person_id)
     and (db.confirmations.row((id, person_id)) is none
       or saved.posting.starts - 24h <= now < saved.posting.closes)
+}
+
+spec fn is_news(db: State, id: Text, person_id: Text, now: Moment) -> Bool {
+  db.openings.row(id) is some(saved)
+    and now < saved.posting.closes
+    and db.confirmations.row((id, person_id)) is none
 }

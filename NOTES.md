@@ -52,6 +52,7 @@ Openings:
 - The cutter and the recorder may work at any site. Taking a second place on an opening gives up the first.
 - An opening can also be called off as postponed or as a mistake. To move one, call it off and post it again.
 - A confirmed warning comes back from 24 hours before the opening's time until its day is over.
+- Unconfirmed warnings come first, then confirmed ones, and last those whose day is over, each soonest first.
 - A call-off is mailed to its crew, and someone who is taken off a crew is mailed too.
 - Disabling someone opens their places, and moving them opens the witness places that they're no longer fit
   for. Openings that have begun keep their crews.

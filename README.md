@@ -42,6 +42,7 @@ These are proved of what each of today's requests saves or answers.
 - A manager can always call off an opening that's still on. It keeps its crew, and no other opening changes.
 - Someone's warnings are exactly the called-off openings whose crew they're on, and that they haven't
   confirmed or that are between 24 hours before their time and their closing time. They can always confirm.
+  The unconfirmed ones that haven't closed come before all the others.
 - A posting is saved with the site, unit, day and time that were asked for.
 - The roster lists each opening under its own site and day, until its closing time. That it loads at all is
   only tested.

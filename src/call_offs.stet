@@ -52,7 +52,7 @@ export mutation confirm(edit db: State, edit tx: Tx, id: Text) {
   db.record(edit tx, id, :confirmed)
 }
 
-// The openings that this person is told to leave alone at the top of every screen, soonest first.
+// The openings that this person is told to leave alone at the top of every screen.
 export query my_warnings(user: User, db: State, now: Now) -> List<Entry> {
   claim succeeds
 
@@ -78,7 +78,7 @@ export query my_warnings(user: User, db: State, now: Now) -> List<Entry> {
   }
 
   warnings = warnings_for(db, user.id, now).map(id => Entry(db, id, user, now))
-  warnings.sorted_by(entry => (entry.day, entry.time))
+  warnings.sorted_by(it => (is_over(db, it.id, now), db.has_confirmed(it.id, user.id), it.starts))
 }
 
 fn warnings_for(db: State, person_id: Text, now: Moment) -> List<Text> {
@@ -91,6 +91,10 @@ fn warnings_for(db: State, person_id: Text, now: Moment) -> List<Text> {
 // Someone who confirmed a week ago may have forgotten by the day.
 fn is_imminent(db: State, id: Str, now: Moment) -> Bool {
   db.openings.get(id) is some(saved) and saved.posting.starts - 24h <= now < saved.posting.closes
+}
+
+fn is_over(db: State, id: Str, now: Moment) -> Bool {
+  db.openings.get(id) is some(saved) and saved.posting.closes <= now
 }
 
 // ## What the claims mean

@@ -1,10 +1,12 @@
 import tasks
 import test_tabs { css }
 import server/scenarios { anonymous, becomes_true, kill, move_clock, start }
-import ./district { District, Worker, hired }
+import ./district { District, Worker, details, hired }
 import ./history
 import ./main { play }
+import ./people { invited }
 import ./places
+import ./postings
 
 with scenarios
 
@@ -200,5 +202,16 @@ test "on a phone, a new call-off isn't hidden under those that are confirmed or 
     box = phone.bounding_box(css(".warnings"))
     button = phone.bounding_box("I won't open A1 at Northgate")
     expect 0.0 <= box.y <= button.y and button.y + button.height <= box.y + box.height <= 700.0
+  })
+}
+
+test "a manager whose screen is behind isn't told that a reposted unit is safe" {
+  play(() => {
+    area = District()
+    (deputy, id) = (invited("mia", :manager).0, area.post(area.north, "A1"))
+    deputy.send(Server.call_offs.call_off(id, :postponed))
+    _ = deputy.send(Server.postings.post(details(area.north, "A1", at: "14:00")))
+    expect area.manager.send(Server.call_offs.call_off(id, :paid)) fails e
+      and e.message == "Unit A1 has been posted again, and is still on. Call off its new opening."
   })
 }

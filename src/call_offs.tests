@@ -215,3 +215,25 @@ test "a manager whose screen is behind isn't told that a reposted unit is safe" 
       and e.message == "Unit A1 has been posted again, and is still on. Call off its new opening."
   })
 }
+
+type Fate = on | called_off | past
+
+test "a repeated call-off says truly whether its unit is still on" {
+  set_time_limit(2m)
+  play(() => {
+    area = District()
+    id = area.post(area.north, "A1")
+    area.manager.send(Server.call_offs.call_off(id, each(:paid, :postponed, :mistake)))
+
+    (site_id, unit) = (each(area.north, area.river), each("A1", "#a 1", "A2"))
+    next_id = area.post(site_id, unit, "2027-03-04")
+    fate = each(Fate.on, Fate.called_off, Fate.past)
+    if fate is :called_off { area.manager.send(Server.call_offs.call_off(next_id, :paid)) }
+    move_clock(if fate is :past { 96h } else { 48h })
+
+    is_on = site_id == area.north and unit != "A2" and fate is :on
+    expect area.manager.send(Server.call_offs.call_off(id, :paid)) fails e
+      and e.message.contains("is still on") == is_on
+      and e.message.contains("has been called off") != is_on
+  })
+}

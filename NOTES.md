@@ -51,6 +51,7 @@ Openings:
 - Places can be taken and given up until midnight at the site, since a crew may be running late.
 - The cutter and the recorder may work at any site. Taking a second place on an opening gives up the first.
 - An opening can also be called off as postponed or as a mistake. To move one, call it off and post it again.
+- A manager who calls off a unit's old opening is told if it has a newer one, which stays on.
 - A confirmed warning comes back from 24 hours before the opening's time until its day is over.
 - Unconfirmed warnings come first, then confirmed ones, and last those whose day is over, each soonest first.
 - A call-off is mailed to its crew, and someone who is taken off a crew is mailed too.

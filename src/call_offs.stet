@@ -27,12 +27,24 @@ export mutation call_off(edit db: State, edit tx: Tx, id: Text, reason: Reason) 
   }
 
   access.check_manager(tx.role, "call off an opening")
+  check_not_reposted(db, access.find_opening(db, id), tx.now)
   var saved = access.opening_to_change(db, id, tx.now)
   saved.called_off = reason
   db.openings.put(id, saved)
   db.record(edit tx, id, :called_off(reason))
   for place in Place.all {
     if saved.crew.holder(place) is some(holder) { crew_mail.tell(edit tx, holder, id, :called_off) }
+  }
+}
+
+// A manager whose screen is behind would take "It has been called off" to mean that the lock is
+// safe.
+fn check_not_reposted(db: State, saved: Opening, now: Moment) {
+  if saved.is_on(now) { return }
+  if not db.standing(saved.posting.site_id, saved.posting.unit, now).is_empty() {
+    fail calls.invalid(
+      "Unit {saved.posting.unit} has been posted again, and is still on. Call off its new opening."
+    )
   }
 }
 

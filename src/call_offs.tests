@@ -237,3 +237,20 @@ test "a repeated call-off says truly whether its unit is still on" {
       and e.message.contains("has been called off") != is_on
   })
 }
+
+test "a call-off isn't dropped when the last place is taken while the manager is being asked"
+    with test_tabs {
+  play(() => {
+    area = District()
+    (cy, id) = (hired("cy", area.river), area.post(area.north, "A1"))
+    hired("ann", area.north).sign_up(id, :cutter)
+    hired("bo", area.north).sign_up(id, :recorder)
+    office = area.manager.open_tab("/")
+    office.click("Need people 1")
+    office.click("Call off A1 at Northgate")
+    cy.sign_up(id, :witness)
+    expect becomes_true(15s, () => office.is_visible("No openings fit that filter."))
+    office.click("Call it off")
+    expect area.entry(id).status is :called_off and not office.is_visible("Call it off")
+  })
+}

@@ -1,9 +1,10 @@
 import test_tabs { css }
-import server/scenarios { move_clock, wait }
+import server/scenarios { becomes_true, move_clock, wait }
 import ./account { signed_in }
 import ./call_offs
 import ./district { District, hired }
 import ./main { play }
+import ./places
 import ./sites { site_details }
 
 with scenarios
@@ -108,5 +109,31 @@ test "today is the site's today" with test_tabs {
     _ = area.post(island, "H1", "2027-03-01")
     _ = area.post(area.north, "N1", "2027-03-01")
     expect area.manager.open_tab("/").texts(css(".trip .badge")) == ["Tomorrow", "Today"]
+  })
+}
+
+test "no question goes without a word when a filter drops the row that asked it" with test_tabs {
+  set_time_limit(2m)
+  play(() => {
+    area = District()
+    (id, other) = (area.post(area.north, "A1"), area.post(area.north, "A2"))
+    area.manager.send(Server.places.sign_up(id, :cutter))
+    hired("ann", area.north).sign_up(id, :recorder)
+    hired("bo", area.river).sign_up(id, :witness)
+
+    tab = area.manager.open_tab("/")
+    tab.click(each("Need people 1", "Open to me 1"))
+    deed = each("Call off", "Give up lock cutter for")
+    tab.click("{deed} A1 at Northgate")
+    area.manager.send(Server.call_offs.call_off(other, :paid))
+    expect becomes_true(15s, () => tab.count(css(".unit")) == 0)
+    if deed == "Call off" {
+      expect tab.is_visible("Call off unit A1 at Northgate?")
+      tab.click("Call it off")
+      expect area.entry(id).status is :called_off
+    } else {
+      expect tab.screen().contains("This page changed before you could answer")
+      expect area.entry(id).status is :ready
+    }
   })
 }

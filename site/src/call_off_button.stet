@@ -5,20 +5,30 @@ import ../../src/call_offs
 import ../../src/entries { Entry }
 import ./wording { unit_label, when_label }
 
-pub view CallOffButton(entry: Entry, ...button) {
-  var is_asking = false
+var asked_about: Entry? = none
 
-  <button aria-label="Call off {unit_label(entry)}" on.click={@is_asking = true} ...>
+pub view CallOffButton(entry: Entry, ...button) {
+  <button aria-label="Call off {unit_label(entry)}" on.click={@asked_about = entry} ...>
     "Call off"
   </button>
-  if @is_asking {
+}
+
+// The shell draws this. It isn't in the button's row, which someone else's
+// change may take out of the filter.
+pub view CallOffDialog() {
+  if @asked_about is some(entry) {
     <dialog.AlertDialog
       class="call-off"
       aria-label="Call off this opening?"
-      on.close={@is_asking = false}
+      on.close={@asked_about = none}
     >
       <h2>"Call off unit {unit_label(entry)}?"</h2>
-      <form on.submit={await Server.call_offs.call_off(entry.id, form)}>
+      <form
+        on.submit={
+          await Server.call_offs.call_off(entry.id, form)
+          @asked_about = none
+        }
+      >
         <p>
           "It's set for {when_label(entry)}. Its crew will be told to leave the lock alone. This can't be undone."
         </p>
@@ -29,7 +39,7 @@ pub view CallOffButton(entry: Entry, ...button) {
           </select>
         </label>
         <footer>
-          <button type="button" on.click={@is_asking = false}>"Keep it on"</button>
+          <button type="button" on.click={@asked_about = none}>"Keep it on"</button>
           <button class="danger">"Call it off"</button>
         </footer>
       </form>

@@ -6,6 +6,7 @@ import widgets/dialog
 import widgets/tooltips
 import ../../src/account
 import ../../src/call_offs
+import ./call_off_button { CallOffDialog }
 import ./sign_in { SignInAgain }
 import ./warnings { MyWarnings, OutOfTouch, needs_my_word }
 
@@ -66,6 +67,7 @@ pub view Shell(children: view()) in Layout {
     </main>
   </div>
   if @my_warnings.any(entry => needs_my_word(entry)) { <title>"Leave the lock alone"</title> }
+  <CallOffDialog/>
   <dialog.ConfirmDialog/>
   <tooltips.Tooltips/>
 }

@@ -113,6 +113,20 @@ test "a warning is on each of the screens that staff have" with test_tabs {
   })
 }
 
+type Segment = openings | past | people | sites | account | unknown
+
+test "no address hides a warning" (segments: List<Segment>) with test_tabs {
+  set_time_limit(2m)
+  play(() => {
+    area = District()
+    (ann, id) = (hired("ann", area.north), area.post(area.north, "A1"))
+    ann.sign_up(id, :cutter)
+    tab = ann.client.open_tab("/" + segments.map(segment => segment.name).join("/"))
+    area.manager.send(Server.call_offs.call_off(id, :paid))
+    expect becomes_true(15s, () => tab.is_visible("Leave the lock alone: unit A1 at Northgate"))
+  })
+}
+
 test "the tenant pays that morning, the crew are told, and the manager sees who has confirmed"
     with test_tabs {
   set_time_limit(2m)

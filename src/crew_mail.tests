@@ -58,3 +58,18 @@ test "someone who is taken off a crew is told, and someone who leaves isn't" {
 test "a unit or a site can't have a line break, which would spoil a mail's subject" {
   expect opening.Unit.of("A\n1") is none and state.SiteName.of("North\rgate") is none
 }
+
+test "a call-off is mailed again if the relay refuses it at first, as for a full mailbox" {
+  play(() => {
+    area = District()
+    (ann, id) = (hired("ann", area.north), area.post(area.north, "A1"))
+    ann.sign_up(id, :cutter)
+    set_peer("smtp", :status(each(451, 452, 550, 552, 554)))
+    area.manager.send(Server.call_offs.call_off(id, :paid))
+    wait(20s)
+    set_peer("smtp", :ok)
+    since = checkpoint()
+    wait(15m)
+    expect mailed("ann", since).first() == "Leave the lock alone on unit A1 at Northgate."
+  })
+}

@@ -32,12 +32,15 @@ pub fn tell(edit tx: Tx, person_id: Str, opening_id: Str, news: News) {
 // Sends until the server stops. account_mail logs what's wrong with the settings, if anything is.
 pub fn send_queued() {
   mailer = mail_settings.mailer() catch _ { return }
-  Outbox {}.run_calls(database, :one_peer, job => send(mailer, job.value))
+
+  // A relay may word a full mailbox as it does a bad address, so `is_wanted` says when to stop.
+  options = jobs.Options { give_up: :not_ever }
+  Outbox {}.run_calls(database, :one_peer, job => send(mailer, job.value), options: options)
 }
 
 fn send(mailer: Mailer, letter: Letter) {
   member = database.members().get(letter.person_id) else return
-  if member.disabled { return }
+  if member.disabled or not is_wanted(database.state(), letter, Clock.now()) { return }
   address =
     smtp.Address.parse_international(member.name) else fail jobs.give_up(error.other("bad address"))
   (subject, text) = written(database.state(), letter)
@@ -51,10 +54,17 @@ fn send(mailer: Mailer, letter: Letter) {
   jobs.require_sent(mail.try_send_smtp(mailer.relay, "", message))
 }
 
+fn is_wanted(db: State, letter: Letter, now: Moment) -> Bool {
+  now < opening_of(db, letter).posting.closes + 72h
+}
+
+fn opening_of(db: State, letter: Letter) -> Opening {
+  db.openings.get(letter.opening_id) else panic("no opening is ever deleted")
+}
+
 // Returns the subject and the text.
 fn written(db: State, letter: Letter) -> (Text, Text) {
-  Opening { posting, called_off, .. } =
-    db.openings.get(letter.opening_id) else panic("no opening is ever deleted")
+  Opening { posting, called_off, .. } = opening_of(db, letter)
   unit = "unit {posting.unit} at {db.site_name(posting.site_id)}"
   when = zone.format("%a, %b %-d at %-I:%M %p", posting.day.at(posting.time))
   match letter.news {

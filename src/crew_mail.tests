@@ -1,4 +1,6 @@
-import server/scenarios { Checkpoint, checkpoint, kill, last_as_reply, set_peer, start, wait }
+import server/scenarios {
+  Checkpoint, checkpoint, kill, last_as_reply, move_clock, set_peer, start, wait,
+}
 import ./call_offs
 import ./district { District, hired }
 import ./main { play }
@@ -71,5 +73,22 @@ test "a call-off is mailed again if the relay refuses it at first, as for a full
     since = checkpoint()
     wait(15m)
     expect mailed("ann", since).first() == "Leave the lock alone on unit A1 at Northgate."
+  })
+}
+
+test "a mail that keeps being refused is tried until three days after its opening's day" {
+  play(() => {
+    area = District()
+    (ann, id) = (hired("ann", area.north), area.post(area.north, "A1", "2027-03-01"))
+    ann.sign_up(id, :cutter)
+    set_peer("smtp", :status(550))
+    area.manager.send(Server.call_offs.call_off(id, :paid))
+    wait(20s)
+    after_midnight = each(71h, 72h)
+    move_clock(15h + after_midnight)
+    set_peer("smtp", :ok)
+    since = checkpoint()
+    wait(15m)
+    expect mailed("ann", since).is_empty() == (after_midnight == 72h)
   })
 }

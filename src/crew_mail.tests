@@ -92,3 +92,19 @@ test "a mail that keeps being refused is tried until three days after its openin
     expect mailed("ann", since).is_empty() == (after_midnight == 72h)
   })
 }
+
+test "someone who has signed up again isn't told by a late mail that they're off the crew" {
+  play(() => {
+    area = District()
+    (ann, id) = (hired("ann", area.north), area.post(area.north, "A1"))
+    ann.sign_up(id, :cutter)
+    set_peer("smtp", :down)
+    area.manager.send(Server.places.vacate(id, :cutter, ann.id))
+    wait(5s)
+    ann.sign_up(id, :recorder)
+    set_peer("smtp", :ok)
+    since = checkpoint()
+    wait(2m)
+    expect mailed("ann", since) == []
+  })
+}

@@ -1,6 +1,7 @@
 import server/scenarios {
   Checkpoint, checkpoint, kill, last_as_reply, move_clock, set_peer, start, wait,
 }
+import ../share/terms { Place }
 import ./call_offs
 import ./district { District, hired }
 import ./main { play }
@@ -106,5 +107,41 @@ test "someone who has signed up again isn't told by a late mail that they're off
     since = checkpoint()
     wait(2m)
     expect mailed("ann", since) == []
+  })
+}
+
+type Step = signs_up(Place) | is_taken_off | gives_up
+
+test "mail that has waited is still true when it's sent" {
+  set_time_limit(2m)
+  play(() => {
+    area = District()
+    (ann, id) = (hired("ann", area.river), area.post(area.north, "A1"))
+    ann.sign_up(id, :cutter)
+    set_peer("smtp", :down, optional: true)  // Some sequences send nothing.
+    var held: Place? = :cutter, was_taken_off = false
+    for _ in 0..3 {
+      step = each(Step.signs_up(:cutter), Step.signs_up(:witness), Step.is_taken_off, Step.gives_up)
+      if step is :signs_up(place) {
+        ann.sign_up(id, place)
+        held = place
+      } else if held.take() is some(place) {
+        sender = if step is :is_taken_off { area.manager } else { ann.client }
+        sender.send(Server.places.vacate(id, place, ann.id))
+        if step is :is_taken_off { was_taken_off = true }
+      }
+    }
+
+    is_paid = each(false, true)
+    if is_paid { area.manager.send(Server.call_offs.call_off(id, :paid)) }
+    since = checkpoint()
+    set_peer("smtp", :ok)
+    wait(5m)
+
+    subjects = since.outgoing_calls("MAIL ann@example.com").map(it => it.header("subject"))
+    expect subjects.has("You're off the crew for unit A1 at Northgate")
+      == (was_taken_off and held is none)
+    expect subjects.has("Leave the lock alone: unit A1 at Northgate")
+      == (is_paid and held is not none)
   })
 }

@@ -55,7 +55,8 @@ Openings:
 - A confirmed warning comes back from 24 hours before the opening's time until its day is over.
 - Unconfirmed warnings come first, then confirmed ones, and last those whose day is over, each soonest first.
 - A call-off is mailed to its crew, and someone who is taken off a crew is mailed too. Each mail is tried
-  until three days after the opening's day. Nobody who is disabled is mailed.
+  until three days after the opening's day. Nobody who is disabled is mailed, and nobody who is back on a
+  crew is mailed that they're off it.
 - Disabling someone opens their places, and moving them opens the witness places that they're no longer fit
   for. Openings that have begun keep their crews.
 - Witnessing a whole trip takes every place that was offered, or none of them.

@@ -54,8 +54,11 @@ fn send(mailer: Mailer, letter: Letter) {
   jobs.require_sent(mail.try_send_smtp(mailer.relay, "", message))
 }
 
+// A letter may have waited a long time for the relay.
 fn is_wanted(db: State, letter: Letter, now: Moment) -> Bool {
-  now < opening_of(db, letter).posting.closes + 72h
+  saved = opening_of(db, letter)
+  has_rejoined = letter.news is :taken_off and saved.crew.place_of(letter.person_id) is not none
+  not has_rejoined and now < saved.posting.closes + 72h
 }
 
 fn opening_of(db: State, letter: Letter) -> Opening {

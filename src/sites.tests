@@ -41,7 +41,13 @@ test "a site's name is taken even if it's pasted with another kind of space or d
   play(() => {
     manager = signed_in("manager")
     _ = manager.send(Server.sites.add(site_details("I-35 North")))
-    spellings: List<SiteName> = ["I-35\u{a0}North", "I\u{2011}35 North", "I-35 North\u{200b}"]
+    spellings: List<SiteName> = [
+      "I-35\u{a0}North",
+      "I\u{2011}35 North",
+      "I-35 North\u{200b}",
+      "I-35  North",
+      "I\u{2212}35 North",
+    ]
     for name in spellings {
       expect manager.send(Server.sites.add(site_details(name))) fails e
         and e.message == "There's already a site with that name."

@@ -57,6 +57,26 @@ test "a site's name is taken even if it's pasted with another kind of space or d
   })
 }
 
+test "a site is known by its words, whatever spaces and dashes come between them" {
+  gaps: [Str] = [
+    " ",
+    "\u{a0}",
+    "\u{1680}",
+    "\u{2028}",
+    "\u{3000}",
+    "-",
+    "\u{2011}",
+    "\u{2014}",
+    "\u{2212}",
+  ]
+  first = gaps[each(0..gaps.size)]
+  for second in gaps + ["", "\u{200b}", "\u{ad}", " - "] {
+    key = site_key("{second}mill{first}{second}ROAD 1{first}12")
+    expect key == site_key("Mill Road 1-12")
+    expect key != site_key("Mill Road 11-2") and key != site_key("Hill Road 1-12")
+  }
+}
+
 test "staff can't add or change a site" with scenarios {
   play(() => {
     (ann, details) = (invited("ann").0, site_details("Northgate"))

@@ -45,8 +45,8 @@ Openings:
 
 - An opening's day and time are on its site's clock. It has to be in the future, and within a year.
 - Case, width, #, characters that don't show, and spaces and dashes of any kind don't tell units apart.
-- Two sites can't have one name, even in another case or with another kind of space or dash. A site can't
-  be deleted.
+- Two sites can't have one name, even in another case or with other spaces or dashes between its words. A
+  site can't be deleted.
 - Changing a site's time zone doesn't move the moment when its posted openings close.
 - Places can be taken and given up until midnight at the site, since a crew may be running late.
 - The cutter and the recorder may work at any site. Taking a second place on an opening gives up the first.

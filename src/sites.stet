@@ -6,6 +6,7 @@ import unicode
 import zone
 import server/backend { Tx, User }
 import ./access
+import ./spelling { plain_spelling }
 import ./state { Address, SiteName, State }
 
 // The zone is optional only so that the form can be without one. Saving it that way is refused.
@@ -51,7 +52,7 @@ pub fn clock_at(site: state.Site) -> zone.Zone {
 // If one site were listed twice, its staff could witness their own site's openings.
 fn checked(db: State, id: Str, details: Details) -> state.Site {
   for row in db.sites.all() {
-    if row.key() != id and site_key(row.value().name) == site_key(details.name) {
+    if row.key() != id and plain_spelling(row.value().name) == plain_spelling(details.name) {
       fail calls.invalid("There's already a site with that name.", field: "name")
     }
   }
@@ -62,11 +63,4 @@ fn checked(db: State, id: Str, details: Details) -> state.Site {
   }
 
   state.Site { name: details.name, address: details.address, time_zone }
-}
-
-// A pasted name may look like another, and differ in its spaces, its dashes or what doesn't show.
-fn site_key(name: Str) -> Text {
-  visible = unicode.split_where(unicode.nfkc(name), unicode.is_default_ignorable).join("")
-  parts = unicode.split_where(visible, it => unicode.category(it) is :dash_punctuation)
-  unicode.name_key(parts.join("-"))
 }

@@ -71,9 +71,9 @@ test "a site is known by its words, whatever spaces and dashes come between them
   ]
   first = gaps[each(0..gaps.size)]
   for second in gaps + ["", "\u{200b}", "\u{ad}", " - "] {
-    key = site_key("{second}mill{first}{second}ROAD 1{first}12")
-    expect key == site_key("Mill Road 1-12")
-    expect key != site_key("Mill Road 11-2") and key != site_key("Hill Road 1-12")
+    key = plain_spelling("{second}mill{first}{second}ROAD 1{first}12")
+    expect key == plain_spelling("Mill Road 1-12")
+    expect key != plain_spelling("Mill Road 11-2") and key != plain_spelling("Hill Road 1-12")
   }
 }
 

@@ -1,19 +1,10 @@
 // Telling storage units apart, and the proof that none of them has two crews.
-import unicode
 import ./opening { Opening }
+import ./spelling { plain_spelling }
 import ./state { State }
 
 // People write one unit as B-12, b12 or #B 12, which all have the same key.
-pub fn unit_key(unit: Str) -> Text {
-  unicode.split_where(unicode.name_key(unicode.nfkc(unit)), is_filler).join("")
-}
-
-// Pasted text has its own dashes and spaces, and characters that don't show at all.
-fn is_filler(character: Char) -> Bool {
-  character is '#' | '\u{2212}'  // The second is a minus sign.
-    or unicode.category(character) is :dash_punctuation | :space_separator
-    or unicode.is_default_ignorable(character)
-}
+pub fn unit_key(unit: Str) -> Text { plain_spelling(unit).replace("-", "").replace("#", "") }
 
 // Whether this opening's crew may yet cut that unit's lock.
 pub spec fn would_open(saved: Opening, site_id: Str, unit: Str, now: Moment) -> Bool {

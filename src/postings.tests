@@ -1,6 +1,7 @@
 import tasks
 import test_tabs { css }
 import server/scenarios { anonymous }
+import ./call_offs
 import ./district { District, details, sole_winner }
 import ./main { play }
 import ./people { invited }
@@ -63,6 +64,16 @@ test "a unit can't be on the roster twice, however it's written" {
 
     _ = area.post(area.river, "B-12")
     for unit in ["B-21", "B-120", "12", "B1.2"] { _ = area.post(area.north, unit) }
+  })
+}
+
+test "unit 12 in building 1 doesn't keep out unit 2 in building 11" {
+  play(() => {
+    area = District()
+    id = area.post(area.north, "1-12")
+    _ = area.post(area.north, "11-2")
+    area.manager.send(Server.call_offs.call_off(id, :paid))
+    expect area.entry(id).reposted is none
   })
 }
 

@@ -93,6 +93,22 @@ test "a unit can be posted once its opening is called off or past, or at another
   expect is_allowed("mia", db => db.openings.put("new", opening_for("A1", "river")))
 }
 
+test "a unit's opening is found by every spelling of its building and door, and by no other's" {
+  numbers = [1, 2, 11, 12, 21, 112]
+  (building, door) = (numbers[each(0..numbers.size)], numbers[each(0..numbers.size)])
+  var db = State {}
+  db.openings.put("on", opening_for("{building}-{door}"))
+  expect db.standing("north", "{building}{door}", morning) == ["on"]
+  for other_building in numbers {
+    for other_door in numbers {
+      for gap in ["-", " ", " - ", " #", "\u{2013}", "\u{a0}\u{200b}"] {
+        found = db.standing("north", "{other_building}{gap}{other_door}", morning)
+        expect found.has("on") == (other_building == building and other_door == door)
+      }
+    }
+  }
+}
+
 test "a place changes hands only fairly" {
   expect not may_set_crew(each("ann", "mia"), Crew { cutter: "ann", recorder: "bo" })
   expect not may_set_crew("mia", Crew { cutter: "ann", witness: "bo" })

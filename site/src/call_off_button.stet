@@ -26,7 +26,7 @@ pub view CallOffDialog() {
       <form
         on.submit={
           await Server.call_offs.call_off(entry.id, form)
-          @asked_about = none
+          if @asked_about?.id == entry.id { @asked_about = none }
         }
       >
         <p>

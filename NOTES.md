@@ -12,7 +12,7 @@
 - **May someone sign up at two sites at the same time?** The brief doesn't forbid it, and the app doesn't
   know how long a drive takes. For now they're warned, and not refused.
 - **Is B-012 the same unit as B-12?** That depends on how a site numbers its units. For now they're two
-  units, so each can have a crew, while 1-12 and 11-2 are one.
+  units, so each can have a crew.
 
 ## Rules that always hold
 
@@ -45,6 +45,7 @@ Openings:
 
 - An opening's day and time are on its site's clock. It has to be in the future, and within a year.
 - Case, width, #, characters that don't show, and spaces and dashes of any kind don't tell units apart.
+  But 1-12 and 11-2 are two units, and 112 is refused while either is on.
 - Two sites can't have one name, even in another case or with other spaces or dashes between its words. A
   site can't be deleted.
 - Changing a site's time zone doesn't move the moment when its posted openings close.

@@ -95,7 +95,7 @@ pub fn State.standing(self, site_id: Str, unit: Str, now: Moment) -> List<Text> 
     @openings.get(id) is some(saved)
       and saved.called_off is none
       and saved.posting.site_id == site_id
-      and unit_key(saved.posting.unit) == wanted
+      and unit_key(saved.posting.unit).may_be(wanted)
   })
 }
 

@@ -1,17 +1,32 @@
 // Telling storage units apart, and the proof that none of them has two crews.
+import unicode
 import ./opening { Opening }
 import ./spelling { plain_spelling }
 import ./state { State }
 
 // People write one unit as B-12, b12 or #B 12, which all have the same key.
-pub fn unit_key(unit: Str) -> Text { plain_spelling(unit).replace("-", "").replace("#", "") }
+pub type UnitKey { characters: Text, numbers: List<Text> }
+
+pub fn unit_key(unit: Str) -> UnitKey {
+  plain = plain_spelling(unit)
+  runs = unicode.split_where(plain, character => not unicode.is_digit(character))
+  UnitKey {
+    characters: plain.replace("-", "").replace("#", ""),
+    numbers: runs.filter(run => not run.is_empty()).map(run => Text(run)),
+  }
+}
+
+// 1-12 and 11-2 are two units, though 112 could mean either.
+pub fn UnitKey.may_be(self, other: UnitKey) -> Bool {
+  @characters == other.characters and (@numbers == other.numbers or @numbers.size != other.numbers.size)
+}
 
 // Whether this opening's crew may yet cut that unit's lock.
 pub spec fn would_open(saved: Opening, site_id: Str, unit: Str, now: Moment) -> Bool {
   saved.called_off is none
     and now < saved.posting.closes
     and saved.posting.site_id == site_id
-    and unit_key(saved.posting.unit) == unit_key(unit)
+    and unit_key(saved.posting.unit).may_be(unit_key(unit))
 }
 
 // Whether no other opening for this one's unit is still on.

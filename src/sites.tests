@@ -1,6 +1,8 @@
 import test_tabs { css }
-import server/scenarios
+import server/scenarios { move_clock }
 import ./account { signed_in }
+import ./call_offs
+import ./district { District }
 import ./main { play }
 import ./people { invited }
 
@@ -85,5 +87,22 @@ test "staff can't add or change a site" with scenarios {
       and e.message == "Only a manager can add a site."
     expect ann.send(Server.sites.update(id, Edit.of(details, site_details("Mine")))) fails e
       and e.message == "Only a manager can change a site."
+  })
+}
+
+fn rezone_north(area: District, time_zone: Str) {
+  change = Edit.of(site_details("Northgate"), site_details("Northgate", time_zone))
+  _ = area.manager.send(Server.sites.update(area.north, change))
+}
+
+test "once a site's zone is corrected, an opening can still be called off before its time"
+    with scenarios {
+  play(() => {
+    area = District()
+    id = area.post(area.north, "A1", "2027-03-01", "17:00")
+    rezone_north(area, "America/Los_Angeles")
+    move_clock(15h + 10m)  // It's 16:10 there.
+    area.manager.send(Server.call_offs.call_off(id, :paid))
+    expect area.entry(id).status is :called_off
   })
 }

@@ -18,7 +18,8 @@ pub fn unit_key(unit: Str) -> UnitKey {
 
 // 1-12 and 11-2 are two units, though 112 could mean either.
 pub fn UnitKey.may_be(self, other: UnitKey) -> Bool {
-  @characters == other.characters and (@numbers == other.numbers or @numbers.size != other.numbers.size)
+  @characters == other.characters
+    and (@numbers == other.numbers or @numbers.size != other.numbers.size)
 }
 
 // Whether this opening's crew may yet cut that unit's lock.

@@ -1,5 +1,6 @@
 // One opening: when it's ready, and who may take a place on it. Nothing here reads the store.
 import time
+import zone
 import ../share/labels { is_label }
 import ../share/terms { Place, Reason }
 import ./crew { Crew }
@@ -18,6 +19,16 @@ pub data Posting {
   time: time.TimeOfDay,
   starts: Moment,
   closes: Moment,
+}
+
+// Returns this posting with the `starts` and `closes` that its day and time have on `clock`.
+pub fn Posting.on_clock(self, clock: zone.Zone) -> Posting {
+  starts = match clock.to_moment(zone.LocalTime { date: @day, time: @time }) {
+    :unique(moment) | :ambiguous(moment, _) | :skipped(_, moment) => moment
+  }
+
+  next_day = @day.plus_days(1) else panic("a day is posted at most a year ahead")
+  Posting { ..self, starts, closes: clock.start_of_day(next_day) }
 }
 
 pub data Opening { posting: Posting, crew: Crew = Crew {}, called_off: Reason? = none }

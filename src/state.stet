@@ -1,12 +1,13 @@
 // What the server saves, and the rules that it follows. Rows are held in memory, and each change is
 // synced to a log on disk before the reply is sent.
+import tzdata
 import server/members
 import server/saved_state
 import server/store
 import ../share/labels { is_label }
 import ../share/terms { Place, Reason }
 import ./crew { Crew }
-import ./opening { Opening }
+import ./opening { Opening, Posting }
 import ./roles { Role }
 import ./units { unit_key, would_open }
 
@@ -99,6 +100,12 @@ pub fn State.standing(self, site_id: Str, unit: Str, now: Moment) -> List<Text> 
   })
 }
 
+fn State.is_on_site_clock(self, posting: Posting) -> Bool {
+  @sites.get(posting.site_id) is some(site)
+    and tzdata.load(site.time_zone) is some(clock)
+    and posting.on_clock(clock) == posting
+}
+
 pub fn State.has_confirmed(self, opening_id: Str, person_id: Str) -> Bool {
   @confirmations.has((opening_id, person_id))
 }
@@ -165,6 +172,21 @@ pub State is saved_state.Stored {
     )
     kept_closed = tx.keeps_rule("a called-off or past opening never changes", were_on)
     proved require kept_closed
+
+    // Otherwise an opening could close before it's due, and nobody could call it off.
+    keep_time = sites.all_changes(before.sites, (site_id, old_row, new_row) => {
+      old_row?.time_zone == new_row?.time_zone or after.upcoming(tx.now).all(id => {
+        posting = (openings.get(id) else return false).posting
+        posting.site_id != site_id or after.is_on_site_clock(posting)
+      })
+    })
+
+    are_timed = openings.all_new_values(
+      before.openings,
+      it => it.posting,
+      posting => after.is_on_site_clock(posting),
+    )
+    tx.guard_rule("an upcoming opening is timed by its site's clock", keep_time and are_timed)
 
     are_alone = openings.all_changes(before.openings, (id, old_row, new_row) => {
       added = new_row else return true

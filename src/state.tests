@@ -1,12 +1,14 @@
 // These tests break each rule in `State.rules` on purpose. The mutations never do, so nothing else
 // would notice if a rule were weakened or removed.
-import ./opening { Posting, Unit, midnight, morning, sample_opening }
+import time
+import ./opening { Unit, midnight, morning, sample_opening }
 
 // Ann works at "north", where the openings are, and is cutting their locks. Bo works at "river".
 // Mia is the manager, and has no site.
 fn sample_state() -> State {
   var sample = State {}
   sample.sites.put("north", Site { name: "Northgate", address: "", time_zone: "UTC" })
+  sample.sites.put("river", Site { name: "Riverside", address: "", time_zone: "UTC" })
   sample.people.put("ann", Person { name: "Ann", site_id: "north" })
   sample.people.put("bo", Person { name: "Bo", site_id: "river" })
   sample.people.put("mia", Person { name: "Mia", site_id: none })
@@ -73,6 +75,19 @@ test "a called-off or past opening never changes" {
   expect not is_allowed("mia", db => db.openings.put("off", anns_opening()))
 }
 
+fn move_site(edit db: State, time_zone: Str) {
+  _ = db.sites.update("north", it => { it.time_zone = Text(time_zone) })
+}
+
+test "an upcoming opening is timed by its site's clock" {
+  expect not is_allowed("mia", db => move_site(edit db, "America/Chicago"))
+  expect is_allowed("mia", midnight, db => move_site(edit db, "America/Chicago"))
+
+  var early = opening_for("B2")
+  if each(true, false) { early.posting.closes -= 1h } else { early.posting.starts -= 1h }
+  expect not is_allowed("mia", db => db.openings.put("new", early))
+}
+
 test "a unit has only one opening that's still on" {
   expect not is_allowed("mia", db => db.openings.put("new", opening_for("#a-1")))
   expect not is_allowed("mia", db => {
@@ -87,7 +102,9 @@ test "a unit can be posted once its opening is called off or past, or at another
   })
 
   var next_day = opening_for("A1")
-  next_day.posting.closes = midnight + 24h
+  next_day.posting.day = time.date(midnight)
+  next_day.posting.starts += 24h
+  next_day.posting.closes += 24h
   expect not is_allowed("mia", midnight - 1ms, db => db.openings.put("new", next_day))
   expect is_allowed("mia", midnight, db => db.openings.put("new", next_day))
   expect is_allowed("mia", db => db.openings.put("new", opening_for("A1", "river")))

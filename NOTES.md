@@ -48,7 +48,8 @@ Openings:
   But 1-12 and 11-2 are two units, and 112 is refused while either is on.
 - Two sites can't have one name, even in another case or with other spaces or dashes between its words. A
   site can't be deleted.
-- Changing a site's time zone doesn't move the moment when its posted openings close.
+- When a site's time zone is changed, its upcoming openings keep their day and time, on the new clock. The
+  change is refused while one of them is on a day that's already over in the new zone.
 - Places can be taken and given up until midnight at the site, since a crew may be running late.
 - The cutter and the recorder may work at any site. Taking a second place on an opening gives up the first.
 - An opening can also be called off as postponed or as a mistake. To move one, call it off and post it again.

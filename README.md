@@ -25,7 +25,10 @@ These hold for every change that the server can make, and none skips its proof. 
 time one is saved.
 
 - Only a manager posts an opening, calls one off, changes the sites, or says where someone works.
-- A called-off opening accepts nobody and never changes again. Nor does one that's past its closing time.
+- A called-off opening accepts nobody, keeps its crew and stays off. One that's past its closing time never
+  changes.
+- An opening's starting and closing times come from its site's zone, and follow it if it's changed before the
+  opening closes. No change closes one on the spot. Working out those times from a zone is only tested.
 - A unit never has two openings that are still on, as long as the server's clock isn't set back.
 - People take only open places, and only for themselves. Only its holder or a manager opens a place.
 - Whoever becomes a witness works at another site.
@@ -61,8 +64,9 @@ These are proved of a function that requests call. That they call it as they sho
   each whole, and signing in has to give the caller's real id and role.
 - They say nothing of a request that panics, or that's turned away before it runs.
 - They cover changes, and not rows that an earlier release saved. If one let a unit be posted twice, in two
-  spellings, both stay on until one is called off or past.
-- They take an opening's starting and closing times as given, and likewise which spellings are one unit.
+  spellings, both stay on until one is called off or past. If one changed a site's zone, the openings that
+  were already posted keep the old zone's times.
+- They take from the code how a day and a time become an instant, and which spellings are one unit.
 
 ## What's only tested
 

@@ -9,8 +9,8 @@ pub type Unit = Text where is_label(it, 12), "Enter a unit number of up to 12 ch
 
 pub type Note = Text where it.char_count() <= 140, "Keep the note to 140 characters."
 
-// What the manager posted, which never changes. `day` and `time` are on the site's clock, `starts`
-// is that instant, and `closes` is the site's next midnight.
+// What the manager posted. `day` and `time` are on the site's clock, `starts` is that instant, and
+// `closes` is the site's next midnight. Only those two ever change, and only with the site's zone.
 pub data Posting {
   site_id: Text,
   unit: Unit,
@@ -22,12 +22,13 @@ pub data Posting {
 }
 
 // Returns this posting with the `starts` and `closes` that its day and time have on `clock`.
-pub fn Posting.on_clock(self, clock: zone.Zone) -> Posting {
+// That's none only for the calendar's last day, which has no end.
+pub fn Posting.on_clock(self, clock: zone.Zone) -> Posting? {
   starts = match clock.to_moment(zone.LocalTime { date: @day, time: @time }) {
     :unique(moment) | :ambiguous(moment, _) | :skipped(_, moment) => moment
   }
 
-  next_day = @day.plus_days(1) else panic("a day is posted at most a year ahead")
+  next_day = try @day.plus_days(1)
   Posting { ..self, starts, closes: clock.start_of_day(next_day) }
 }
 

@@ -6,6 +6,7 @@ import unicode
 import zone
 import server/backend { Tx, User }
 import ./access
+import ./opening { Opening }
 import ./spelling { plain_spelling }
 import ./state { Address, SiteName, State }
 
@@ -36,9 +37,55 @@ export mutation add(edit db: State, edit tx: Tx, details: Details) -> Text {
 
 export mutation update(edit db: State, edit tx: Tx, id: Text, change: Edit<Details>) -> Details {
   access.check_manager(tx.role, "change a site")
-  site = checked(db, id, change.over(Details(find(db, id))))
+  earlier = find(db, id)
+  site = checked(db, id, change.over(Details(earlier)))
   db.sites.put(id, site)
+  if site.time_zone != earlier.time_zone { retime_openings(edit db, id, clock_at(site), tx.now) }
   Details(site)
+}
+
+// Each of the site's upcoming openings keeps its day and time, on the new clock.
+fn retime_openings(edit db: State, site_id: Str, clock: zone.Zone, now: Moment) {
+  claim if succeeds {
+    every id: Text {
+      db.openings.row(id) == once_retimed(old db, id, site_id, clock, now)
+    }
+  }
+
+  claim if succeeds {
+    every id: Text {
+      if (old db).openings.row(id) is some(earlier) and now < earlier.posting.closes {
+        db.openings.row(id) is some(later) and now < later.posting.closes
+      }
+    }
+  }
+
+  ids = db.upcoming(now)
+  for done, id in ids {
+    invariant every other_id: Text {
+      if ids[..done].has(other_id) {
+        db.openings.row(other_id) == once_retimed(old db, other_id, site_id, clock, now)
+          and db.openings.row(other_id) is some(other)
+          and now < other.posting.closes
+      } else {
+        db.openings.row(other_id) == (old db).openings.row(other_id)
+      }
+    }
+
+    var saved = access.find_opening(db, id)
+    if saved.posting.site_id != site_id { continue }
+    saved.posting = saved.posting.on_clock(clock) else panic("its day is within a year of now")
+
+    // A past opening can't be brought back, so a slip in the zone mustn't end one.
+    if saved.posting.closes <= now {
+      fail calls.invalid(
+        "Unit {saved.posting.unit}'s day is already over in that zone. Wait until it has left the roster.",
+        field: "time_zone",
+      )
+    }
+
+    db.openings.put(id, saved)
+  }
 }
 
 pub fn find(db: State, id: Str) -> state.Site {
@@ -63,4 +110,14 @@ fn checked(db: State, id: Str, details: Details) -> state.Site {
   }
 
   state.Site { name: details.name, address: details.address, time_zone }
+}
+
+// What an opening has to be after a site's zone has changed.
+spec fn once_retimed(db: State, id: Text, site_id: Str, clock: zone.Zone, now: Moment) -> Opening? {
+  saved = try db.openings.row(id)
+  if saved.posting.site_id == site_id and now < saved.posting.closes {
+    Opening { ..saved, posting: try saved.posting.on_clock(clock) }
+  } else {
+    saved
+  }
 }

@@ -2,9 +2,10 @@ import test_tabs { css }
 import server/scenarios { move_clock }
 import ./account { signed_in }
 import ./call_offs
-import ./district { District }
+import ./district { District, hired }
 import ./main { play }
 import ./people { invited }
+import ./roster
 
 pub fn site_details(name: SiteName, time_zone: Str = "UTC") -> Details {
   Details { name, address: "", time_zone: Text(time_zone) }
@@ -104,5 +105,53 @@ test "once a site's zone is corrected, an opening can still be called off before
     move_clock(15h + 10m)  // It's 16:10 there.
     area.manager.send(Server.call_offs.call_off(id, :paid))
     expect area.entry(id).status is :called_off
+  })
+}
+
+test "a site's upcoming openings close at its new zone's midnight, and no others move"
+    with scenarios {
+  play(() => {
+    area = District()
+    ann = hired("ann", area.river)
+    _ = area.post(area.north, "gone", "2027-03-01")
+    _ = area.post(area.river, "R1")
+    (on, off) = (area.post(area.north, "A1"), area.post(area.north, "A2", at: "11:00"))
+    for id in [on, off] { ann.sign_up(id, :witness) }
+    area.manager.send(Server.call_offs.call_off(off, :paid))
+    ann.client.send(Server.call_offs.confirm(off))
+    in_utc = area.entry(on).starts
+
+    move_clock(16h)  // It's 01:00 on the openings' day in UTC.
+    (time_zone, behind) = each(("America/Chicago", 6h), ("Asia/Tokyo", -9h))
+    rezone_north(area, time_zone)
+    expect area.entry(on).starts == in_utc + behind and area.crew(on) == ["", "", "ann"]
+    expect listed_units(area) == ["A1", "A2", "R1"]
+
+    move_clock(23h + behind - 1m)
+    expect area.entry(on).is_on and ann.client.send(Server.call_offs.my_warnings()).size == 1
+    move_clock(1m)
+    expect listed_units(area).join(" ") == if behind < 0h { "R1" } else { "" }
+  })
+}
+
+fn listed_units(area: District) -> List<Text> {
+  trips = area.manager.send(Server.roster.upcoming())
+  trips.flat_map(trip => trip.openings).map(entry => copy entry.unit)
+}
+
+test "a zone is refused if it would end an opening, but not if its clocks skip one's time"
+    with scenarios {
+  play(() => {
+    area = District()
+    (today, skipped) = (
+      area.post(area.north, "A1", "2027-03-01", "17:00"),
+      area.post(area.north, "A2", "2027-03-14", "02:30"),
+    )
+    in_utc = area.entry(skipped).starts
+    move_clock(6h)
+    expect rezone_north(area, "Asia/Tokyo") fails e
+      and e.message.starts_with("Unit A1's day is already over in that zone.")
+    rezone_north(area, "America/Chicago")
+    expect area.entry(today).is_on and area.entry(skipped).starts == in_utc + 6h
   })
 }

@@ -152,7 +152,10 @@ pub State is saved_state.Stored {
     proved require kept_site_list
 
     only_crews_change = openings.all_changes(before.openings, (_, old_row, new_row) => {
-      old_row is some(earlier) and new_row is some(later) and earlier.called_off == later.called_off
+      old_row is some(earlier)
+        and new_row is some(later)
+        and earlier.called_off == later.called_off
+        and earlier.posting == later.posting
     })
 
     kept_authority =
@@ -160,25 +163,39 @@ pub State is saved_state.Stored {
     proved require kept_authority
 
     same_postings = openings.all_changes(before.openings, (_, old_row, new_row) => {
-      old_row is none or old_row?.posting == new_row?.posting
+      earlier = old_row?.posting else return true
+      later = new_row?.posting else return false
+      later == Posting { ..earlier, starts: later.starts, closes: later.closes }
     })
 
     kept_postings = tx.keeps_rule("what was posted is never changed or deleted", same_postings)
     proved require kept_postings
 
-    were_on = openings.all_old_rows(
-      before.openings,
-      old_row => old_row.called_off is none and tx.now < old_row.posting.closes,
-    )
-    kept_closed = tx.keeps_rule("a called-off or past opening never changes", were_on)
+    stay_off = openings.all_changes(before.openings, (_, old_row, new_row) => {
+      old_row?.called_off is none
+        or (old_row?.called_off == new_row?.called_off and old_row?.crew == new_row?.crew)
+    })
+
+    kept_call_offs = tx.keeps_rule("a called-off opening stays off, and keeps its crew", stay_off)
+    proved require kept_call_offs
+
+    stay_upcoming = openings.all_changes(before.openings, (_, old_row, new_row) => {
+      earlier = old_row else return true
+      tx.now < earlier.posting.closes and new_row is some(later) and tx.now < later.posting.closes
+    })
+
+    kept_closed =
+      tx.keeps_rule("a past opening never changes, and only time makes one past", stay_upcoming)
     proved require kept_closed
 
     // Otherwise an opening could close before it's due, and nobody could call it off.
     keep_time = sites.all_changes(before.sites, (site_id, old_row, new_row) => {
-      old_row?.time_zone == new_row?.time_zone or after.upcoming(tx.now).all(id => {
-        posting = (openings.get(id) else return false).posting
-        posting.site_id != site_id or after.is_on_site_clock(posting)
-      })
+      old_row is none
+        or old_row?.time_zone == new_row?.time_zone
+        or after.upcoming(tx.now).all(id => {
+          posting = (openings.get(id) else return false).posting
+          posting.site_id != site_id or after.is_on_site_clock(posting)
+        })
     })
 
     are_timed = openings.all_new_values(
@@ -186,7 +203,9 @@ pub State is saved_state.Stored {
       it => it.posting,
       posting => after.is_on_site_clock(posting),
     )
-    tx.guard_rule("an upcoming opening is timed by its site's clock", keep_time and are_timed)
+    kept_clocks =
+      tx.keeps_rule("an upcoming opening is timed by its site's clock", keep_time and are_timed)
+    proved require kept_clocks
 
     are_alone = openings.all_changes(before.openings, (id, old_row, new_row) => {
       added = new_row else return true

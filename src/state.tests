@@ -79,6 +79,22 @@ fn move_site(edit db: State, time_zone: Str) {
   _ = db.sites.update("north", it => { it.time_zone = Text(time_zone) })
 }
 
+fn move_site_and_openings(edit db: State, time_zone: Str) {
+  move_site(edit db, time_zone)
+  clock = tzdata.load(time_zone) else panic("not a zone")
+  for id in ["on", "off"] {
+    _ = db.openings.update(id, it => {
+      it.posting = it.posting.on_clock(clock) else panic("no end")
+    })
+  }
+}
+
+test "a change of zone neither ends an opening nor brings one back" {
+  expect only_manager_may(db => move_site_and_openings(edit db, "Asia/Tokyo"))
+  expect not is_allowed("mia", midnight - 9h, db => move_site_and_openings(edit db, "Asia/Tokyo"))
+  expect not is_allowed("mia", midnight, db => move_site_and_openings(edit db, "America/Chicago"))
+}
+
 test "an upcoming opening is timed by its site's clock" {
   expect not is_allowed("mia", db => move_site(edit db, "America/Chicago"))
   expect is_allowed("mia", midnight, db => move_site(edit db, "America/Chicago"))

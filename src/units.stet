@@ -56,7 +56,10 @@ pub spec fn adds_no_second_crew(before: State, after: State, now: Moment) -> Boo
   every id: Text {
     if after.openings.row(id) is some(later) and later.called_off is none {
       if before.openings.row(id) is some(earlier) {
-        earlier.called_off is none and earlier.posting == later.posting
+        earlier.called_off is none
+          and (now < earlier.posting.closes) == (now < later.posting.closes)
+          and earlier.posting.site_id == later.posting.site_id
+          and earlier.posting.unit == later.posting.unit
       } else {
         is_alone(after, id, later, now)
       }

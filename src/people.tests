@@ -1,3 +1,4 @@
+import tasks
 import test_tabs { css }
 import server/scenarios { TestClient, anonymous, checkpoint, kill, move_clock, start }
 import ./account { mailed_code, signed_in }
@@ -69,6 +70,26 @@ test "a manager can disable another, even the first, but not themselves" with sc
     ann.send(Server.people.set_disabled(id_of(ann, "manager"), true))
     expect first.send(Server.people.list()) fails e and e.kind is :signed_out
     expect ann.send(Server.people.set_disabled(ann_id, true)) fails e and e.kind is :forbidden
+  })
+}
+
+test "of two managers who remove each other at the same time, one is left" with scenarios {
+  set_time_limit(5m)
+  play(() => {
+    ((mia, mia_id), first) = (invited("mia", :manager), signed_in("manager"))
+    (rivals, managers) = ([mia_id, id_of(first, "manager")], [copy first, mia])
+    sent = if each(true, false) {
+      rivals.map(id => Server.people.set_disabled(id, true))
+    } else {
+      rivals.map(id => Server.people.set_role(id, :employee))
+    }
+
+    replies = simulate(only: [], () => tasks.map_index(2, i => managers[i].post_call(sent[i])))
+    expect replies.count(reply => reply.status() == 200) == 1
+    for i, manager in managers {
+      is_left = manager.post_call(Server.people.list()).status() == 200
+      expect is_left == (replies[i].status() == 200)
+    }
   })
 }
 

@@ -11,8 +11,18 @@
   be called off while she's away. Any manager can demote or disable any other.
 - **May someone sign up at two sites at the same time?** The brief doesn't forbid it, and the app doesn't
   know how long a drive takes. For now they're warned, and not refused.
-- **Is B-012 the same unit as B-12?** That depends on how a site numbers its units. For now they're two
-  units, so each can have a crew.
+- **Are B-012, B.12 and "Unit B-12" the same unit as B-12?** That depends on how a site numbers its units.
+  For now each can have a crew, so if one unit is posted in two of those ways, calling off one leaves the
+  other crew to cut the lock. They could be refused as repeats, if no site has two units that differ only so.
+- **Should someone who is disabled after an opening's time lose their place?** For now they keep it, since
+  they may have worked it. But if the crew is running late, it still shows as ready, and a call-off can't
+  reach them: the manager only sees that they haven't confirmed. Their place could be opened instead.
+- **Can a crew work past midnight?** For now an opening at 23:55 leaves the roster five minutes later, and
+  can't be called off after that. It could stay on for some hours after its time.
+- **Should a warning go once its holder joins the unit's new opening?** For now it stays, so they may see
+  "Leave the lock alone" above an opening of that unit that's ready. It does mention the new opening.
+- **Is the past ledger evidence of an outside witness?** It shows where each person works today, so a witness
+  who has since moved to that site looks like one of its own. Their site could be saved when they sign up.
 
 ## Rules that always hold
 
@@ -36,7 +46,8 @@ Openings:
 
 - A unit has only one opening that's still on.
 - A called-off opening accepts nobody, keeps its crew's names, and is never on again.
-- The crew of a called-off opening are told to leave the lock alone, each until they confirm it themselves.
+- The crew of a called-off opening are told to leave the lock alone, each until they confirm it themselves
+  or are disabled.
 - Nobody is warned off an opening that's still on, and nobody confirms a call-off before it's made.
 - An opening's site, unit and time never change, and neither it nor its history is ever deleted.
 - Once an opening's day is over at its site, its crew can't change and it can't be called off.

@@ -94,6 +94,28 @@ test "a mail that keeps being refused is tried until three days after its openin
   })
 }
 
+test "mail that keeps being refused doesn't hold up a new call-off's" {
+  set_time_limit(2m)
+  play(() => {
+    area = District()
+    (ann, bo, id) = (hired("ann", area.north), hired("bo", area.north), area.post(area.north, "A1"))
+    bo.sign_up(id, :cutter)
+    set_peer("smtp", :status(550))
+    for number in 0..12 {
+      earlier = area.post(area.north, "B{number}")
+      ann.sign_up(earlier, :cutter)
+      area.manager.send(Server.call_offs.call_off(earlier, :paid))
+    }
+
+    wait(30m)
+    set_peer("smtp", :ok)
+    since = checkpoint()
+    area.manager.send(Server.call_offs.call_off(id, :paid))
+    wait(10s)
+    expect mailed("bo", since).first() == "Leave the lock alone on unit A1 at Northgate."
+  })
+}
+
 test "someone who has signed up again isn't told by a late mail that they're off the crew" {
   play(() => {
     area = District()

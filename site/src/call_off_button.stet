@@ -13,8 +13,8 @@ pub view CallOffButton(entry: Entry, ...button) {
   </button>
 }
 
-// The shell draws this. It isn't in the button's row, which someone else's
-// change may take out of the filter.
+// The shell draws this. It isn't in the button's row, which someone else's change may take out of
+// the filter.
 pub view CallOffDialog() {
   if @asked_about is some(entry) {
     <dialog.AlertDialog

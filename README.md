@@ -74,7 +74,7 @@ These are proved of a function that requests call. That they call it as they sho
 - That only a manager can learn an email address, even from a refusal. The compiler also checks that only
   the modules that package.stet names look up an account.
 - Requests that really overlap: for the last place, for a trip, to post one unit, against a call-off, and
-  between managers who remove each other. Each race is run in only a few dozen orders at most. Lost replies,
+  between managers who remove each other. Most races are run in only about a dozen orders. Lost replies,
   crashes and restarts are simulated too.
 - Dates and time zones, that an opening closes at its site's midnight, and that a valid posting is accepted.
 - Which spellings are one unit, and that two sites can't have one name.

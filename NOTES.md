@@ -2,27 +2,14 @@
 
 ## Open questions
 
-- **Is a called-off opening "ready" if it has a full crew?** Read to the letter, the brief says so. That
-  could get a paying tenant's lock cut, so it shows as called off and never as ready. Likewise, one
-  whose day is over shows as past.
-- **Can someone who has no site be a witness?** The district manager may have none. The brief asks for a
-  witness who "works at another site", so for now they can cut or record, but can't witness.
-- **Can there be more than one manager?** For now a manager can appoint another, so that an opening can
-  be called off while she's away. Any manager can demote or disable any other.
-- **May someone sign up at two sites at the same time?** The brief doesn't forbid it, and the app doesn't
-  know how long a drive takes. For now they're warned, and not refused.
 - **Are B-012, B.12 and "Unit B-12" the same unit as B-12?** That depends on how a site numbers its units.
   For now each can have a crew, so if one unit is posted in two of those ways, calling off one leaves the
   other crew to cut the lock. They could be refused as repeats, if no site has two units that differ only so.
 - **Should someone who is disabled after an opening's time lose their place?** For now they keep it, since
   they may have worked it. But if the crew is running late, it still shows as ready, and a call-off can't
   reach them: the manager only sees that they haven't confirmed. Their place could be opened instead.
-- **Can a crew work past midnight?** For now an opening at 23:55 leaves the roster five minutes later, and
-  can't be called off after that. It could stay on for some hours after its time.
 - **Should a warning go once its holder joins the unit's new opening?** For now it stays, so they may see
   "Leave the lock alone" above an opening of that unit that's ready. It does mention the new opening.
-- **Is the past ledger evidence of an outside witness?** It shows where each person works today, so a witness
-  who has since moved to that site looks like one of its own. Their site could be saved when they sign up.
 
 ## Rules that always hold
 
@@ -32,13 +19,14 @@ Who may see and do what:
 - Staff see every site and opening, and who is on each crew. They claim and give up their own places.
 - A manager can do that too. Only a manager posts an opening, calls one off, takes someone else off a
   crew, changes the sites, says where someone works, or sees anyone's email address.
+- A manager may appoint another, and may demote or disable any other.
 
 Crews:
 
 - An opening has one place each for a cutter, a recorder and a witness, and nobody holds two of them.
 - An opening that's still on shows as ready exactly when three different people hold its places and the
-  witness works at another site.
-- Nobody becomes the witness unless they work at another site.
+  witness works at another site. A called-off or past opening is never ready.
+- Nobody becomes the witness unless they work at another site, so someone with no site can't witness.
 - Nobody is put in a place by someone else, and nobody takes a place that someone holds.
 - If two people reach for one place, one gets it, and the other keeps whatever they already held.
 
@@ -50,7 +38,8 @@ Openings:
   or are disabled.
 - Nobody is warned off an opening that's still on, and nobody confirms a call-off before it's made.
 - An opening's site, unit and time never change, and neither it nor its history is ever deleted.
-- Once an opening's day is over at its site, its crew can't change and it can't be called off.
+- An opening ends at its site's midnight. After that its crew can't change and it can't be called off, so
+  later work needs a new posting.
 
 ## Other rules
 
@@ -74,4 +63,5 @@ Openings:
   for. Openings that have begun keep their crews.
 - Witnessing a whole trip takes every place that was offered, or none of them.
 - A filter shows the whole of each trip that has a match. Counts leave out called-off openings.
-- Someone is warned if two of their places are at different sites and less than an hour apart.
+- Places at two sites that are less than an hour apart get a warning, and aren't refused.
+- The past ledger shows where people work today.

@@ -19,6 +19,13 @@ staff. `stet run` prints each mail in place of sending it. It needs Node 22.15 o
 NOTES.md has the rules and the open questions. In the code, start with src/opening.stet, and then
 src/state.stet and src/access.stet. The page is in site/src.
 
+## Limits
+
+- The past ledger shows where people work today, and not where they worked then. A witness who has since
+  moved to an opening's site looks like one of its own staff.
+- A hidden tab's title can be five minutes late in showing a call-off.
+- An address that can't be decoded, such as /%ff, shows no warning.
+
 ## What's proved
 
 These hold for every change that the server can make, and none skips its proof. They're also checked each

@@ -77,6 +77,49 @@ test "unit 12 in building 1 doesn't keep out unit 2 in building 11" {
   })
 }
 
+// Posts each unit at Northgate while only `on` is on there, and returns those that are refused as
+// repeats of it. All are called off again, and so is `on`.
+fn repeats_of(area: District, on: Unit, tried: [Unit]) -> List<Unit> {
+  on_id = area.post(area.north, on)
+  var refused = List<Unit>()
+  for unit in tried {
+    id = area.post(area.north, unit) catch e {
+      expect e.message == "Unit {on} is already on the roster. Call that opening off first."
+      refused.push(unit)
+      continue
+    }
+
+    area.manager.send(Server.call_offs.call_off(id, :mistake))
+  }
+
+  area.manager.send(Server.call_offs.call_off(on_id, :mistake))
+  refused
+}
+
+test "punctuation, leading zeros and the word Unit don't make another unit" {
+  play(() => {
+    area = District()
+    same: List<Unit> = ["B-012", "B.12", "B/12", "B_12", "(B12)", "Unit B-12", "unit #b012"]
+    expect repeats_of(area, "B-12", same) == same
+    expect repeats_of(area, "B-12", ["B-120", "B-102", "BB-12"]).is_empty()
+
+    id = area.post(area.north, "B-12")
+    _ = area.post(area.river, "B-012")
+    area.manager.send(Server.call_offs.call_off(id, :postponed))
+    expect area.entry(area.post(area.north, "B-012")).unit == "B-012"
+  })
+}
+
+test "a unit is a repeat with its leading zeros kept, or with them dropped" {
+  play(() => {
+    area = District()
+    expect repeats_of(area, "1-02", ["1-2", "01.2", "102", "12", "10-2", "1-20"])
+      == ["1-2", "01.2", "102", "12"]
+    expect repeats_of(area, "102", ["0102", "12"]) == ["0102"]
+    expect repeats_of(area, "1-12", ["01/12", "11.2"]) == ["01/12"]
+  })
+}
+
 test "of two managers who post one unit at the same time, one is refused" {
   set_time_limit(5m)
   play(() => {

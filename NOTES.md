@@ -2,9 +2,8 @@
 
 ## Open questions
 
-- **Are B-012, B.12 and "Unit B-12" the same unit as B-12?** That depends on how a site numbers its units.
-  For now each can have a crew, so if one unit is posted in two of those ways, calling off one leaves the
-  other crew to cut the lock. They could be refused as repeats, if no site has two units that differ only so.
+- **Are symbols such as + and ~ punctuation?** Unicode says not, and A+ could be another unit than A. So for
+  now they tell units apart, and B+12 can be posted beside B-12. They could count as dashes too.
 - **Should someone who is disabled after an opening's time lose their place?** For now they keep it, since
   they may have worked it. But if the crew is running late, it still shows as ready, and a call-off can't
   reach them: the manager only sees that they haven't confirmed. Their place could be opened instead.
@@ -32,7 +31,7 @@ Crews:
 
 Openings:
 
-- A unit has only one opening that's still on.
+- No posting gives a unit a second opening that's still on, in any of the spellings below.
 - A called-off opening accepts nobody, keeps its crew's names, and is never on again.
 - The crew of a called-off opening are told to leave the lock alone, each until they confirm it themselves
   or are disabled.
@@ -44,8 +43,10 @@ Openings:
 ## Other rules
 
 - An opening's day and time are on its site's clock. It has to be in the future, and within a year.
-- Case, width, #, characters that don't show, and spaces and dashes of any kind don't tell units apart.
-  But 1-12 and 11-2 are two units, and 112 is refused while either is on.
+- Case, width, spaces, punctuation, characters that don't show, and the letters "Unit" at the start don't
+  tell units apart. But 1-12 and 11-2 are two units, and 112 is refused while either is on.
+- Two spellings are a repeat if they are so with each number's leading zeros kept, or with them dropped. So
+  1-02 keeps out 1-2, 102 and 12. A unit is shown as it was typed.
 - Two sites can't have one name, even in another case or with other spaces or dashes between its words. A
   site can't be deleted.
 - When a site's time zone is changed, its upcoming openings keep their day and time, on the new clock. The

@@ -21,6 +21,9 @@ src/state.stet and src/access.stet. The page is in site/src.
 
 ## Limits
 
+- A repeated unit is caught whatever its case, spaces, punctuation and leading zeros, and with or without
+  "Unit" at its start. Nothing else is guessed at: "No. 7" can be posted beside 7, and B+12 beside B-12, since
+  `+ = < > ^ ~ | $` and the backtick are symbols. Calling off one then leaves the other crew to cut the lock.
 - The past ledger shows where people work today, and not where they worked then. A witness who has since
   moved to an opening's site looks like one of its own staff.
 - A hidden tab's title can be five minutes late in showing a call-off.

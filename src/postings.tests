@@ -50,6 +50,7 @@ test "a unit can't be on the roster twice, however it's written" {
     spellings: List<Unit> = [
       "B-12",
       "#b 12",
+      "B1.2",
       "B\u{2011}12",
       "B\u{2013}12",
       "B\u{2212}12",
@@ -63,7 +64,7 @@ test "a unit can't be on the roster twice, however it's written" {
     }
 
     _ = area.post(area.river, "B-12")
-    for unit in ["B-21", "B-120", "12", "B1.2"] { _ = area.post(area.north, unit) }
+    for unit in ["B-21", "B-120", "12"] { _ = area.post(area.north, unit) }
   })
 }
 

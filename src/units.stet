@@ -4,22 +4,56 @@ import ./opening { Opening }
 import ./spelling { plain_spelling }
 import ./state { State }
 
-// People write one unit as B-12, b12 or #B 12, which all have the same key.
-pub type UnitKey { characters: Text, numbers: List<Text> }
+// People write one unit as B-12, b.012 or "Unit #B 12". It's read both with its numbers' leading
+// zeros and without them, since 1-02 may be written as 102 or as 1-2.
+pub type UnitKey { with_zeros: Reading, without_zeros: Reading }
 
 pub fn unit_key(unit: Str) -> UnitKey {
   plain = plain_spelling(unit)
-  runs = unicode.split_where(plain, character => not unicode.is_digit(character))
   UnitKey {
-    characters: plain.replace("-", "").replace("#", ""),
-    numbers: runs.filter(run => not run.is_empty()).map(run => Text(run)),
+    with_zeros: Reading(plain, keeps_zeros: true),
+    without_zeros: Reading(plain, keeps_zeros: false),
   }
 }
 
-// 1-12 and 11-2 are two units, though 112 could mean either.
 pub fn UnitKey.may_be(self, other: UnitKey) -> Bool {
+  @with_zeros.may_be(other.with_zeros) or @without_zeros.may_be(other.without_zeros)
+}
+
+// `characters` leaves out the punctuation, and any "unit" at the start.
+type Reading { characters: Text, numbers: List<Text> }
+
+fn Reading.new(plain: Str, keeps_zeros: Bool) -> Reading {
+  var characters = "", numbers = List<Text>(), rest = plain
+  while not rest.is_empty() {
+    (before, from_number) = unicode.split_prefix_where(rest, it => not unicode.is_digit(it))
+    for character in before.chars {
+      if not is_punctuation(character) { characters.push_char(character) }
+    }
+
+    (digits, after) = unicode.split_prefix_where(from_number, unicode.is_digit)
+    if digits.is_empty() { break }
+    number = if keeps_zeros { digits } else { drop_leading_zeros(digits) }
+    characters.add(number)
+    numbers.push(number)
+    rest = after
+  }
+
+  if characters.strip_prefix("unit") is some(name) { return Reading { characters: name, numbers } }
+  Reading { characters, numbers }
+}
+
+// 1-12 and 11-2 are two units, though 112 could mean either.
+fn Reading.may_be(self, other: Reading) -> Bool {
   @characters == other.characters
     and (@numbers == other.numbers or @numbers.size != other.numbers.size)
+}
+
+fn is_punctuation(character: Char) -> Bool { unicode.category(character).label.starts_with("P") }
+
+fn drop_leading_zeros(digits: Str) -> Str {
+  (_, rest) = unicode.split_prefix_where(digits, digit => unicode.digit_value(digit) == 0)
+  if rest.is_empty() { "0" } else { rest }
 }
 
 // Whether this opening's crew may yet cut that unit's lock.

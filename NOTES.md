@@ -47,6 +47,8 @@ Openings:
   tell units apart. But 1-12 and 11-2 are two units, and 112 is refused while either is on.
 - Two spellings are a repeat if they are so with each number's leading zeros kept, or with them dropped. So
   1-02 keeps out 1-2, 102 and 12. A unit is shown as it was typed.
+- A new unit needs a letter or a digit, apart from that "Unit". Openings that are already saved stay as they
+  are, even if they have none, or repeat each other.
 - Two sites can't have one name, even in another case or with other spaces or dashes between its words. A
   site can't be deleted.
 - When a site's time zone is changed, its upcoming openings keep their day and time, on the new clock. The

@@ -7,7 +7,7 @@ import ./access
 import ./opening { Note, Opening, Posting, Unit }
 import ./sites
 import ./state { State }
-import ./units { would_open }
+import ./units { unit_key, would_open }
 
 // A later date is more likely to be a slip than a plan.
 const max_days_ahead = 366
@@ -33,6 +33,7 @@ export mutation post(edit db: State, edit tx: Tx, details: Details) -> Text {
 
   access.check_manager(tx.role, "post an opening")
   posting = scheduled(details, sites.clock_at(sites.find(db, details.site_id)), tx.now)
+  check_names_a_unit(posting.unit)
   check_not_posted(db, posting, tx.now)
   id = tx.new_id()
   db.openings.insert(id, Opening { posting })
@@ -69,6 +70,13 @@ fn scheduled(details: Details, clock: zone.Zone, now: Moment) -> Posting {
     time: details.time,
     starts,
     closes: clock.start_of_day(next_day),
+  }
+}
+
+// This isn't in Unit's `where`, since an opening that's already saved may have a unit such as "#".
+fn check_names_a_unit(unit: Unit) {
+  if not unit_key(unit).has_letter_or_digit() {
+    fail calls.invalid("Enter the unit's number or letter.", field: "unit")
   }
 }
 

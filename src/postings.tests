@@ -121,6 +121,21 @@ test "a unit is a repeat with its leading zeros kept, or with them dropped" {
   })
 }
 
+test "a new unit needs a letter or a digit, apart from the word Unit" {
+  play(() => {
+    area = District()
+    for unit in ["#", "..", "Unit", "(UNIT #)", "+", "\u{3164}"] {
+      expect area.post(area.north, unit) fails e
+        and e.message == "Enter the unit's number or letter."
+        and e.field == "unit"
+    }
+
+    for unit in ["0", "A", "Unit 7", "Ж"] {
+      expect area.entry(area.post(area.north, unit)).unit == unit
+    }
+  })
+}
+
 test "of two managers who post one unit at the same time, one is refused" {
   set_time_limit(5m)
   play(() => {

@@ -85,7 +85,7 @@ pub fn State.upcoming(self, now: Moment) -> List<Text> {
   @openings.all_by(it => it.closes).after(now).keys()
 }
 
-// The ids of a unit's openings that are still on. The rules allow only one.
+// The ids of the openings that are still on, and that may be this unit's.
 pub fn State.standing(self, site_id: Str, unit: Str, now: Moment) -> List<Text> {
   claim every id: Text {
     result.has(id) == (@openings.row(id) is some(saved) and would_open(saved, site_id, unit, now))

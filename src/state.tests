@@ -1,7 +1,9 @@
 // These tests break each rule in `State.rules` on purpose. The mutations never do, so nothing else
 // would notice if a rule were weakened or removed.
 import time
+import ./call_offs
 import ./opening { Unit, midnight, morning, sample_opening }
+import ./places
 
 // Ann works at "north", where the openings are, and is cutting their locks. Bo works at "river".
 // Mia is the manager, and has no site.
@@ -124,6 +126,23 @@ test "a unit can be posted once its opening is called off or past, or at another
   expect not is_allowed("mia", midnight - 1ms, db => db.openings.put("new", next_day))
   expect is_allowed("mia", midnight, db => db.openings.put("new", next_day))
   expect is_allowed("mia", db => db.openings.put("new", opening_for("A1", "river")))
+}
+
+test "openings that were saved with no letter or digit, or as repeats, can still be worked" {
+  var db = sample_state()
+  saved_units: List<Unit> = ["#", "B-12", "B-012"]
+  for unit in saved_units { db.openings.put(unit, opening_for(unit)) }
+  for id in saved_units {
+    expect db.upcoming(morning).has(id)
+    before = copy db
+    var tx = saved_state.fake_tx("mia", morning, Role.manager.rank())
+    places.sign_up(edit db, edit tx, id, :cutter)
+    call_offs.call_off(edit db, edit tx, id, :paid)
+    saved_state.run_rules(before, db, edit tx)
+    expect tx.broken_rule is none
+    expect db.openings.get(id)
+      == Opening { ..opening_for(id), crew: Crew { cutter: "mia" }, called_off: :paid }
+  }
 }
 
 test "a unit's opening is found by every spelling of its building and door, and by no other's" {

@@ -20,6 +20,10 @@ pub fn UnitKey.may_be(self, other: UnitKey) -> Bool {
   @with_zeros.may_be(other.with_zeros) or @without_zeros.may_be(other.without_zeros)
 }
 
+pub fn UnitKey.has_letter_or_digit(self) -> Bool {
+  @with_zeros.characters.chars.any(it => unicode.is_letter(it) or unicode.is_digit(it))
+}
+
 // `characters` leaves out the punctuation, and any "unit" at the start.
 type Reading { characters: Text, numbers: List<Text> }
 

@@ -4,6 +4,7 @@ import server/scenarios { TestClient, anonymous, checkpoint, kill, move_clock, s
 import ./account { mailed_code, signed_in }
 import ./call_offs
 import ./district { District, Worker, hired }
+import ./history
 import ./main { play }
 import ./people
 import ./reset
@@ -181,5 +182,40 @@ test "an opening that has begun keeps a witness who moves to its site, but isn't
     move_north(area, cy)
     expect area.crew(id) == ["ann", "bo", "cy"] and area.entry(id).status is :needs_crew
     expect area.manager.open_tab("/").texts(css(".standing")) == ["Needs another witness"]
+  })
+}
+
+test "a cutter who is disabled after the opening's time loses the place, and it isn't ready"
+    with scenarios, test_tabs {
+  set_time_limit(2m)
+  play(() => {
+    area = District()
+    (ann, di) = (hired("ann", area.north), hired("di", area.north))
+    (begun, past, paid) = (
+      area.post(area.north, "A1"),
+      area.post(area.north, "A2", "2027-03-01"),
+      area.post(area.north, "A3"),
+    )
+    for id in [begun, past, paid] { ann.sign_up(id, :cutter) }
+    hired("bo", area.north).sign_up(begun, :recorder)
+    hired("cy", area.river).sign_up(begun, :witness)
+    area.manager.send(Server.call_offs.call_off(paid, :paid))
+    move_clock(25h + 5m)
+    expect area.entry(begun).status is :ready
+
+    area.manager.send(Server.people.set_disabled(ann.id, true))
+    expect area.crew(begun) == ["", "bo", "cy"]
+    office = area.manager.open_tab("/openings/{begun}")
+    expect office.texts(css(".standing")) == ["Needs a lock cutter"]
+    expect office.texts(css(".history div")).filter(line => line.contains("ann"))
+      == ["District Manager took ann off as lock cutter.", "ann signed up as lock cutter."]
+    for id in [past, paid] {
+      expect area.manager.send(Server.history.of_opening(id)).entry.slots[0].holder?.name == "ann"
+    }
+
+    area.manager.send(Server.people.set_disabled(ann.id, false))
+    expect area.crew(begun) == ["", "bo", "cy"]
+    di.sign_up(begun, :cutter)
+    expect area.entry(begun).status is :ready
   })
 }

@@ -129,6 +129,17 @@ export mutation set_disabled(
   id: Text,
   is_disabled: Bool,
 ) {
+  // No call-off could reach them, so they hold no place on any opening that's still on.
+  claim if succeeds and is_disabled {
+    every opening_id: Text {
+      if db.openings.row(opening_id) is some(saved)
+          and saved.called_off is none
+          and old tx.now < saved.posting.closes {
+        saved.crew.cutter != id and saved.crew.recorder != id and saved.crew.witness != id
+      }
+    }
+  }
+
   if is_disabled {
     members.disable(edit tx, id, members.as_staff(manager), database)
     places.release_unfit(edit db, edit tx, id, has_left: true)

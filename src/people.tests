@@ -7,6 +7,7 @@ import ./district { District, Worker, hired }
 import ./history
 import ./main { play }
 import ./people
+import ./places
 import ./reset
 import ./roles { Role }
 import ./sites { site_details }
@@ -217,5 +218,28 @@ test "a cutter who is disabled after the opening's time loses the place, and it 
     expect area.crew(begun) == ["", "bo", "cy"]
     di.sign_up(begun, :cutter)
     expect area.entry(begun).status is :ready
+  })
+}
+
+test "someone who is disabled just as they sign up is left with no place" with scenarios {
+  set_time_limit(5m)
+  play(() => {
+    area = District()
+    cy = hired("cy", area.river)
+    ids = ["A1", "A2", "A3"].map(unit => area.post(area.north, unit, "2027-03-01"))
+    cy.sign_up(ids[0], :cutter)
+    move_clock(2h)
+    senders = [copy area.manager, copy cy.client, copy cy.client]
+    sent = [
+      Server.people.set_disabled(cy.id, true),
+      Server.places.sign_up(ids[1], :recorder),
+      Server.places.witness_all([ids[2]]),
+    ]
+    simulate(only: [], () => {
+      replies = tasks.map_index(3, i => senders[i].post_call(sent[i]))
+      expect replies[0].status() == 200
+      expect replies.all(reply => reply.status() is 200 | 401)
+      for id in ids { expect area.crew(id) == ["", "", ""] }
+    })
   })
 }

@@ -4,9 +4,6 @@
 
 - **Are symbols such as + and ~ punctuation?** Unicode says not, and A+ could be another unit than A. So for
   now they tell units apart, and B+12 can be posted beside B-12. They could count as dashes too.
-- **Should someone who is disabled after an opening's time lose their place?** For now they keep it, since
-  they may have worked it. But if the crew is running late, it still shows as ready, and a call-off can't
-  reach them: the manager only sees that they haven't confirmed. Their place could be opened instead.
 - **Should a warning go once its holder joins the unit's new opening?** For now it stays, so they may see
   "Leave the lock alone" above an opening of that unit that's ready. It does mention the new opening.
 
@@ -28,6 +25,8 @@ Crews:
 - Nobody becomes the witness unless they work at another site, so someone with no site can't witness.
 - Nobody is put in a place by someone else, and nobody takes a place that someone holds.
 - If two people reach for one place, one gets it, and the other keeps whatever they already held.
+- Once someone is disabled, they hold no place on an opening that's still on, even if they were signing up
+  at that moment.
 
 Openings:
 
@@ -62,8 +61,9 @@ Openings:
 - A call-off is mailed to its crew, and someone who is taken off a crew is mailed too. Each mail is tried
   until three days after the opening's day. Nobody who is disabled is mailed, and nobody who is back on a
   crew is mailed that they're off it.
-- Disabling someone opens their places, and moving them opens the witness places that they're no longer fit
-  for. Openings that have begun keep their crews.
+- Disabling someone opens their places on every opening that's still on, begun or not, and its history says
+  so. Enabling them doesn't give those back.
+- Moving someone opens the witness places that they're no longer fit for, on openings that haven't begun.
 - Witnessing a whole trip takes every place that was offered, or none of them.
 - A filter shows the whole of each trip that has a match. Counts leave out called-off openings.
 - Places at two sites that are less than an hour apart get a warning, and aren't refused.

@@ -43,6 +43,7 @@ test "the manager invites a deputy, demotes them, and disables them" with scenar
     expect ann.send(Server.people.list()) fails e and e.kind is :forbidden
     office.click("Change ann")
     office.click("Disable")
+    expect office.is_visible("They'll be signed out, and taken off every opening that's still on.")
     office.click("Disable them")
     expect ann.send(Server.people.list()) fails e and e.kind is :signed_out
   })
@@ -179,7 +180,7 @@ test "an opening that has begun keeps a witness who moves to its site, but isn't
     hired("ann", area.north).sign_up(id, :cutter)
     hired("bo", area.river).sign_up(id, :recorder)
     cy.sign_up(id, :witness)
-    move_clock(2h)
+    move_clock(1h + 5m)
     move_north(area, cy)
     expect area.crew(id) == ["ann", "bo", "cy"] and area.entry(id).status is :needs_crew
     expect area.manager.open_tab("/").texts(css(".standing")) == ["Needs another witness"]

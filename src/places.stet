@@ -94,8 +94,9 @@ export mutation vacate(edit db: State, edit tx: Tx, id: Text, place: Place, hold
   open_up(edit db, edit tx, id, place, holder_id)
 }
 
-// Opens the places that someone can no longer fill, once they've left or moved to another site. An
-// opening that has begun is left as it is, since they may already have worked it.
+// Opens the places that someone can no longer fill, once they've left or moved to another site. A
+// witness who moves stays on an opening that has begun, since they may already have worked it.
+// Someone who has left doesn't, since a call-off couldn't reach them.
 pub fn release_unfit(edit db: State, edit tx: Tx, person_id: Str, has_left: Bool) {
   claim if succeeds {
     every id: Text {
@@ -119,11 +120,10 @@ pub fn release_unfit(edit db: State, edit tx: Tx, person_id: Str, has_left: Bool
 
     saved = access.find_opening(db, id)
     place = saved.crew.place_of(person_id) else continue
-    is_unfit =
-      has_left or (place is :witness and saved.witness_refusal(db.workplace(person_id)) is not none)
-    if is_unfit and saved.is_on(tx.now) and tx.now < saved.posting.starts {
-      open_up(edit db, edit tx, id, place, person_id)
-    }
+    is_unfit_witness =
+      place is :witness and saved.witness_refusal(db.workplace(person_id)) is not none
+    must_leave = has_left or (is_unfit_witness and tx.now < saved.posting.starts)
+    if must_leave and saved.is_on(tx.now) { open_up(edit db, edit tx, id, place, person_id) }
   }
 }
 
@@ -234,9 +234,9 @@ spec fn once_released(
   now: Moment,
 ) -> Opening? {
   saved = try db.openings.row(id)
-  must_leave =
-    has_left or (saved.crew.witness == person_id and not works_elsewhere(db, person_id, saved))
-  if must_leave and is_still_on(db, id, now) and now < saved.posting.starts {
+  is_due_to_witness = saved.crew.witness == person_id and now < saved.posting.starts
+  must_leave = has_left or (is_due_to_witness and not works_elsewhere(db, person_id, saved))
+  if must_leave and is_still_on(db, id, now) {
     Opening { ..saved, crew: saved.crew.without(person_id) }
   } else {
     saved

@@ -66,7 +66,7 @@ view PersonMenu(person: Person, on.edit) {
   action disable() {
     skip if running
 
-    detail = "They'll be signed out, and their places on coming openings will open up."
+    detail = "They'll be signed out, and taken off every opening that's still on."
     if await dialog.confirm(
       "Disable {person.profile.name}?",
       detail,

@@ -269,3 +269,69 @@ test "a call-off isn't dropped when the last place is taken while the manager is
     expect area.entry(id).status is :called_off and not office.is_visible("Call it off")
   })
 }
+
+// Bo and Cy were on B2 at 14:00 today, which is postponed. Bo has joined `later`, at 16:00.
+data Postponement { area: District, bo: Worker, cy: Worker, first: Text, later: Text }
+
+fn Postponement.new() -> Postponement {
+  area = District()
+  (bo, cy) = (hired("bo", area.north), hired("cy", area.river))
+  first = area.post(area.north, "B2", "2027-03-01", "14:00")
+  bo.sign_up(first, :cutter)
+  cy.sign_up(first, :witness)
+  area.manager.send(Server.call_offs.call_off(first, :postponed))
+  later = area.post(area.north, "b-02", "2027-03-01", "16:00")
+  bo.sign_up(later, :cutter)
+  Postponement { area, bo, cy, first, later }
+}
+
+test "a confirmed warning is left out while they're on the unit's new crew" with test_tabs {
+  set_time_limit(2m)
+  play(() => {
+    Postponement { bo, cy, first, .. } = Postponement()
+    (tab, sign) = (bo.client.open_tab("/"), css(".stop-sign h2, .stop-sign button"))
+    expect tab.texts(sign) == ["Leave the lock alone: unit B2 at Northgate", "I won't open it"]
+    tab.click("I won't open B2 at Northgate")
+    expect tab.texts(sign).is_empty()
+
+    cy.client.send(Server.call_offs.confirm(first))
+    expect warned_of(cy) == ["B2"]
+
+    tab.click("Give up lock cutter for b-02 at Northgate")
+    tab.click("Give it up")
+    expect tab.texts(sign) == ["Leave the lock alone: unit B2 at Northgate"]
+  })
+}
+
+test "if the new opening is called off too, its warning comes first, and the old one is back"
+    with test_tabs {
+  set_time_limit(2m)
+  play(() => {
+    Postponement { area, bo, first, later, .. } = Postponement()
+    bo.client.send(Server.call_offs.confirm(first))
+    tab = bo.client.open_tab("/")
+    area.manager.send(Server.call_offs.call_off(later, :paid))
+    expect becomes_true(15s, () => tab.count(css(".stop-sign")) == 2)
+    expect tab.texts(css(".stop-sign h2, .stop-sign button")) == [
+      "Leave the lock alone: unit b-02 at Northgate",
+      "I won't open it",
+      "Leave the lock alone: unit B2 at Northgate",
+    ]
+  })
+}
+
+test "a warning stays if the tenant paid, or if the new opening only may be the same unit's" {
+  play(() => {
+    area = District()
+    bo = hired("bo", area.north)
+    for (unit, reason, again) in [("C3", Reason.paid, "C3"), ("1-12", Reason.postponed, "112")] {
+      id = area.post(area.north, unit, "2027-03-01")
+      bo.sign_up(id, :cutter)
+      area.manager.send(Server.call_offs.call_off(id, reason))
+      bo.client.send(Server.call_offs.confirm(id))
+      bo.sign_up(area.post(area.north, again, "2027-03-01", "16:00"), :cutter)
+    }
+
+    expect warned_of(bo) == ["C3", "1-12"]
+  })
+}

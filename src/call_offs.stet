@@ -8,6 +8,7 @@ import ./entries { Entry }
 import ./opening { Opening }
 import ./roles
 import ./state { State }
+import ./units { unit_key }
 
 // This takes no `Seen`, since a change in the crew must never hold up a call-off.
 export mutation call_off(edit db: State, edit tx: Tx, id: Text, reason: Reason) {
@@ -81,6 +82,17 @@ export query my_warnings(user: User, db: State, now: Now) -> List<Entry> {
     }
   }
 
+  // Whatever else they hold, they're warned until they confirm. If the tenant paid, they're also
+  // warned whenever they might be at the lock.
+  claim if succeeds {
+    every id: Text {
+      if is_stood_down(db, id, user.id)
+          and (db.confirmations.row((id, user.id)) is none or is_paid_and_due(db, id, now)) {
+        result.any(entry => entry.id == id)
+      }
+    }
+  }
+
   // A phone shows only the first few. So a call-off that they may not know of, for a lock that they
   // might yet cut, never comes after one of any other kind.
   claim if succeeds {
@@ -115,18 +127,42 @@ fn is_over(db: State, id: Str, now: Moment) -> Bool {
 spec fn is_stood_down(db: State, id: Text, person_id: Text) -> Bool {
   db.openings.row(id) is some(saved)
     and saved.called_off is not none
-    and (saved.crew.cutter == person_id
-      or saved.crew.recorder == person_id
-      or saved.crew.witness == person_id)
+    and is_on_crew(saved, person_id)
+}
+
+spec fn is_on_crew(saved: Opening, person_id: Text) -> Bool {
+  saved.crew.cutter == person_id
+    or saved.crew.recorder == person_id
+    or saved.crew.witness == person_id
 }
 
 // However long ago it was called off, each of its crew is warned until they've confirmed. They're
-// also warned from 24 hours before its time until its day is over.
+// also warned from 24 hours before its time until its day is over, unless they're due to open that
+// unit after all, and the tenant didn't pay.
 spec fn needs_warning(db: State, id: Text, person_id: Text, now: Moment) -> Bool {
   saved = db.openings.row(id) else return false
+  is_left_out = saved.called_off is not some(:paid) and is_due_to_open(db, saved, person_id, now)
   is_stood_down(db, id, person_id)
     and (db.confirmations.row((id, person_id)) is none
-      or saved.posting.starts - 24h <= now < saved.posting.closes)
+      or (saved.posting.starts - 24h <= now < saved.posting.closes and not is_left_out))
+}
+
+// They hold a place on an opening that's still on, for the same unit at the same site.
+spec fn is_due_to_open(db: State, saved: Opening, person_id: Text, now: Moment) -> Bool {
+  any other_id: Text {
+    db.openings.row(other_id) is some(other)
+      and other.called_off is none
+      and now < other.posting.closes
+      and is_on_crew(other, person_id)
+      and other.posting.site_id == saved.posting.site_id
+      and unit_key(other.posting.unit).is_surely(unit_key(saved.posting.unit))
+  }
+}
+
+spec fn is_paid_and_due(db: State, id: Text, now: Moment) -> Bool {
+  db.openings.row(id) is some(saved)
+    and saved.called_off is some(:paid)
+    and saved.posting.starts - 24h <= now < saved.posting.closes
 }
 
 spec fn is_news(db: State, id: Text, person_id: Text, now: Moment) -> Bool {

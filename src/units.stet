@@ -20,6 +20,9 @@ pub fn UnitKey.may_be(self, other: UnitKey) -> Bool {
   @with_zeros.may_be(other.with_zeros) or @without_zeros.may_be(other.without_zeros)
 }
 
+// B2 is surely b-02, but 112 only may be 1-12.
+pub fn UnitKey.is_surely(self, other: UnitKey) -> Bool { @without_zeros == other.without_zeros }
+
 pub fn UnitKey.has_letter_or_digit(self) -> Bool {
   @with_zeros.characters.chars.any(it => unicode.is_letter(it) or unicode.is_digit(it))
 }

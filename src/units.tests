@@ -12,6 +12,8 @@ fn written(part: Part, has_zeros: Bool = true) -> Text {
   }
 }
 
+fn key_of(parts: List<Part>) -> UnitKey { unit_key(parts.map(part => written(part)).join("-")) }
+
 const prefixes: List<Text> = [
   "",
   "#",
@@ -39,9 +41,10 @@ test "a unit is itself with any prefix, case, zeros and punctuation" (
   parts: List<Styled>,
   prefix: u8,
 ) {
-  plain = unit_key(parts.map(it => written(it.part)).join("-"))
+  plain = key_of(parts.map(it => it.part))
   styled = unit_key(prefixes[prefix % prefixes.size] + parts.map(restyled).join(""))
   expect plain.may_be(styled) and styled.may_be(plain)
+  expect plain.is_surely(styled)
 }
 
 test "each mark parts two numbers as a dash does" {
@@ -84,7 +87,7 @@ fn read_alike(one: (Text, List<Text>), other: (Text, List<Text>)) -> Bool {
 
 test "two units are a repeat just if they read alike with their zeros, or without" {
   all_units = small_units()
-  keys = all_units.map(parts => unit_key(parts.map(part => written(part)).join("-")))
+  keys = all_units.map(key_of)
   kept = all_units.map(parts => read_out(parts, true))
   dropped = all_units.map(parts => read_out(parts, false))
   for i, key in keys {
@@ -92,6 +95,15 @@ test "two units are a repeat just if they read alike with their zeros, or withou
       expect key.may_be(other)
         == (read_alike(kept[i], kept[j]) or read_alike(dropped[i], dropped[j]))
     }
+  }
+}
+
+test "two units are surely one just if their parts are the same, apart from zeros" {
+  all_units = small_units()
+  keys = all_units.map(key_of)
+  bare = all_units.map(parts => parts.map(part => written(part, has_zeros: false)))
+  for i, key in keys {
+    for j, other in keys { expect key.is_surely(other) == (bare[i] == bare[j]) }
   }
 }
 

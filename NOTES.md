@@ -4,8 +4,6 @@
 
 - **Are symbols such as + and ~ punctuation?** Unicode says not, and A+ could be another unit than A. So for
   now they tell units apart, and B+12 can be posted beside B-12. They could count as dashes too.
-- **Should a warning go once its holder joins the unit's new opening?** For now it stays, so they may see
-  "Leave the lock alone" above an opening of that unit that's ready. It does mention the new opening.
 
 ## Rules that always hold
 
@@ -56,7 +54,10 @@ Openings:
 - The cutter and the recorder may work at any site. Taking a second place on an opening gives up the first.
 - An opening can also be called off as postponed or as a mistake. To move one, call it off and post it again.
 - A manager who calls off a unit's old opening is told if it has a newer one, which stays on.
-- A confirmed warning comes back from 24 hours before the opening's time until its day is over.
+- A confirmed warning comes back from 24 hours before the opening's time until its day is over. It's left
+  out while its holder has a place on an opening that's still on, for the same unit at that site. It's never
+  left out if the tenant paid, or if the two spellings only may be one unit, as with 112 and 1-12.
+- A called-off opening's own row and screen tell everyone to leave the lock alone, even its unit's new crew.
 - Unconfirmed warnings come first, then confirmed ones, and last those whose day is over, each soonest first.
 - A call-off is mailed to its crew, and someone who is taken off a crew is mailed too. Each mail is tried
   until three days after the opening's day. Nobody who is disabled is mailed, and nobody who is back on a

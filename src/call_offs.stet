@@ -109,12 +109,35 @@ fn warnings_for(db: State, person_id: Text, now: Moment) -> List<Text> {
   claim every id: Text { result.has(id) == needs_warning(db, id, person_id, now) }
 
   called_off = db.openings.all_with_key(it => it.stood_down, person_id).keys()
-  called_off.filter(id => not db.has_confirmed(id, person_id) or is_imminent(db, id, now))
+  called_off.filter(id => {
+    not db.has_confirmed(id, person_id)
+      or (is_imminent(db, id, now) and not is_superseded(db, id, person_id, now))
+  })
 }
 
 // Someone who confirmed a week ago may have forgotten by the day.
 fn is_imminent(db: State, id: Str, now: Moment) -> Bool {
   db.openings.get(id) is some(saved) and saved.posting.starts - 24h <= now < saved.posting.closes
+}
+
+// Telling someone to leave alone the lock that they're due to cut would teach them to ignore
+// warnings. But if the tenant paid, the new opening may be the mistake.
+fn is_superseded(db: State, id: Text, person_id: Text, now: Moment) -> Bool {
+  claim result
+    == (db.openings.row(id) is some(stored)
+      and stored.called_off is not some(:paid)
+      and is_due_to_open(db, stored, person_id, now))
+
+  saved = db.openings.get(id) else return false
+  if saved.called_off is some(:paid) { return false }
+  unit = unit_key(saved.posting.unit)
+  db.upcoming(now).any(other_id => {
+    db.openings.get(other_id) is some(other)
+      and other.is_on(now)
+      and other.crew.place_of(person_id) is not none
+      and other.posting.site_id == saved.posting.site_id
+      and unit_key(other.posting.unit).is_surely(unit)
+  })
 }
 
 fn is_over(db: State, id: Str, now: Moment) -> Bool {

@@ -335,3 +335,28 @@ test "a warning stays if the tenant paid, or if the new opening only may be the 
     expect warned_of(bo) == ["C3", "1-12"]
   })
 }
+
+test "a warning is back once the new opening's day is over, or they're taken off it" {
+  play(() => {
+    area = District()
+    (bo, first) = (hired("bo", area.river), area.post(area.north, "B2", at: "08:00"))
+    bo.sign_up(first, :cutter)
+    area.manager.send(Server.call_offs.call_off(first, :mistake))
+    bo.client.send(Server.call_offs.confirm(first))
+    bo.sign_up(area.post(area.river, "B2"), :cutter)
+    bo.sign_up(area.post(area.north, "B3"), :cutter)
+    expect warned_of(bo) == ["B2"]
+
+    today = area.post(area.north, "Unit B2", "2027-03-01")
+    bo.sign_up(today, :witness)
+    move_clock(14h)
+    expect warned_of(bo).is_empty()
+    if each(true, false) {
+      move_clock(1h)
+    } else {
+      area.manager.send(Server.places.vacate(today, :witness, bo.id))
+    }
+
+    expect warned_of(bo) == ["B2"]
+  })
+}

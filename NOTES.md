@@ -4,6 +4,9 @@
 
 - **Are symbols such as + and ~ punctuation?** Unicode says not, and A+ could be another unit than A. So for
   now they tell units apart, and B+12 can be posted beside B-12. They could count as dashes too.
+- **Should a postponed opening's own row still say "Leave the lock alone" to the unit's new crew?** Their
+  warning at the top of the page is left out. For now that row's status, and the old opening's own screen, are
+  the same for everyone. They could say "Called off" to those on the new crew.
 
 ## Rules that always hold
 
@@ -57,7 +60,6 @@ Openings:
 - A confirmed warning comes back from 24 hours before the opening's time until its day is over. It's left
   out while its holder has a place on an opening that's still on, for the same unit at that site. It's never
   left out if the tenant paid, or if the two spellings only may be one unit, as with 112 and 1-12.
-- A called-off opening's own row and screen tell everyone to leave the lock alone, even its unit's new crew.
 - Unconfirmed warnings come first, then confirmed ones, and last those whose day is over, each soonest first.
 - A call-off is mailed to its crew, and someone who is taken off a crew is mailed too. Each mail is tried
   until three days after the opening's day. Nobody who is disabled is mailed, and nobody who is back on a

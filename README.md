@@ -27,6 +27,7 @@ src/state.stet and src/access.stet. The page is in site/src.
 - The past ledger shows where people work today, and not where they worked then. A witness who has since
   moved to an opening's site looks like one of its own staff.
 - A hidden tab's title can be five minutes late in showing a call-off.
+- A warning that returns only because time has passed can take five minutes to reach a screen that's open.
 - An address that can't be decoded, such as /%ff, shows no warning.
 
 ## What's proved
@@ -39,7 +40,7 @@ time one is saved.
   changes.
 - An opening's starting and closing times come from its site's zone, and follow it if it's changed before the
   opening closes. No change closes one on the spot. Working out those times from a zone is only tested.
-- A unit never has two openings that are still on, as long as the server's clock isn't set back.
+- No change gives a unit a second opening that's still on, though setting the server's clock back can.
 - People take only open places, and only for themselves. Only its holder or a manager opens a place.
 - Whoever becomes a witness works at another site.
 - An opening's site, unit and time never change. No opening, site or line of history is deleted.
@@ -54,8 +55,12 @@ These are proved of what each of today's requests saves or answers.
 - While an opening is on, a place's holder or a manager can always open that place, and no other changes.
 - A manager can always call off an opening that's still on. It keeps its crew, and no other opening changes.
 - Someone's warnings are exactly the called-off openings whose crew they're on, and that they haven't
-  confirmed or that are between 24 hours before their time and their closing time. They can always confirm.
-  The unconfirmed ones that haven't closed come before all the others.
+  confirmed or that are between 24 hours before their time and their closing time. The one exception is a
+  confirmed call-off that wasn't for a payment, which is left out just while they hold a place on an opening
+  that's still on, for the same unit and site. They can always confirm. The unconfirmed ones that haven't
+  closed come before all the others.
+- Disabling someone leaves them no place on any opening that's still on, begun or not. That they can't then
+  take one, even by a request that's already under way, is only tested.
 - A posting is saved with the site, unit, day and time that were asked for.
 - The roster lists each opening under its own site and day, until its closing time. That it loads at all is
   only tested.
@@ -65,8 +70,8 @@ These are proved of a function that requests call. That they call it as they sho
 - An opening that's still on is ready exactly when three different people hold its places and the witness
   works at another site. A called-off one is never ready.
 - A unit is refused as a repeat only if it has an opening that's still on.
-- Someone who leaves loses their places, and someone who moves loses the witness places that they're unfit
-  for, on the openings that are still on and haven't begun. No other place changes.
+- Someone who leaves loses their places on the openings that are still on. Someone who moves loses the
+  witness places that they're unfit for, on those of them that haven't begun. No other place changes.
 
 ### Where the proofs stop
 
@@ -75,19 +80,21 @@ These are proved of a function that requests call. That they call it as they sho
 - They say nothing of a request that panics, or that's turned away before it runs.
 - They cover changes, and not rows that an earlier release saved. If one let a unit be posted twice, in two
   spellings, both stay on until one is called off or past. If one changed a site's zone, the openings that
-  were already posted keep the old zone's times.
-- They take from the code how a day and a time become an instant, and which spellings are one unit.
+  were already posted keep the old zone's times. If one disabled someone after an opening's time, they keep
+  that place unless a manager takes them off.
+- They take from the code how a day and a time become an instant, and which spellings are one unit, or may be.
 
 ## What's only tested
 
 - Signing in, invitations and roles, and that a visitor gets nothing.
 - That only a manager can learn an email address, even from a refusal. The compiler also checks that only
   the modules that package.stet names look up an account.
-- Requests that really overlap: for the last place, for a trip, to post one unit, against a call-off, and
-  between managers who remove each other. Most races are run in only about a dozen orders. Lost replies,
-  crashes and restarts are simulated too.
+- Requests that really overlap: for the last place, for a trip, to post one unit, against a call-off or a
+  disabling, and between managers who remove each other. Most races are run in only about a dozen orders.
+  Lost replies, crashes and restarts are simulated too.
 - Dates and time zones, that an opening closes at its site's midnight, and that a valid posting is accepted.
-- Which spellings are one unit, and that two sites can't have one name.
+- Which spellings are one unit and which only may be, that a new unit needs a letter or a digit, and that
+  two sites can't have one name.
 - The roster's order, past months, the mail, what the history says, and all that the page shows.
 
 ## The page's parts

@@ -1,8 +1,10 @@
 // Who may do what. Queries and mutations ask here, and don't test the user themselves.
 import calls
 import server/backend { Tx, User }
+import ../share/terms { Place }
 import ./opening { Opening }
 import ./roles
+import ./sites
 import ./state { State }
 
 // `deed` ends the sentence "Only a manager can…".
@@ -15,14 +17,19 @@ pub fn find_opening(db: State, id: Str) -> Opening {
   db.openings.get(id) else fail calls.not_found("There's no such opening.")
 }
 
-// Nobody may change one that has been called off, or whose day is over.
+// Nobody may change one that has been called off or opened, or whose day is over.
 pub fn opening_to_change(db: State, id: Str, now: Moment) -> Opening {
   saved = find_opening(db, id)
-  if not saved.is_on(now) { fail calls.invalid(why_closed(saved)) }
+  if not saved.is_on(now) { fail calls.invalid(why_closed(db, saved)) }
   saved
 }
 
-pub fn why_closed(saved: Opening) -> Text {
+pub fn why_closed(db: State, saved: Opening) -> Text {
+  if saved.opened is some(opened) {
+    when = sites.time_at(db, saved.posting.site_id, opened.at)
+    return "Unit {saved.posting.unit} was already opened at {when}."
+  }
+
   if saved.called_off is none {
     return "That opening's day has passed, so it can't be changed."
   }
@@ -33,6 +40,13 @@ pub fn why_closed(saved: Opening) -> Text {
 // Whether to offer the buttons that call an opening off and take others off its crew.
 pub fn may_manage(user: User, saved: Opening, now: Moment) -> Bool {
   roles.is_manager(user.role) and saved.is_on(now)
+}
+
+// `deed` ends a sentence such as "Only the recorder for unit A1 can…". A manager is no exception.
+pub fn check_holds(tx: Tx, saved: Opening, place: Place, deed: Str) {
+  if saved.crew.holder(place) != tx.user_id {
+    fail calls.forbidden("Only the {place.noun} for unit {saved.posting.unit} can {deed}.")
+  }
 }
 
 pub fn check_may_vacate(tx: Tx, holder_id: Str) {

@@ -17,6 +17,7 @@ export mutation call_off(edit db: State, edit tx: Tx, id: Text, reason: Reason) 
     == (roles.is_manager(old tx.role)
       and (old db).openings.row(id) is some(earlier)
       and earlier.called_off is none
+      and earlier.opened is none
       and old tx.now < earlier.posting.closes)
   claim if succeeds {
     (old db).openings.row(id) is some(earlier)
@@ -28,7 +29,7 @@ export mutation call_off(edit db: State, edit tx: Tx, id: Text, reason: Reason) 
   }
 
   access.check_manager(tx.role, "call off an opening")
-  check_not_reposted(db, access.find_opening(db, id), tx.now)
+  check_not_reposted(db, id, tx.now)
   var saved = access.opening_to_change(db, id, tx.now)
   saved.called_off = reason
   db.openings.put(id, saved)
@@ -40,12 +41,27 @@ export mutation call_off(edit db: State, edit tx: Tx, id: Text, reason: Reason) 
 
 // A manager whose screen is behind would take "It has been called off" to mean that the lock is
 // safe.
-fn check_not_reposted(db: State, saved: Opening, now: Moment) {
+fn check_not_reposted(db: State, id: Str, now: Moment) {
+  saved = access.find_opening(db, id)
   if saved.is_on(now) { return }
   if not db.standing(saved.posting.site_id, saved.posting.unit, now).is_empty() {
-    fail calls.invalid(
+    advice =
       "Unit {saved.posting.unit} has been posted again, and is still on. Call off its new opening."
-    )
+    if saved.opened is none { fail calls.invalid(advice) }
+    fail calls.invalid("{access.why_closed(db, saved)} {advice}")
+  }
+
+  if saved.opened is not none { return }
+  for other_id in db.upcoming(now) {
+    other = access.find_opening(db, other_id)
+    if other_id > id
+        and other.opened is not none
+        and other.posting.site_id == saved.posting.site_id
+        and unit_key(other.posting.unit).may_be(unit_key(saved.posting.unit)) {
+      fail calls.invalid(
+        "Unit {saved.posting.unit} has been posted again. {access.why_closed(db, other)}"
+      )
+    }
   }
 }
 
@@ -133,7 +149,7 @@ fn is_superseded(db: State, id: Text, person_id: Text, now: Moment) -> Bool {
   unit = unit_key(saved.posting.unit)
   db.upcoming(now).any(other_id => {
     db.openings.get(other_id) is some(other)
-      and other.is_on(now)
+      and other.called_off is none
       and other.crew.place_of(person_id) is not none
       and other.posting.site_id == saved.posting.site_id
       and unit_key(other.posting.unit).is_surely(unit)
@@ -170,7 +186,8 @@ spec fn needs_warning(db: State, id: Text, person_id: Text, now: Moment) -> Bool
       or (saved.posting.starts - 24h <= now < saved.posting.closes and not is_left_out))
 }
 
-// They hold a place on an opening that's still on, for the same unit at the same site.
+// They hold a place on an opening for the same unit at the same site, which is still on, or is
+// opened and hasn't reached its midnight.
 spec fn is_due_to_open(db: State, saved: Opening, person_id: Text, now: Moment) -> Bool {
   any other_id: Text {
     db.openings.row(other_id) is some(other)

@@ -1,7 +1,7 @@
 import tasks
 import test_tabs { css }
 import server/scenarios { anonymous, becomes_true, kill, move_clock, start }
-import ./district { District, Worker, details, hired }
+import ./district { District, Morning, Worker, details, hired }
 import ./history
 import ./main { play }
 import ./people { invited }
@@ -10,7 +10,7 @@ import ./postings
 
 with scenarios
 
-fn warned_of(worker: Worker) -> List<Text> {
+pub fn warned_of(worker: Worker) -> List<Text> {
   worker.client.send(Server.call_offs.my_warnings()).map(entry => copy entry.unit)
 }
 
@@ -358,5 +358,36 @@ test "a warning is back once the new opening's day is over, or they're taken off
     }
 
     expect warned_of(bo) == ["B2"]
+  })
+}
+
+test "an opened unit keeps its crew's confirmed warnings out until its midnight" {
+  play(() => {
+    scene = Morning()
+    Morning { area, ann, bo, cy, .. } = scene
+    day = each("2027-03-01", "2027-03-02")
+    first = scene.crewed("B2", day, "14:00")
+    area.call_off(first, :postponed)
+    for worker in [ann, bo, cy] { worker.client.send(Server.call_offs.confirm(first)) }
+    later = scene.crewed("b-02", "2027-03-01", "16:00")
+    move_clock(7h)
+    bo.open(later)
+    for worker in [ann, bo, cy] { expect warned_of(worker).is_empty() }
+    move_clock(7h + 59m)
+    for worker in [ann, bo, cy] { expect warned_of(worker).is_empty() }
+    move_clock(1m)
+    for worker in [ann, bo, cy] { expect warned_of(worker).is_empty() == (day == "2027-03-01") }
+  })
+}
+
+test "a manager whose screen is behind is told that a reposted unit has been opened" {
+  play(() => {
+    scene = Morning()
+    scene.area.call_off(scene.id, :postponed)
+    later = scene.crewed("a-01", "2027-03-01", "11:00")
+    move_clock(2h)
+    scene.bo.open(later)
+    expect scene.area.call_off(scene.id, :paid) fails e
+      and e.message == "Unit A1 has been posted again. Unit a-01 was already opened at 11:00 AM."
   })
 }

@@ -1,15 +1,19 @@
 // The district that most scenes are set in. A scene starts on Monday 2027-03-01, just after 09:00.
+import calls { Edit }
 import time
-import server/scenarios { Reply, TestClient }
-import ../share/terms { Place }
+import server/scenarios { Reply, TestClient, move_clock }
+import ../share/terms { Place, Reason }
 import ./account { signed_in }
+import ./call_offs
 import ./entries { Entry }
 import ./opening { Unit }
-import ./people { invited }
+import ./people { Profile, invited }
 import ./places
 import ./postings { Details }
 import ./roster
 import ./sites { site_details }
+import ./state { UserName }
+import ./unlocking
 
 // `north` and `river` are the ids of its two sites.
 pub data District { manager: TestClient, north: Text, river: Text }
@@ -41,6 +45,10 @@ pub fn District.post(
   @manager.send(Server.postings.post(details(site_id, unit, day, at)))
 }
 
+pub fn District.call_off(self, id: Str, reason: Reason) {
+  @manager.send(Server.call_offs.call_off(id, reason))
+}
+
 pub data Worker { client: TestClient, id: Text }
 
 pub fn hired(name: Str, site_id: Str) -> Worker {
@@ -50,6 +58,45 @@ pub fn hired(name: Str, site_id: Str) -> Worker {
 
 pub fn Worker.sign_up(self, id: Str, place: Place) {
   @client.send(Server.places.sign_up(id, place))
+}
+
+pub fn Worker.open(self, id: Str) { @client.send(Server.unlocking.open(id)) }
+
+pub fn District.set_profile(self, worker: Worker, name: UserName, site_id: Text) {
+  everyone = @manager.send(Server.people.list())
+  person = everyone.first_where(it => it.id == worker.id) else panic("not listed")
+  _ = @manager.send(Server.people.update(worker.id, Edit.of(person.profile, Profile {
+    name,
+    site_id,
+  })))
+}
+
+// `id` is A1 at Northgate, today at 10:00. Ann cuts, Bo records, and Cy of Riverside witnesses.
+pub data Morning { area: District, ann: Worker, bo: Worker, cy: Worker, id: Text }
+
+pub fn Morning.new() -> Morning {
+  area = District()
+  (ann, bo, cy) = (hired("ann", area.north), hired("bo", area.north), hired("cy", area.river))
+  var scene = Morning { area, ann, bo, cy, id: "" }
+  scene.id = scene.crewed("A1", "2027-03-01", "10:00")
+  scene
+}
+
+// It's 10:00, and Bo has just opened A1.
+pub fn Morning.opened() -> Morning {
+  scene = Morning()
+  move_clock(1h)
+  scene.bo.open(scene.id)
+  scene
+}
+
+// Posts an opening at Northgate, puts the same three on it, and returns its id.
+pub fn Morning.crewed(self, unit: Unit, day: Str, at: Str) -> Text {
+  id = @area.post(@area.north, unit, day, at)
+  @ann.sign_up(id, :cutter)
+  @bo.sign_up(id, :recorder)
+  @cy.sign_up(id, :witness)
+  id
 }
 
 pub fn District.entry(self, id: Str) -> Entry {

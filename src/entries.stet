@@ -46,6 +46,7 @@ pub fn Entry.new(db: State, id: Str, viewer: User, now: Moment) -> Entry {
     (result.status is :ready)
       == (db.openings.row(id) is some(stored)
         and stored.called_off is none
+        and stored.opened is none
         and now < stored.posting.closes
         and stored.crew.cutter is some(cutter)
         and stored.crew.recorder is some(recorder)
@@ -74,7 +75,6 @@ pub fn Entry.new(db: State, id: Str, viewer: User, now: Moment) -> Entry {
   claim succeeds == (db.openings.row(id) is not none)
 
   saved = access.find_opening(db, id)
-  witness_site = if saved.crew.witness is some(witness) { db.workplace(witness) } else { none }
   Entry {
     id,
     site_id: saved.posting.site_id,
@@ -84,7 +84,7 @@ pub fn Entry.new(db: State, id: Str, viewer: User, now: Moment) -> Entry {
     day: saved.posting.day,
     time: saved.posting.time,
     starts: saved.posting.starts,
-    status: saved.status(witness_site, now),
+    status: db.status_of(saved, now),
     is_on: saved.is_on(now),
     called_off: saved.called_off,
     reposted: reposting(db, saved, now),

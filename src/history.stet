@@ -33,5 +33,6 @@ fn described(db: State, deed: Deed) -> Text {
     :took_off(place, person_id) => "took {db.name_of(person_id)} off as {place.noun}."
     :called_off(reason) => "called it off. {reason.sentence}"
     :confirmed => "will leave the lock alone."
+    :opened => "opened the unit."
   }
 }

@@ -32,18 +32,31 @@ pub fn Posting.on_clock(self, clock: zone.Zone) -> Posting? {
   Posting { ..self, starts, closes: clock.start_of_day(next_day) }
 }
 
-pub data Opening { posting: Posting, crew: Crew = Crew {}, called_off: Reason? = none }
+// Someone's name, and their site's, as they were when a unit was opened.
+pub data Attendee { name: Text, workplace: Text }
 
-pub type Status = needs_crew | ready | called_off | past
-pub type Refusal = called_off | past | taken | works_here | has_no_site
+pub data Opened { at: Moment, cutter: Attendee, recorder: Attendee, witness: Attendee }
+
+pub data Opening {
+  posting: Posting,
+  crew: Crew = Crew {},
+  called_off: Reason? = none,
+  opened: Opened? = none,
+}
+
+pub type Status = needs_crew | ready | called_off | opened | past
+pub type Refusal = called_off | opened | past | taken | works_here | has_no_site
 
 // Whether it's still going ahead. That lasts all day, since a crew may be running late.
-pub fn Opening.is_on(self, now: Moment) -> Bool { @called_off is none and now < @posting.closes }
+pub fn Opening.is_on(self, now: Moment) -> Bool {
+  @called_off is none and @opened is none and now < @posting.closes
+}
 
 // `witness_site` is where its witness works, if it has one who has a site.
 pub fn Opening.status(self, witness_site: Text?, now: Moment) -> Status {
   claim (result is :ready)
     == (@called_off is none
+      and @opened is none
       and now < @posting.closes
       and @crew.cutter is some(cutter)
       and @crew.recorder is some(recorder)
@@ -58,6 +71,7 @@ pub fn Opening.status(self, witness_site: Text?, now: Moment) -> Status {
   claim (result is :called_off) == (@called_off is not none)
 
   if @called_off is not none { return :called_off }
+  if @opened is not none { return :opened }
   if now >= @posting.closes { return :past }
   if @crew.is_full() and @witness_refusal(witness_site) is none { :ready } else { :needs_crew }
 }
@@ -71,6 +85,7 @@ pub fn Opening.witness_refusal(self, workplace: Text?) -> Refusal? {
 // asks this too, so the page offers only what the server would allow.
 pub fn Opening.refusal(self, place: Place, workplace: Text?, now: Moment) -> Refusal? {
   if @called_off is not none { return :called_off }
+  if @opened is not none { return :opened }
   if now >= @posting.closes { return :past }
   if @crew.holder(place) is not none { return :taken }
   if place is :witness { @witness_refusal(workplace) } else { none }
@@ -87,6 +102,7 @@ pub fn Opening.sign_up(
   // An open place goes to anyone who is fit for it, and to nobody else.
   claim (result is none)
     == (old @called_off is none
+      and old @opened is none
       and now < old @posting.closes
       and (old @crew).holder(place) is none
       and (place is not :witness

@@ -134,6 +134,7 @@ export mutation set_disabled(
     every opening_id: Text {
       if db.openings.row(opening_id) is some(saved)
           and saved.called_off is none
+          and saved.opened is none
           and old tx.now < saved.posting.closes {
         saved.crew.cutter != id and saved.crew.recorder != id and saved.crew.witness != id
       }

@@ -151,7 +151,7 @@ fn open_up(edit db: State, edit tx: Tx, id: Str, place: Place, holder_id: Str) {
 
 fn explanation(db: State, saved: Opening, place: Place, refusal: Refusal) -> Text {
   match refusal {
-    :called_off | :past => access.why_closed(saved)
+    :called_off | :opened | :past => access.why_closed(db, saved)
     :works_here => "The witness has to work at another site, and you work at this one."
     :has_no_site => "The witness has to work at another site, and you have no site yet."
     :taken => {
@@ -179,7 +179,10 @@ spec fn saved_holder(db: State, id: Text, place: Place) -> Text? {
 }
 
 spec fn is_still_on(db: State, id: Text, now: Moment) -> Bool {
-  db.openings.row(id) is some(saved) and saved.called_off is none and now < saved.posting.closes
+  db.openings.row(id) is some(saved)
+    and saved.called_off is none
+    and saved.opened is none
+    and now < saved.posting.closes
 }
 
 spec fn works_elsewhere(db: State, person_id: Str, saved: Opening) -> Bool {
@@ -247,5 +250,6 @@ spec fn only_crews_differ(before: State, after: State) -> Bool {
   every id: Text {
     after.openings.row(id)?.posting == before.openings.row(id)?.posting
       and after.openings.row(id)?.called_off == before.openings.row(id)?.called_off
+      and after.openings.row(id)?.opened == before.openings.row(id)?.opened
   }
 }

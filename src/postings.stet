@@ -25,6 +25,7 @@ export mutation post(edit db: State, edit tx: Tx, details: Details) -> Text {
   claim if succeeds {
     db.openings.row(result) is some(saved)
       and saved.called_off is none
+      and saved.opened is none
       and saved.posting.site_id == details.site_id
       and saved.posting.unit == details.unit
       and saved.posting.day == details.day

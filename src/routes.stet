@@ -13,6 +13,7 @@ import ./reset
 import ./roster
 import ./sites
 import ./state { database }
+import ./unlocking
 
 pub fn config() -> http.Config {
   http.Config {
@@ -31,6 +32,7 @@ pub fn add(edit router: backend.Router) {
   reset.add_routes(edit router)
   roster.add_routes(edit router)
   sites.add_routes(edit router)
+  unlocking.add_routes(edit router)
   backend.add_sign_out(edit router, database)
   router.background(() => account_mail.send_links(database))
   router.background(() => crew_mail.send_queued())

@@ -96,6 +96,12 @@ pub fn clock_at(site: state.Site) -> zone.Zone {
   tzdata.load(site.time_zone) else panic("a site's zone is checked when it's saved")
 }
 
+// As in "10:00 AM", on the site's clock.
+pub fn time_at(db: State, site_id: Str, moment: Moment) -> Text {
+  site = db.sites.get(site_id) else panic("no site is ever deleted")
+  clock_at(site).format("%-I:%M %p", moment)
+}
+
 // If one site were listed twice, its staff could witness their own site's openings.
 fn checked(db: State, id: Str, details: Details) -> state.Site {
   for row in db.sites.all() {

@@ -91,7 +91,7 @@ test "staff can't add or change a site" with scenarios {
   })
 }
 
-fn rezone_north(area: District, time_zone: Str) {
+pub fn rezone_north(area: District, time_zone: Str) {
   change = Edit.of(site_details("Northgate"), site_details("Northgate", time_zone))
   _ = area.manager.send(Server.sites.update(area.north, change))
 }

@@ -7,7 +7,7 @@ import server/store
 import ../share/labels { is_label }
 import ../share/terms { Place, Reason }
 import ./crew { Crew }
-import ./opening { Opening, Posting }
+import ./opening { Attendee, Opened, Opening, Posting, Status }
 import ./roles { Role }
 import ./units { unit_key, would_open }
 
@@ -46,6 +46,7 @@ pub type Deed =
   | took_off(place: Place, person_id: Text)
   | called_off(Reason)
   | confirmed
+  | opened
 
 pub data Event { at: Moment, by_id: Text, deed: Deed }
 
@@ -72,7 +73,26 @@ pub fn State.workplace_name(self, person_id: Str) -> Text {
   if @workplace(person_id) is some(site_id) { @site_name(site_id) } else { "No site" }
 }
 
-// The ids of the openings whose day isn't over, including those that are called off.
+pub fn State.status_of(self, saved: Opening, now: Moment) -> Status {
+  witness_site = if saved.crew.witness is some(witness) { @workplace(witness) } else { none }
+  saved.status(witness_site, now)
+}
+
+pub fn State.attendee(self, person_id: Str) -> Attendee {
+  Attendee { name: @name_of(person_id), workplace: @workplace_name(person_id) }
+}
+
+// What's kept if this crew open a unit now. That's none unless every place is taken.
+pub fn State.opened_by(self, crew: Crew, now: Moment) -> Opened? {
+  Opened {
+    at: now,
+    cutter: @attendee(try crew.cutter),
+    recorder: @attendee(try crew.recorder),
+    witness: @attendee(try crew.witness),
+  }
+}
+
+// The ids of the openings whose day isn't over, including those that are called off or opened.
 pub fn State.upcoming(self, now: Moment) -> List<Text> {
   claim every id in result {
     @openings.row(id) is some(saved) and now < saved.posting.closes
@@ -94,7 +114,7 @@ pub fn State.standing(self, site_id: Str, unit: Str, now: Moment) -> List<Text> 
   wanted = unit_key(unit)
   @upcoming(now).filter(id => {
     @openings.get(id) is some(saved)
-      and saved.called_off is none
+      and saved.is_on(now)
       and saved.posting.site_id == site_id
       and unit_key(saved.posting.unit).may_be(wanted)
   })
@@ -178,6 +198,31 @@ pub State is saved_state.Stored {
 
     kept_call_offs = tx.keeps_rule("a called-off opening stays off, and keeps its crew", stay_off)
     proved require kept_call_offs
+
+    are_in_order = openings.all_changes(before.openings, (_, old_row, new_row) => {
+      later = new_row else return true
+      if later.opened is none or old_row?.opened is not none { return true }
+      old_row is some(earlier)
+        and earlier.crew.recorder == tx.user_id
+        and before.status_of(earlier, tx.now) is :ready
+        and earlier.posting.starts <= tx.now
+        and later == Opening { ..earlier, opened: before.opened_by(earlier.crew, tx.now) }
+    })
+
+    kept_locks =
+      tx.keeps_rule("only its recorder opens a unit, once it's ready and due", are_in_order)
+    proved require kept_locks
+
+    stay_opened = openings.all_changes(before.openings, (_, old_row, new_row) => {
+      old_row?.opened is none
+        or (old_row?.opened == new_row?.opened
+          and old_row?.crew == new_row?.crew
+          and old_row?.called_off == new_row?.called_off)
+    })
+
+    kept_opened =
+      tx.keeps_rule("an opened unit stays so, keeps its crew and isn't called off", stay_opened)
+    proved require kept_opened
 
     stay_upcoming = openings.all_changes(before.openings, (_, old_row, new_row) => {
       earlier = old_row else return true

@@ -6,7 +6,7 @@ import ./opening { Unit, midnight, morning, sample_opening }
 import ./places
 
 // Ann works at "north", where the openings are, and is cutting their locks. Bo works at "river".
-// Mia is the manager, and has no site.
+// Mia is the manager, and has no site. She records "ready" and "opened", which Bo witnesses.
 fn sample_state() -> State {
   var sample = State {}
   sample.sites.put("north", Site { name: "Northgate", address: "", time_zone: "UTC" })
@@ -16,9 +16,16 @@ fn sample_state() -> State {
   sample.people.put("mia", Person { name: "Mia", site_id: none })
   sample.openings.put("on", anns_opening())
   sample.openings.put("off", Opening { ..anns_opening(), called_off: :paid })
+  sample.openings.put("ready", Opening { ..opening_for("C3"), crew: full_crew() })
+  opened = sample.opened_by(full_crew(), ten)
+  sample.openings.put("opened", Opening { ..opening_for("D4"), crew: full_crew(), opened })
   sample.events.put(("on", "1"), Event { at: morning, by_id: "mia", deed: :posted })
   sample
 }
+
+const ten = morning + 2h
+
+fn full_crew() -> Crew { Crew { cutter: "ann", recorder: "mia", witness: "bo" } }
 
 fn anns_opening() -> Opening { sample_opening(Crew { cutter: "ann" }) }
 
@@ -27,7 +34,10 @@ fn opening_for(unit: Unit, site_id: Str = "north") -> Opening {
 }
 
 fn is_allowed(user_id: Str, now: Moment = morning, make_edit: fn(edit State)) -> Bool {
-  before = sample_state()
+  is_allowed_on(sample_state(), user_id, now, db => make_edit(edit db))
+}
+
+fn is_allowed_on(before: State, user_id: Str, now: Moment, make_edit: fn(edit State)) -> Bool {
   role = if user_id == "mia" { Role.manager } else { Role.employee }
   var after = copy before, tx = saved_state.fake_tx(user_id, now, role.rank())
   make_edit(edit after)
@@ -77,6 +87,46 @@ test "a called-off or past opening never changes" {
   expect not is_allowed("mia", db => db.openings.put("off", anns_opening()))
 }
 
+fn open_unit(edit db: State, id: Str = "ready", at: Moment = ten) {
+  opened = db.opened_by(full_crew(), at)
+  _ = db.openings.update(id, it => { it.opened = opened })
+}
+
+test "only its recorder opens a unit, once it's ready and due" {
+  expect is_allowed("mia", ten, db => open_unit(edit db))
+  for other in ["ann", "bo"] { expect not is_allowed(other, ten, db => open_unit(edit db)) }
+  for now in [ten - 1ms, midnight] {
+    expect not is_allowed("mia", now, db => open_unit(edit db, at: now))
+  }
+
+  expect not is_allowed("mia", ten + 1m, db => open_unit(edit db))
+  expect not is_allowed("mia", ten, db => {
+    open_unit(edit db)
+    _ = db.openings.update("ready", it => { it.called_off = :paid })
+  })
+
+  var unready = sample_state()
+  match each(0..3) {
+    0 => unready.people.put("bo", Person { name: "Bo", site_id: "north" })
+    1 => _ = unready.openings.update("ready", it => { it.crew = it.crew.without("ann") })
+    else => _ = unready.openings.update("ready", it => { it.called_off = :paid })
+  }
+
+  expect not is_allowed_on(unready, "mia", ten, db => open_unit(edit db))
+}
+
+fn may_edit_opened(make_edit: fn(edit Opening)) -> Bool {
+  is_allowed("mia", ten, db => _ = db.openings.update("opened", it => make_edit(edit it)))
+}
+
+test "an opened unit stays so, keeps its crew and isn't called off, but can be posted again" {
+  expect not may_edit_opened(it => { it.opened = none })
+  expect not may_edit_opened(it => { it.crew = it.crew.without("ann") })
+  expect not may_edit_opened(it => { it.called_off = :paid })
+  expect not is_allowed("mia", ten + 1m, db => open_unit(edit db, "opened", ten + 1m))
+  expect is_allowed("mia", ten, db => db.openings.put("new", opening_for("D4")))
+}
+
 fn move_site(edit db: State, time_zone: Str) {
   _ = db.sites.update("north", it => { it.time_zone = Text(time_zone) })
 }
@@ -84,7 +134,7 @@ fn move_site(edit db: State, time_zone: Str) {
 fn move_site_and_openings(edit db: State, time_zone: Str) {
   move_site(edit db, time_zone)
   clock = tzdata.load(time_zone) else panic("not a zone")
-  for id in ["on", "off"] {
+  for id in db.openings.all().keys() {
     _ = db.openings.update(id, it => {
       it.posting = it.posting.on_clock(clock) else panic("no end")
     })

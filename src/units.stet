@@ -66,6 +66,7 @@ fn drop_leading_zeros(digits: Str) -> Str {
 // Whether this opening's crew may yet cut that unit's lock.
 pub spec fn would_open(saved: Opening, site_id: Str, unit: Str, now: Moment) -> Bool {
   saved.called_off is none
+    and saved.opened is none
     and now < saved.posting.closes
     and saved.posting.site_id == site_id
     and unit_key(saved.posting.unit).may_be(unit_key(unit))
@@ -85,6 +86,7 @@ spec fn has_one_crew_per_unit(db: State, now: Moment) -> Bool {
   every id: Text {
     if db.openings.row(id) is some(saved)
         and saved.called_off is none
+        and saved.opened is none
         and now < saved.posting.closes {
       is_alone(db, id, saved, now)
     }
@@ -95,9 +97,10 @@ spec fn has_one_crew_per_unit(db: State, now: Moment) -> Bool {
 // this of every change.
 pub spec fn adds_no_second_crew(before: State, after: State, now: Moment) -> Bool {
   every id: Text {
-    if after.openings.row(id) is some(later) and later.called_off is none {
+    if after.openings.row(id) is some(later) and later.called_off is none and later.opened is none {
       if before.openings.row(id) is some(earlier) {
         earlier.called_off is none
+          and earlier.opened is none
           and (now < earlier.posting.closes) == (now < later.posting.closes)
           and earlier.posting.site_id == later.posting.site_id
           and earlier.posting.unit == later.posting.unit

@@ -102,6 +102,7 @@ pub view StatusBadge(entry: Entry) {
     :called_off => <span class="badge standing stop">
       <Icon name={icons.lock}/>"Leave the lock alone"
     </span>
+    :opened => <span class="badge standing primary"><Icon name={icons.lock_open}/>"Opened"</span>
     :past => <span class="badge standing">"Past"</span>
   }
 }

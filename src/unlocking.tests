@@ -1,0 +1,143 @@
+import tasks
+import server/scenarios { checkpoint, move_clock, wait }
+import ./call_offs { warned_of }
+import ./district { Morning, sole_winner }
+import ./history
+import ./main { play }
+import ./people
+import ./places
+import ./sites { rezone_north }
+
+with scenarios
+
+test "only the recorder opens a unit, from its time onward, and only once" {
+  play(() => {
+    Morning { area, ann, bo, cy, id } = Morning()
+    move_clock(59m)
+    expect bo.open(id) fails e and e.message == "Unit A1 can't be opened before its time, 10:00 AM."
+    move_clock(1m)
+    for other in [ann.client, cy.client, copy area.manager] {
+      expect other.send(Server.unlocking.open(id)) fails e
+        and e.message == "Only the recorder for unit A1 can open it."
+    }
+
+    expect area.entry(id).status is :ready
+    bo.open(id)
+    expect area.entry(id).status is :opened and not area.entry(id).is_on
+    move_clock(5m)
+    expect bo.open(id) fails e and e.message == "Unit A1 was already opened at 10:00 AM."
+  })
+}
+
+test "an opened unit keeps its crew and can't be called off, but can be posted again" {
+  play(() => {
+    Morning { area, ann, bo, cy, id } = Morning.opened()
+    (refusal, since) = ("Unit A1 was already opened at 10:00 AM.", checkpoint())
+    expect cy.client.send(Server.places.vacate(id, :witness, cy.id)) fails e
+      and e.message == refusal
+    expect area.manager.send(Server.places.vacate(id, :cutter, ann.id)) fails e
+      and e.message == refusal
+    expect cy.sign_up(id, :cutter) fails e and e.message == refusal
+    move_clock(4h)
+    expect area.call_off(id, :paid) fails e and e.message == refusal
+    wait(30s)
+    expect since.outgoing_calls("MAIL").is_empty()
+    for worker in [ann, bo, cy] { expect warned_of(worker).is_empty() }
+
+    expect area.entry(area.post(area.north, "A1", "2027-03-01", "16:00")).is_on
+    expect area.crew(id) == ["ann", "bo", "cy"]
+    expect area.call_off(id, :paid) fails e
+      and e.message
+        == "{refusal} Unit A1 has been posted again, and is still on. Call off its new opening."
+  })
+}
+
+test "a refused call-off gives the time of opening on the site's clock, even on a later day" {
+  play(() => {
+    Morning { area, bo, id, .. } = Morning()
+    rezone_north(area, "America/Chicago")
+    move_clock(10h + 25m)
+    bo.open(id)
+    move_clock(each(1h, 48h))
+    expect area.call_off(id, :paid) fails e
+      and e.message == "Unit A1 was already opened at 1:25 PM."
+  })
+}
+
+type Setback = gives_up | is_disabled | moves
+
+test "an opening that's no longer ready can't be opened" {
+  play(() => {
+    Morning { area, ann, bo, cy, id } = Morning()
+    move_clock(1h + 4m)
+    setback = each(Setback.gives_up, Setback.is_disabled, Setback.moves)
+    match setback {
+      :gives_up => ann.client.send(Server.places.vacate(id, :cutter, ann.id))
+      :is_disabled => area.manager.send(Server.people.set_disabled(ann.id, true))
+      :moves => area.set_profile(cy, "cy", area.north)
+    }
+
+    move_clock(1m)
+    lacking = if setback is :moves {
+      "it has a witness who works at another site"
+    } else {
+      "all three places are taken"
+    }
+
+    expect bo.open(id) fails e and e.message == "Unit A1 can't be opened until {lacking}."
+    expect area.entry(id).status is :needs_crew
+  })
+}
+
+test "a unit can be opened until midnight, and not at it" {
+  play(() => {
+    Morning { bo, id, .. } = Morning()
+    if each(true, false) {
+      move_clock(14h + 59m)
+      bo.open(id)
+      expect bo.client.send(Server.history.of_opening(id)).lines[0].when == "Mar 1, 11:59 PM"
+    } else {
+      move_clock(15h)
+      expect bo.open(id) fails e
+        and e.message == "That opening's day has passed, so it can't be changed."
+    }
+  })
+}
+
+test "of opening a unit and calling it off or leaving its crew at once, just one happens" {
+  set_time_limit(5m)
+  play(() => {
+    Morning { area, ann, bo, id, .. } = Morning()
+    move_clock(1h)
+    is_call_off = each(true, false)
+    rival = if is_call_off {
+      Server.call_offs.call_off(id, :paid)
+    } else {
+      Server.places.vacate(id, :cutter, ann.id)
+    }
+
+    (senders, sent) = ([copy bo.client, copy area.manager], [Server.unlocking.open(id), rival])
+    replies = simulate(only: [], () => tasks.map_index(2, i => senders[i].post_call(sent[i])))
+    if sole_winner(replies) == 0 {
+      expect replies[1].contains("Unit A1 was already opened at 10:00 AM.")
+      expect area.entry(id).status is :opened and area.crew(id) == ["ann", "bo", "cy"]
+      expect warned_of(bo).is_empty()
+    } else {
+      expect replies[0].contains(if is_call_off { "Leave the lock alone." } else { "three places" })
+      expect area.entry(id).status == if is_call_off { :called_off } else { :needs_crew }
+    }
+  })
+}
+
+test "opening is saved with its line of history or not at all, even if the server crashes" {
+  set_time_limit(5m)
+  play(() => {
+    Morning { bo, id, .. } = Morning()
+    move_clock(1h)
+    reply = simulate(() => bo.client.post_call(Server.unlocking.open(id)))
+    sheet = bo.client.send(Server.history.of_opening(id))
+    is_opened = sheet.entry.status is :opened
+    expect is_opened == (sheet.lines[0].text == "bo opened the unit.")
+    expect is_opened or reply.end is not :status(200)
+  })
+}

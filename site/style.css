@@ -28,6 +28,7 @@ main > .sign-in { margin-top: 12vh }
 .trip-address { display: inline-flex; align-items: center; gap: 0.2rem }
 .time-and-unit { display: grid; grid-template-columns: 4.75rem 1fr; align-items: baseline; font-variant-numeric: tabular-nums }
 .time-and-unit small { grid-column: 1 / -1; color: var(--muted-foreground); font-weight: 400; overflow-wrap: anywhere }
+.time-and-unit button { grid-column: 1 / -1; justify-self: start; margin-block: 0.3rem }
 .unit { justify-self: start; font-weight: 650 }
 .status-cell { display: flex; align-items: center; justify-content: space-between; gap: 0.5rem }
 .call-off { white-space: normal; text-align: start }

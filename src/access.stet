@@ -42,6 +42,14 @@ pub fn may_manage(user: User, saved: Opening, now: Moment) -> Bool {
   roles.is_manager(user.role) and saved.is_on(now)
 }
 
+// Whether to offer "Open the unit". A screen can be five minutes behind the clock, so this comes a
+// little before the server would accept it.
+pub fn is_about_to_open(db: State, user: User, saved: Opening, now: Moment) -> Bool {
+  saved.crew.recorder == user.id
+    and db.status_of(saved, now) is :ready
+    and saved.posting.starts - 15m <= now
+}
+
 // `deed` ends a sentence such as "Only the recorder for unit A1 can…". A manager is no exception.
 pub fn check_holds(tx: Tx, saved: Opening, place: Place, deed: Str) {
   if saved.crew.holder(place) != tx.user_id {

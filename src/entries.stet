@@ -4,8 +4,9 @@ import time
 import server/backend { User }
 import ../share/terms { Place, Reason }
 import ./access
-import ./opening { Opening, Refusal, Status }
+import ./opening { Attendee, Opening, Refusal, Status }
 import ./postings
+import ./sites
 import ./state { State }
 
 // `has_confirmed` is whether they've said that they know that it's called off.
@@ -33,9 +34,11 @@ pub data Entry {
   is_on: Bool,
   called_off: Reason?,
   reposted: Reposting?,
+  opened_at: time.TimeOfDay?,  // on the site's clock
   slots: List<Slot>,
   my_place: Place?,
   may_manage: Bool,
+  is_mine_to_open: Bool,
 }
 
 pub Entry is fields.Fields
@@ -88,21 +91,24 @@ pub fn Entry.new(db: State, id: Str, viewer: User, now: Moment) -> Entry {
     is_on: saved.is_on(now),
     called_off: saved.called_off,
     reposted: reposting(db, saved, now),
+    opened_at: saved.opened.map(it => sites.clock_of(db, saved.posting.site_id).to_local(it.at).time),
     slots: Place.all.map(place => Slot {
       place,
-      holder: saved.crew.holder(place).map(holder_id => Holder(db, id, holder_id, viewer.id)),
+      holder: saved.crew.holder(place).map(holder_id => Holder(db, id, saved, holder_id, viewer.id)),
       refusal: saved.refusal(place, db.workplace(viewer.id), now),
     }),
     my_place: saved.crew.place_of(viewer.id),
     may_manage: access.may_manage(viewer, saved, now),
+    is_mine_to_open: access.is_about_to_open(db, viewer, saved, now),
   }
 }
 
-fn Holder.new(db: State, opening_id: Str, id: Str, viewer_id: Str) -> Holder {
+fn Holder.new(db: State, opening_id: Str, saved: Opening, id: Str, viewer_id: Str) -> Holder {
+  Attendee { name, workplace } = db.as_seen_on(saved, id)
   Holder {
     id,
-    name: db.name_of(id),
-    workplace: db.workplace_name(id),
+    name,
+    workplace,
     is_me: id == viewer_id,
     has_confirmed: db.has_confirmed(opening_id, id),
   }

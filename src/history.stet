@@ -1,6 +1,8 @@
 // One opening, with the record of who did what to it.
 import server/backend { Now, User }
+import ./access
 import ./entries { Entry }
+import ./opening { Opening }
 import ./sites
 import ./state { Deed, State }
 
@@ -9,6 +11,7 @@ pub data Line { key id: Text, when: Text, text: Text }
 pub data Record { entry: Entry, address: Text, lines: List<Line> }
 
 export query of_opening(user: User, db: State, now: Now, id: Text) -> Record {
+  saved = access.find_opening(db, id)
   entry = Entry(db, id, user, now)
   site = sites.find(db, entry.site_id)
   clock = sites.clock_at(site)
@@ -17,20 +20,21 @@ export query of_opening(user: User, db: State, now: Now, id: Text) -> Record {
     Line {
       id: row.key().1,
       when: clock.format("%b %-d, %-I:%M %p", event.at),
-      text: "{db.name_of(event.by_id)} {described(db, event.deed)}",
+      text: "{db.as_seen_on(saved, event.by_id).name} {described(db, saved, event.deed)}",
     }
   })
 
   Record { entry, address: site.address, lines }
 }
 
-fn described(db: State, deed: Deed) -> Text {
+fn described(db: State, saved: Opening, deed: Deed) -> Text {
   match deed {
     :posted => "posted the opening."
     :signed_up(place) => "signed up as {place.noun}."
     :moved(left, taken) => "moved from {left.noun} to {taken.noun}."
     :gave_up(place) => "gave up being the {place.noun}."
-    :took_off(place, person_id) => "took {db.name_of(person_id)} off as {place.noun}."
+    :took_off(place, person_id) =>
+      "took {db.as_seen_on(saved, person_id).name} off as {place.noun}."
     :called_off(reason) => "called it off. {reason.sentence}"
     :confirmed => "will leave the lock alone."
     :opened => "opened the unit."

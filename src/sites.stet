@@ -96,10 +96,13 @@ pub fn clock_at(site: state.Site) -> zone.Zone {
   tzdata.load(site.time_zone) else panic("a site's zone is checked when it's saved")
 }
 
+pub fn clock_of(db: State, site_id: Str) -> zone.Zone {
+  clock_at(db.sites.get(site_id) else panic("no site is ever deleted"))
+}
+
 // As in "10:00 AM", on the site's clock.
 pub fn time_at(db: State, site_id: Str, moment: Moment) -> Text {
-  site = db.sites.get(site_id) else panic("no site is ever deleted")
-  clock_at(site).format("%-I:%M %p", moment)
+  clock_of(db, site_id).format("%-I:%M %p", moment)
 }
 
 // If one site were listed twice, its staff could witness their own site's openings.

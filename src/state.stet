@@ -78,7 +78,7 @@ pub fn State.status_of(self, saved: Opening, now: Moment) -> Status {
   saved.status(witness_site, now)
 }
 
-pub fn State.attendee(self, person_id: Str) -> Attendee {
+fn State.attendee(self, person_id: Str) -> Attendee {
   Attendee { name: @name_of(person_id), workplace: @workplace_name(person_id) }
 }
 
@@ -89,6 +89,16 @@ pub fn State.opened_by(self, crew: Crew, now: Moment) -> Opened? {
     cutter: @attendee(try crew.cutter),
     recorder: @attendee(try crew.recorder),
     witness: @attendee(try crew.witness),
+  }
+}
+
+// Someone as an opening shows them. That's as they are today, unless they were there to open it.
+pub fn State.as_seen_on(self, saved: Opening, person_id: Str) -> Attendee {
+  match (saved.opened, saved.crew.place_of(person_id)) {
+    (some(opened), some(:cutter)) => opened.cutter
+    (some(opened), some(:recorder)) => opened.recorder
+    (some(opened), some(:witness)) => opened.witness
+    else => @attendee(person_id)
   }
 }
 

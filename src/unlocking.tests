@@ -1,12 +1,14 @@
+import calls { Edit }
 import tasks
-import server/scenarios { checkpoint, move_clock, wait }
+import test_tabs { css }
+import server/scenarios { becomes_true, checkpoint, kill, move_clock, start, wait }
 import ./call_offs { warned_of }
 import ./district { Morning, sole_winner }
 import ./history
 import ./main { play }
 import ./people
 import ./places
-import ./sites { rezone_north }
+import ./sites { rezone_north, site_details }
 
 with scenarios
 
@@ -139,5 +141,86 @@ test "opening is saved with its line of history or not at all, even if the serve
     is_opened = sheet.entry.status is :opened
     expect is_opened == (sheet.lines[0].text == "bo opened the unit.")
     expect is_opened or reply.end is not :status(200)
+  })
+}
+
+// ## Through the page
+
+test "the recorder opens a unit from a phone, and the filters stop counting it" with test_tabs {
+  set_time_limit(2m)
+  play(() => {
+    Morning { area, ann, bo, cy, id } = Morning()
+    _ = area.post(area.north, "A2", "2027-03-01")
+    (phone, button) = (bo.client.open_tab("/"), "Open the unit A1 at Northgate")
+    expect not phone.is_visible(button)
+    move_clock(59m)
+    for other in [ann.client, cy.client, copy area.manager] {
+      expect not other.send(Server.history.of_opening(id)).entry.is_mine_to_open
+    }
+
+    phone.visit(each("/", "/openings/{id}"))
+    phone.click(button)
+    expect phone.is_visible("Open unit A1 at Northgate?")
+    phone.click("Open it")
+    expect phone.is_visible("Unit A1 can't be opened before its time, 10:00 AM.")
+    move_clock(6m)
+    phone.click("Not now")
+    expect area.entry(id).status is :ready
+
+    phone.click(button)
+    phone.click("Open it")
+    expect phone.is_visible("Opened") and phone.is_visible("at 10:05 AM")
+    phone.visit("/")
+    expect phone.texts(css(".filters button"))
+      == ["All 1", "Need people 1", "Open to me 1", "Mine 0"]
+    expect phone.texts(css(".unit, .standing")) == ["A1", "Opened", "A2", "Needs 3 people"]
+    for tab in [phone, area.manager.open_tab("/")] {
+      expect tab.count(css("[data-status=opened] button")) == 0
+    }
+  })
+}
+
+test "a recorder whose question is up at a call-off is told to leave the lock alone"
+    with test_tabs {
+  set_time_limit(2m)
+  play(() => {
+    Morning { area, bo, id, .. } = Morning()
+    move_clock(1h + 5m)
+    phone = bo.client.open_tab("/")
+    phone.click("Open the unit A1 at Northgate")
+    area.call_off(id, :paid)
+    expect becomes_true(15s, () => phone.title() == "Leave the lock alone")
+    phone.click("Open it")
+    expect phone.texts(css("dialog .form-error"))
+      == ["Unit A1 has been called off. Leave the lock alone."]
+    expect area.entry(id).status is :called_off
+  })
+}
+
+test "an opened unit shows its crew as they were, whoever is renamed, moved or disabled"
+    with test_tabs {
+  set_time_limit(2m)
+  play(() => {
+    Morning { area, ann, bo, cy, id } = Morning.opened()
+    move_clock(4h)
+    area.manager.send(Server.people.set_disabled(ann.id, true))
+    area.set_profile(bo, "Robert", area.north)
+    area.set_profile(cy, "cy", area.north)
+    renaming = Edit.of(site_details("Riverside"), site_details("Quayside"))
+    _ = area.manager.send(Server.sites.update(area.river, renaming))
+
+    as_it_was: List<Text> = ["ann Northgate", "bo Northgate", "cy Riverside"]
+    tab = bo.client.open_tab("/")
+    expect tab.texts(css(".slot, .standing, .opened-at")) == as_it_was + ["Opened", "at 10:00 AM"]
+    move_clock(24h)
+    kill()
+    start([])
+    for path in ["/past", "/openings/{id}"] {
+      tab.visit(path)
+      expect tab.texts(css(".slot")) == as_it_was
+      expect tab.texts(css(".standing, .opened-at")) == ["Opened", "at 10:00 AM"]
+    }
+
+    expect tab.texts(css(".history li > *"))[..2] == ["bo opened the unit.", "Mar 1, 10:00 AM"]
   })
 }

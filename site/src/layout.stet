@@ -7,6 +7,7 @@ import widgets/tooltips
 import ../../src/account
 import ../../src/call_offs
 import ./call_off_button { CallOffDialog }
+import ./open_button { OpenDialog }
 import ./sign_in { SignInAgain }
 import ./warnings { MyWarnings, OutOfTouch, needs_my_word }
 
@@ -68,6 +69,7 @@ pub view Shell(children: view()) in Layout {
   </div>
   if @my_warnings.any(entry => needs_my_word(entry)) { <title>"Leave the lock alone"</title> }
   <CallOffDialog/>
+  <OpenDialog/>
   <dialog.ConfirmDialog/>
   <tooltips.Tooltips/>
 }

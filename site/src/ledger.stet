@@ -7,6 +7,7 @@ import ../../src/entries { Entry }
 import ../../src/places
 import ../../src/roster { Trip }
 import ./call_off_button { CallOffButton }
+import ./open_button { OpenButton }
 import ./place_cell { PlaceCell }
 import ./wording { day_label }
 
@@ -91,6 +92,7 @@ view Cell(entry: Entry, field: Text) {
       <time>{locale.time(entry.time)}</time>
       <a class="unit" href="/openings/{entry.id}">{entry.unit}</a>
       if not entry.note.is_blank() { <small>{entry.note}</small> }
+      if entry.is_mine_to_open { <OpenButton entry={entry} class="primary"/> }
     </div>
   }
 }
@@ -104,6 +106,9 @@ pub view StatusBadge(entry: Entry) {
     </span>
     :opened => <span class="badge standing primary"><Icon name={icons.lock_open}/>"Opened"</span>
     :past => <span class="badge standing">"Past"</span>
+  }
+  if entry.opened_at is some(opened_at) {
+    <small class="muted opened-at">"at {locale.time(opened_at)}"</small>
   }
 }
 

@@ -8,6 +8,7 @@ import ../../src/places
 import ./call_off_button { CallOffButton }
 import ./layout { Shell }
 import ./ledger { StatusBadge }
+import ./open_button { OpenButton }
 import ./place_cell { PlaceCell }
 import ./warnings { Warning }
 import ./wording { unit_label }
@@ -26,6 +27,7 @@ view OpeningScreen(id: Text) at "/openings/{id}" in Shell {
         if not @record.address.is_blank() { " · {@record.address}" }
       </p>
     </hgroup>
+    if @entry.is_mine_to_open { <OpenButton entry={@entry} class="primary"/> }
     if @entry.may_manage { <CallOffButton entry={@entry} class="danger"/> }
   </header>
 

@@ -23,7 +23,7 @@ pub view PlaceCell(entry: Entry, slot: Slot) {
   // When the button that has the focus goes, this gets it.
   <div class="slot" tabindex="-1">
     if slot.holder is some(holder) {
-      <HolderName holder={holder} is_visiting={holder.workplace != entry.site_name}/>
+      <HolderName entry={entry} holder={holder}/>
       if holder.is_me and entry.is_on {
         <button
           class="ghost icon small"
@@ -51,13 +51,16 @@ pub view PlaceCell(entry: Entry, slot: Slot) {
   </div>
 }
 
-view HolderName(holder: Holder, is_visiting: Bool) {
+view HolderName(entry: Entry, holder: Holder) {
   <span class="holder">
-    if holder.is_me {
+    if entry.status is :opened {
+      // This may be printed for the tenant's file, where "You" would name nobody.
+      <span>{holder.name}</span> " " <small class="muted">{holder.workplace}</small>
+    } else if holder.is_me {
       <b class="me">"You"</b>
     } else {
       <span>{holder.name}</span>
-      if is_visiting { " " <small class="muted">{holder.workplace}</small> }
+      if holder.workplace != entry.site_name { " " <small class="muted">{holder.workplace}</small> }
     }
   </span>
 }

@@ -42,10 +42,14 @@ pub fn may_manage(user: User, saved: Opening, now: Moment) -> Bool {
   roles.is_manager(user.role) and saved.is_on(now)
 }
 
+pub fn holds(user: User, saved: Opening, place: Place) -> Bool {
+  saved.crew.holder(place) == user.id
+}
+
 // Whether to offer "Open the unit". A screen can be five minutes behind the clock, so this comes a
 // little before the server would accept it.
 pub fn is_about_to_open(db: State, user: User, saved: Opening, now: Moment) -> Bool {
-  saved.crew.recorder == user.id
+  holds(user, saved, :recorder)
     and db.status_of(saved, now) is :ready
     and saved.posting.starts - 15m <= now
 }

@@ -85,7 +85,7 @@ const only_for_managers = """
   /_calls/* except /_calls/account/* /_calls/reset/* /_calls/session /_calls/sign_out
   /_calls/call_offs/confirm /_calls/call_offs/my_warnings
   /_calls/history/* /_calls/places/* /_calls/roster/* /_calls/sites/list /_calls/sites/time_zones
-  /_calls/unlocking/open
+  /_calls/records/* /_calls/unlocking/open
   """
 
 const only_when_signed_in = """

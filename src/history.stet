@@ -1,16 +1,17 @@
-// One opening, with the record of who did what to it.
+// One opening, with its record, and who did what to it.
 import server/backend { Now, User }
 import ./access
 import ./entries { Entry }
 import ./opening { Opening }
+import ./records { Paperwork }
 import ./sites
 import ./state { Deed, State }
 
 // `when` is on the site's clock, as the opening's own time is.
 pub data Line { key id: Text, when: Text, text: Text }
-pub data Record { entry: Entry, address: Text, lines: List<Line> }
+pub data Sheet { entry: Entry, address: Text, paperwork: Paperwork?, lines: List<Line> }
 
-export query of_opening(user: User, db: State, now: Now, id: Text) -> Record {
+export query of_opening(user: User, db: State, now: Now, id: Text) -> Sheet {
   saved = access.find_opening(db, id)
   entry = Entry(db, id, user, now)
   site = sites.find(db, entry.site_id)
@@ -24,7 +25,7 @@ export query of_opening(user: User, db: State, now: Now, id: Text) -> Record {
     }
   })
 
-  Record { entry, address: site.address, lines }
+  Sheet { entry, address: site.address, paperwork: records.paperwork(db, id, saved, user), lines }
 }
 
 fn described(db: State, saved: Opening, deed: Deed) -> Text {
@@ -38,5 +39,7 @@ fn described(db: State, saved: Opening, deed: Deed) -> Text {
     :called_off(reason) => "called it off. {reason.sentence}"
     :confirmed => "will leave the lock alone."
     :opened => "opened the unit."
+    :saved_record => "saved the record."
+    :signed_record => "signed the record."
   }
 }

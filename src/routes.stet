@@ -9,6 +9,7 @@ import ./history
 import ./people
 import ./places
 import ./postings
+import ./records
 import ./reset
 import ./roster
 import ./sites
@@ -29,6 +30,7 @@ pub fn add(edit router: backend.Router) {
   people.add_routes(edit router)
   places.add_routes(edit router)
   postings.add_routes(edit router)
+  records.add_routes(edit router)
   reset.add_routes(edit router)
   roster.add_routes(edit router)
   sites.add_routes(edit router)

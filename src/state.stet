@@ -9,6 +9,7 @@ import ../share/terms { Place, Reason }
 import ./crew { Crew }
 import ./opening { Attendee, Opened, Opening, Posting, Status }
 import ./roles { Role }
+import ./unit_record { UnitRecord }
 import ./units { unit_key, would_open }
 
 // A form shows the message that follows each `where`.
@@ -47,6 +48,8 @@ pub type Deed =
   | called_off(Reason)
   | confirmed
   | opened
+  | saved_record
+  | signed_record
 
 pub data Event { at: Moment, by_id: Text, deed: Deed }
 
@@ -59,6 +62,9 @@ pub type State {
 
   // When each of a called-off crew said that they'd leave the lock alone, by opening and person.
   pub confirmations: store.Table<(Text, Text), Moment> = store.Table(),
+
+  // This is by opening. It's kept apart, since an opening never changes once its day is over.
+  pub unit_records: store.Table<Text, UnitRecord> = store.Table(),
 }
 
 pub State is store.Tables
@@ -166,7 +172,7 @@ pub State is saved_state.Stored {
   // also has `stet prove` show that no mutation, even one that's added later, breaks its rule.
   fn rules(before: State, after: State, edit tx: saved_state.Tx) {
     // A new table won't compile until it's listed here.
-    State { people, sites, openings, events, confirmations } = after
+    State { people, sites, openings, events, confirmations, unit_records } = after
     is_manager = roles.is_manager(tx.role)
 
     same_people = people.all_changes(before.people, (_, _, _) => false)
@@ -314,6 +320,24 @@ pub State is saved_state.Stored {
 
     kept_warnings = tx.keeps_rule("only the crew of a called-off opening confirm", are_due)
     proved require kept_warnings
+
+    stay_signed = unit_records.all_old_rows(before.unit_records, it => it.signed_at is none)
+    kept_signatures = tx.keeps_rule("a signed record never changes", stay_signed)
+    proved require kept_signatures
+
+    are_by_crew = unit_records.all_changes(before.unit_records, (id, old_row, new_row) => {
+      later = new_row else return false
+      saved = before.openings.get(id) else return false
+      if saved.opened is none { return false }
+      if later.signed_at is none { return saved.crew.recorder == tx.user_id }
+      saved.crew.witness == tx.user_id and old_row?.inventory == later.inventory
+    })
+
+    kept_records = tx.keeps_rule(
+      "an opened unit's recorder writes its record, and its witness signs",
+      are_by_crew,
+    )
+    proved require kept_records
   }
 }
 

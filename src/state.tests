@@ -4,6 +4,7 @@ import time
 import ./call_offs
 import ./opening { Unit, midnight, morning, sample_opening }
 import ./places
+import ./records { fourteen, twelve }
 
 // Ann works at "north", where the openings are, and is cutting their locks. Bo works at "river".
 // Mia is the manager, and has no site. She records "ready" and "opened", which Bo witnesses.
@@ -238,4 +239,38 @@ test "nobody confirms a call-off for someone else" {
 test "only the crew of a called-off opening confirm" {
   expect not is_allowed("ann", db => db.confirmations.put(("on", "ann"), morning))
   expect not is_allowed("bo", db => db.confirmations.put(("off", "bo"), morning))
+}
+
+// Who may take the record of an opening with the full crew from `earlier` to `later`.
+fn who_may_set_record(earlier: UnitRecord?, later: UnitRecord?, id: Str = "opened") -> List<Text> {
+  var before = sample_state()
+  if earlier is some(row) { before.unit_records.put(id, row) }
+  everyone: List<Text> = ["ann", "bo", "mia"]
+  everyone.filter(user_id => is_allowed_on(before, user_id, midnight, db => {
+    if later is some(row) { db.unit_records.put(id, row) } else { db.unit_records.remove(id) }
+  }))
+}
+
+const unsigned = UnitRecord { inventory: twelve }
+const signed = UnitRecord { inventory: twelve, signed_at: midnight }
+
+test "an opened unit's recorder writes its record, and its witness signs" {
+  expect who_may_set_record(none, unsigned) == ["mia"]
+  expect who_may_set_record(unsigned, UnitRecord { inventory: fourteen }) == ["mia"]
+  expect who_may_set_record(unsigned, signed) == ["bo"]
+  expect who_may_set_record(none, unsigned, id: "ready").is_empty()
+  expect who_may_set_record(none, signed).is_empty()
+  expect who_may_set_record(unsigned, UnitRecord { ..signed, inventory: fourteen }).is_empty()
+  expect who_may_set_record(unsigned, none).is_empty()
+}
+
+test "a signed record never changes" {
+  expect who_may_set_record(signed, none).is_empty()
+  for later in [
+    unsigned,
+    UnitRecord { ..signed, inventory: fourteen },
+    UnitRecord { ..signed, signed_at: ten },
+  ] {
+    expect who_may_set_record(signed, later).is_empty()
+  }
 }

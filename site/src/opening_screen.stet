@@ -14,9 +14,9 @@ import ./warnings { Warning }
 import ./wording { unit_label }
 
 view OpeningScreen(id: Text) at "/openings/{id}" in Shell {
-  live record = await Server.history.of_opening(id)
+  live sheet = await Server.history.of_opening(id)
   live my_warnings = await Server.call_offs.my_warnings()
-  live entry = @record.entry
+  live entry = @sheet.entry
 
   <title>"Unit {unit_label(@entry)}"</title>
   <header>
@@ -24,7 +24,7 @@ view OpeningScreen(id: Text) at "/openings/{id}" in Shell {
       <h1>"Unit {unit_label(@entry)}"</h1>
       <p>
         "{locale.date(@entry.day, :full)}, at {locale.time(@entry.time)}"
-        if not @record.address.is_blank() { " · {@record.address}" }
+        if not @sheet.address.is_blank() { " · {@sheet.address}" }
       </p>
     </hgroup>
     if @entry.is_mine_to_open { <OpenButton entry={@entry} class="primary"/> }
@@ -48,7 +48,7 @@ view OpeningScreen(id: Text) at "/openings/{id}" in Shell {
     <section>
       <h2>"History"</h2>
       <ul class="list history">
-        for line in @record.lines {
+        for line in @sheet.lines {
           <li><div>{line.text}</div><small class="muted">{line.when}</small></li>
         }
       </ul>

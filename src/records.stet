@@ -1,0 +1,62 @@
+// Writing an opened unit's record, and signing it.
+import calls { Edit, Seen }
+import server/backend { Tx, User }
+import ./access
+import ./opening { Opening }
+import ./sites
+import ./state { State }
+import ./unit_record { Inventory, UnitRecord }
+
+// Returns what's now saved, which the form goes on from.
+export mutation save(
+  edit db: State,
+  edit tx: Tx,
+  id: Text,
+  change: Edit<Inventory?>,
+) -> Inventory? {
+  saved = access.find_opening(db, id)
+  access.check_holds(tx, saved, :recorder, "write its record")
+  if saved.opened is none {
+    fail calls.invalid("Unit {saved.posting.unit} hasn't been opened, so it can't have a record.")
+  }
+
+  earlier = db.unit_records.get(id)
+  if earlier?.signed_at is not none {
+    fail calls.invalid("The witness has signed this record, so it can't be changed.")
+  }
+
+  inventory = change.over(earlier?.inventory)
+    else fail calls.invalid("Enter the seal's number and the contents.")
+  db.unit_records.put(id, UnitRecord { inventory })
+  db.record(edit tx, id, :saved_record)
+  inventory
+}
+
+// `seen` is the record as the witness read it.
+export mutation sign(edit db: State, edit tx: Tx, id: Text, seen: Seen<Inventory>) {
+  access.check_holds(tx, access.find_opening(db, id), :witness, "sign its record")
+  written = db.unit_records.get(id) else fail calls.invalid("There's no record to sign yet.")
+  if written.signed_at is not none { fail calls.invalid("You've already signed this record.") }
+  seen.check_unchanged(written.inventory, message: changed_since_read)
+  db.unit_records.put(id, UnitRecord { ..written, signed_at: tx.now })
+  db.record(edit tx, id, :signed_record)
+}
+
+const changed_since_read =
+  "The record has changed since you read it. Read it again before you sign."
+
+// A record as it's shown to one person. `signed_on` is on the site's clock.
+pub data Paperwork { inventory: Inventory?, signed_on: Text?, may_write: Bool, may_sign: Bool }
+
+// Returns none until the unit is opened.
+pub fn paperwork(db: State, id: Str, saved: Opening, viewer: User) -> Paperwork? {
+  if saved.opened is none { return none }
+  (written, clock) = (db.unit_records.get(id), sites.clock_of(db, saved.posting.site_id))
+  signed_at = written?.signed_at
+  Paperwork {
+    inventory: written?.inventory,
+    signed_on: signed_at.map(moment => clock.format("%b %-d, %Y at %-I:%M %p", moment)),
+    may_write: access.holds(viewer, saved, :recorder) and signed_at is none,
+    may_sign: access.holds(viewer, saved, :witness) and written is not none and signed_at is none,
+  }
+}

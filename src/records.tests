@@ -1,0 +1,131 @@
+import tasks
+import server/scenarios { TestClient, kill, move_clock, start }
+import ./district { Morning, Worker, sole_winner }
+import ./history
+import ./main { play }
+
+with scenarios
+
+pub const twelve = Inventory { seal: "004417", contents: "Sofa\n12 boxes" }
+pub const fourteen = Inventory { seal: "004417", contents: "Sofa\n14 boxes" }
+
+fn read_by(client: TestClient, id: Str) -> Paperwork {
+  copy (client.send(Server.history.of_opening(id)).paperwork else panic("it isn't opened"))
+}
+
+pub fn writes(worker: Worker, id: Str, inventory: Inventory = twelve) {
+  change = Edit.of(read_by(worker.client, id).inventory, some(inventory))
+  _ = worker.client.send(Server.records.save(id, change))
+}
+
+pub fn signs(worker: Worker, id: Str, inventory: Inventory = twelve) {
+  worker.client.send(Server.records.sign(id, Seen.of(inventory)))
+}
+
+test "a seal has 1 to 20 characters and the contents 1 to 2,000, and neither is just spaces" {
+  expect unit_record.Seal.of("é".repeat(20)) is not none
+    and unit_record.Seal.of("7".repeat(21)) is none
+  expect unit_record.Contents.of("é\n".repeat(1000)) is not none
+    and unit_record.Contents.of("x".repeat(2001)) is none
+  expect unit_record.Seal.of("7") is not none and unit_record.Contents.of("x") is not none
+  for blank in ["", "   ", " \n\t\u{a0}"] {
+    expect unit_record.Seal.of(blank) is none and unit_record.Contents.of(blank) is none
+  }
+}
+
+test "there's no record before the unit is opened, and nothing to sign until it's written" {
+  play(() => {
+    Morning { bo, cy, id, .. } = Morning()
+    move_clock(1h)
+    expect bo.client.send(Server.records.save(id, Edit.of(none, some(twelve)))) fails e
+      and e.message == "Unit A1 hasn't been opened, so it can't have a record."
+    bo.open(id)
+    expect signs(cy, id) fails e and e.message == "There's no record to sign yet."
+  })
+}
+
+test "only the recorder writes a record, only the witness signs it, and all staff read it" {
+  play(() => {
+    Morning { area, ann, bo, cy, id } = Morning.opened()
+    writes(bo, id)
+    for other in [copy ann.client, copy cy.client, copy area.manager] {
+      expect read_by(other, id).inventory == twelve and not read_by(other, id).may_write
+      expect other.send(Server.records.save(id, Edit.of(some(twelve), some(fourteen)))) fails e
+        and e.message == "Only the recorder for unit A1 can write its record."
+    }
+
+    for other in [ann.client, bo.client, area.manager] {
+      expect not read_by(other, id).may_sign
+      expect other.send(Server.records.sign(id, Seen.of(twelve))) fails e
+        and e.message == "Only the witness for unit A1 can sign its record."
+    }
+  })
+}
+
+test "the witness signs just what they read, even days later, and then it never changes" {
+  play(() => {
+    Morning { bo, cy, id, .. } = Morning.opened()
+    move_clock(24h)
+    writes(bo, id, twelve)
+    writes(bo, id, fourteen)
+    move_clock(24h)
+    for misread in [twelve, Inventory { ..fourteen, seal: "4417" }] {
+      expect signs(cy, id, misread) fails e
+        and e.message == "The record has changed since you read it. Read it again before you sign."
+    }
+
+    signs(cy, id, fourteen)
+    kill()
+    start([])
+    move_clock(1h)
+    expect writes(bo, id, twelve) fails e
+      and e.message == "The witness has signed this record, so it can't be changed."
+    expect signs(cy, id, fourteen) fails e and e.message == "You've already signed this record."
+    for worker in [bo, cy] {
+      expect read_by(worker.client, id) == Paperwork {
+        inventory: fourteen,
+        signed_on: "Mar 3, 2027 at 10:00 AM",
+        may_write: false,
+        may_sign: false,
+      }
+    }
+
+    expect bo.client.send(Server.history.of_opening(id)).lines[..4].map(line => copy line.text) == [
+      "cy signed the record.",
+      "bo saved the record.",
+      "bo saved the record.",
+      "bo opened the unit.",
+    ]
+  })
+}
+
+test "a save from a screen that's behind doesn't undo a correction, and none empties a record" {
+  play(() => {
+    Morning { bo, id, .. } = Morning.opened()
+    writes(bo, id, fourteen)
+    for change in [Edit.of(none, some(twelve)), Edit.of(some(fourteen), none)] {
+      expect bo.client.send(Server.records.save(id, change)) fails e and e.kind is :invalid
+    }
+
+    expect read_by(bo.client, id).inventory == fourteen
+  })
+}
+
+test "of a correction and a signing at the same time, just one happens" {
+  set_time_limit(5m)
+  play(() => {
+    Morning { bo, cy, id, .. } = Morning.opened()
+    writes(bo, id, twelve)
+    replies = simulate(only: [], () => tasks.map_index(2, i => {
+      if i == 0 {
+        return cy.client.post_call(Server.records.sign(id, Seen.of(twelve)))
+      }
+
+      bo.client.post_call(Server.records.save(id, Edit.of(some(twelve), some(fourteen))))
+    }))
+
+    (is_signed, final) = (sole_winner(replies) == 0, read_by(cy.client, id))
+    expect (final.signed_on is not none) == is_signed
+    expect final.inventory == if is_signed { twelve } else { fourteen }
+  })
+}

@@ -78,3 +78,18 @@ main > .sign-in { margin-top: 12vh }
 .stop-sign > div { flex: 1 1 14rem }
 .stop-sign h2 { margin: 0; font-size: 1.4rem; color: inherit }
 .stop-sign button { border-color: white; background: white; color: var(--stop); font-weight: 650; outline-color: white }
+
+/* An opened unit's record. */
+.unit-record h2, .unit-record dl { margin: 0 }
+.unit-record dl { display: block }
+.unit-record dt { color: var(--muted-foreground) }
+.unit-record dd { margin: 0 0 0.6rem; white-space: pre-wrap; overflow-wrap: anywhere }
+.unit-record form { max-width: 40rem }
+.unit-record textarea { min-height: 9rem }
+.progress { font-weight: 600 }
+
+/* An opening's screen is printed for the tenant's file. Once it's opened, any warning is another opening's. */
+@media print {
+  body:has(.history) :is(.shell > header, button, form, #notices),
+  body:has(.unit-record) :is(.warnings, .out-of-touch) { display: none }
+}

@@ -1,5 +1,6 @@
 import tasks
-import server/scenarios { TestClient, kill, move_clock, start }
+import test_tabs { BrowserTab, css }
+import server/scenarios { TestClient, becomes_true, kill, move_clock, start }
 import ./district { Morning, Worker, sole_winner }
 import ./history
 import ./main { play }
@@ -127,5 +128,114 @@ test "of a correction and a signing at the same time, just one happens" {
     (is_signed, final) = (sole_winner(replies) == 0, read_by(cy.client, id))
     expect (final.signed_on is not none) == is_signed
     expect final.inventory == if is_signed { twelve } else { fourteen }
+  })
+}
+
+// ## Through the page
+
+fn save_by_form(tab: BrowserTab, seal: Str, contents: Str) {
+  tab.type("New seal's number", seal)
+  tab.type("What's in the unit", contents)
+  tab.click("Save the record")
+}
+
+test "a record that's refused says why and keeps what was typed, even through a reload"
+    with test_tabs {
+  set_time_limit(2m)
+  play(() => {
+    Morning { bo, id, .. } = Morning.opened()
+    phone = bo.client.open_tab("/openings/{id}")
+    refused: List<(Text, Text, Text)> = [
+      ("7".repeat(21), "Sofa", "Enter a seal number of up to 20 characters."),
+      ("  ", "Sofa", "Enter a seal number of up to 20 characters."),
+      ("004417", "x".repeat(2001), "Enter the contents, in up to 2,000 characters."),
+      ("004417", "   ", "Enter the contents, in up to 2,000 characters."),
+    ]
+    for (seal, contents, why) in refused {
+      save_by_form(phone, seal, contents)
+      expect phone.texts(css(".field-error")) == [why]
+      expect phone.value("New seal's number") == seal
+        and phone.value("What's in the unit") == contents
+    }
+
+    expect read_by(bo.client, id).inventory is none
+    longest = "x\n".repeat(1000)
+    phone.type("What's in the unit", longest)
+    phone.reload()
+    phone.click("Save the record")
+    expect read_by(bo.client, id).inventory?.contents == longest
+  })
+}
+
+test "a witness whose screen is corrected as they read has to read it again" with test_tabs {
+  set_time_limit(2m)
+  play(() => {
+    Morning { ann, bo, cy, id, .. } = Morning.opened()
+    [cutter, recorder, witness] =
+      [ann, bo, cy].map(it => it.client.open_tab("/openings/{id}")) else panic("there are three")
+    (shown, controls) = (css("dd, .progress"), css("main :is(button, input, textarea)"))
+    expect witness.texts(shown) == ["Waiting for bo to write it."] and witness.count(controls) == 0
+    save_by_form(recorder, "004417", "Sofa\n12 boxes")
+    expect becomes_true(15s, () => witness.screen().contains("12 boxes"))
+
+    recorder.click("Correct the record")
+    expect recorder.value("What's in the unit") == "Sofa\n12 boxes"
+    save_by_form(recorder, "004417", "Sofa\n14 boxes")
+    expect becomes_true(15s, () => witness.screen().contains("14 boxes"))
+    witness.click("Sign the record")
+    expect witness.texts(css(".form-error")) == [
+      "That wasn't saved, because this has changed since you opened it. Please check it and try again.",
+    ]
+    expect witness.texts(shown) == ["004417", "Sofa 14 boxes", "Waiting for cy to sign it."]
+    expect cutter.count(controls) == 0
+
+    witness.click("Sign the record")
+    signature = "Signed by cy, the witness, on Mar 1, 2027 at 10:00 AM."
+    for tab in [cutter, recorder, witness] {
+      expect becomes_true(15s, () => tab.texts(shown) == ["004417", "Sofa 14 boxes", signature])
+      expect tab.count(controls) == 0
+    }
+  })
+}
+
+test "a correction that's overtaken by the signing is refused, and stays in its form"
+    with test_tabs {
+  set_time_limit(2m)
+  play(() => {
+    Morning { bo, cy, id, .. } = Morning.opened()
+    writes(bo, id)
+    phone = bo.client.open_tab("/openings/{id}")
+    phone.click("Correct the record")
+    phone.type("What's in the unit", "Sofa\n14 boxes")
+    signs(cy, id)
+    expect becomes_true(15s, () => phone.has_text(css(".progress"), "Signed by cy"))
+    phone.click("Save the record")
+    expect phone.is_visible("The witness has signed this record, so it can't be changed.")
+    expect phone.value("What's in the unit") == "Sofa\n14 boxes"
+  })
+}
+
+test "a record prints with its line breaks, and without menus, buttons or another unit's warning"
+    with test_tabs {
+  set_time_limit(2m)
+  play(() => {
+    scene = Morning.opened()
+    writes(scene.bo, scene.id)
+    scene.area.call_off(scene.crewed("B2", "2027-03-01", "14:00"), :paid)
+    tab = scene.cy.client.open_tab("/openings/{scene.id}")
+    chrome = [css("nav"), "Sign out", "Your account", "Sign the record", css(".stop-sign")]
+    expect chrome.all(target => tab.is_visible(target))
+    tab.set_printing(true)
+    expect not chrome.any(target => tab.is_visible(target))
+    expect tab.texts(css("h1, dd, .slot")) == [
+      "Unit A1 at Northgate",
+      "004417",
+      "Sofa 12 boxes",
+      "ann Northgate",
+      "bo Northgate",
+      "cy Riverside",
+    ]
+    boxes = tab.bounding_boxes(css("dd"))
+    expect (boxes[1].height / boxes[0].height).round() == 2.0
   })
 }

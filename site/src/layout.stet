@@ -1,5 +1,6 @@
 // What the screens share.
 import avatar { Avatar }
+import drafts
 import icons { Icon }
 import router
 import widgets/dialog
@@ -64,6 +65,7 @@ pub view Shell(children: view()) in Layout {
     <main class="flow">
       <MyWarnings warnings={@my_warnings}/>
       <OutOfTouch/>
+      <drafts.UnsavedDrafts/>
       children()
     </main>
   </div>

@@ -10,6 +10,7 @@ import ./layout { Shell }
 import ./ledger { StatusBadge }
 import ./open_button { OpenButton }
 import ./place_cell { PlaceCell }
+import ./record_section { RecordSection }
 import ./warnings { Warning }
 import ./wording { unit_label }
 
@@ -36,6 +37,7 @@ view OpeningScreen(id: Text) at "/openings/{id}" in Shell {
     <Warning entry={@entry}/>
   }
   if not @entry.note.is_blank() { <p class="alert">{@entry.note}</p> }
+  if @sheet.paperwork is some(paperwork) { <RecordSection entry={@entry} paperwork={paperwork}/> }
   <div class="columns">
     <section>
       <div class="row"><h2>"Crew"</h2><StatusBadge entry={@entry}/></div>

@@ -1,7 +1,9 @@
 // Writing an opened unit's record, and signing it.
 import calls { Edit, Seen }
-import server/backend { Tx, User }
+import server/backend { Now, Tx, User }
+import ../share/terms { Place }
 import ./access
+import ./entries { Entry }
 import ./opening { Opening }
 import ./sites
 import ./state { State }
@@ -44,6 +46,23 @@ export mutation sign(edit db: State, edit tx: Tx, id: Text, seen: Seen<Inventory
 
 const changed_since_read =
   "The record has changed since you read it. Read it again before you sign."
+
+// Whose turn it is with an opened unit's record. That's none once it's signed.
+pub fn next_place(db: State, id: Str) -> Place? {
+  written = db.unit_records.get(id) else return :recorder
+  if written.signed_at is none { :witness } else { none }
+}
+
+// The opened units whose records are waiting for this person, earliest first.
+export query my_reminders(user: User, db: State, now: Now) -> List<Entry> {
+  waiting = db.openings.all_with_key(it => it.has_paperwork, user.id).keys().filter(id => {
+    next_place(db, id) is some(place)
+      and db.openings.get(id) is some(saved)
+      and access.holds(user, saved, place)
+  })
+
+  waiting.map(id => Entry(db, id, user, now)).sorted_by(entry => entry.starts)
+}
 
 // A record as it's shown to one person. `signed_on` is on the site's clock.
 pub data Paperwork { inventory: Inventory?, signed_on: Text?, may_write: Bool, may_sign: Bool }

@@ -131,12 +131,53 @@ test "of a correction and a signing at the same time, just one happens" {
   })
 }
 
+pub fn reminded_of(worker: Worker) -> Text {
+  worker.client.send(Server.records.my_reminders()).map(entry => copy entry.unit).join(" ")
+}
+
+test "whoever is next is reminded, earliest opening first, until the record is signed" {
+  play(() => {
+    scene = Morning()
+    Morning { ann, bo, cy, id, .. } = scene
+    (crew, earlier) = ([ann, bo, cy], scene.crewed("B2", "2027-03-01", "09:30"))
+    move_clock(1h)
+    expect crew.map(it => reminded_of(it)) == ["", "", ""]
+    bo.open(id)
+    bo.open(earlier)
+    move_clock(each(0h, 240h))
+    expect crew.map(it => reminded_of(it)) == ["", "B2 A1", ""]
+    writes(bo, id)
+    expect crew.map(it => reminded_of(it)) == ["", "B2", "A1"]
+    signs(cy, id)
+    expect crew.map(it => reminded_of(it)) == ["", "B2", ""]
+  })
+}
+
 // ## Through the page
 
 fn save_by_form(tab: BrowserTab, seal: Str, contents: Str) {
   tab.type("New seal's number", seal)
   tab.type("What's in the unit", contents)
   tab.click("Save the record")
+}
+
+test "on a later day, an empty roster still leads each of them to the record" with test_tabs {
+  set_time_limit(2m)
+  play(() => {
+    Morning { bo, cy, .. } = Morning.opened()
+    move_clock(24h)
+    phone = bo.client.open_tab("/")
+    expect phone.is_visible("No openings are coming up.")
+    phone.click("Write the record for unit A1 at Northgate, opened on Mon, Mar 1.")
+    save_by_form(phone, "004417", "Sofa")
+    other_phone = cy.client.open_tab("/")
+    other_phone.click("Read and sign the record for unit A1 at Northgate, opened on Mon, Mar 1.")
+    other_phone.click("Sign the record")
+    for tab in [phone, other_phone] {
+      tab.click("Roster")
+      expect tab.count(css(".reminder")) == 0
+    }
+  })
 }
 
 test "a record that's refused says why and keeps what was typed, even through a reload"

@@ -26,12 +26,18 @@ pub data Site { name: SiteName, address: Address, time_zone: Text }
 // `site_id` is where they work. A district manager may have no site.
 pub data Person { name: UserName, site_id: Text? }
 
-// `stood_down` finds a called-off opening by each person on its crew.
-pub data OpeningIndexes { closes: store.Index<Moment>, stood_down: store.Index<Text> }
+// `stood_down` finds a called-off opening by each person on its crew, and `has_paperwork` finds an
+// opened one by its recorder and by its witness.
+pub data OpeningIndexes { closes: store.Index<Moment>, stood_down: store.Index<Text>, has_paperwork: store.Index<Text> }
 
 pub OpeningIndexes is store.Indexes<Text, Opening> {
   fn add_keys(edit self, _id: Text, saved: Opening) {
     @closes.add(saved.posting.closes)
+    if saved.opened is not none {
+      if saved.crew.recorder is some(recorder) { @has_paperwork.add(recorder) }
+      if saved.crew.witness is some(witness) { @has_paperwork.add(witness) }
+    }
+
     if saved.called_off is none { return }
     if saved.crew.cutter is some(cutter) { @stood_down.add(cutter) }
     if saved.crew.recorder is some(recorder) { @stood_down.add(recorder) }

@@ -1,6 +1,7 @@
 // The first screen, which has every opening from today on.
 import icons { Icon }
 import ../../src/account
+import ../../src/records
 import ../../src/roster
 import ../../src/sites
 import ./clashes { Clashes }
@@ -8,12 +9,14 @@ import ./filters { Filters, Show }
 import ./layout { Shell }
 import ./ledger { Ledger }
 import ./post_dialog { PostDialog }
+import ./reminders { Reminders }
 import ./warnings { UnconfirmedCrews }
 
 view RosterScreen(edit show: Show = :everything, edit site: Text = "") at "/" in Shell {
   live me = await Server.account.me()
   live all_sites = await Server.sites.list()
   live trips = await Server.roster.upcoming()
+  live my_reminders = await Server.records.my_reminders()
   live listed = @trips.flat_map(trip => trip.openings)
   live at_site = @trips.filter(trip => @site.is_empty() or trip.site_id == @site)
   live shown = @at_site.filter(trip => trip.openings.any(entry => @show.includes(entry)))
@@ -36,6 +39,7 @@ view RosterScreen(edit show: Show = :everything, edit site: Text = "") at "/" in
     }
   </header>
   if @me.is_manager { <UnconfirmedCrews listed={@listed}/> }
+  <Reminders waiting={@my_reminders}/>
   if @me.is_manager and @all_sites.is_empty() {
     <FirstSteps/>
   } else if @trips.is_empty() {

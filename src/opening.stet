@@ -19,6 +19,10 @@ pub data Posting {
   time: time.TimeOfDay,
   starts: Moment,
   closes: Moment,
+
+  // This is false if it was posted before openings were recorded. Its lock may then have been cut
+  // without a word, so it's never called missed.
+  is_tracked: Bool = false,
 }
 
 // Returns this posting with the `starts` and `closes` that its day and time have on `clock`.
@@ -44,7 +48,7 @@ pub data Opening {
   opened: Opened? = none,
 }
 
-pub type Status = needs_crew | ready | called_off | opened | past
+pub type Status = needs_crew | ready | called_off | opened | missed | past
 pub type Refusal = called_off | opened | past | taken | works_here | has_no_site
 
 // Whether it's still going ahead. That lasts all day, since a crew may be running late.
@@ -72,7 +76,10 @@ pub fn Opening.status(self, witness_site: Text?, now: Moment) -> Status {
 
   if @called_off is not none { return :called_off }
   if @opened is not none { return :opened }
-  if now >= @posting.closes { return :past }
+  if now >= @posting.closes {
+    return if @posting.is_tracked { :missed } else { :past }
+  }
+
   if @crew.is_full() and @witness_refusal(witness_site) is none { :ready } else { :needs_crew }
 }
 

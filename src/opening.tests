@@ -12,6 +12,7 @@ pub fn sample_opening(crew: Crew) -> Opening {
     time: time.time_of_day(starts),
     starts,
     closes: midnight,
+    is_tracked: true,
   }
 
   Opening { posting, crew }
@@ -30,7 +31,13 @@ test "a place can be taken until midnight, and not at it" {
   var late = sample_opening(Crew {})
   expect late.sign_up(:cutter, "ann", "north", midnight) is some(:past)
   expect late.sign_up(:cutter, "ann", "north", midnight - 1ms) is none
-  expect late.status(none, midnight) is :past
+  expect late.status(none, midnight) is :missed
+}
+
+test "one that was posted before openings were recorded ends as past" {
+  var untracked = sample_opening(Crew {})
+  untracked.posting.is_tracked = false
+  expect untracked.status(none, midnight) is :past
 }
 
 test "taking a second place gives up the first" {

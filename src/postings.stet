@@ -26,6 +26,7 @@ export mutation post(edit db: State, edit tx: Tx, details: Details) -> Text {
     db.openings.row(result) is some(saved)
       and saved.called_off is none
       and saved.opened is none
+      and saved.posting.is_tracked
       and saved.posting.site_id == details.site_id
       and saved.posting.unit == details.unit
       and saved.posting.day == details.day
@@ -71,6 +72,7 @@ fn scheduled(details: Details, clock: zone.Zone, now: Moment) -> Posting {
     time: details.time,
     starts,
     closes: clock.start_of_day(next_day),
+    is_tracked: true,
   }
 }
 

@@ -96,7 +96,7 @@ test "at midnight an opening moves from the roster to its month of the past" wit
     tab.click("Past")
     expect tab.texts(units) == ["N2"]
     tab.click("March 2027")
-    expect tab.texts(css(".unit, .slot, .status-cell")) == ["N1", "ann", "—", "—", "Past"]
+    expect tab.texts(css(".unit, .slot, .status-cell")) == ["N1", "ann", "—", "—", "Missed"]
     tab.click("April 2027")
     expect tab.texts(units) == ["N2"]
   })

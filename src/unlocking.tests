@@ -91,7 +91,7 @@ test "an opening that's no longer ready can't be opened" {
   })
 }
 
-test "a unit can be opened until midnight, and not at it" {
+test "a unit can be opened until midnight, when it's missed" {
   play(() => {
     Morning { bo, id, .. } = Morning()
     if each(true, false) {
@@ -102,6 +102,7 @@ test "a unit can be opened until midnight, and not at it" {
       move_clock(15h)
       expect bo.open(id) fails e
         and e.message == "That opening's day has passed, so it can't be changed."
+      expect bo.client.send(Server.history.of_opening(id)).entry.status is :missed
     }
   })
 }

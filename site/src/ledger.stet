@@ -105,6 +105,7 @@ pub view StatusBadge(entry: Entry) {
       <Icon name={icons.lock}/>"Leave the lock alone"
     </span>
     :opened => <span class="badge standing primary"><Icon name={icons.lock_open}/>"Opened"</span>
+    :missed => <span class="badge standing warning">"Missed"</span>
     :past => <span class="badge standing">"Past"</span>
   }
   if entry.opened_at is some(opened_at) {

@@ -120,7 +120,7 @@ fn set_up_users(name: Str) -> Customer {
     staff: [manager],
     staff_only: [
       "/_calls/call_offs/call_off", "/_calls/people/*", "/_calls/postings/*", "/_calls/sites/add",
-      "/_calls/sites/update",
+      "/_calls/sites/update", "/_calls/follow_ups/*",
     ],
     refused: [
       (employee, only_for_managers),

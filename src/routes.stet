@@ -5,6 +5,7 @@ import ./account
 import ./account_mail
 import ./call_offs
 import ./crew_mail
+import ./follow_ups
 import ./history
 import ./people
 import ./places
@@ -26,6 +27,7 @@ pub fn config() -> http.Config {
 pub fn add(edit router: backend.Router) {
   account.add_routes(edit router)
   call_offs.add_routes(edit router)
+  follow_ups.add_routes(edit router)
   history.add_routes(edit router)
   people.add_routes(edit router)
   places.add_routes(edit router)

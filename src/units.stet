@@ -21,14 +21,17 @@ pub fn UnitKey.may_be(self, other: UnitKey) -> Bool {
 }
 
 // B2 is surely b-02, but 112 only may be 1-12.
-pub fn UnitKey.is_surely(self, other: UnitKey) -> Bool { @without_zeros == other.without_zeros }
+pub fn UnitKey.is_surely(self, other: UnitKey) -> Bool { @sure_reading() == other.sure_reading() }
+
+// What all the spellings that are surely one unit have in common.
+pub fn UnitKey.sure_reading(self) -> read Reading { @without_zeros }
 
 pub fn UnitKey.has_letter_or_digit(self) -> Bool {
   @with_zeros.characters.chars.any(it => unicode.is_letter(it) or unicode.is_digit(it))
 }
 
 // `characters` leaves out the punctuation, and any "unit" at the start.
-type Reading { characters: Text, numbers: List<Text> }
+pub type Reading { characters: Text, numbers: List<Text> }
 
 fn Reading.new(plain: Str, keeps_zeros: Bool) -> Reading {
   var characters = "", numbers = List<Text>(), rest = plain

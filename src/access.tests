@@ -6,6 +6,7 @@ import ../share/terms { Place }
 import ./account { mailed_code, signed_in }
 import ./call_offs
 import ./district { District, details, hired }
+import ./follow_ups
 import ./main { play }
 import ./people { invited }
 import ./places
@@ -114,6 +115,9 @@ fn set_up_users(name: Str) -> Customer {
   employee.send(Server.places.sign_up(paid_id, :cutter))
   manager.send(Server.call_offs.call_off(paid_id, :paid))
   employee.send(Server.call_offs.confirm(paid_id))
+  postponed_id = manager.send(Server.postings.post(details(site_id, "A3")))
+  manager.send(Server.call_offs.call_off(postponed_id, :postponed))
+  manager.send(Server.follow_ups.dismiss(postponed_id, "The tenant has moved out"))
   _ = employee.send(Server.roster.past(time.YearMonth.parse("2027-02")))
   Customer {
     people: [copy employee],

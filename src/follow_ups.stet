@@ -1,11 +1,12 @@
 // The manager's list of the openings that didn't happen, and of those whose records aren't signed.
+import calls
 import fields
 import time
-import server/backend { Now, Staff }
+import server/backend { Now, Staff, Tx }
 import ./access
 import ./opening { Opening }
 import ./records
-import ./state { State }
+import ./state { DismissalReason, State }
 import ./units { Reading, unit_key }
 
 // Why an opening is listed.
@@ -33,6 +34,19 @@ export query list(_: Staff, db: State, now: Now) -> List<Line> {
 
 export query count(_: Staff, db: State, now: Now) -> Int { lines(db, now).size }
 
+export mutation dismiss(edit db: State, edit tx: Tx, id: Text, reason: DismissalReason) {
+  access.check_manager(tx.role, "dismiss a line")
+  saved = access.find_opening(db, id)
+  if cause_of(db, latest_postings(db), id, saved, tx.now) is none {
+    fail calls.invalid(
+      "Unit {saved.posting.unit} isn't on the list now, so there's nothing to dismiss."
+    )
+  }
+
+  db.dismissals.put(id, tx.now)
+  db.record(edit tx, id, :dismissed(reason))
+}
+
 fn lines(db: State, now: Moment) -> List<Line> {
   latest = latest_postings(db)
   db.openings.all().keys().filter_map(id => {
@@ -42,6 +56,7 @@ fn lines(db: State, now: Moment) -> List<Line> {
 }
 
 fn cause_of(db: State, latest: LatestPostings, id: Str, saved: Opening, now: Moment) -> Cause? {
+  if db.dismissals.has(id) { return none }
   if saved.opened is not none {
     if now < saved.posting.closes { return none }
     return if (try records.next_place(db, id)) is :recorder { :unwritten } else { :unsigned }

@@ -1,9 +1,11 @@
+import tasks
 import server/scenarios { kill, move_clock, start }
 import ../share/terms { Reason }
-import ./district { District, Morning }
+import ./district { District, Morning, sole_winner }
+import ./history
 import ./main { play }
-import ./people
-import ./records { signs, writes }
+import ./people { invited }
+import ./records { reminded_of, signs, writes }
 import ./sites { site_details }
 
 with scenarios
@@ -90,5 +92,74 @@ test "an opening is missed at its own site's midnight" {
     expect listed(area) == ["N1 1 missed"]
     move_clock(1h)
     expect listed(area) == ["N1 1 missed", "L1 1 missed"]
+  })
+}
+
+fn dismisses(area: District, id: Str, reason: DismissalReason) {
+  area.manager.send(Server.follow_ups.dismiss(id, reason))
+}
+
+test "a reason has 1 to 140 characters, and isn't just spaces" {
+  expect DismissalReason.of("é".repeat(140)) is not none and DismissalReason.of("x") is not none
+  expect DismissalReason.of("x".repeat(141)) is none
+  expect DismissalReason.of("") is none and DismissalReason.of("  ") is none
+}
+
+test "a manager dismisses a line, which ends its reminder but leaves its record to be written" {
+  play(() => {
+    Morning { area, bo, cy, id, .. } = Morning.opened()
+    missed = area.post(area.north, "E5", "2027-03-01", "11:00")
+    expect dismisses(area, id, "Too soon") fails e
+      and e.message == "Unit A1 isn't on the list now, so there's nothing to dismiss."
+    move_clock(24h)
+    expect listed(area) == ["A1 1 unwritten bo", "E5 1 missed"] and reminded_of(bo) == "A1"
+    expect bo.client.send(Server.follow_ups.list()) fails e and e.kind is :forbidden
+    expect bo.client.send(Server.follow_ups.count()) fails e and e.kind is :forbidden
+    expect bo.client.send(Server.follow_ups.dismiss(id, "Not me")) fails e
+      and e.message == "Only a manager can dismiss a line."
+
+    dismisses(area, id, "Inventory is on paper")
+    dismisses(area, missed, "Tenant paid")
+    kill()
+    start([])
+    expect listed(area).is_empty() and reminded_of(bo) == ""
+    sheets = [id, missed].map(it => bo.client.send(Server.history.of_opening(it)))
+    expect sheets.map(sheet => copy sheet.lines[0].text) == [
+      "District Manager dismissed it from Follow up: Inventory is on paper",
+      "District Manager dismissed it from Follow up: Tenant paid",
+    ]
+    expect sheets[0].entry.status is :opened and sheets[1].entry.status is :missed
+
+    writes(bo, id)
+    expect listed(area).is_empty() and reminded_of(cy) == ""
+    signs(cy, id)
+  })
+}
+
+test "a dismissed line stays away, and doesn't bring back an earlier one" {
+  play(() => {
+    area = District()
+    area.call_off(area.post(area.north, "A1"), :postponed)
+    second = area.post(area.north, "A1")
+    area.call_off(second, :postponed)
+    dismisses(area, second, "Tenant paid")
+    area.call_off(area.post(area.north, "A1"), :mistake)
+    expect listed(area).is_empty()
+  })
+}
+
+test "of two managers who dismiss a line at the same time, one gives the reason" {
+  set_time_limit(5m)
+  play(() => {
+    area = District()
+    (managers, id) = ([copy area.manager, invited("mia", :manager).0], area.post(area.north, "A1"))
+    area.call_off(id, :postponed)
+    reasons: List<DismissalReason> = ["Tenant paid", "Tenant left"]
+    replies = simulate(only: [], () => {
+      tasks.map_index(2, i => managers[i].post_call(Server.follow_ups.dismiss(id, reasons[i])))
+    })
+
+    told = area.manager.send(Server.history.of_opening(id)).lines
+    expect told.size == 3 and told[0].text.ends_with(reasons[sole_winner(replies)])
   })
 }

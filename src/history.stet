@@ -41,5 +41,6 @@ fn described(db: State, saved: Opening, deed: Deed) -> Text {
     :opened => "opened the unit."
     :saved_record => "saved the record."
     :signed_record => "signed the record."
+    :dismissed(reason) => "dismissed it from Follow up: {reason}"
   }
 }

@@ -57,6 +57,7 @@ pub fn next_place(db: State, id: Str) -> Place? {
 export query my_reminders(user: User, db: State, now: Now) -> List<Entry> {
   waiting = db.openings.all_with_key(it => it.has_paperwork, user.id).keys().filter(id => {
     next_place(db, id) is some(place)
+      and not db.dismissals.has(id)
       and db.openings.get(id) is some(saved)
       and access.holds(user, saved, place)
   })

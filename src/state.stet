@@ -20,6 +20,9 @@ pub type SiteName = Text where is_label(it, 40), "Enter a name of up to 40 chara
 
 pub type Address = Text where it.char_count() <= 120, "Keep the address to 120 characters."
 
+pub type DismissalReason = Text
+  where not it.is_blank() and it.char_count() <= 140, "Enter a reason of up to 140 characters."
+
 // `time_zone` is a name such as America/Chicago.
 pub data Site { name: SiteName, address: Address, time_zone: Text }
 
@@ -28,7 +31,11 @@ pub data Person { name: UserName, site_id: Text? }
 
 // `stood_down` finds a called-off opening by each person on its crew, and `has_paperwork` finds an
 // opened one by its recorder and by its witness.
-pub data OpeningIndexes { closes: store.Index<Moment>, stood_down: store.Index<Text>, has_paperwork: store.Index<Text> }
+pub data OpeningIndexes {
+  closes: store.Index<Moment>,
+  stood_down: store.Index<Text>,
+  has_paperwork: store.Index<Text>,
+}
 
 pub OpeningIndexes is store.Indexes<Text, Opening> {
   fn add_keys(edit self, _id: Text, saved: Opening) {
@@ -56,6 +63,7 @@ pub type Deed =
   | opened
   | saved_record
   | signed_record
+  | dismissed(DismissalReason)
 
 pub data Event { at: Moment, by_id: Text, deed: Deed }
 
@@ -71,6 +79,9 @@ pub type State {
 
   // This is by opening. It's kept apart, since an opening never changes once its day is over.
   pub unit_records: store.Table<Text, UnitRecord> = store.Table(),
+
+  // When each opening's line in "Follow up" was dismissed. The reason is in its history.
+  pub dismissals: store.Table<Text, Moment> = store.Table(),
 }
 
 pub State is store.Tables
@@ -178,7 +189,7 @@ pub State is saved_state.Stored {
   // also has `stet prove` show that no mutation, even one that's added later, breaks its rule.
   fn rules(before: State, after: State, edit tx: saved_state.Tx) {
     // A new table won't compile until it's listed here.
-    State { people, sites, openings, events, confirmations, unit_records } = after
+    State { people, sites, openings, events, confirmations, unit_records, dismissals } = after
     is_manager = roles.is_manager(tx.role)
 
     same_people = people.all_changes(before.people, (_, _, _) => false)
@@ -344,6 +355,11 @@ pub State is saved_state.Stored {
       are_by_crew,
     )
     proved require kept_records
+
+    are_for_good =
+      dismissals.all_changes(before.dismissals, (_, old_row, _) => is_manager and old_row is none)
+    kept_dismissals = tx.keeps_rule("only a manager dismisses a line, and for good", are_for_good)
+    proved require kept_dismissals
   }
 }
 

@@ -274,3 +274,10 @@ test "a signed record never changes" {
     expect who_may_set_record(signed, later).is_empty()
   }
 }
+
+test "only a manager dismisses a line, and for good" {
+  expect only_manager_may(db => db.dismissals.put("off", morning))
+  var dismissed = sample_state()
+  dismissed.dismissals.put("off", morning)
+  expect not is_allowed_on(dismissed, "mia", morning, db => db.dismissals.remove("off"))
+}

@@ -105,7 +105,9 @@ test "a warning is on each of the screens that staff have" with test_tabs {
     area.manager.send(Server.call_offs.call_off(paid, :paid))
     tab = ann.client.open_tab("/")
     paths: List<Text> = ["/", "/past", "/sites", "/account", "/openings/{other}"]
-    mistaken: List<Text> = ["/people", "/openings/unknown", "/openings", "/rota", "/past/2027/03"]
+    mistaken: List<Text> = [
+      "/people", "/follow-up", "/openings/unknown", "/openings", "/rota", "/past/2027/03",
+    ]
     for path in paths + mistaken {
       tab.visit(path)
       expect tab.texts(css(".stop-sign h2")) == ["Leave the lock alone: unit A1 at Northgate"]

@@ -1,10 +1,12 @@
 import tasks
-import server/scenarios { kill, move_clock, start }
+import test_tabs { css }
+import server/scenarios { becomes_true, kill, move_clock, start }
 import ../share/terms { Reason }
-import ./district { District, Morning, sole_winner }
+import ./district { District, Morning, details, sole_winner }
 import ./history
 import ./main { play }
 import ./people { invited }
+import ./postings { Details }
 import ./records { reminded_of, signs, writes }
 import ./sites { site_details }
 
@@ -161,5 +163,81 @@ test "of two managers who dismiss a line at the same time, one gives the reason"
 
     told = area.manager.send(Server.history.of_opening(id)).lines
     expect told.size == 3 and told[0].text.ends_with(reasons[sole_winner(replies)])
+  })
+}
+
+// ## Through the page
+
+test "the menu counts the lines, and Post again fills in the usual form" with test_tabs {
+  set_time_limit(2m)
+  play(() => {
+    Morning { area, bo, id, .. } = Morning.opened()
+    wanted = Details { ..details(area.river, "1-12", "2027-03-01", "11:00"), note: "Disc lock" }
+    _ = area.manager.send(Server.postings.post(wanted))
+    (office, menu) = (area.manager.open_tab("/follow-up"), css("nav a"))
+    expect office.is_visible("There's nothing to follow up.") and office.is_visible("Follow up 0")
+    area.call_off(area.post(area.north, "B2", "2027-03-09"), :postponed)
+    expect becomes_true(15s, () => office.is_visible("Follow up 1"))
+    expect bo.client.open_tab("/").texts(menu) == ["Roster", "Past", "Sites"]
+
+    move_clock(24h)
+    office.visit("/sites")
+    office.reload()
+    office.click("Follow up 3")
+    expect office.texts(css("tbody td:not(:last-child), tbody button")) == [
+      "A1 at Northgate", "Mon, Mar 1 at 10:00 AM", "Waiting for bo to write the record", "Dismiss",
+      "1-12 at Riverside", "Mon, Mar 1 at 11:00 AM", "Missed", "Post again", "Dismiss",
+      "B2 at Northgate", "Tue, Mar 9 at 10:00 AM", "Postponed", "Post again", "Dismiss",
+    ]
+    writes(bo, id)
+    expect becomes_true(15s, () => office.is_visible("Waiting for cy to sign the record"))
+
+    office.click("Post again 1-12 at Riverside")
+    labels = ["Site", "Unit", "Note for the crew (optional)", "Day"]
+    expect labels.map(it => office.value(it)) == [area.river, "1-12", "Disc lock", ""]
+    office.type("Day", "2027-03-03")
+    office.type("Time at the site", "10:00")
+    office.click("Post")
+    expect labels.map(it => office.value(it)) == [area.river, "", "", "2027-03-03"]
+    office.click("Close")
+    expect office.texts(css(".unit")) == ["A1 at Northgate", "B2 at Northgate"]
+    expect office.texts(menu) == ["Roster", "Past", "Follow up 2", "Sites", "People"]
+    office.click("Roster")
+    expect office.texts(css(".trip h2, .time-and-unit > *"))[..4]
+      == ["Wed, Mar 3 · Riverside", "10:00 AM", "1-12", "Disc lock"]
+  })
+}
+
+test "a dismissal that's refused says why, and keeps the reason" with test_tabs {
+  set_time_limit(2m)
+  play(() => {
+    area = District()
+    for unit in ["A1", "E5"] { area.call_off(area.post(area.north, unit), :postponed) }
+    office = area.manager.open_tab("/follow-up")
+    office.click("Dismiss E5 at Northgate")
+    office.type("Reason", "  ")
+    office.click("Dismiss it")
+    expect office.is_visible("Enter a reason of up to 140 characters.")
+    office.type("Reason", "Tenant paid")
+    office.click("Dismiss it")
+    expect office.texts(css(".unit")) == ["A1 at Northgate"]
+
+    office.click("Dismiss A1 at Northgate")
+    office.type("Reason", "Tenant left")
+    _ = area.post(area.north, "A1")
+    expect becomes_true(15s, () => office.count(css(".unit")) == 0)
+    office.click("Dismiss it")
+    expect office.is_visible("Unit A1 isn't on the list now, so there's nothing to dismiss.")
+    expect office.value("Reason") == "Tenant left"
+  })
+}
+
+test "a manager who is demoted keeps the roster, and loses the link" with test_tabs {
+  play(() => {
+    (area, (mia, mia_id)) = (District(), invited("mia", :manager))
+    tab = mia.open_tab("/")
+    area.manager.send(Server.people.set_role(mia_id, :employee))
+    expect becomes_true(15s, () => tab.texts(css("nav a")) == ["Roster", "Past", "Sites"])
+    expect tab.is_visible("No openings are coming up.")
   })
 }

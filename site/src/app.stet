@@ -4,6 +4,7 @@ import calls { CallError }
 import site
 import ./layout { Layout, Shell }
 import ./account_screen
+import ./follow_up_screen
 import ./opening_screen
 import ./past_screen
 import ./people_screen

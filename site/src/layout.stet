@@ -7,6 +7,7 @@ import widgets/dialog
 import widgets/tooltips
 import ../../src/account
 import ../../src/call_offs
+import ../../src/follow_ups
 import ./call_off_button { CallOffDialog }
 import ./open_button { OpenDialog }
 import ./sign_in { SignInAgain }
@@ -50,6 +51,7 @@ pub view Shell(children: view()) in Layout {
       <nav>
         <a href="/" aria-current={current_if("")}><Icon name={icons.clipboard_list}/>"Roster"</a>
         <a href="/past" aria-current={current_if("past")}><Icon name={icons.archive}/>"Past"</a>
+        if @me.is_manager { <FollowUpLink/> }
         <a href="/sites" aria-current={current_if("sites")}><Icon name={icons.map_pin}/>"Sites"</a>
         if @me.is_manager {
           <a href="/people" aria-current={current_if("people")}>
@@ -74,6 +76,18 @@ pub view Shell(children: view()) in Layout {
   <OpenDialog/>
   <dialog.ConfirmDialog/>
   <tooltips.Tooltips/>
+}
+
+view FollowUpLink() {
+  live count = Server.follow_ups.count()
+
+  <a href="/follow-up" aria-current={current_if("follow-up")}>
+    <Icon name={icons.flag}/>
+    <span>
+      "Follow up"
+      if @count is some(count) { " " <span class="badge number" class.warning={count > 0}>{count}</span> }
+    </span>
+  </a>
 }
 
 fn current_if(section: Str) -> Literal? {

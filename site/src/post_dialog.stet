@@ -5,7 +5,8 @@ import ../../src/sites { Site }
 import ./layout { Field }
 
 // It stays open, with the site, day and time filled in, since units tend to come several to a trip.
-pub view PostDialog(all_sites: [Site], on.close) {
+// `site_id`, `unit` and `note` are what it starts with.
+pub view PostDialog(all_sites: [Site], site_id: Str = "", unit: Str = "", note: Str = "", on.close) {
   var posted: List<Text> = []
 
   action post(details: Details) {
@@ -21,7 +22,7 @@ pub view PostDialog(all_sites: [Site], on.close) {
       <div>
         <label>
           "Site"
-          <select name="site_id" required>
+          <select name="site_id" value={site_id} required>
             <option value="">"Choose a site"</option>
             for site in all_sites { <option value={site.id}>{site.details.name}</option> }
           </select>
@@ -31,7 +32,11 @@ pub view PostDialog(all_sites: [Site], on.close) {
         <Field label="Day" name="day" type="date" required/>
         <Field label="Time at the site" name="time" type="time" required/>
       </div>
-      <UnitFields key={@posted.size} has_focus={not @posted.is_empty()}/>
+      if @posted.is_empty() {
+        <UnitFields unit={unit} note={note} has_focus={false}/>
+      } else {
+        <UnitFields key={@posted.size} unit="" note="" has_focus={true}/>
+      }
       <p role="status" class="success">
         if not @posted.is_empty() { "Posted {@posted.join(", ")}." }
       </p>
@@ -44,11 +49,12 @@ pub view PostDialog(all_sites: [Site], on.close) {
 }
 
 // A new key empties these for the next unit.
-view UnitFields(has_focus: Bool) {
-  <Field label="Unit" name="unit" required autocomplete="off" autofocus={has_focus}/>
+view UnitFields(unit: Str, note: Str, has_focus: Bool) {
+  <Field label="Unit" name="unit" value={unit} required autocomplete="off" autofocus={has_focus}/>
   <Field
     label="Note for the crew (optional)"
     name="note"
+    value={note}
     autocomplete="off"
     placeholder="Disc lock, so bring the grinder"
   />

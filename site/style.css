@@ -19,6 +19,12 @@ main > .sign-in { margin-top: 12vh }
 .sign-in-again::backdrop { background: var(--background) }
 
 .filters select { width: auto }
+.history div { overflow-wrap: anywhere }
+
+/* On a phone, the menu's count would otherwise be red. */
+@media (width <= 48rem) {
+  .shell nav .badge { background: var(--primary); color: var(--primary-foreground) }
+}
 
 /* The ledger. */
 .ledger .trip { --row-background: var(--muted); background: var(--muted) }
@@ -53,8 +59,9 @@ main > .sign-in { margin-top: 12vh }
   .ledger td.place { width: 19%; white-space: normal }
 }
 
-/* On a tablet, the status would otherwise be pushed out of view. */
+/* On a tablet, the status and the end of a manager's menu would otherwise be pushed out of view. */
 @media (48rem < width < 64rem) {
+  .shell nav svg { display: none }
   .ledger table { width: 100%; min-width: 0 !important; table-layout: fixed }
   .ledger thead th:first-child, .ledger thead th:last-child { width: 11rem }
   .status-cell { flex-wrap: wrap; row-gap: 0 }

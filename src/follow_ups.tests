@@ -175,7 +175,7 @@ test "the menu counts the lines, and Post again fills in the usual form" with te
     wanted = Details { ..details(area.river, "1-12", "2027-03-01", "11:00"), note: "Disc lock" }
     _ = area.manager.send(Server.postings.post(wanted))
     (office, menu) = (area.manager.open_tab("/follow-up"), css("nav a"))
-    expect office.is_visible("There's nothing to follow up.") and office.is_visible("Follow up 0")
+    expect office.is_visible("There's nothing to follow up.") and office.texts(menu)[2] == "Follow up"
     area.call_off(area.post(area.north, "B2", "2027-03-09"), :postponed)
     expect becomes_true(15s, () => office.is_visible("Follow up 1"))
     expect bo.client.open_tab("/").texts(menu) == ["Roster", "Past", "Sites"]

@@ -83,10 +83,8 @@ view FollowUpLink() {
 
   <a href="/follow-up" aria-current={current_if("follow-up")}>
     <Icon name={icons.flag}/>
-    <span>
-      "Follow up"
-      if @count is some(count) { " " <span class="badge number" class.warning={count > 0}>{count}</span> }
-    </span>
+    "Follow up"
+    if @count is some(count) and count > 0 { " " <span class="badge number">{count}</span> }
   </a>
 }
 

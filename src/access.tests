@@ -66,6 +66,10 @@ test "a crew, a history, a warning or a refusal doesn't give away an address" wi
         expect bo.client.post_call(call).contains("Ann got there first")
       }
 
+      for outsider in [copy bo.client, anonymous()] {
+        expect outsider.post_call(Server.follow_ups.dismiss(paid, "Paid")).status() is 401 | 403
+      }
+
       guess = Server.account.sign_in("ann@example.com", "a-wrong-one")
       expect anonymous().post_call(guess).status() == 400
     },

@@ -2,13 +2,17 @@ import tasks
 import test_tabs { css }
 import server/scenarios { becomes_true, kill, move_clock, start }
 import ../share/terms { Reason }
+import ./account { signed_in }
+import ./call_offs
 import ./district { District, Morning, details, sole_winner }
 import ./history
 import ./main { play }
 import ./people { invited }
 import ./postings { Details }
 import ./records { reminded_of, signs, writes }
+import ./roster
 import ./sites { site_details }
+import ./unlocking
 
 with scenarios
 
@@ -168,6 +172,46 @@ test "of two managers who dismiss a line at the same time, one gives the reason"
 
 // ## Through the page
 
+// The last release that couldn't open a unit saved these, in a scene on February 22. They have G7
+// on that day, `Morning`'s A1 and its crew, F6 today at 11:00, and H8 at 12:00, which is postponed.
+const old_state_0: [u8] = embed "old_data/state.0"
+const old_state_1: [u8] = embed "old_data/state.1"
+const old_state_end: [u8] = embed "old_data/state.end"
+
+test "an older release's openings can be opened, and are never listed otherwise" with test_tabs {
+  set_time_limit(2m)
+  files: [(Str, [u8])] = [
+    ("data/state.0", old_state_0),
+    ("data/state.1", old_state_1),
+    ("data/state.end", old_state_end),
+  ]
+  play(files, () => {
+    (manager, bo) = (signed_in("manager"), signed_in("bo"))
+    (office, rows) = (manager.open_tab("/"), css(".unit, .standing"))
+    expect office.texts(rows)
+      == ["A1", "Ready", "F6", "Needs 3 people", "H8", "Leave the lock alone"]
+    expect manager.send(Server.follow_ups.list()).is_empty()
+
+    today = copy bo.send(Server.roster.upcoming())[0].openings
+    move_clock(1h)
+    bo.send(Server.unlocking.open(today[0].id))
+    is_postponed = each(false, true)
+    if is_postponed {
+      manager.send(Server.call_offs.call_off(today[1].id, :postponed))
+    }
+
+    move_clock(24h)
+    office.visit("/past")
+    expect office.texts(rows)[..3] == ["A1", "Opened", "F6"]
+    expect office.texts(rows)[3] == if is_postponed { "Leave the lock alone" } else { "Past" }
+    office.click("February 2027")
+    expect office.texts(rows) == ["G7", "Past"]
+    office.visit("/follow-up")
+    expect office.texts(css(".unit")) == ["A1 at Northgate"]
+    expect office.is_visible("Waiting for bo to write the record")
+  })
+}
+
 test "the menu counts the lines, and Post again fills in the usual form" with test_tabs {
   set_time_limit(2m)
   play(() => {
@@ -175,7 +219,8 @@ test "the menu counts the lines, and Post again fills in the usual form" with te
     wanted = Details { ..details(area.river, "1-12", "2027-03-01", "11:00"), note: "Disc lock" }
     _ = area.manager.send(Server.postings.post(wanted))
     (office, menu) = (area.manager.open_tab("/follow-up"), css("nav a"))
-    expect office.is_visible("There's nothing to follow up.") and office.texts(menu)[2] == "Follow up"
+    expect office.is_visible("There's nothing to follow up.")
+      and office.texts(menu)[2] == "Follow up"
     area.call_off(area.post(area.north, "B2", "2027-03-09"), :postponed)
     expect becomes_true(15s, () => office.is_visible("Follow up 1"))
     expect bo.client.open_tab("/").texts(menu) == ["Roster", "Past", "Sites"]

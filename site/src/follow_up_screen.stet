@@ -29,7 +29,11 @@ view FollowUpScreen() at "/follow-up" in Shell {
     <h1>"Follow up"</h1>
     <p>"Openings that didn't happen, and records that aren't signed yet."</p>
   </hgroup>
-  <data_table.Table table={@table} label="Openings to follow up" empty="There's nothing to follow up.">
+  <data_table.Table
+    table={@table}
+    label="Openings to follow up"
+    empty="There's nothing to follow up."
+  >
     view cell(line, field) {
       match field {
         "unit" => <a class="unit" href="/openings/{line.id}">{label(line)}</a>
@@ -57,7 +61,9 @@ view FollowUpScreen() at "/follow-up" in Shell {
       on.close={@reposted = none}
     />
   }
-  if @dismissed is some(line) { <DismissDialog line={line} on.close={@dismissed = none}/> }
+  if @dismissed is some(line) {
+    <DismissDialog line={line} on.close={@dismissed = none}/>
+  }
 }
 
 view DismissDialog(line: Line, on.close) {

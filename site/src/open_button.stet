@@ -13,7 +13,8 @@ pub view OpenButton(entry: Entry, ...button) {
   </button>
 }
 
-// The shell draws this. A call-off takes the button away, and the recorder must still get an answer.
+// The shell draws this. A call-off takes the button away, and the recorder must still get an
+// answer.
 pub view OpenDialog() {
   if @asked_about is some(entry) {
     <dialog.AlertDialog aria-label="Open this unit?" on.close={@asked_about = none}>

@@ -6,7 +6,13 @@ import ./layout { Field }
 
 // It stays open, with the site, day and time filled in, since units tend to come several to a trip.
 // `site_id`, `unit` and `note` are what it starts with.
-pub view PostDialog(all_sites: [Site], site_id: Str = "", unit: Str = "", note: Str = "", on.close) {
+pub view PostDialog(
+  all_sites: [Site],
+  site_id: Str = "",
+  unit: Str = "",
+  note: Str = "",
+  on.close,
+) {
   var posted: List<Text> = []
 
   action post(details: Details) {

@@ -61,6 +61,15 @@ pub fn check_holds(tx: Tx, saved: Opening, place: Place, deed: Str) {
   }
 }
 
+// The unit has to be opened, with the caller in that place.
+pub fn check_was_there(db: State, tx: Tx, id: Str, place: Place, deed: Str) {
+  saved = find_opening(db, id)
+  check_holds(tx, saved, place, deed)
+  if saved.opened is none {
+    fail calls.invalid("Unit {saved.posting.unit} hasn't been opened, so it can't have a record.")
+  }
+}
+
 pub fn check_may_vacate(tx: Tx, holder_id: Str) {
   if holder_id != tx.user_id { check_manager(tx.role, "take someone else off a crew") }
 }

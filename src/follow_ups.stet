@@ -6,6 +6,7 @@ import server/backend { Now, Staff, Tx }
 import ./access
 import ./opening { Opening }
 import ./records
+import ./roles
 import ./state { DismissalReason, State }
 import ./units { Reading, unit_key }
 
@@ -29,15 +30,34 @@ pub data Line {
 pub Line is fields.Fields
 
 export query list(_: Staff, db: State, now: Now) -> List<Line> {
+  claim succeeds
+  claim if succeeds {
+    every id: Text {
+      result.any(line => line.id == id) == needs_following_up(db, id, now)
+    }
+  }
+
+  claim if succeeds {
+    every i in 1..result.size { result[i - 1].starts <= result[i].starts }
+  }
+
   lines(db, now).sorted_by(line => line.starts)
 }
 
 export query count(_: Staff, db: State, now: Now) -> Int { lines(db, now).size }
 
 export mutation dismiss(edit db: State, edit tx: Tx, id: Text, reason: DismissalReason) {
+  claim succeeds == (roles.is_manager(old tx.role) and needs_following_up(old db, id, old tx.now))
+  claim if succeeds { db.dismissals.row(id) is not none }
+  claim every other_id: Text {
+    if other_id != id {
+      db.dismissals.row(other_id) == (old db).dismissals.row(other_id)
+    }
+  }
+
   access.check_manager(tx.role, "dismiss a line")
   saved = access.find_opening(db, id)
-  if cause_of(db, latest_postings(db), id, saved, tx.now) is none {
+  if cause_of(db, latest_postings(db), id, tx.now) is none {
     fail calls.invalid(
       "Unit {saved.posting.unit} isn't on the list now, so there's nothing to dismiss."
     )
@@ -48,14 +68,23 @@ export mutation dismiss(edit db: State, edit tx: Tx, id: Text, reason: Dismissal
 }
 
 fn lines(db: State, now: Moment) -> List<Line> {
+  claim every id: Text {
+    result.any(line => line.id == id) == needs_following_up(db, id, now)
+  }
+
   latest = latest_postings(db)
   db.openings.all().keys().filter_map(id => {
-    saved = try db.openings.get(id)
-    Line(db, id, saved, try cause_of(db, latest, id, saved, now))
+    cause = try cause_of(db, latest, id, now)
+    Line(db, id, try db.openings.get(id), cause)
   })
 }
 
-fn cause_of(db: State, latest: LatestPostings, id: Str, saved: Opening, now: Moment) -> Cause? {
+fn cause_of(db: State, latest: LatestPostings, id: Text, now: Moment) -> Cause? {
+  proved require every key, latest_id in latest { is_posting_of(db, latest_id, key) }
+  proved require every other_id: Text { is_covered(db, latest, other_id) }
+  claim (result is not none) == needs_following_up(db, id, now)
+
+  saved = try db.openings.get(id)
   if db.dismissals.has(id) { return none }
   if saved.opened is not none {
     if now < saved.posting.closes { return none }
@@ -69,8 +98,7 @@ fn cause_of(db: State, latest: LatestPostings, id: Str, saved: Opening, now: Mom
     else => return none
   }
 
-  is_posted_again = latest.get(site_and_unit(saved)) is some(latest_id) and id < latest_id
-  if is_posted_again { none } else { cause }
+  if is_overtaken(latest, site_and_unit(saved), id) { none } else { cause }
 }
 
 // The id of each unit's latest posting that wasn't a mistake. Ids sort in the order of posting,
@@ -78,13 +106,26 @@ fn cause_of(db: State, latest: LatestPostings, id: Str, saved: Opening, now: Mom
 type LatestPostings = Map<(Text, Reading), Text>
 
 fn latest_postings(db: State) -> LatestPostings {
+  claim every key, id in result { is_posting_of(db, id, key) }
+  claim every id: Text { is_covered(db, result, id) }
+
   var latest: LatestPostings = Map()
-  for id in db.openings.all().keys() {
+  ids = db.openings.all().keys()
+  for done, id in ids {
+    invariant every key, latest_id in latest { is_posting_of(db, latest_id, key) }
+    invariant every other_id in ids[..done] { is_covered(db, latest, other_id) }
+
     saved = db.openings.get(id) else panic("that's one of the table's keys")
-    if saved.called_off is not some(:mistake) { latest[site_and_unit(saved)] = id }
+    if saved.called_off is some(:mistake) { continue }
+    unit = site_and_unit(saved)
+    if not is_overtaken(latest, unit, id) { latest[unit] = id }
   }
 
   latest
+}
+
+fn is_overtaken(latest: LatestPostings, unit: (Text, Reading), id: Str) -> Bool {
+  latest.get(unit) is some(latest_id) and id < latest_id
 }
 
 fn site_and_unit(saved: Opening) -> (Text, Reading) {
@@ -111,4 +152,77 @@ fn Line.new(db: State, id: Str, saved: Opening, cause: Cause) -> Line {
     cause,
     waiting_for: next_id.map(person_id => db.name_of(person_id)),
   }
+}
+
+// ## What the claims mean
+
+spec fn needs_following_up(db: State, id: Text, now: Moment) -> Bool {
+  saved = db.openings.row(id) else return false
+  if db.dismissals.row(id) is not none { return false }
+  is_over = saved.posting.closes <= now
+  if saved.opened is not none { return is_over and not is_signed(db, id) }
+  saved.posting.is_tracked
+    and (saved.called_off is some(:postponed) or (saved.called_off is none and is_over))
+    and not has_later_posting(db, id, saved)
+}
+
+spec fn is_signed(db: State, id: Text) -> Bool { db.unit_records.row(id)?.signed_at is not none }
+
+// Surely the same unit has been posted at that site since, and not by mistake.
+spec fn has_later_posting(db: State, id: Text, saved: Opening) -> Bool {
+  any later_id: Text {
+    id < later_id
+      and db.openings.row(later_id) is some(later)
+      and later.called_off is not some(:mistake)
+      and later.posting.site_id == saved.posting.site_id
+      and unit_key(later.posting.unit).is_surely(unit_key(saved.posting.unit))
+  }
+}
+
+spec fn is_posting_of(db: State, id: Text, key: (Text, Reading)) -> Bool {
+  db.openings.row(id) is some(saved)
+    and saved.called_off is not some(:mistake)
+    and saved.posting.site_id == key.0
+    and unit_key(saved.posting.unit).sure_reading() == key.1
+}
+
+// Unless it was a mistake, `latest` has this posting of its unit, or a later one.
+spec fn is_covered(db: State, latest: LatestPostings, id: Text) -> Bool {
+  saved = db.openings.row(id) else return true
+  if saved.called_off is some(:mistake) { return true }
+  unit = unit_key(saved.posting.unit).sure_reading()
+  latest.get((saved.posting.site_id, unit)) is some(latest_id) and id <= latest_id
+}
+
+// An opening that has ended, by a call-off or at its midnight, stays ended in just that way.
+// `State.rules` requires this of every change.
+pub spec fn keeps_endings(before: State, after: State, now: Moment) -> Bool {
+  every id: Text {
+    if before.openings.row(id) is some(earlier)
+        and (earlier.called_off is not none or earlier.posting.closes <= now) {
+      after.openings.row(id) is some(later)
+        and later.called_off == earlier.called_off
+        and (later.opened is none) == (earlier.opened is none)
+        and (later.posting.closes <= now) == (earlier.posting.closes <= now)
+        and later.posting.is_tracked == earlier.posting.is_tracked
+    }
+  }
+}
+
+// Time takes no line off the list, and nor does a change unless it's posted again, signed or
+// dismissed.
+pub proof fn no_line_is_lost(before: State, after: State, id: Text, now: Moment, later: Moment) {
+  claim if needs_following_up(before, id, now) and now <= later {
+    needs_following_up(before, id, later)
+  }
+
+  claim if needs_following_up(before, id, now) and keeps_endings(before, after, now) {
+    needs_following_up(after, id, now) or is_dealt_with(after, id)
+  }
+}
+
+spec fn is_dealt_with(db: State, id: Text) -> Bool {
+  saved = db.openings.row(id) else return false
+  if db.dismissals.row(id) is not none { return true }
+  if saved.opened is none { has_later_posting(db, id, saved) } else { is_signed(db, id) }
 }

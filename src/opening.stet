@@ -74,6 +74,10 @@ pub fn Opening.status(self, witness_site: Text?, now: Moment) -> Status {
   // Neither a full crew nor the date ever hides that the lock has to be left alone.
   claim (result is :called_off) == (@called_off is not none)
 
+  claim (result is :opened) == (@called_off is none and @opened is not none)
+  claim (result is :missed)
+    == (@called_off is none and @opened is none and @posting.closes <= now and @posting.is_tracked)
+
   if @called_off is not none { return :called_off }
   if @opened is not none { return :opened }
   if now >= @posting.closes {

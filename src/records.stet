@@ -16,12 +16,11 @@ export mutation save(
   id: Text,
   change: Edit<Inventory?>,
 ) -> Inventory? {
-  saved = access.find_opening(db, id)
-  access.check_holds(tx, saved, :recorder, "write its record")
-  if saved.opened is none {
-    fail calls.invalid("Unit {saved.posting.unit} hasn't been opened, so it can't have a record.")
+  claim if succeeds {
+    result is some(typed) and db.unit_records.row(id) == some(UnitRecord { inventory: typed })
   }
 
+  access.check_was_there(db, tx, id, :recorder, "write its record")
   earlier = db.unit_records.get(id)
   if earlier?.signed_at is not none {
     fail calls.invalid("The witness has signed this record, so it can't be changed.")
@@ -36,7 +35,17 @@ export mutation save(
 
 // `seen` is the record as the witness read it.
 export mutation sign(edit db: State, edit tx: Tx, id: Text, seen: Seen<Inventory>) {
-  access.check_holds(tx, access.find_opening(db, id), :witness, "sign its record")
+  // The witness can always sign what's saved, on any day, and nothing but what they read is signed.
+  claim succeeds
+    == ((old db).openings.row(id) is some(stored)
+      and stored.opened is not none
+      and stored.crew.witness == old tx.user_id
+      and (old db).unit_records.row(id) == some(UnitRecord { inventory: seen.value }))
+  claim if succeeds {
+    db.unit_records.row(id) == some(UnitRecord { inventory: seen.value, signed_at: old tx.now })
+  }
+
+  access.check_was_there(db, tx, id, :witness, "sign its record")
   written = db.unit_records.get(id) else fail calls.invalid("There's no record to sign yet.")
   if written.signed_at is not none { fail calls.invalid("You've already signed this record.") }
   seen.check_unchanged(written.inventory, message: changed_since_read)
@@ -55,6 +64,13 @@ pub fn next_place(db: State, id: Str) -> Place? {
 
 // The opened units whose records are waiting for this person, earliest first.
 export query my_reminders(user: User, db: State, now: Now) -> List<Entry> {
+  claim succeeds
+  claim if succeeds {
+    every id: Text {
+      result.any(entry => entry.id == id) == is_their_turn(db, id, user.id)
+    }
+  }
+
   waiting = db.openings.all_with_key(it => it.has_paperwork, user.id).keys().filter(id => {
     next_place(db, id) is some(place)
       and not db.dismissals.has(id)
@@ -79,4 +95,13 @@ pub fn paperwork(db: State, id: Str, saved: Opening, viewer: User) -> Paperwork?
     may_write: access.holds(viewer, saved, :recorder) and signed_at is none,
     may_sign: access.holds(viewer, saved, :witness) and written is not none and signed_at is none,
   }
+}
+
+// ## What the claims mean
+
+spec fn is_their_turn(db: State, id: Text, person_id: Text) -> Bool {
+  saved = db.openings.row(id) else return false
+  if saved.opened is none or db.dismissals.row(id) is not none { return false }
+  written = db.unit_records.row(id) else return saved.crew.recorder == person_id
+  written.signed_at is none and saved.crew.witness == person_id
 }

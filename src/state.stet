@@ -7,10 +7,12 @@ import server/store
 import ../share/labels { is_label }
 import ../share/terms { Place, Reason }
 import ./crew { Crew }
+import ./follow_ups
 import ./opening { Attendee, Opened, Opening, Posting, Status }
 import ./roles { Role }
 import ./unit_record { UnitRecord }
 import ./units { unit_key, would_open }
+import ./unlocking
 
 // A form shows the message that follows each `where`.
 pub type UserName = Text
@@ -257,6 +259,12 @@ pub State is saved_state.Stored {
       tx.keeps_rule("an opened unit stays so, keeps its crew and isn't called off", stay_opened)
     proved require kept_opened
 
+    if not tx.skips_proof {
+      proved require if unlocking.none_is_opened_and_off(before) {
+        unlocking.none_is_opened_and_off(after)
+      }
+    }
+
     stay_upcoming = openings.all_changes(before.openings, (_, old_row, new_row) => {
       earlier = old_row else return true
       tx.now < earlier.posting.closes and new_row is some(later) and tx.now < later.posting.closes
@@ -360,6 +368,11 @@ pub State is saved_state.Stored {
       dismissals.all_changes(before.dismissals, (_, old_row, _) => is_manager and old_row is none)
     kept_dismissals = tx.keeps_rule("only a manager dismisses a line, and for good", are_for_good)
     proved require kept_dismissals
+
+    // This shows that nothing leaves "Follow up" unless it's posted again, signed or dismissed.
+    if not tx.skips_proof {
+      proved require follow_ups.keeps_endings(before, after, tx.now)
+    }
   }
 }
 

@@ -1,6 +1,5 @@
 // What the screens share.
 import avatar { Avatar }
-import drafts
 import icons { Icon }
 import router
 import widgets/dialog
@@ -67,7 +66,6 @@ pub view Shell(children: view()) in Layout {
     <main class="flow">
       <MyWarnings warnings={@my_warnings}/>
       <OutOfTouch/>
-      <drafts.UnsavedDrafts/>
       children()
     </main>
   </div>

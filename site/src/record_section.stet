@@ -1,6 +1,5 @@
 // An opened unit's record, which its recorder writes and its witness signs.
 import calls
-import drafts
 import editing { Draft }
 import ../../share/terms { Place }
 import ../../src/entries { Entry }
@@ -74,7 +73,6 @@ view RecordForm(id: Text, saved: Inventory?, on.close) {
         "What's in the unit" <textarea rows="6" value={edit @draft.contents} required></textarea>
       </label>
     </div>
-    <drafts.Autosave name="record"/>
     <footer>
       if saved is not none {
         <button

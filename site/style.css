@@ -97,6 +97,6 @@ main > .sign-in { margin-top: 12vh }
 
 /* An opening's screen is printed for the tenant's file. Once it's opened, any warning is another opening's. */
 @media print {
-  body:has(.history) :is(.shell > header, button, form, #notices),
-  body:has(.unit-record) :is(.warnings, .out-of-touch) { display: none }
+  .one-opening > header, .one-opening :is(button, form), #notices,
+  :is(.warnings, .out-of-touch):has(~ .unit-record) { display: none }
 }

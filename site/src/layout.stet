@@ -44,7 +44,7 @@ pub view Shell(children: view()) in Layout {
     }
   }
 
-  <div class="shell">
+  <div class="shell" class.one-opening={router.segments().first() == "openings"}>
     <header>
       <a class="brand" href="/"><Icon name={icons.warehouse}/>"Unit Opening Roster"</a>
       <nav>

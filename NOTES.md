@@ -95,7 +95,8 @@ Records and following up:
 - An opening's screen prints without menus or buttons, and an opened one's without other units' warnings.
 - An opening that ends neither opened nor called off is "Missed".
 - "Follow up" lists each missed or postponed opening until its unit is posted again at that site, and each
-  opened one whose day is over until it's signed. They're in the order of their openings' times.
+  opened one whose day is over until it's signed. They're in the order of their openings' times. The menu shows
+  their count unless it's 0.
 - A unit is posted again by any posting that's made later, even for an earlier day. One that's called off as a
   mistake doesn't count, nor does a spelling that only may be the same unit.
 - Only a line that's in "Follow up" can be dismissed. All staff can read the reason in the history.

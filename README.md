@@ -6,6 +6,10 @@ by day and site, so a witness can cover a whole trip with one press. If the tena
 the opening off. Its crew are told to leave the lock alone, on every screen and by mail, and she sees who
 hasn't yet confirmed.
 
+Just before the lock is cut, the recorder presses "Open the unit". They then write down the new seal's number
+and the contents, the witness signs, and the opening's screen prints for the tenant's file. The manager's
+"Follow up" lists the openings that were missed or postponed, and the records that are still unsigned.
+
 ## Starting it
 
     ADMIN_EMAIL=you@example.com ADMIN_PASSWORD=choose-a-long-one stet run --watch
@@ -24,20 +28,35 @@ src/state.stet and src/access.stet. The page is in site/src.
 - A repeated unit is caught whatever its case, spaces, punctuation and leading zeros, and with or without
   "Unit" at its start. Nothing else is guessed at: "No. 7" can be posted beside 7, and B+12 beside B-12, since
   `+ = < > ^ ~ | $` and the backtick are symbols. Calling off one then leaves the other crew to cut the lock.
-- The past ledger shows where people work today, and not where they worked then. A witness who has since
-  moved to an opening's site looks like one of its own staff.
+- Opening a unit can't be undone, even by a manager, and nor can a signing or a dismissal. If "Open the unit"
+  was pressed by mistake, say so in its record, and post the unit again.
+- The time of opening is when the press reaches the server, so the recorder's phone needs a signal.
+- Nobody can write or sign a record in place of someone who has left. A manager can dismiss its line.
+- An opening that wasn't opened shows where people work today, and not where they worked then. A witness who
+  has since moved to its site looks like one of its own staff.
+- Once this release has posted or opened a unit, an earlier one won't start on its data. Back up first.
 - A hidden tab's title can be five minutes late in showing a call-off.
 - A warning that returns only because time has passed can take five minutes to reach a screen that's open.
+  So can "Missed", and a line that joins "Follow up" at midnight.
 - An address that can't be decoded, such as /%ff, shows no warning.
 
 ## What's proved
 
-These hold for every change that the server can make, and none skips its proof. They're also checked each
+These hold for every change that the server can make, and none skips its proof. Most are also checked each
 time one is saved.
 
-- Only a manager posts an opening, calls one off, changes the sites, or says where someone works.
+- Only a manager posts an opening, calls one off, changes the sites, says where someone works, or dismisses a
+  line from "Follow up". A dismissal is never undone.
 - A called-off opening accepts nobody, keeps its crew and stays off. One that's past its closing time never
-  changes.
+  changes, though its record can.
+- Only its recorder opens a unit, and only while it's ready, from its time onward. No opening is both opened
+  and called off.
+- An opened opening stays opened. Its crew, its moment of opening, and the names and sites that were saved
+  with it never change. That the screens show those is only tested.
+- Only an opened unit has a record. Only its recorder writes it, and only its witness signs, which leaves its
+  words as they were. A signed record never changes.
+- No change takes a line off "Follow up" unless its unit is posted again, its record is signed or it's
+  dismissed. Nor does time, though setting the server's clock back can.
 - An opening's starting and closing times come from its site's zone, and follow it if it's changed before the
   opening closes. No change closes one on the spot. Working out those times from a zone is only tested.
 - No change gives a unit a second opening that's still on, though setting the server's clock back can.
@@ -57,8 +76,15 @@ These are proved of what each of today's requests saves or answers.
 - Someone's warnings are exactly the called-off openings whose crew they're on, and that they haven't
   confirmed or that are between 24 hours before their time and their closing time. The one exception is a
   confirmed call-off that wasn't for a payment, which is left out just while they hold a place on an opening
-  that's still on, for the same unit and site. They can always confirm. The unconfirmed ones that haven't
-  closed come before all the others.
+  for the same unit and site that's still on, or is opened and hasn't closed. They can always confirm. The
+  unconfirmed ones that haven't closed come before all the others.
+- The recorder can always open a ready opening whose time has come. That saves the moment, and each of the
+  crew's names and sites as they are then, and changes no other opening.
+- A signing is accepted just if the witness sends back the very seal and contents that are saved, and they're
+  not yet signed. That the page sends what the witness has read is only tested.
+- Someone is reminded of exactly the undismissed records that are theirs to write, or written and theirs to sign.
+- "Follow up" has exactly the openings that NOTES.md says it should, and a manager can dismiss just those.
+  What each line says, and the menu's count, are only tested.
 - Disabling someone leaves them no place on any opening that's still on, begun or not. That they can't then
   take one, even by a request that's already under way, is only tested.
 - A posting is saved with the site, unit, day and time that were asked for.
@@ -68,7 +94,8 @@ These are proved of what each of today's requests saves or answers.
 These are proved of a function that requests call. That they call it as they should is only tested.
 
 - An opening that's still on is ready exactly when three different people hold its places and the witness
-  works at another site. A called-off one is never ready.
+  works at another site. A called-off or opened one is never ready.
+- An opening is missed just if it closes neither opened nor called off, unless an earlier release posted it.
 - A unit is refused as a repeat only if it has an opening that's still on.
 - Someone who leaves loses their places on the openings that are still on. Someone who moves loses the
   witness places that they're unfit for, on those of them that haven't begun. No other place changes.
@@ -76,7 +103,7 @@ These are proved of a function that requests call. That they call it as they sho
 ### Where the proofs stop
 
 - They assume that Stet's libraries work as they say. The store has to make changes one at a time and save
-  each whole, and signing in has to give the caller's real id and role.
+  each whole, a later posting has to get a later id, and signing in has to give the caller's real id and role.
 - They say nothing of a request that panics, or that's turned away before it runs.
 - They cover changes, and not rows that an earlier release saved. If one let a unit be posted twice, in two
   spellings, both stay on until one is called off or past. If one changed a site's zone, the openings that
@@ -90,19 +117,24 @@ These are proved of a function that requests call. That they call it as they sho
 - That only a manager can learn an email address, even from a refusal. The compiler also checks that only
   the modules that package.stet names look up an account.
 - Requests that really overlap: for the last place, for a trip, to post one unit, against a call-off or a
-  disabling, and between managers who remove each other. Most races are run in only about a dozen orders.
-  Lost replies, crashes and restarts are simulated too.
+  disabling, between managers who remove each other or dismiss one line, an opening against a call-off, and a
+  signing against a correction. Most races are run in only about a dozen orders. Lost replies, crashes and
+  restarts are simulated too.
+- That the recorder can save a record and it's kept as typed, the limits on its length, and that only a
+  manager sees "Follow up".
+- That the last release's data loads. src/old_data has a small store that it wrote.
 - Dates and time zones, that an opening closes at its site's midnight, and that a valid posting is accepted.
 - Which spellings are one unit and which only may be, that a new unit needs a letter or a digit, and that
   two sites can't have one name.
-- The roster's order, past months, the mail, what the history says, and all that the page shows.
+- The roster's order, past months, the mail, what the history says, and all that the page shows or prints.
 
 ## The page's parts
 
 The tables are extra/data_table. The ledger draws its own trip headings in place of `GroupedTable`'s, which
 fold, and have no room for an address and a button. The page also uses Stet's dialog, menus, tooltips,
 combobox, avatar and icons. It leaves out tabs, since the filters narrow one table, and toasts, since each
-change shows in its own row and a call-off mustn't fade.
+change shows in its own row and a call-off mustn't fade. The record's form leaves out `drafts.Autosave`, which
+would keep a tenant's inventory on a phone past a sign-out.
 
 ## Putting it online
 Stet's pages are experimental.

@@ -2,8 +2,9 @@
 
 ## Open questions
 
-- **Should anyone else finish a record whose recorder or witness has left?** For now nobody can. Its line stays
-  in "Follow up", waiting for them, until a manager dismisses it or they're enabled and finish it.
+- **Should correcting a postponed opening to paid, or to a mistake, take its line off "Follow up"?** For now it
+  doesn't, since nothing may leave that list unless it's posted again, signed or dismissed. The line stays and
+  gives the new reason, so the manager has to dismiss it too.
 
 ## Rules that always hold
 
@@ -11,9 +12,9 @@ Who may see and do what:
 
 - A visitor sees nothing but the sign-in form. Nobody joins unless a manager invites them.
 - Staff see every site, opening and record, and who is on each crew. They claim and give up their own places.
-- A manager can do that too. Only a manager posts an opening, calls one off, takes someone else off a
-  crew, changes the sites, says where someone works, sees anyone's email address, or sees "Follow up" and
-  dismisses its lines.
+- A manager can do that too. Only a manager posts an opening, calls one off, corrects the reason for that,
+  takes someone else off a crew, changes the sites, says where someone works, sees anyone's email address, or
+  sees "Follow up" and dismisses its lines.
 - A manager may appoint another, and may demote or disable any other.
 
 Crews:
@@ -31,6 +32,8 @@ Openings:
 
 - No posting gives a unit a second opening that's still on, in any of the spellings below.
 - A called-off opening accepts nobody, keeps its crew's names, and is never on again.
+- The history keeps every reason that was given for a call-off, with who gave it and when.
+- Correcting a reason never puts an opening back on, calls another off, or changes a crew.
 - The crew of a called-off opening are told to leave the lock alone, each until they confirm it themselves
   or are disabled.
 - Nobody is warned off an opening that's still on, and nobody confirms a call-off before it's made.
@@ -44,6 +47,7 @@ Openings:
 Records and following up:
 
 - Only the recorder of an opened opening writes or corrects its record, and only its witness signs it.
+- Nobody finishes a record in place of its recorder or witness, even one who has left.
 - A signed record is exactly what its witness read, and never changes.
 - Nothing leaves "Follow up" unless it's posted again, signed or dismissed. A dismissal is never undone.
 
@@ -66,7 +70,15 @@ Records and following up:
 - An opening can also be called off as postponed or as a mistake. To move one, call it off and post it again.
 - A manager who calls off a unit's old opening is told if it has a newer one, which stays on, or one that was
   opened today. Calling off an opened one is refused, with the time of opening on the site's clock.
-- A called-off opening's row and screen read the same for everyone, even the unit's new crew.
+- A called-off opening's row and screen read the same for everyone, even the unit's new crew, though only a
+  manager has "Correct the reason".
+- A call-off's reason can be corrected any number of times, on any later day. Choosing the present one changes
+  nothing. The screens, the warnings and "Follow up" go by the latest reason.
+- A correction mails nobody, and leaves the confirmations as they were. A call-off's mail that's still waiting
+  to go gives the latest reason.
+- If another manager has corrected the reason since the form was opened, the form shows that before it saves.
+- The form says if the unit has an opening that's still on, or a spelling that may be that unit has, and that
+  it won't be called off. "Today" there is the site's.
 - A confirmed warning comes back from 24 hours before the opening's time until its day is over. It's left
   out while its holder has a place on an opening for the same unit at that site, which is still on, or is
   opened and hasn't reached its midnight. It's never left out if the tenant paid, or if the two spellings only
@@ -97,6 +109,8 @@ Records and following up:
 - "Follow up" lists each missed or postponed opening until its unit is posted again at that site, and each
   opened one whose day is over until it's signed. They're in the order of their openings' times. The menu shows
   their count unless it's 0.
+- A postponed line whose reason is corrected stays until its unit is posted again or it's dismissed. It gives
+  the new reason, and has no "Post again" unless it's postponed once more. No correction undoes a dismissal.
 - A unit is posted again by any posting that's made later, even for an earlier day. One that's called off as a
   mistake doesn't count, nor does a spelling that only may be the same unit.
 - Only a line that's in "Follow up" can be dismissed. All staff can read the reason in the history.

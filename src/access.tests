@@ -1,3 +1,4 @@
+import calls { Edit }
 import time
 import server/access_test { Customer }
 import server/scenarios { Reply, anonymous, checkpoint }
@@ -119,6 +120,7 @@ fn set_up_users(name: Str) -> Customer {
   employee.send(Server.places.sign_up(paid_id, :cutter))
   manager.send(Server.call_offs.call_off(paid_id, :paid))
   employee.send(Server.call_offs.confirm(paid_id))
+  _ = manager.send(Server.call_offs.correct_reason(paid_id, Edit.of(:paid, :mistake)))
   postponed_id = manager.send(Server.postings.post(details(site_id, "A3")))
   manager.send(Server.call_offs.call_off(postponed_id, :postponed))
   manager.send(Server.follow_ups.dismiss(postponed_id, "The tenant has moved out"))
@@ -128,7 +130,7 @@ fn set_up_users(name: Str) -> Customer {
     staff: [manager],
     staff_only: [
       "/_calls/call_offs/call_off", "/_calls/people/*", "/_calls/postings/*", "/_calls/sites/add",
-      "/_calls/sites/update", "/_calls/follow_ups/*",
+      "/_calls/sites/update", "/_calls/follow_ups/*", "/_calls/call_offs/correct_reason",
     ],
     refused: [
       (employee, only_for_managers),

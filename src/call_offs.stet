@@ -1,5 +1,5 @@
 // Calling an opening off, and making sure that its crew know.
-import calls
+import calls { Edit }
 import server/backend { Now, Tx, User }
 import ../share/terms { Place, Reason }
 import ./access
@@ -63,6 +63,25 @@ fn check_not_reposted(db: State, id: Str, now: Moment) {
       )
     }
   }
+}
+
+// Returns the reason that's now saved, which the form goes on from.
+export mutation correct_reason(
+  edit db: State,
+  edit tx: Tx,
+  id: Text,
+  change: Edit<Reason>,
+) -> Reason {
+  access.check_manager(tx.role, "correct the reason for a call-off")
+  saved = access.find_opening(db, id)
+  present = saved.called_off else fail calls.invalid(
+    "This opening of unit {saved.posting.unit} isn't called off, so it has no reason to correct."
+  )
+  reason = change.over(present)
+  if reason == present { return reason }
+  db.openings.put(id, Opening { ..saved, called_off: reason })
+  db.record(edit tx, id, :corrected_reason(reason))
+  reason
 }
 
 // One of the crew says that they'll leave the lock alone, so the manager needn't phone them.

@@ -1,7 +1,10 @@
 import tasks
 import test_tabs { css }
-import server/scenarios { anonymous, becomes_true, kill, move_clock, start }
-import ./district { District, Morning, Worker, details, hired }
+import server/scenarios {
+  Checkpoint, anonymous, becomes_true, checkpoint, kill, move_clock, start, wait,
+}
+import ./district { District, Morning, Worker, details, hired, sole_winner }
+import ./follow_ups { listed }
 import ./history
 import ./main { play }
 import ./people { invited }
@@ -391,5 +394,150 @@ test "a manager whose screen is behind is told that a reposted unit has been ope
     scene.bo.open(later)
     expect scene.area.call_off(scene.id, :paid) fails e
       and e.message == "Unit A1 has been posted again. Unit a-01 was already opened at 11:00 AM."
+  })
+}
+
+// ## Correcting the reason
+
+// An opening's history, newest first.
+fn told(area: District, id: Str) -> List<Text> {
+  area.manager.send(Server.history.of_opening(id)).lines.map(line => "{line.when}: {line.text}")
+}
+
+fn mail_counts(since: Checkpoint) -> List<Int> {
+  ["ann", "bo", "cy"].map(name => since.outgoing_calls("MAIL {name}@example.com").size)
+}
+
+fn all_confirm(scene: Morning) {
+  for worker in [scene.ann, scene.bo, scene.cy] {
+    worker.client.send(Server.call_offs.confirm(scene.id))
+  }
+}
+
+test "a corrected reason reaches the crew and Follow up, with no new mail or confirming"
+    with test_tabs {
+  set_time_limit(2m)
+  play(() => {
+    Morning { area, ann, bo, cy, id } = Morning()
+    since = checkpoint()
+    area.call_off(id, :paid)
+    wait(30s)
+    expect mail_counts(since) == [1, 1, 1]
+    ann.client.send(Server.call_offs.confirm(id))
+    expect listed(area).is_empty()
+
+    move_clock(10m)
+    area.correct(id, :postponed)
+    if each(false, true) {
+      kill()
+      start([])
+    }
+
+    wait(2m)
+    for worker in [ann, bo, cy] {
+      tab = worker.client.open_tab("/")
+      expect tab.texts(css(".stop-sign h2, .stop-sign p")) == [
+        "Leave the lock alone: unit A1 at Northgate",
+        "The opening on Mon, Mar 1 at 10:00 AM is called off. It has been postponed.",
+      ]
+      expect tab.is_visible("I won't open A1 at Northgate") == (worker.id != ann.id)
+    }
+
+    expect mail_counts(since) == [1, 1, 1]
+    expect listed(area) == ["A1 1 postponed"]
+    expect told(area, id)[..3] == [
+      "Mar 1, 9:10 AM: District Manager corrected the reason. It has been postponed.",
+      "Mar 1, 9:00 AM: ann will leave the lock alone.",
+      "Mar 1, 9:00 AM: District Manager called it off. The tenant has paid.",
+    ]
+  })
+}
+
+test "only a manager corrects a reason, and each change of it is one line in the history" {
+  play(() => {
+    Morning { area, ann, id, .. } = Morning()
+    area.call_off(id, :paid)
+    earlier = told(area, id)
+    correcting = Server.call_offs.correct_reason(id, Edit.of(:paid, each(:paid, :mistake)))
+    expect ann.client.send(correcting) fails e
+      and e.message == "Only a manager can correct the reason for a call-off."
+    expect anonymous().send(correcting) fails e and e.kind is :signed_out
+
+    for reason in [Reason.paid, Reason.mistake, Reason.paid] {
+      area.correct(id, reason)
+      expect area.entry(id).called_off == reason and area.entry(id).status is :called_off
+      expect area.crew(id) == ["ann", "bo", "cy"]
+    }
+
+    expect told(area, id)[2..] == earlier
+    expect told(area, id)[..2] == [
+      "Mar 1, 9:00 AM: District Manager corrected the reason. The tenant has paid.",
+      "Mar 1, 9:00 AM: District Manager corrected the reason. It was posted by mistake.",
+    ]
+  })
+}
+
+fn expect_no_correction(area: District, id: Str, unit: Str) {
+  earlier = told(area, id)
+  expect area.manager.send(Server.call_offs.correct_reason(id, Edit.of(:paid, :postponed))) fails e
+    and e.message == "This opening of unit {unit} isn't called off, so it has no reason to correct."
+  expect told(area, id) == earlier
+}
+
+test "an opening that's on, opened or missed has no reason to correct" with test_tabs {
+  set_time_limit(2m)
+  play(() => {
+    Morning { area, bo, id, .. } = Morning()
+    missed = area.post(area.north, "B2", "2027-03-01", "11:00")
+    move_clock(30m)
+    expect_no_correction(area, id, "A1")
+    move_clock(35m)
+    bo.open(id)
+    expect_no_correction(area, id, "A1")
+    move_clock(24h)
+    expect_no_correction(area, missed, "B2")
+  })
+}
+
+test "the latest reason decides whether the unit's new crew are still warned" {
+  play(() => {
+    scene = Morning()
+    Morning { area, ann, bo, cy, id } = scene
+    area.call_off(id, :paid)
+    all_confirm(scene)
+    later = area.post(area.north, "A1", "2027-03-01", "16:00")
+    ann.sign_up(later, :cutter)
+    expect warned_of(ann) == ["A1"] and listed(area).is_empty()
+
+    for reason in [Reason.postponed, Reason.paid, Reason.mistake] {
+      area.correct(id, reason)
+      expect warned_of(ann).is_empty() == (reason is not :paid)
+      expect warned_of(bo) == ["A1"] and warned_of(cy) == ["A1"]
+      expect area.entry(later).is_on and area.crew(later) == ["ann", "", ""]
+      expect listed(area).is_empty()
+    }
+  })
+}
+
+test "of two managers who correct a reason at the same time, one is refused" {
+  set_time_limit(5m)
+  play(() => {
+    area = District()
+    (managers, id) = ([copy area.manager, invited("mia", :manager).0], area.post(area.north, "A1"))
+    area.call_off(id, :paid)
+    reasons = [Reason.postponed, Reason.mistake]
+    replies = simulate(only: [], () => {
+      tasks.map_index(
+        2,
+        i => managers[i].post_call(Server.call_offs.correct_reason(id, Edit.of(:paid, reasons[i]))),
+      )
+    })
+
+    winner = sole_winner(replies)
+    expect replies[1 - winner].contains("this has changed since you saw it")
+    expect area.entry(id).called_off == reasons[winner] and told(area, id).size == 3
+    expect told(area, id)[0].ends_with(
+      "{["District Manager", "mia"][winner]} corrected the reason. {reasons[winner].sentence}"
+    )
   })
 }

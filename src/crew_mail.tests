@@ -43,6 +43,23 @@ test "a call-off is mailed to just its crew, even through an outage and a restar
   })
 }
 
+test "a call-off's mail that's still waiting gives the corrected reason, and is sent once" {
+  play(() => {
+    area = District()
+    (ann, id) = (hired("ann", area.north), area.post(area.north, "A1"))
+    ann.sign_up(id, :cutter)
+    set_peer("smtp", :down)
+    area.call_off(id, :postponed)
+    wait(5s)
+    area.correct(id, :paid)
+    set_peer("smtp", :ok)
+    since = checkpoint()
+    wait(2m)
+    expect since.outgoing_calls("MAIL ann@example.com").size == 1
+    expect mailed("ann", since).last() == "The tenant has paid."
+  })
+}
+
 test "someone who is taken off a crew is told, and someone who leaves isn't" {
   play(() => {
     area = District()

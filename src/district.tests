@@ -6,6 +6,7 @@ import ../share/terms { Place, Reason }
 import ./account { signed_in }
 import ./call_offs
 import ./entries { Entry }
+import ./history
 import ./opening { Unit }
 import ./people { Profile, invited }
 import ./places
@@ -47,6 +48,13 @@ pub fn District.post(
 
 pub fn District.call_off(self, id: Str, reason: Reason) {
   @manager.send(Server.call_offs.call_off(id, reason))
+}
+
+// Corrects a call-off's reason, as a manager who has just looked at it.
+pub fn District.correct(self, id: Str, reason: Reason) {
+  present =
+    @manager.send(Server.history.of_opening(id)).entry.called_off else panic("not called off")
+  expect @manager.send(Server.call_offs.correct_reason(id, Edit.of(present, reason))) == reason
 }
 
 pub data Worker { client: TestClient, id: Text }

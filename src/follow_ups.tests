@@ -88,6 +88,20 @@ test "a missed opening is listed until that very unit is posted again, and not b
   })
 }
 
+test "a posting that's corrected to a mistake no longer counts as posting its unit again" {
+  play(() => {
+    area = Morning().area
+    move_clock(24h)
+    again = area.post(area.north, "A1", "2027-03-03")
+    area.call_off(again, :paid)
+    expect listed(area).is_empty()
+    area.correct(again, :mistake)
+    expect listed(area) == ["A1 1 missed"]
+    area.correct(again, :postponed)
+    expect listed(area) == ["A1 3 postponed"]
+  })
+}
+
 test "an opening is missed at its own site's midnight" {
   play(() => {
     area = District()

@@ -37,6 +37,7 @@ fn described(db: State, saved: Opening, deed: Deed) -> Text {
     :took_off(place, person_id) =>
       "took {db.as_seen_on(saved, person_id).name} off as {place.noun}."
     :called_off(reason) => "called it off. {reason.sentence}"
+    :corrected_reason(reason) => "corrected the reason. {reason.sentence}"
     :confirmed => "will leave the lock alone."
     :opened => "opened the unit."
     :saved_record => "saved the record."

@@ -66,6 +66,7 @@ pub type Deed =
   | saved_record
   | signed_record
   | dismissed(DismissalReason)
+  | corrected_reason(Reason)
 
 pub data Event { at: Moment, by_id: Text, deed: Deed }
 
@@ -213,8 +214,10 @@ pub State is saved_state.Stored {
         and earlier.posting == later.posting
     })
 
-    kept_authority =
-      tx.keeps_rule("only a manager posts or calls off an opening", only_crews_change or is_manager)
+    kept_authority = tx.keeps_rule(
+      "only a manager posts an opening, calls one off or corrects why",
+      only_crews_change or is_manager,
+    )
     proved require kept_authority
 
     same_postings = openings.all_changes(before.openings, (_, old_row, new_row) => {
@@ -228,11 +231,30 @@ pub State is saved_state.Stored {
 
     stay_off = openings.all_changes(before.openings, (_, old_row, new_row) => {
       old_row?.called_off is none
-        or (old_row?.called_off == new_row?.called_off and old_row?.crew == new_row?.crew)
+        or (new_row?.called_off is not none and old_row?.crew == new_row?.crew)
     })
 
     kept_call_offs = tx.keeps_rule("a called-off opening stays off, and keeps its crew", stay_off)
     proved require kept_call_offs
+
+    are_explained = openings.all_changes(before.openings, (id, old_row, new_row) => {
+      reason = new_row?.called_off else return true
+      if old_row?.called_off == reason { return true }
+      deed: Deed = if old_row?.called_off is none {
+        :called_off(reason)
+      } else {
+        :corrected_reason(reason)
+      }
+
+      events.all().under(id).keys().any(key => {
+        not before.events.has(key)
+          and events.get(key) == Event { at: tx.now, by_id: tx.user_id, deed }
+      })
+    })
+
+    kept_reasons =
+      tx.keeps_rule("the history has each reason, with who gave it and when", are_explained)
+    proved require kept_reasons
 
     are_in_order = openings.all_changes(before.openings, (_, old_row, new_row) => {
       later = new_row else return true
@@ -267,11 +289,16 @@ pub State is saved_state.Stored {
 
     stay_upcoming = openings.all_changes(before.openings, (_, old_row, new_row) => {
       earlier = old_row else return true
-      tx.now < earlier.posting.closes and new_row is some(later) and tx.now < later.posting.closes
+      later = new_row else return false
+      if tx.now < earlier.posting.closes { return tx.now < later.posting.closes }
+      earlier.called_off is not none
+        and later == Opening { ..earlier, called_off: later.called_off }
     })
 
-    kept_closed =
-      tx.keeps_rule("a past opening never changes, and only time makes one past", stay_upcoming)
+    kept_closed = tx.keeps_rule(
+      "only time makes an opening past, and then only its reason changes",
+      stay_upcoming,
+    )
     proved require kept_closed
 
     // Otherwise an opening could close before it's due, and nobody could call it off.

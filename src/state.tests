@@ -67,12 +67,37 @@ test "only a manager changes the staff list or the sites" {
 
 test "a site is never deleted" { expect not is_allowed("mia", db => db.sites.remove("north")) }
 
-test "only a manager posts or calls off an opening" {
+// Sets an opening's reason, and adds the line that its history then needs.
+fn give_reason(edit db: State, id: Str, reason: Reason, by_id: Str = "mia", at: Moment = morning) {
+  is_first = db.openings.get(id)?.called_off is none
+  deed: Deed = if is_first { :called_off(reason) } else { :corrected_reason(reason) }
+  _ = db.openings.update(id, it => { it.called_off = reason })
+  db.events.put((id, "2"), Event { at, by_id, deed })
+}
+
+test "only a manager posts an opening, calls one off or corrects why" {
   expect only_manager_may(db => db.openings.put("new", opening_for("B2")))
-  expect only_manager_may(db => db.openings.put("on", Opening {
-    ..anns_opening(),
-    called_off: :paid,
-  }))
+  for id in ["on", "off"] {
+    expect is_allowed("mia", db => give_reason(edit db, id, :mistake))
+    expect not is_allowed("ann", db => give_reason(edit db, id, :mistake, by_id: "ann"))
+  }
+}
+
+test "the history has each reason, with who gave it and when" {
+  id = each("on", "off")
+  expect not is_allowed("mia", db => _ = db.openings.update(id, it => { it.called_off = :mistake }))
+  expect not is_allowed("mia", db => give_reason(edit db, id, :mistake, by_id: "ann"))
+  expect not is_allowed("mia", db => give_reason(edit db, id, :mistake, at: ten))
+  expect not is_allowed("mia", db => {
+    give_reason(edit db, id, :postponed)
+    _ = db.openings.update(id, it => { it.called_off = :mistake })
+  })
+
+  // A line that was there already doesn't count.
+  var told = sample_state()
+  give_reason(edit told, id, :mistake)
+  _ = told.openings.update(id, it => { it.called_off = :paid })
+  expect not is_allowed_on(told, "mia", morning, db => give_reason(edit db, id, :mistake))
 }
 
 test "what was posted is never changed or deleted" {
@@ -80,12 +105,20 @@ test "what was posted is never changed or deleted" {
   expect not is_allowed("mia", db => db.openings.remove("on"))
 }
 
-test "a called-off or past opening never changes" {
+test "a called-off or past opening never changes, but for its reason" {
   with_bo = Crew { cutter: "ann", recorder: "bo" }
   expect may_set_crew("bo", with_bo)
   expect not may_set_crew("bo", with_bo, id: "off")
   expect not may_set_crew("bo", with_bo, now: midnight)
-  expect not is_allowed("mia", db => db.openings.put("off", anns_opening()))
+  expect not is_allowed("mia", midnight, db => give_reason(edit db, "on", :paid, at: midnight))
+
+  now = each(morning, midnight)
+  expect not is_allowed("mia", now, db => db.openings.put("off", anns_opening()))
+  expect is_allowed("mia", now, db => give_reason(edit db, "off", :postponed, at: now))
+  expect not is_allowed("mia", now, db => {
+    give_reason(edit db, "off", :postponed, at: now)
+    _ = db.openings.update("off", it => { it.crew = Crew {} })
+  })
 }
 
 fn open_unit(edit db: State, id: Str = "ready", at: Moment = ten) {
@@ -103,7 +136,7 @@ test "only its recorder opens a unit, once it's ready and due" {
   expect not is_allowed("mia", ten + 1m, db => open_unit(edit db))
   expect not is_allowed("mia", ten, db => {
     open_unit(edit db)
-    _ = db.openings.update("ready", it => { it.called_off = :paid })
+    give_reason(edit db, "ready", :paid, at: ten)
   })
 
   var unready = sample_state()
@@ -123,7 +156,7 @@ fn may_edit_opened(make_edit: fn(edit Opening)) -> Bool {
 test "an opened unit stays so, keeps its crew and isn't called off, but can be posted again" {
   expect not may_edit_opened(it => { it.opened = none })
   expect not may_edit_opened(it => { it.crew = it.crew.without("ann") })
-  expect not may_edit_opened(it => { it.called_off = :paid })
+  expect not is_allowed("mia", ten, db => give_reason(edit db, "opened", :paid, at: ten))
   expect not is_allowed("mia", ten + 1m, db => open_unit(edit db, "opened", ten + 1m))
   expect is_allowed("mia", ten, db => db.openings.put("new", opening_for("D4")))
 }
@@ -166,7 +199,7 @@ test "a unit has only one opening that's still on" {
 
 test "a unit can be posted once its opening is called off or past, or at another site" {
   expect is_allowed("mia", db => {
-    db.openings.put("on", Opening { ..anns_opening(), called_off: :postponed })
+    give_reason(edit db, "on", :postponed)
     db.openings.put("new", opening_for("A1"))
   })
 

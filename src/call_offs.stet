@@ -5,6 +5,7 @@ import ../share/terms { Place, Reason }
 import ./access
 import ./crew_mail
 import ./entries { Entry }
+import ./follow_ups
 import ./opening { Opening }
 import ./roles
 import ./state { State }
@@ -79,6 +80,10 @@ export mutation correct_reason(
   )
   reason = change.over(present)
   if reason == present { return reason }
+  if present is :postponed and follow_ups.is_listed(db, id, tx.now) {
+    db.kept_lines.put(id, tx.now)
+  }
+
   db.openings.put(id, Opening { ..saved, called_off: reason })
   db.record(edit tx, id, :corrected_reason(reason))
   reason

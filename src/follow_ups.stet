@@ -3,6 +3,7 @@ import calls
 import fields
 import time
 import server/backend { Now, Staff, Tx }
+import ../share/terms { Reason }
 import ./access
 import ./opening { Opening }
 import ./records
@@ -10,8 +11,9 @@ import ./roles
 import ./state { DismissalReason, State }
 import ./units { Reading, unit_key }
 
-// Why an opening is listed.
-pub type Cause = missed | postponed | unwritten | unsigned
+// Why an opening is listed. One that's `corrected` was listed as postponed, and now has another
+// reason.
+pub type Cause = missed | postponed | corrected | unwritten | unsigned
 
 // `waiting_for` is the name of whoever has to write its record or sign it.
 pub data Line {
@@ -24,6 +26,7 @@ pub data Line {
   time: time.TimeOfDay,
   starts: Moment,
   cause: Cause,
+  called_off: Reason?,
   waiting_for: Text?,
 }
 
@@ -57,7 +60,7 @@ export mutation dismiss(edit db: State, edit tx: Tx, id: Text, reason: Dismissal
 
   access.check_manager(tx.role, "dismiss a line")
   saved = access.find_opening(db, id)
-  if cause_of(db, latest_postings(db), id, tx.now) is none {
+  if not is_listed(db, id, tx.now) {
     fail calls.invalid(
       "Unit {saved.posting.unit} isn't on the list now, so there's nothing to dismiss."
     )
@@ -65,6 +68,12 @@ export mutation dismiss(edit db: State, edit tx: Tx, id: Text, reason: Dismissal
 
   db.dismissals.put(id, tx.now)
   db.record(edit tx, id, :dismissed(reason))
+}
+
+pub fn is_listed(db: State, id: Text, now: Moment) -> Bool {
+  claim result == needs_following_up(db, id, now)
+
+  cause_of(db, latest_postings(db), id, now) is not none
 }
 
 fn lines(db: State, now: Moment) -> List<Line> {
@@ -94,6 +103,7 @@ fn cause_of(db: State, latest: LatestPostings, id: Text, now: Moment) -> Cause? 
   if not saved.posting.is_tracked { return none }
   cause: Cause = match saved.called_off {
     some(:postponed) => :postponed
+    some(_) if db.kept_lines.has(id) => :corrected
     none if saved.posting.closes <= now => :missed
     else => return none
   }
@@ -137,7 +147,7 @@ fn Line.new(db: State, id: Str, saved: Opening, cause: Cause) -> Line {
   next_id = match cause {
     :unwritten => crew.recorder
     :unsigned => crew.witness
-    :missed | :postponed => none
+    :missed | :postponed | :corrected => none
   }
 
   Line {
@@ -150,6 +160,7 @@ fn Line.new(db: State, id: Str, saved: Opening, cause: Cause) -> Line {
     time: posting.time,
     starts: posting.starts,
     cause,
+    called_off: saved.called_off,
     waiting_for: next_id.map(person_id => db.name_of(person_id)),
   }
 }
@@ -161,8 +172,9 @@ spec fn needs_following_up(db: State, id: Text, now: Moment) -> Bool {
   if db.dismissals.row(id) is not none { return false }
   is_over = saved.posting.closes <= now
   if saved.opened is not none { return is_over and not is_signed(db, id) }
+  is_kept = saved.called_off is not none and db.kept_lines.row(id) is not none
   saved.posting.is_tracked
-    and (saved.called_off is some(:postponed) or (saved.called_off is none and is_over))
+    and (saved.called_off is some(:postponed) or is_kept or (saved.called_off is none and is_over))
     and not has_later_posting(db, id, saved)
 }
 
@@ -194,14 +206,18 @@ spec fn is_covered(db: State, latest: LatestPostings, id: Text) -> Bool {
   latest.get((saved.posting.site_id, unit)) is some(latest_id) and id <= latest_id
 }
 
-// An opening that has ended, by a call-off or at its midnight, stays ended in just that way.
-// `State.rules` requires this of every change.
+// An opening that has ended, by a call-off or at its midnight, stays ended in that way. If its
+// reason changes while it's listed, its line is kept. `State.rules` requires this of every change.
 pub spec fn keeps_endings(before: State, after: State, now: Moment) -> Bool {
   every id: Text {
     if before.openings.row(id) is some(earlier)
         and (earlier.called_off is not none or earlier.posting.closes <= now) {
       after.openings.row(id) is some(later)
-        and later.called_off == earlier.called_off
+        and (later.called_off is none) == (earlier.called_off is none)
+        and (after.kept_lines.row(id) is not none
+          or (before.kept_lines.row(id) is none
+            and (later.called_off == earlier.called_off
+              or not needs_following_up(before, id, now))))
         and (later.opened is none) == (earlier.opened is none)
         and (later.posting.closes <= now) == (earlier.posting.closes <= now)
         and later.posting.is_tracked == earlier.posting.is_tracked

@@ -1,3 +1,4 @@
+import calls { Edit }
 import tasks
 import test_tabs { css }
 import server/scenarios { becomes_true, kill, move_clock, start }
@@ -168,6 +169,37 @@ test "a dismissed line stays away, and doesn't bring back an earlier one" {
   })
 }
 
+test "a postponed line whose reason is corrected stays until it's posted again or dismissed" {
+  play(() => {
+    area = District()
+    id = area.post(area.north, "A1")
+    area.call_off(id, :postponed)
+    area.correct(id, each(:paid, :mistake))
+    kill()
+    start([])
+    expect listed(area) == ["A1 2 corrected"]
+    area.correct(id, :postponed)
+    expect listed(area) == ["A1 2 postponed"]
+    area.correct(id, :paid)
+    if each(true, false) { dismisses(area, id, "Paid") } else { _ = area.post(area.north, "A1") }
+    expect listed(area).is_empty()
+    area.correct(id, :postponed)
+    expect listed(area).is_empty()
+  })
+}
+
+test "a postponement that wasn't listed when it was corrected is never listed" {
+  play(() => {
+    area = District()
+    id = area.post(area.north, "A1")
+    area.call_off(id, :postponed)
+    again = area.post(area.north, "A1", "2027-03-03")
+    area.correct(id, each(:paid, :mistake))
+    area.call_off(again, :mistake)
+    expect listed(area).is_empty()
+  })
+}
+
 test "of two managers who dismiss a line at the same time, one gives the reason" {
   set_time_limit(5m)
   play(() => {
@@ -212,6 +244,13 @@ test "an older release's openings can be opened, and are never listed otherwise"
     is_postponed = each(false, true)
     if is_postponed {
       manager.send(Server.call_offs.call_off(today[1].id, :postponed))
+      for change in [
+        Edit.of(Reason.postponed, Reason.paid),
+        Edit.of(Reason.paid, Reason.postponed),
+      ] {
+        _ = manager.send(Server.call_offs.correct_reason(today[2].id, change))
+        expect manager.send(Server.follow_ups.list()).is_empty()
+      }
     }
 
     move_clock(24h)
@@ -264,6 +303,30 @@ test "the menu counts the lines, and Post again fills in the usual form" with te
     office.click("Roster")
     expect office.texts(css(".trip h2, .time-and-unit > *"))[..4]
       == ["Wed, Mar 3 · Riverside", "10:00 AM", "1-12", "Disc lock"]
+  })
+}
+
+test "a line that's no longer postponed says why, and doesn't offer Post again" with test_tabs {
+  set_time_limit(2m)
+  play(() => {
+    area = District()
+    for (unit, reason) in [("A1", Reason.paid), ("B2", Reason.mistake)] {
+      id = area.post(area.north, unit)
+      area.call_off(id, :postponed)
+      area.correct(id, reason)
+    }
+
+    expect area.manager.open_tab("/follow-up").texts(css("tbody td:not(:last-child), tbody button"))
+      == [
+        "A1 at Northgate",
+        "Tue, Mar 2 at 10:00 AM",
+        "No longer postponed. The tenant has paid.",
+        "Dismiss",
+        "B2 at Northgate",
+        "Tue, Mar 2 at 10:00 AM",
+        "No longer postponed. It was posted by mistake.",
+        "Dismiss",
+      ]
   })
 }
 

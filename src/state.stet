@@ -85,6 +85,10 @@ pub type State {
 
   // When each opening's line in "Follow up" was dismissed. The reason is in its history.
   pub dismissals: store.Table<Text, Moment> = store.Table(),
+
+  // When each postponed opening was given another reason while it was in "Follow up". Its line
+  // stays there, since a correction isn't one of the ways off that list.
+  pub kept_lines: store.Table<Text, Moment> = store.Table(),
 }
 
 pub State is store.Tables
@@ -192,7 +196,8 @@ pub State is saved_state.Stored {
   // also has `stet prove` show that no mutation, even one that's added later, breaks its rule.
   fn rules(before: State, after: State, edit tx: saved_state.Tx) {
     // A new table won't compile until it's listed here.
-    State { people, sites, openings, events, confirmations, unit_records, dismissals } = after
+    State { people, sites, openings, events, confirmations, unit_records, dismissals, kept_lines } =
+      after
     is_manager = roles.is_manager(tx.role)
 
     same_people = people.all_changes(before.people, (_, _, _) => false)
@@ -395,6 +400,13 @@ pub State is saved_state.Stored {
       dismissals.all_changes(before.dismissals, (_, old_row, _) => is_manager and old_row is none)
     kept_dismissals = tx.keeps_rule("only a manager dismisses a line, and for good", are_for_good)
     proved require kept_dismissals
+
+    stay_listed = kept_lines.all_changes(
+      before.kept_lines,
+      (_, _, new_row) => is_manager and new_row is not none,
+    )
+    kept_follow_ups = tx.keeps_rule("only a manager keeps a line listed, and for good", stay_listed)
+    proved require kept_follow_ups
 
     // This shows that nothing leaves "Follow up" unless it's posted again, signed or dismissed.
     if not tx.skips_proof {

@@ -314,3 +314,10 @@ test "only a manager dismisses a line, and for good" {
   dismissed.dismissals.put("off", morning)
   expect not is_allowed_on(dismissed, "mia", morning, db => db.dismissals.remove("off"))
 }
+
+test "only a manager keeps a line listed, and for good" {
+  expect only_manager_may(db => db.kept_lines.put("off", morning))
+  var kept = sample_state()
+  kept.kept_lines.put("off", morning)
+  expect not is_allowed_on(kept, "mia", morning, db => db.kept_lines.remove("off"))
+}

@@ -91,6 +91,7 @@ fn cause_label(line: Line) -> Text {
   match line.cause {
     :missed => "Missed"
     :postponed => "Postponed"
+    :corrected => "No longer postponed. {line.called_off?.sentence else ""}"
     :unwritten => "Waiting for {line.waiting_for else ""} to write the record"
     :unsigned => "Waiting for {line.waiting_for else ""} to sign the record"
   }

@@ -42,6 +42,11 @@ pub fn may_manage(user: User, saved: Opening, now: Moment) -> Bool {
   roles.is_manager(user.role) and saved.is_on(now)
 }
 
+// Whether to offer "Correct the reason". That lasts past the opening's day.
+pub fn may_correct(user: User, saved: Opening) -> Bool {
+  roles.is_manager(user.role) and saved.called_off is not none
+}
+
 pub fn holds(user: User, saved: Opening, place: Place) -> Bool {
   saved.crew.holder(place) == user.id
 }

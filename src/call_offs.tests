@@ -10,6 +10,7 @@ import ./main { play }
 import ./people { invited }
 import ./places
 import ./postings
+import ./sites { site_details }
 
 with scenarios
 
@@ -160,8 +161,11 @@ test "the tenant pays that morning, the crew are told, and the manager sees who 
     expect becomes_true(15s, () => office.has_text(css(".to-phone"), "no word yet from bo and cy."))
     for tab in [yard, office] {
       tab.visit("/openings/{id}")
-      expect tab.texts(sign) == instruction and tab.count(css("main button")) == 0
+      expect tab.texts(sign) == instruction
     }
+
+    expect yard.count(css("main button")) == 0
+    expect office.texts(css("main button")) == ["Correct the reason"]
   })
 }
 
@@ -478,6 +482,8 @@ test "only a manager corrects a reason, and each change of it is one line in the
 }
 
 fn expect_no_correction(area: District, id: Str, unit: Str) {
+  tab = area.manager.open_tab("/openings/{id}")
+  expect tab.is_visible("Unit {unit} at Northgate") and not tab.is_visible("Correct the reason")
   earlier = told(area, id)
   expect area.manager.send(Server.call_offs.correct_reason(id, Edit.of(:paid, :postponed))) fails e
     and e.message == "This opening of unit {unit} isn't called off, so it has no reason to correct."
@@ -499,7 +505,8 @@ test "an opening that's on, opened or missed has no reason to correct" with test
   })
 }
 
-test "the latest reason decides whether the unit's new crew are still warned" {
+test "the latest reason decides whether the unit's new crew are still warned" with test_tabs {
+  set_time_limit(2m)
   play(() => {
     scene = Morning()
     Morning { area, ann, bo, cy, id } = scene
@@ -509,8 +516,14 @@ test "the latest reason decides whether the unit's new crew are still warned" {
     ann.sign_up(later, :cutter)
     expect warned_of(ann) == ["A1"] and listed(area).is_empty()
 
+    office = area.manager.open_tab("/openings/{id}")
     for reason in [Reason.postponed, Reason.paid, Reason.mistake] {
-      area.correct(id, reason)
+      office.click("Correct the reason")
+      expect office.texts(css(".still-on")) == [
+        "Unit A1 has an opening today at 4:00 PM, which is still on. Correcting this reason won't call that one off.",
+      ]
+      office.type("Reason", reason.sentence)
+      office.click("Save")
       expect warned_of(ann).is_empty() == (reason is not :paid)
       expect warned_of(bo) == ["A1"] and warned_of(cy) == ["A1"]
       expect area.entry(later).is_on and area.crew(later) == ["ann", "", ""]
@@ -539,5 +552,130 @@ test "of two managers who correct a reason at the same time, one is refused" {
     expect told(area, id)[0].ends_with(
       "{["District Manager", "mia"][winner]} corrected the reason. {reasons[winner].sentence}"
     )
+  })
+}
+
+test "the form is a manager's, starts on the present reason, and fits a phone" with test_tabs {
+  set_time_limit(2m)
+  play(() => {
+    Morning { area, ann, id, .. } = Morning()
+    area.call_off(id, :paid)
+    yard = ann.client.open_tab("/openings/{id}")
+    expect yard.is_visible("Unit A1 at Northgate") and not yard.is_visible("Correct the reason")
+
+    (phone, earlier) = (area.manager.open_tab("/openings/{id}"), told(area, id))
+    phone.resize(360, 700)
+    button = phone.bounding_box("Correct the reason")
+    expect 0.0 <= button.x and button.x + button.width <= 360.0
+    var present = Reason.paid
+    for reason in [Reason.paid, Reason.mistake, Reason.paid] {
+      phone.click("Correct the reason")
+      expect phone.value("Reason") == present.name and not phone.is_visible(css(".still-on"))
+      expect phone.texts(css("dialog option"))
+        == ["The tenant has paid.", "It has been postponed.", "It was posted by mistake."]
+      phone.type("Reason", reason.sentence)
+      phone.click("Save")
+      expect not phone.is_visible("Save") and phone.has_text(css(".stop-sign p"), reason.sentence)
+      expect becomes_true(15s, () => yard.has_text(css(".stop-sign p"), reason.sentence))
+      present = reason
+    }
+
+    expect told(area, id)[2..] == earlier
+    expect phone.texts(css(".history div"))[..3] == [
+      "District Manager corrected the reason. The tenant has paid.",
+      "District Manager corrected the reason. It was posted by mistake.",
+      "District Manager called it off. The tenant has paid.",
+    ]
+  })
+}
+
+test "a choice that wasn't saved doesn't come back in place of the present reason" with test_tabs {
+  set_time_limit(2m)
+  play(() => {
+    area = District()
+    id = area.post(area.north, "A1")
+    area.call_off(id, :postponed)
+    office = area.manager.open_tab("/openings/{id}")
+    office.click("Correct the reason")
+    office.type("Reason", "It was posted by mistake.")
+    match each(0..3) {
+      0 => office.click("Cancel")
+      1 => office.press("escape")
+      else => office.reload()
+    }
+
+    office.click("Correct the reason")
+    expect office.value("Reason") == "postponed" and told(area, id).size == 2
+  })
+}
+
+test "days later, a reason is corrected from the past ledger, and the unit is posted again"
+    with test_tabs {
+  set_time_limit(2m)
+  play(() => {
+    scene = Morning()
+    Morning { area, ann, bo, cy, id } = scene
+    area.call_off(id, :mistake)
+    all_confirm(scene)
+    wait(30s)
+    move_clock(72h)
+    (since, office) = (checkpoint(), area.manager.open_tab("/past"))
+    office.click("A1")
+    office.click("Correct the reason")
+    office.type("Reason", "It has been postponed.")
+    office.click("Save")
+    wait(2m)
+    for worker in [ann, bo, cy] { expect warned_of(worker).is_empty() }
+    expect mail_counts(since) == [0, 0, 0] and listed(area) == ["A1 1 postponed"]
+
+    office.click("Follow up 1")
+    office.click("Post again A1 at Northgate")
+    office.type("Day", "2027-03-05")
+    office.type("Time at the site", "10:00")
+    office.click("Post")
+    office.click("Close")
+    expect office.is_visible("There's nothing to follow up.")
+    office.visit("/openings/{id}")
+    office.click("Correct the reason")
+    expect office.has_text(css(".still-on"), "Unit A1 has an opening on Fri, Mar 5 at 10:00 AM")
+  })
+}
+
+test "the form says that a newer opening stays on, even one that's posted meanwhile"
+    with test_tabs {
+  set_time_limit(2m)
+  play(() => {
+    area = District()
+
+    // It's still Sunday in Honolulu.
+    (zone_name, day) = each(("UTC", "2027-03-01"), ("Pacific/Honolulu", "2027-02-28"))
+    site_id = area.manager.send(Server.sites.add(site_details("Harbor", zone_name)))
+    id = area.post(site_id, "A1", "2027-03-01")
+    area.call_off(id, :postponed)
+    office = area.manager.open_tab("/openings/{id}")
+    office.click("Correct the reason")
+    later = area.post(site_id, "A1", day, "23:30")
+    expect becomes_true(15s, () => office.is_visible(css(".still-on")))
+    expect office.has_text(css(".still-on"), "today at 11:30 PM")
+    area.call_off(later, :mistake)
+    expect becomes_true(15s, () => not office.is_visible(css(".still-on")))
+  })
+}
+
+test "a form that was left open doesn't undo another manager's correction" with test_tabs {
+  set_time_limit(2m)
+  play(() => {
+    area = District()
+    id = area.post(area.north, "A1")
+    area.call_off(id, :paid)
+    office = invited("mia", :manager).0.open_tab("/openings/{id}")
+    office.click("Correct the reason")
+    area.correct(id, :postponed)
+    if each(true, false) {
+      expect becomes_true(15s, () => office.value("Reason") == "postponed")
+    }
+
+    office.click("Save")
+    expect area.entry(id).called_off is some(:postponed) and told(area, id).size == 3
   })
 }

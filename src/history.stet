@@ -1,4 +1,5 @@
 // One opening, with its record, and who did what to it.
+import time
 import server/backend { Now, User }
 import ./access
 import ./entries { Entry }
@@ -9,7 +10,16 @@ import ./state { Deed, State }
 
 // `when` is on the site's clock, as the opening's own time is.
 pub data Line { key id: Text, when: Text, text: Text }
-pub data Sheet { entry: Entry, address: Text, paperwork: Paperwork?, lines: List<Line> }
+
+// `today` is the site's, and `may_correct` is about the reason for a call-off.
+pub data Sheet {
+  entry: Entry,
+  address: Text,
+  today: time.Date,
+  may_correct: Bool,
+  paperwork: Paperwork?,
+  lines: List<Line>,
+}
 
 export query of_opening(user: User, db: State, now: Now, id: Text) -> Sheet {
   saved = access.find_opening(db, id)
@@ -25,7 +35,14 @@ export query of_opening(user: User, db: State, now: Now, id: Text) -> Sheet {
     }
   })
 
-  Sheet { entry, address: site.address, paperwork: records.paperwork(db, id, saved, user), lines }
+  Sheet {
+    entry,
+    address: site.address,
+    today: clock.to_local(now).date,
+    may_correct: access.may_correct(user, saved),
+    paperwork: records.paperwork(db, id, saved, user),
+    lines,
+  }
 }
 
 fn described(db: State, saved: Opening, deed: Deed) -> Text {

@@ -6,6 +6,7 @@ import ../../src/entries { Entry, Holder, Slot }
 import ../../src/history
 import ../../src/places
 import ./call_off_button { CallOffButton }
+import ./correct_reason_dialog { CorrectReasonDialog }
 import ./layout { Shell }
 import ./ledger { StatusBadge }
 import ./open_button { OpenButton }
@@ -18,6 +19,7 @@ view OpeningScreen(id: Text) at "/openings/{id}" in Shell {
   live sheet = await Server.history.of_opening(id)
   live my_warnings = await Server.call_offs.my_warnings()
   live entry = @sheet.entry
+  var is_correcting = false
 
   <title>"Unit {unit_label(@entry)}"</title>
   <header>
@@ -30,6 +32,9 @@ view OpeningScreen(id: Text) at "/openings/{id}" in Shell {
     </hgroup>
     if @entry.is_mine_to_open { <OpenButton entry={@entry} class="primary"/> }
     if @entry.may_manage { <CallOffButton entry={@entry} class="danger"/> }
+    if @sheet.may_correct {
+      <button on.click={@is_correcting = true}>"Correct the reason"</button>
+    }
   </header>
 
   // The shell may be showing this warning already.
@@ -56,6 +61,14 @@ view OpeningScreen(id: Text) at "/openings/{id}" in Shell {
       </ul>
     </section>
   </div>
+  if @is_correcting and @entry.called_off is some(present) {
+    <CorrectReasonDialog
+      entry={@entry}
+      present={present}
+      today={@sheet.today}
+      on.close={@is_correcting = false}
+    />
+  }
 }
 
 view CrewRow(entry: Entry, slot: Slot) {

@@ -73,11 +73,47 @@ export mutation correct_reason(
   id: Text,
   change: Edit<Reason>,
 ) -> Reason {
+  // A manager who has seen the present reason can choose any, on any day.
+  claim every present: Reason {
+    every wanted: Reason {
+      if roles.is_manager(old tx.role)
+          and (old db).openings.row(id)?.called_off == present
+          and change == Edit.of(present, wanted) {
+        succeeds and result == wanted
+      }
+    }
+  }
+
+  claim if succeeds {
+    roles.is_manager(old tx.role)
+      and (old db).openings.row(id) is some(earlier)
+      and earlier.called_off is not none
+      and db.openings.row(id) == some(Opening { ..earlier, called_off: result })
+  }
+
+  claim if succeeds and (old db).openings.row(id)?.called_off == result { identical(db, old db) }
+
+  // No other crew is stood down, and this one isn't troubled again or let off confirming.
+  claim every other_id: Text {
+    if other_id != id { db.openings.row(other_id) == (old db).openings.row(other_id) }
+  }
+
+  claim every key: (Text, Text) { db.confirmations.row(key) == (old db).confirmations.row(key) }
+  claim crew_mail.tell never called
+
+  // It keeps only a line that was in "Follow up" already.
+  claim every other_id: Text {
+    if db.kept_lines.row(other_id) != (old db).kept_lines.row(other_id) {
+      other_id == id and follow_ups.is_listed(old db, id, old tx.now)
+    }
+  }
+
   access.check_manager(tx.role, "correct the reason for a call-off")
   saved = access.find_opening(db, id)
   present = saved.called_off else fail calls.invalid(
     "This opening of unit {saved.posting.unit} isn't called off, so it has no reason to correct."
   )
+  if saved.opened is not none { panic("no opening is both opened and called off") }
   reason = change.over(present)
   if reason == present { return reason }
   if present is :postponed and follow_ups.is_listed(db, id, tx.now) {

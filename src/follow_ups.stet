@@ -76,6 +76,17 @@ pub fn is_listed(db: State, id: Text, now: Moment) -> Bool {
   cause_of(db, latest_postings(db), id, now) is not none
 }
 
+// This is false if a change corrects a listed postponement to another reason, and doesn't keep its
+// line. `State.rules` requires it of each opening that changes, and it's true of any other.
+pub fn keeps_line(before: State, after: State, id: Text, now: Moment) -> Bool {
+  claim if before.openings.row(id) == after.openings.row(id) { result }
+
+  before.openings.get(id)?.called_off is not some(:postponed)
+    or after.openings.get(id)?.called_off is some(:postponed)
+    or after.kept_lines.has(id)
+    or not is_listed(before, id, now)
+}
+
 fn lines(db: State, now: Moment) -> List<Line> {
   claim every id: Text {
     result.any(line => line.id == id) == needs_following_up(db, id, now)
@@ -206,18 +217,15 @@ spec fn is_covered(db: State, latest: LatestPostings, id: Text) -> Bool {
   latest.get((saved.posting.site_id, unit)) is some(latest_id) and id <= latest_id
 }
 
-// An opening that has ended, by a call-off or at its midnight, stays ended in that way. If its
-// reason changes while it's listed, its line is kept. `State.rules` requires this of every change.
+// An opening that has ended, by a call-off or at its midnight, stays ended in that way, though its
+// reason may change. `State.rules` requires this of every change.
 pub spec fn keeps_endings(before: State, after: State, now: Moment) -> Bool {
   every id: Text {
     if before.openings.row(id) is some(earlier)
         and (earlier.called_off is not none or earlier.posting.closes <= now) {
       after.openings.row(id) is some(later)
         and (later.called_off is none) == (earlier.called_off is none)
-        and (after.kept_lines.row(id) is not none
-          or (before.kept_lines.row(id) is none
-            and (later.called_off == earlier.called_off
-              or not needs_following_up(before, id, now))))
+        and (before.kept_lines.row(id) is none or after.kept_lines.row(id) is not none)
         and (later.opened is none) == (earlier.opened is none)
         and (later.posting.closes <= now) == (earlier.posting.closes <= now)
         and later.posting.is_tracked == earlier.posting.is_tracked
@@ -232,7 +240,9 @@ pub proof fn no_line_is_lost(before: State, after: State, id: Text, now: Moment,
     needs_following_up(before, id, later)
   }
 
-  claim if needs_following_up(before, id, now) and keeps_endings(before, after, now) {
+  claim if needs_following_up(before, id, now)
+      and keeps_endings(before, after, now)
+      and keeps_line(before, after, id, now) {
     needs_following_up(after, id, now) or is_dealt_with(after, id)
   }
 }

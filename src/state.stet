@@ -408,7 +408,14 @@ pub State is saved_state.Stored {
     kept_follow_ups = tx.keeps_rule("only a manager keeps a line listed, and for good", stay_listed)
     proved require kept_follow_ups
 
-    // This shows that nothing leaves "Follow up" unless it's posted again, signed or dismissed.
+    // These two show that nothing leaves "Follow up" unless it's posted again, signed or dismissed.
+    lose_no_line = openings.all_changes(
+      before.openings,
+      (id, _, _) => follow_ups.keeps_line(before, after, id, tx.now),
+    )
+    kept_postponements = tx.keeps_rule("a correction takes no line off the list", lose_no_line)
+    proved require kept_postponements
+
     if not tx.skips_proof {
       proved require follow_ups.keeps_endings(before, after, tx.now)
     }

@@ -321,3 +321,15 @@ test "only a manager keeps a line listed, and for good" {
   kept.kept_lines.put("off", morning)
   expect not is_allowed_on(kept, "mia", morning, db => db.kept_lines.remove("off"))
 }
+
+test "a correction takes no line off the list" {
+  var before = State {}
+  before.openings.put("off", Opening { ..anns_opening(), called_off: :postponed })
+  expect follow_ups.is_listed(before, "off", morning)
+  reason = each(Reason.paid, Reason.mistake)
+  expect not is_allowed_on(before, "mia", morning, db => give_reason(edit db, "off", reason))
+  expect is_allowed_on(before, "mia", morning, db => {
+    give_reason(edit db, "off", reason)
+    db.kept_lines.put("off", morning)
+  })
+}

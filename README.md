@@ -4,7 +4,7 @@ A sign-up sheet for opening abandoned storage units. The district manager posts 
 take its three places: lock cutter, recorder, and a witness from another site. The ledger groups openings
 by day and site, so a witness can cover a whole trip with one press. If the tenant pays, the manager calls
 the opening off. Its crew are told to leave the lock alone, on every screen and by mail, and she sees who
-hasn't yet confirmed.
+hasn't yet confirmed. If she gave the wrong reason, "Correct the reason" is on that opening's screen.
 
 Just before the lock is cut, the recorder presses "Open the unit". They then write down the new seal's number
 and the contents, the witness signs, and the opening's screen prints for the tenant's file. The manager's
@@ -32,9 +32,11 @@ src/state.stet and src/access.stet. The page is in site/src.
   was pressed by mistake, say so in its record, and post the unit again.
 - The time of opening is when the press reaches the server, so the recorder's phone needs a signal.
 - Nobody can write or sign a record in place of someone who has left. A manager can dismiss its line.
+- Correcting a postponed opening to another reason leaves its line in "Follow up", for a manager to dismiss.
+- A correction isn't mailed, so a mail that has gone keeps the first reason.
 - An opening that wasn't opened shows where people work today, and not where they worked then. A witness who
   has since moved to its site looks like one of its own staff.
-- Once this release has posted or opened a unit, an earlier one won't start on its data. Back up first.
+- Once this release has corrected a reason, an earlier one won't start on its data. Back up first.
 - A hidden tab's title can be five minutes late in showing a call-off.
 - A warning that returns only because time has passed can take five minutes to reach a screen that's open.
   So can "Missed", and a line that joins "Follow up" at midnight.
@@ -45,10 +47,11 @@ src/state.stet and src/access.stet. The page is in site/src.
 These hold for every change that the server can make, and none skips its proof. Most are also checked each
 time one is saved.
 
-- Only a manager posts an opening, calls one off, changes the sites, says where someone works, or dismisses a
-  line from "Follow up". A dismissal is never undone.
-- A called-off opening accepts nobody, keeps its crew and stays off. One that's past its closing time never
-  changes, though its record can.
+- Only a manager posts an opening, calls one off, corrects the reason for that, changes the sites, says where
+  someone works, or dismisses a line from "Follow up". A dismissal is never undone.
+- A called-off opening accepts nobody, keeps its crew and stays off. An opening that's past its closing time
+  never changes, though its record can, and so can the reason for its call-off.
+- Each call-off and each change of its reason adds a line to the history, with that reason, who gave it and when.
 - Only its recorder opens a unit, and only while it's ready, from its time onward. No opening is both opened
   and called off.
 - An opened opening stays opened. Its crew, its moment of opening, and the names and sites that were saved
@@ -62,7 +65,8 @@ time one is saved.
 - No change gives a unit a second opening that's still on, though setting the server's clock back can.
 - People take only open places, and only for themselves. Only its holder or a manager opens a place.
 - Whoever becomes a witness works at another site.
-- An opening's site, unit and time never change. No opening, site or line of history is deleted.
+- An opening's site, unit and time never change. No opening, site or line of history is deleted, and no such
+  line is changed.
 - Only the crew of an opening that's already called off confirm it, and each only for themselves.
 
 These are proved of what each of today's requests saves or answers.
@@ -73,6 +77,9 @@ These are proved of what each of today's requests saves or answers.
   Otherwise nothing changes. Either way, nobody loses a place.
 - While an opening is on, a place's holder or a manager can always open that place, and no other changes.
 - A manager can always call off an opening that's still on. It keeps its crew, and no other opening changes.
+- A manager who has seen a call-off's present reason can change it to any other, on any day. The rest of that
+  opening, all other openings and all confirmations stay as they were, and no mail is queued for its crew.
+  Choosing the present reason changes nothing. That a form which is out of date is refused is only tested.
 - Someone's warnings are exactly the called-off openings whose crew they're on, and that they haven't
   confirmed or that are between 24 hours before their time and their closing time. The one exception is a
   confirmed call-off that wasn't for a payment, which is left out just while they hold a place on an opening
@@ -117,12 +124,12 @@ These are proved of a function that requests call. That they call it as they sho
 - That only a manager can learn an email address, even from a refusal. The compiler also checks that only
   the modules that package.stet names look up an account.
 - Requests that really overlap: for the last place, for a trip, to post one unit, against a call-off or a
-  disabling, between managers who remove each other or dismiss one line, an opening against a call-off, and a
-  signing against a correction. Most races are run in only about a dozen orders. Lost replies, crashes and
-  restarts are simulated too.
+  disabling, between managers who remove each other, dismiss one line or correct one reason, an opening
+  against a call-off, and a signing against a correction. Most races are run in only about a dozen orders. Lost
+  replies, crashes and restarts are simulated too.
 - That the recorder can save a record and it's kept as typed, the limits on its length, and that only a
   manager sees "Follow up".
-- That the last release's data loads. src/old_data has a small store that it wrote.
+- That an earlier release's data loads. src/old_data has a small store from before units could be opened.
 - Dates and time zones, that an opening closes at its site's midnight, and that a valid posting is accepted.
 - Which spellings are one unit and which only may be, that a new unit needs a letter or a digit, and that
   two sites can't have one name.

@@ -44,26 +44,27 @@ src/state.stet and src/access.stet. The page is in site/src.
 
 ## What's proved
 
-These hold for every change that the server can make, and none skips its proof. Most are also checked each
-time one is saved.
+An opening *closes* at its site's midnight. It's *still on* until it closes, is called off or is opened.
+
+These hold for every change that the server can make. Most are also checked each time one is saved.
 
 - Only a manager posts an opening, calls one off, corrects the reason for that, changes the sites, says where
   someone works, or dismisses a line from "Follow up". A dismissal is never undone.
-- A called-off opening accepts nobody, keeps its crew and stays off. An opening that's past its closing time
-  never changes, though its record can, and so can the reason for its call-off.
+- A called-off opening accepts nobody, keeps its crew and stays off.
+- Once an opening has closed, it never changes, apart from its record and the reason for its call-off.
 - Each call-off and each change of its reason adds a line to the history, with that reason, who gave it and when.
 - Only its recorder opens a unit, and only while it's ready, from its time onward. No opening is both opened
   and called off.
-- An opened opening stays opened. Its crew, its moment of opening, and the names and sites that were saved
-  with it never change. That the screens show those is only tested.
+- An opened opening stays opened. Its crew, the names and sites that they had then, and the moment of opening
+  never change.
 - Only an opened unit has a record. Only its recorder writes it, and only its witness signs, which leaves its
   words as they were. A signed record never changes.
-- No change takes a line off "Follow up" unless its unit is posted again, its record is signed or it's
-  dismissed. Nor does time, though setting the server's clock back can.
-- An opening's starting and closing times come from its site's zone, and follow it if it's changed before the
-  opening closes. No change closes one on the spot. Working out those times from a zone is only tested.
-- No change gives a unit a second opening that's still on, though setting the server's clock back can.
-- People take only open places, and only for themselves. Only its holder or a manager opens a place.
+- A line leaves "Follow up" only if its unit is posted again, its record is signed or it's dismissed. A new
+  posting that's called off as a mistake doesn't count, unless that's corrected to another reason.
+- An opening starts and closes by its site's time zone. If the zone is changed before it closes, it follows the
+  new one, but that never closes it on the spot.
+- A unit never gets a second opening that's still on.
+- People take only empty places, and only for themselves. Only its holder or a manager empties a place.
 - Whoever becomes a witness works at another site.
 - An opening's site, unit and time never change. No opening, site or line of history is deleted, and no such
   line is changed.
@@ -71,52 +72,65 @@ time one is saved.
 
 These are proved of what each of today's requests saves or answers.
 
-- On an opening that's still on, an open place goes to anyone who asks and is fit for it. That costs nobody
+- On an opening that's still on, an empty place goes to anyone who asks and is fit for it. That costs nobody
   else a place, and changes no other opening. Whoever is refused keeps all that they held, everywhere.
-- A trip is witnessed whole if the person can witness each of its openings without leaving another place.
+- Someone who asks to witness a trip gets all of its places, if they can take each without leaving another.
   Otherwise nothing changes. Either way, nobody loses a place.
-- While an opening is on, a place's holder or a manager can always open that place, and no other changes.
+- While an opening is on, a place's holder or a manager can always empty that place, and no other changes.
 - A manager can always call off an opening that's still on. It keeps its crew, and no other opening changes.
 - A manager who has seen a call-off's present reason can change it to any other, on any day. The rest of that
   opening, all other openings and all confirmations stay as they were, and no mail is queued for its crew.
   Choosing the present reason changes nothing. That a form which is out of date is refused is only tested.
-- Someone's warnings are exactly the called-off openings whose crew they're on, and that they haven't
-  confirmed or that are between 24 hours before their time and their closing time. The one exception is a
-  confirmed call-off that wasn't for a payment, which is left out just while they hold a place on an opening
-  for the same unit and site that's still on, or is opened and hasn't closed. They can always confirm. The
-  unconfirmed ones that haven't closed come before all the others.
+- Each of a called-off opening's crew is warned until they confirm, which they can always do. Nobody else is
+  warned. Unconfirmed warnings for openings that haven't closed come first.
+- A confirmed warning shows from 24 hours before the opening's time until it closes. The one exception is when
+  the reason isn't a payment, and the person is on the crew of another opening of that unit, which hasn't closed
+  or been called off.
 - The recorder can always open a ready opening whose time has come. That saves the moment, and each of the
   crew's names and sites as they are then, and changes no other opening.
 - A signing is accepted just if the witness sends back the very seal and contents that are saved, and they're
   not yet signed. That the page sends what the witness has read is only tested.
-- Someone is reminded of exactly the undismissed records that are theirs to write, or written and theirs to sign.
-- "Follow up" has exactly the openings that NOTES.md says it should, and a manager can dismiss just those.
-  What each line says, and the menu's count, are only tested.
+- Someone is reminded of exactly the records that are waiting for them to write or sign, unless dismissed.
+- "Follow up" lists each missed or postponed opening whose unit hasn't been posted again, and each opened one
+  that has closed unsigned. A line stays if it's corrected from postponed to another reason. Nothing else is
+  listed, and nor is a dismissed line, or an unopened opening that was posted before "Follow up" existed.
+- A manager can dismiss any line that's listed, and no other. What each line says, and the menu's count, are
+  only tested.
 - Disabling someone leaves them no place on any opening that's still on, begun or not. That they can't then
   take one, even by a request that's already under way, is only tested.
 - A posting is saved with the site, unit, day and time that were asked for.
-- The roster lists each opening under its own site and day, until its closing time. That it loads at all is
-  only tested.
+- The roster lists each opening under its own site and day, until it closes. That it loads at all is only tested.
 
 These are proved of a function that requests call. That they call it as they should is only tested.
 
 - An opening that's still on is ready exactly when three different people hold its places and the witness
   works at another site. A called-off or opened one is never ready.
-- An opening is missed just if it closes neither opened nor called off, unless an earlier release posted it.
-- A unit is refused as a repeat only if it has an opening that's still on.
-- Someone who leaves loses their places on the openings that are still on. Someone who moves loses the
-  witness places that they're unfit for, on those of them that haven't begun. No other place changes.
+- An opening is missed just if it closes neither opened nor called off, unless it was posted before "Follow up"
+  existed.
+- A unit is refused as a repeat just if an opening that's still on is for that unit, or for a spelling that may
+  be it. So 112 is refused while 1-12 is on.
+- Someone who leaves loses their places on the openings that are still on. Someone who moves to another site
+  loses the witness places that they're now unfit for, on openings that haven't begun. No other place changes.
 
 ### Where the proofs stop
 
 - They assume that Stet's libraries work as they say. The store has to make changes one at a time and save
   each whole, a later posting has to get a later id, and signing in has to give the caller's real id and role.
+- They assume that the server's clock isn't set back. That could give a unit two openings that are on, or take a
+  line off "Follow up".
 - They say nothing of a request that panics, or that's turned away before it runs.
+- They cover what's saved and answered, and not what a screen makes of it. A signed record's screen shows its
+  site's present name, and its times on the site's present clock, so a reprint can differ.
+- They cover which warnings someone gets, and not the reason or the newer opening that a warning gives. A
+  warning and the correction form can give the wrong opening's day and time (REVIEWS.md, bug 1).
+- Warnings, reminders and "Follow up" go by the saved confirmations, dismissals and marks that keep a corrected
+  line listed. It isn't proved that only confirming, dismissing and correcting save those.
 - They cover changes, and not rows that an earlier release saved. If one let a unit be posted twice, in two
   spellings, both stay on until one is called off or past. If one changed a site's zone, the openings that
   were already posted keep the old zone's times. If one disabled someone after an opening's time, they keep
   that place unless a manager takes them off.
-- They take from the code how a day and a time become an instant, and which spellings are one unit, or may be.
+- They don't cover working out an opening's start and midnight from its site's zone, or which spellings are
+  one unit, or may be. Those are only tested.
 
 ## What's only tested
 

@@ -53,3 +53,64 @@ Each of these follows the rules as they're written, but could hurt someone.
    the 10:00 AM opening was opened and signed at 12:00 AM. A reprint won't match the tenant's file.
 6. **A second spelling still lets a paid unit be cut,** as README.md says. With B-12 called off as paid, B+12
    and "No. B-12" were each opened.
+
+## 2027-01-08, a second review, at 8d91edd
+
+This one looked where the first didn't. Two bugs were found, both in what the page shows, and no panic or way
+round a permission. Their numbers go on from bug 1 above, which is still open.
+
+### What was tried
+
+- The built server with a mail relay that refuses or hangs for two people. Others' call-offs went out at once, and
+  all 52 mails that were held up arrived after a kill and a restart. A call-off with no mail settings was mailed
+  once they were given.
+- Its data, through a link and under a second server, and with its log cut short, altered, emptied or removed. It
+  won't start on those, except that a log that's cut short after a kill loads as far as it goes.
+- Accounts: inviting a taken or odd address, a replaced or expired link, a reset link after a disabling, and an
+  ADMIN_EMAIL that's only invited. A session that ends over a half-written record, and then a sign-in by the same
+  person or by another. One record in two tabs.
+- Posting, "Post again" and witnessing a trip with a slow, lost or repeated request. A call-off or an opening that's
+  pressed with no signal. A double press on one of two warnings, a hidden tab, and odd months and filters in an address.
+- Chromium on the built server: widths from 320 to 1,280, the longest names, a record that prints on four pages, and
+  a server that goes silent, which the page warned of in 37 seconds. The roster drew 300 upcoming openings in under
+  a second, 1,500 in 3 seconds and 5,000 in 11.
+
+### Bugs
+
+**2. A phone with no signal can show "Ready" for a paid unit, with no warning that it's out of touch.** It takes one
+press of "Dismiss" on another notice, which lies over a phone's menu and so invites it.
+
+- Input: A1 is ready, and Ann, its cutter, has the roster open on a screen 390 wide. She loses her signal. The page
+  says "This page may have missed a call-off. Check with the manager before you cut a lock." Over the menu it also
+  says "This page couldn't be brought up to date. It will keep trying." She dismisses that second one. The manager
+  then calls A1 off as paid.
+- Right answer: the instruction to check with the manager stays for as long as the page is out of touch. It has no
+  button of its own, and it's all that stands in for SPEC.md's "prominent instruction to leave the lock alone" on
+  such a phone.
+- What it did: both went at once, and the roster looked up to date, with A1 "Ready". In a scene it was the same 65
+  minutes later, and after the tab was hidden and shown again. In Chromium the warning came back only once the
+  signal had returned and been lost again. "Open the unit" still needs the server, so the lock is at risk from a
+  crew that goes by "Ready" because they can't get through.
+
+**3. On a tablet, the ledger cuts off the end of a long unit, so two units read as one.**
+
+- Input: post WAREHOUSE12 and WAREHOUSE13 at one site, and open the roster in Chromium at a width of 820.
+- Right answer: each row shows its whole unit, as it does at 390 and at 1,280. A unit may have 12 characters, and
+  NOTES.md says "A unit is shown as it was typed."
+- What it did: both rows read "WAREHOUSE", with no sign that anything is missing. They're cut at 800 too, and by
+  less at 1,024. PARKING1047 lost half of its 7, and units of ten characters that were tried just fitted.
+
+### For the owner to decide
+
+Each of these follows the rules as they're written, but could hurt someone.
+
+7. **A disabled manager's invitations still work, so they can let themselves back in.** A deputy invited a second
+   address as a manager, and was then disabled. Six days later that link set a password, and the new account
+   disabled the District Manager. The invitation is listed in "People" and can be withdrawn, but the list doesn't
+   say who sent it. Should disabling a manager end their invitations?
+8. **A unit that has just been marked as paid can be posted again without a word.** A1 was postponed, and a manager
+   had its "Post again" form open when its reason was corrected to paid. The form didn't change, and "Post" put A1
+   on for Thursday. That also took the line that said it was paid off "Follow up".
+9. **A cutter who is disabled is never told to stay away, and nobody is asked to phone them.** Ann was disabled at
+   09:00, and her 10:00 opening was then called off as paid. She got no mail, and the manager's "no word yet" named
+   only Bo and Cy. With those two steps in the other order, it named Ann too.

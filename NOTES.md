@@ -2,9 +2,7 @@
 
 ## Open questions
 
-- **Should correcting a postponed opening to paid, or to a mistake, take its line off "Follow up"?** For now it
-  doesn't, since nothing may leave that list unless it's posted again, signed or dismissed. The line stays and
-  gives the new reason, so the manager has to dismiss it too.
+There are none.
 
 ## Rules that always hold
 

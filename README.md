@@ -33,6 +33,10 @@ src/state.stet and src/access.stet. The page is in site/src.
 - The time of opening is when the press reaches the server, so the recorder's phone needs a signal.
 - Nobody can write or sign a record in place of someone who has left. A manager can dismiss its line.
 - Correcting a postponed opening to another reason leaves its line in "Follow up", for a manager to dismiss.
+- A dismissed line doesn't return to "Follow up" when it's corrected to postponed.
+- Posting doesn't check whether the unit was called off as paid.
+- The correction form doesn't mention a newer opening that's already opened.
+- Someone who is disabled before a call-off isn't told of it.
 - A correction isn't mailed, so a mail that has gone keeps the first reason.
 - An opening that wasn't opened shows where people work today, and not where they worked then. A witness who
   has since moved to its site looks like one of its own staff.

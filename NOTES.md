@@ -34,6 +34,8 @@ Openings:
 - Correcting a reason never puts an opening back on, calls another off, or changes a crew.
 - The crew of a called-off opening are told to leave the lock alone, each until they confirm it themselves
   or are disabled.
+- A page that's out of touch tells its reader to check with the manager before cutting a lock. That stays in
+  view on every screen until the page has caught up, and can't be dismissed.
 - Nobody is warned off an opening that's still on, and nobody confirms a call-off before it's made.
 - An opening's site, unit and time never change, and neither it nor its history is ever deleted.
 - An opening ends at its site's midnight. After that its crew can't change and it can't be opened or

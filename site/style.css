@@ -86,6 +86,10 @@ main > .sign-in { margin-top: 12vh }
 .stop-sign h2 { margin: 0; font-size: 1.4rem; color: inherit }
 .stop-sign button { border-color: white; background: white; color: var(--stop); font-weight: 650; outline-color: white }
 
+/* The instruction to check first follows its reader too, above any of those. */
+.out-of-touch { position: sticky; top: 3.5rem; z-index: 6 }
+.out-of-touch ~ .warnings.unconfirmed { top: 9rem; max-height: min(65dvh, 100dvh - 13rem) }
+
 /* An opened unit's record. */
 .unit-record h2, .unit-record dl { margin: 0 }
 .unit-record dl { display: block }
@@ -97,6 +101,6 @@ main > .sign-in { margin-top: 12vh }
 
 /* An opening's screen is printed for the tenant's file. Once it's opened, any warning is another opening's. */
 @media print {
-  .one-opening > header, .one-opening :is(button, form), #notices,
+  .one-opening > header, .one-opening :is(button, form), #notices, .retrying,
   :is(.warnings, .out-of-touch):has(~ .unit-record) { display: none }
 }

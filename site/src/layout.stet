@@ -64,8 +64,8 @@ pub view Shell(children: view()) in Layout {
       </div>
     </header>
     <main class="flow">
-      <MyWarnings warnings={@my_warnings}/>
       <OutOfTouch/>
+      <MyWarnings warnings={@my_warnings}/>
       children()
     </main>
   </div>

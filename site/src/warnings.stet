@@ -1,7 +1,7 @@
 // What the page says when an opening has been called off.
 import icons { Icon }
 import locale
-import notices
+import notices { Notice, Notices }
 import ../../src/call_offs
 import ../../src/entries { Entry }
 import ./wording { day_label, unit_label, when_label }
@@ -46,12 +46,29 @@ pub fn needs_my_word(entry: Entry) -> Bool {
 
 // A phone often has no signal inside a storage building, and would go on showing "Ready".
 pub view OutOfTouch() {
-  if notices.all.any(notice => notice.kind is :out_of_date) {
+  if notices.all.any(notice => says_page_is_behind(notice)) {
     <p class="alert danger out-of-touch" role="alert">
       <Icon name={icons.wifi_off}/>
       "This page may have missed a call-off. Check with the manager before you cut a lock."
     </p>
   }
+
+  // That lasts only as long as Stet's notice, so this draws the notice with no "Dismiss". Stet
+  // shows any other kind in its usual way.
+  <Notices status class="muted retrying">
+    view show(notice) {
+      if says_page_is_behind(notice) {
+        {notice.text}
+        for answer in notice.choices if answer.choice is not :dismiss key answer.label {
+          " " <notices.Button notice={notice} choice={answer.choice}>{answer.label}</notices.Button>
+        }
+      }
+    }
+  </Notices>
+}
+
+fn says_page_is_behind(notice: Notice) -> Bool {
+  notice.kind is :out_of_date | :saved_but_out_of_date
 }
 
 // Tells the manager whom she may still have to phone.

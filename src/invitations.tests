@@ -1,8 +1,9 @@
 // What becomes of an invitation when its sender stops being a manager.
+import tasks
 import server/scenarios { TestClient, anonymous, checkpoint, kill, start }
 import ./account { mailed_code, signed_in }
 import ./main { play }
-import ./people { invited }
+import ./people { id_of, invited }
 import ./reset
 import ./roles { Role }
 
@@ -67,5 +68,108 @@ test "a manager who is disabled or demoted can't get back in by an invitation of
     restore(manager, dee_id, removal)
     for code in withdrawn { expect not sets_password(code) }
     expect sets_password(invite(manager, "eve"))
+  })
+}
+
+type Deputy = dee | mia
+type Guest = eve | flo
+
+// An invitation with no deputy is sent by the District Manager.
+type Step =
+  | invite(Guest, Role, Deputy?)
+  | accept(Guest)
+  | withdraw(Guest)
+  | remove(Deputy, Removal)
+  | restore(Deputy, Removal)
+  | restart
+
+type Steps = List<Step> where it.size <= 12
+
+data Pending { code: Text, sender: Deputy? }
+
+test "a link works just while its last sender has been a manager ever since" (steps: Steps) {
+  set_time_limit(5m)
+  play(() => {
+    manager = signed_in("manager")
+    deputy_ids = Deputy.all.map(deputy => invited(deputy.name, :manager).1)
+    var pending = Map<Guest, Pending>(), joined = Set<Guest>(), removals = Set<(Deputy, Removal)>()
+    var codes = List<Text>()
+
+    // Random steps seldom have a deputy invite anyone before they're removed.
+    opening: List<Step> = [:invite(:eve, :manager, :dee), :invite(:flo, :employee, :mia)]
+    for step in opening + steps {
+      match step {
+        :invite(guest, role, sender) => {
+          if joined.has(guest) or removals.any(it => it.0 == sender) { continue }
+          code = invite(signed_in(sender?.name else "manager"), guest.name, role)
+          codes.push(code)
+          pending[guest] = Pending { code, sender }
+        }
+        :accept(guest) => if pending.swap_remove(guest) is some(sent) {
+          expect sets_password(sent.code)
+          codes.retain(code => code != sent.code)
+          joined.add(guest)
+        }
+        :withdraw(guest) => if pending.swap_remove(guest) is not none {
+          manager.send(Server.people.withdraw(id_of(manager, guest.name)))
+        }
+        :remove(deputy, removal) => {
+          remove(manager, deputy_ids[Int(deputy)], removal)
+          removals.add((deputy, removal))
+          pending.retain((_, sent) => sent.sender != deputy)
+        }
+        :restore(deputy, removal) => {
+          restore(manager, deputy_ids[Int(deputy)], removal)
+          removals.swap_remove((deputy, removal))
+        }
+        :restart => {
+          kill()
+          start([])
+        }
+      }
+
+      listed = names_listed(manager)
+      for guest in Guest.all {
+        expect listed.has(guest.name) == (pending.has(guest) or joined.has(guest))
+      }
+    }
+
+    for code in codes {
+      expect sets_password(code) == pending.any((_, sent) => sent.code == code)
+    }
+  })
+}
+
+test "an invitation that's sent just as its sender is removed is refused or withdrawn" {
+  set_time_limit(5m)
+  play(() => {
+    (manager, (dee, dee_id)) = (signed_in("manager"), invited("dee", :manager))
+    senders = [copy manager, dee]
+    sent = [
+      each(Server.people.set_disabled(dee_id, true), Server.people.set_role(dee_id, :employee)),
+      Server.people.invite("dee2", "dee2@example.com", :manager, none),
+    ]
+    simulate(only: [], () => {
+      replies = tasks.map_index(2, i => senders[i].post_call(sent[i]))
+      expect replies[0].status() == 200 and replies[1].status() is 200 | 401 | 403
+      expect names_listed(manager) == ["District Manager", "dee"]
+    })
+  })
+}
+
+test "a link that's used just as its sender is disabled either makes an account or is withdrawn" {
+  set_time_limit(5m)
+  play(() => {
+    (manager, (dee, dee_id)) = (signed_in("manager"), invited("dee", :manager))
+    senders = [copy manager, anonymous()]
+    sent = [
+      Server.people.set_disabled(dee_id, true),
+      Server.reset.set_password(invite(dee, "eve"), "a-password"),
+    ]
+    simulate(only: [], () => {
+      replies = tasks.map_index(2, i => senders[i].post_call(sent[i]))
+      expect replies[0].status() == 200
+      expect names_listed(manager).has("eve") == (replies[1].status() == 200)
+    })
   })
 }

@@ -14,6 +14,9 @@ Who may see and do what:
   takes someone else off a crew, changes the sites, says where someone works, sees anyone's email address, or
   sees "Follow up" and dismisses its lines.
 - A manager may appoint another, and may demote or disable any other.
+- An invitation lets someone in only while its last sender is a manager who isn't disabled. Disabling or
+  demoting a manager withdraws each unaccepted one that they were the last to send, and undoing that brings
+  none back. That leaves out invitations that were last sent before senders were kept.
 
 Crews:
 
@@ -89,6 +92,8 @@ Records and following up:
   crew is mailed that they're off it.
 - Disabling someone opens their places on every opening that's still on, begun or not, and its history says
   so. Enabling them doesn't give those back.
+- The question before disabling a manager says that their invitations will be withdrawn. "Remove as manager"
+  asks nothing.
 - Moving someone opens the witness places that they're no longer fit for, on openings that haven't begun.
 - Witnessing a whole trip takes every place that was offered, or none of them.
 - A filter shows the whole of each trip that has a match. Counts leave out called-off openings, and the

@@ -28,6 +28,8 @@ src/state.stet and src/access.stet. The page is in site/src.
 - A repeated unit is caught whatever its case, spaces, punctuation and leading zeros, and with or without
   "Unit" at its start. Nothing else is guessed at: "No. 7" can be posted beside 7, and B+12 beside B-12, since
   `+ = < > ^ ~ | $` and the backtick are symbols. Calling off one then leaves the other crew to cut the lock.
+- A disabled or demoted manager's accepted invitations stay, and so do those that they sent before this release.
+  Look through "People" for accounts and invitations that shouldn't be there.
 - Opening a unit can't be undone, even by a manager, and nor can a signing or a dismissal. If "Open the unit"
   was pressed by mistake, say so in its record, and post the unit again.
 - The time of opening is when the press reaches the server, so the recorder's phone needs a signal.
@@ -40,7 +42,7 @@ src/state.stet and src/access.stet. The page is in site/src.
 - A correction isn't mailed, so a mail that has gone keeps the first reason.
 - An opening that wasn't opened shows where people work today, and not where they worked then. A witness who
   has since moved to its site looks like one of its own staff.
-- Once this release has corrected a reason, an earlier one won't start on its data. Back up first.
+- Once this release has sent an invitation, an earlier one won't start on its data. Back up first.
 - A hidden tab's title can be five minutes late in showing a call-off.
 - A warning that returns only because time has passed can take five minutes to reach a screen that's open.
   So can "Missed", and a line that joins "Follow up" at midnight.

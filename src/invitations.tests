@@ -1,6 +1,7 @@
 // What becomes of an invitation when its sender stops being a manager.
 import tasks
-import server/scenarios { TestClient, anonymous, checkpoint, kill, start }
+import test_tabs
+import server/scenarios { TestClient, anonymous, checkpoint, kill, move_clock, start }
 import ./account { mailed_code, signed_in }
 import ./main { play }
 import ./people { id_of, invited }
@@ -171,5 +172,45 @@ test "a link that's used just as its sender is disabled either makes an account 
       expect replies[0].status() == 200
       expect names_listed(manager).has("eve") == (replies[1].status() == 200)
     })
+  })
+}
+
+test "the question before disabling a manager says that their invitations go too" with test_tabs {
+  set_time_limit(2m)
+  play(() => {
+    _ = invite(invited("dee", :manager).0, "eve")
+    office = signed_in("manager").open_tab("/people")
+    expect office.is_visible("eve@example.com")
+    office.click("Change dee")
+    office.click("Disable")
+    expect office.is_visible(
+      "They'll be signed out, and taken off every opening that's still on. Any invitation that they were the last to send is withdrawn, unless it's been accepted."
+    )
+    office.click("Disable them")
+    expect not office.is_visible("eve@example.com")
+  })
+}
+
+// The last release that didn't keep senders saved these, in a scene. Dee is a manager, and has just
+// invited Eve and Flo.
+const old_state_0: [u8] = embed "old_invitations/state.0"
+const old_state_1: [u8] = embed "old_invitations/state.1"
+const old_state_end: [u8] = embed "old_invitations/state.end"
+const eves_old_code = "1d14f298811f907c5f6dcef0fd164d9n"
+
+test "an invitation that an older release sent stays, unless it's been sent again" {
+  files: [(Str, [u8])] = [
+    ("data/state.0", old_state_0),
+    ("data/state.1", old_state_1),
+    ("data/state.end", old_state_end),
+  ]
+  play(files, () => {
+    // Each scene numbers its requests alike, so until then these would be taken for repeats.
+    move_clock(48h)
+    manager = signed_in("manager")
+    flos_code = invite(signed_in("dee"), "flo")
+    remove(manager, id_of(manager, "dee"), each(Removal.disabling, Removal.demotion))
+    expect names_listed(manager) == ["District Manager", "dee", "eve"]
+    expect sets_password(eves_old_code) and not sets_password(flos_code)
   })
 }

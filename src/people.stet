@@ -108,17 +108,34 @@ Invitation is backend.Change {
     member = password_reset.invite(edit tx, @email, members.as_staff(manager), database)
     members.set_role(edit tx, member.id, @role.rank(), members.as_staff(manager), database)
     save_profile(edit db, edit tx, member.id, Profile { name: @name, site_id: @site_id })
+    db.inviters.put(member.id, tx.user_id)
   }
 }
 
-// Removes someone who hasn't accepted, which ends their link and frees their address.
 export mutation withdraw(manager: Staff, edit db: State, edit tx: Tx, id: Text) {
-  members.withdraw_invitation(edit tx, id, members.as_staff(manager), database)
-  db.people.remove(id)
+  remove_invited(manager, edit db, edit tx, id)
 }
 
-export mutation set_role(manager: Staff, edit _db: State, edit tx: Tx, id: Text, role: Role) {
+// Removes someone who hasn't accepted, which ends their link and frees their address.
+fn remove_invited(manager: Staff, edit db: State, edit tx: Tx, id: Str) {
+  members.withdraw_invitation(edit tx, id, members.as_staff(manager), database)
+  db.people.remove(id)
+  db.inviters.remove(id)
+}
+
+// Otherwise a manager who is removed could come back by a second address of their own.
+fn withdraw_sent_by(manager: Staff, edit db: State, edit tx: Tx, sender_id: Text) {
+  everyone = tx.members.list().items
+  for member in everyone {
+    if member.invited and db.inviters.get(member.id) == sender_id {
+      remove_invited(manager, edit db, edit tx, member.id)
+    }
+  }
+}
+
+export mutation set_role(manager: Staff, edit db: State, edit tx: Tx, id: Text, role: Role) {
   members.set_role(edit tx, id, role.rank(), members.as_staff(manager), database)
+  if role is not :manager { withdraw_sent_by(manager, edit db, edit tx, id) }
 }
 
 // For someone who has left. They're signed out and can't sign in, but their past work stays.
@@ -143,6 +160,7 @@ export mutation set_disabled(
 
   if is_disabled {
     members.disable(edit tx, id, members.as_staff(manager), database)
+    withdraw_sent_by(manager, edit db, edit tx, id)
     places.release_unfit(edit db, edit tx, id, has_left: true)
   } else {
     members.enable(edit tx, id, members.as_staff(manager), database)

@@ -89,6 +89,10 @@ pub type State {
   // When each postponed opening was given another reason while it was in "Follow up". Its line
   // stays there, since a correction isn't one of the ways off that list.
   pub kept_lines: store.Table<Text, Moment> = store.Table(),
+
+  // The id of the manager who last invited each person, by account id. Nobody is here whose last
+  // invitation was sent before these were kept.
+  pub inviters: store.Table<Text, Text> = store.Table(),
 }
 
 pub State is store.Tables
@@ -196,13 +200,31 @@ pub State is saved_state.Stored {
   // also has `stet prove` show that no mutation, even one that's added later, breaks its rule.
   fn rules(before: State, after: State, edit tx: saved_state.Tx) {
     // A new table won't compile until it's listed here.
-    State { people, sites, openings, events, confirmations, unit_records, dismissals, kept_lines } =
-      after
+    State {
+      people,
+      sites,
+      openings,
+      events,
+      confirmations,
+      unit_records,
+      dismissals,
+      kept_lines,
+      inviters,
+    } = after
+
     is_manager = roles.is_manager(tx.role)
 
     same_people = people.all_changes(before.people, (_, _, _) => false)
     kept_people = tx.keeps_rule("only a manager changes the staff list", same_people or is_manager)
     proved require kept_people
+
+    are_by_sender = inviters.all_changes(before.inviters, (_, _, new_row) => {
+      is_manager and (new_row is none or new_row == tx.user_id)
+    })
+
+    kept_inviters =
+      tx.keeps_rule("an invitation is kept under the manager who sent it", are_by_sender)
+    proved require kept_inviters
 
     same_sites = sites.all_changes(before.sites, (_, _, _) => false)
     kept_sites = tx.keeps_rule("only a manager changes the sites", same_sites or is_manager)

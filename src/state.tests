@@ -65,6 +65,15 @@ test "only a manager changes the staff list or the sites" {
   }))
 }
 
+test "an invitation is kept under the manager who sent it" {
+  expect is_allowed("mia", db => db.inviters.put("bo", "mia"))
+  expect not is_allowed(each("ann", "mia"), db => db.inviters.put("bo", "ann"))
+  var sent = sample_state()
+  sent.inviters.put("bo", "mia")
+  expect is_allowed_on(sent, "mia", morning, db => db.inviters.remove("bo"))
+  expect not is_allowed_on(sent, "bo", morning, db => db.inviters.remove("bo"))
+}
+
 test "a site is never deleted" { expect not is_allowed("mia", db => db.sites.remove("north")) }
 
 // Sets an opening's reason, and adds the line that its history then needs.

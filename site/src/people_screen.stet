@@ -66,7 +66,11 @@ view PersonMenu(person: Person, on.edit) {
   action disable() {
     skip if running
 
-    detail = "They'll be signed out, and taken off every opening that's still on."
+    var detail = "They'll be signed out, and taken off every opening that's still on."
+    if person.role is :manager {
+      detail += " Any invitation that they were the last to send is withdrawn, unless it's been accepted."
+    }
+
     if await dialog.confirm(
       "Disable {person.profile.name}?",
       detail,

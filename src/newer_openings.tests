@@ -1,9 +1,11 @@
 // What's said of a unit's newer opening, when another spelling only may be that unit.
 import test_tabs { BrowserTab, css }
-import server/scenarios { becomes_true }
-import ./district { District, hired }
+import server/scenarios { becomes_true, move_clock }
+import ./call_offs
+import ./district { District, Morning, hired }
 import ./follow_ups { listed }
 import ./main { play }
+import ./opening { Unit }
 
 with scenarios, test_tabs
 
@@ -63,5 +65,86 @@ test "a unit isn't said to be posted again when only a spelling that may be it i
         == "Unit 1-12 has been called off. Leave the lock alone. {possibility}, which is still on."
     expect news_in_warning(area.manager.open_tab("/openings/{id}"))
       == ["{possibility}, with its own crew."]
+  })
+}
+
+// How each of these stands to 1-02.
+table Spelling | unit: Unit | may_be_it: Bool | is_surely_it: Bool {
+  short        | "1-2"      | true            | true
+  padded       | "01.002"   | true            | true
+  joined       | "102"      | true            | false
+  short_joined | "12"       | true            | false
+  next_door    | "1-03"     | false           | false
+}
+
+type Fate = on_today | on_friday | opened | called_off
+type Hour = Int where 1 <= it <= 3
+data Newer { spelling: Spelling, fate: Fate, hour: Hour }
+type NewerOnes = List<Newer> where it.size <= 4
+
+fn Newer.when(self) -> Text {
+  if @fate is :opened { return "already opened at 4:00 PM" }
+  "{if @fate is :on_friday { "Fri, Mar 5" } else { "Mon, Mar 1" }} at {@hour}:00 PM"
+}
+
+// The one that has to be spoken of. One that's still on matters more than one that's opened.
+fn foremost(posted: [Newer]) -> Newer? {
+  for is_sure in [true, false] {
+    for fate in [Fate.on_today, Fate.on_friday, Fate.opened] {
+      alike = posted.filter(it => {
+        it.spelling.may_be_it and it.spelling.is_surely_it == is_sure and it.fate == fate
+      })
+
+      if alike.min_by(it => it.hour) is some(soonest) { return soonest }
+    }
+  }
+
+  none
+}
+
+fn expect_gives(said: Str, wanted: Newer?) {
+  is_sure = wanted?.spelling.is_surely_it
+  expect (said.contains("new opening") or said.contains("posted again")) == (is_sure == true)
+  expect said.contains("may be the same unit") == (is_sure == false)
+  newer = wanted else return
+  expect said.contains(newer.when())
+  if is_sure == false { expect said.contains("Unit {newer.spelling.unit} may be") }
+}
+
+test "each warning and refusal gives the right opening, and says no more than is known" (
+  tried: NewerOnes,
+) {
+  set_time_limit(5m)
+  play(() => {
+    scene = Morning()
+    Morning { area, bo, .. } = scene
+    id = area.post(area.north, "1-02")
+    area.call_off(id, :postponed)
+    var posted = List<Newer>(), to_open = List<Text>()
+    for newer in tried {
+      day = if newer.fate is :on_friday { "2027-03-05" } else { "2027-03-01" }
+      newer_id = scene.crewed(newer.spelling.unit, day, "{12 + newer.hour}:00") catch e {
+        expect e.message.contains("is already on the roster")
+        continue
+      }
+
+      posted.push(newer)
+      if newer.fate is :called_off { area.call_off(newer_id, :postponed) }
+      if newer.fate is :opened { to_open.push(newer_id) }
+    }
+
+    move_clock(7h)
+    for newer_id in to_open { bo.open(newer_id) }
+    expect_gives(
+      area.manager.post_call(Server.call_offs.call_off(id, :paid)).body,
+      foremost(posted),
+    )
+
+    still_on = foremost(posted.filter(it => it.fate is not :opened))
+    expect_gives(news_in_warning(area.manager.open_tab("/openings/{id}")).join(" "), still_on)
+    if still_on is some(newer) {
+      expect area.post(area.north, "1-02") fails e
+        and e.message.starts_with("Unit {newer.spelling.unit} is already on the roster.")
+    }
   })
 }

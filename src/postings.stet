@@ -100,6 +100,28 @@ fn check_not_posted(db: State, posting: Posting, now: Moment) {
 
 // Returns what was posted for a unit's opening that's still on, if it has one.
 pub fn standing_posting(db: State, site_id: Str, unit: Str, now: Moment) -> Posting? {
+  claim if result is some(found) {
+    any id: Text {
+      db.openings.row(id) is some(saved)
+        and would_open(saved, site_id, unit, now)
+        and saved.posting == found
+    }
+  }
+
+  // Nobody is pointed at what may be another unit's opening while this one has its own.
+  claim every id: Text {
+    if db.openings.row(id) is some(other) and would_open(other, site_id, unit, now) {
+      result is some(found) and is_as_likely(found, other.posting, unit)
+    }
+  }
+
   ids = db.standing(site_id, unit, now)
   db.openings.get(try ids.first())?.posting
+}
+
+// One that's surely the unit's comes before one that only may be. Of two alike, the sooner does.
+spec fn is_as_likely(found: Posting, other: Posting, unit: Str) -> Bool {
+  is_sure = unit_key(found.unit).is_surely(unit_key(unit))
+  is_other_sure = unit_key(other.unit).is_surely(unit_key(unit))
+  if is_sure == is_other_sure { found.starts <= other.starts } else { is_sure }
 }

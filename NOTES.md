@@ -71,8 +71,11 @@ Records and following up:
 - Places can be taken and given up until midnight at the site, since a crew may be running late.
 - The cutter and the recorder may work at any site. Taking a second place on an opening gives up the first.
 - An opening can also be called off as postponed or as a mistake. To move one, call it off and post it again.
-- A manager who calls off a unit's old opening is told if it has a newer one, which stays on, or one that was
-  opened today. Calling off an opened one is refused, with the time of opening on the site's clock.
+- Whatever speaks of a unit's newer opening gives the one that's surely that unit. If there's none, it gives the
+  soonest that may be, in that opening's own spelling, and says only that it may be the same unit. A repeated
+  posting's refusal picks its opening in the same way, and says only that that spelling is on the roster.
+- A manager who calls off a unit's old opening is told the day and time of a newer one, which stays on, or else
+  of one that was opened today. Calling off an opened one is refused, with the time of opening on the site's clock.
 - A called-off opening's row and screen read the same for everyone, even the unit's new crew, though only a
   manager has "Correct the reason".
 - A call-off's reason can be corrected any number of times, on any later day. Choosing the present one changes

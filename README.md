@@ -127,8 +127,8 @@ These are proved of a function that requests call. That they call it as they sho
 - They say nothing of a request that panics, or that's turned away before it runs.
 - They cover what's saved and answered, and not what a screen makes of it. A signed record's screen shows its
   site's present name, and its times on the site's present clock, so a reprint can differ.
-- They cover which warnings someone gets, and not the reason or the newer opening that a warning gives. A
-  warning and the correction form can give the wrong opening's day and time (REVIEWS.md, bug 1).
+- They cover which warnings someone gets, and not the reason that a warning gives, or how it words a newer
+  opening.
 - Warnings, reminders and "Follow up" go by the saved confirmations, dismissals and marks that keep a corrected
   line listed. It isn't proved that only confirming, dismissing and correcting save those.
 - They cover changes, and not rows that an earlier release saved. If one let a unit be posted twice, in two

@@ -6,10 +6,12 @@ import ./access
 import ./crew_mail
 import ./entries { Entry }
 import ./follow_ups
-import ./opening { Opening }
+import ./opening { Opening, Posting }
+import ./postings
 import ./roles
+import ./sites
 import ./state { State }
-import ./units { unit_key }
+import ./units { are_surely_one, unit_key }
 
 // This takes no `Seen`, since a change in the crew must never hold up a call-off.
 export mutation call_off(edit db: State, edit tx: Tx, id: Text, reason: Reason) {
@@ -45,25 +47,47 @@ export mutation call_off(edit db: State, edit tx: Tx, id: Text, reason: Reason) 
 fn check_not_reposted(db: State, id: Str, now: Moment) {
   saved = access.find_opening(db, id)
   if saved.is_on(now) { return }
-  if not db.standing(saved.posting.site_id, saved.posting.unit, now).is_empty() {
-    advice =
-      "Unit {saved.posting.unit} has been posted again, and is still on. Call off its new opening."
+  Posting { site_id, unit, .. } = saved.posting
+  still_on = postings.standing_posting(db, site_id, unit, now)
+  if still_on is some(next) and are_surely_one(next.unit, unit) {
+    advice = "Unit {unit} has been posted again, and is still on. Call off its new opening. It's set for {next.when()}."
     if saved.opened is none { fail calls.invalid(advice) }
     fail calls.invalid("{access.why_closed(db, saved)} {advice}")
   }
 
-  if saved.opened is not none { return }
-  for other_id in db.upcoming(now) {
-    other = access.find_opening(db, other_id)
-    if other_id > id
-        and other.opened is not none
-        and other.posting.site_id == saved.posting.site_id
-        and unit_key(other.posting.unit).may_be(unit_key(saved.posting.unit)) {
-      fail calls.invalid(
-        "Unit {saved.posting.unit} has been posted again. {access.why_closed(db, other)}"
-      )
-    }
+  cut = opened_since(db, id, saved, now)
+  if cut is some(other) and are_surely_one(other.posting.unit, unit) {
+    fail calls.invalid("Unit {unit} has been posted again. {access.why_closed(db, other)}")
   }
+
+  closed = access.why_closed(db, saved)
+  if still_on is some(next) {
+    fail calls.invalid(
+      "{closed} Unit {next.unit} may be the same unit, and has an opening on {next.when()}, which is still on."
+    )
+  }
+
+  if cut is some(other) and other.opened is some(opened) {
+    when = sites.time_at(db, site_id, opened.at)
+    fail calls.invalid(
+      "{closed} Unit {other.posting.unit} may be the same unit, and was already opened at {when}."
+    )
+  }
+}
+
+// Returns a later posting of an unopened unit that was opened today, or else the soonest that may
+// be one.
+fn opened_since(db: State, id: Str, saved: Opening, now: Moment) -> Opening? {
+  if saved.opened is not none { return none }
+  Posting { site_id, unit, .. } = saved.posting
+  later = db.upcoming(now).filter(other_id => other_id > id).map(it => access.find_opening(db, it))
+  opened = later.filter(other => {
+    other.opened is not none
+      and other.posting.site_id == site_id
+      and unit_key(other.posting.unit).may_be(unit_key(unit))
+  })
+
+  opened.min_by(it => (not are_surely_one(it.posting.unit, unit), it.posting.starts))
 }
 
 // Returns the reason that's now saved, which the form goes on from.

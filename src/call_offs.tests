@@ -236,7 +236,8 @@ test "a manager whose screen is behind isn't told that a reposted unit is safe" 
     deputy.send(Server.call_offs.call_off(id, :postponed))
     _ = deputy.send(Server.postings.post(details(area.north, "A1", at: "14:00")))
     expect area.manager.send(Server.call_offs.call_off(id, :paid)) fails e
-      and e.message == "Unit A1 has been posted again, and is still on. Call off its new opening."
+      and e.message
+        == "Unit A1 has been posted again, and is still on. Call off its new opening. It's set for Tue, Mar 2 at 2:00 PM."
   })
 }
 

@@ -2,7 +2,6 @@
 import error
 import json { Json }
 import smtp
-import zone
 import server/backend { Tx }
 import server/jobs
 import server/mail
@@ -69,7 +68,7 @@ fn opening_of(db: State, letter: Letter) -> Opening {
 fn written(db: State, letter: Letter) -> (Text, Text) {
   Opening { posting, called_off, .. } = opening_of(db, letter)
   unit = "unit {posting.unit} at {db.site_name(posting.site_id)}"
-  when = zone.format("%a, %b %-d at %-I:%M %p", posting.day.at(posting.time))
+  when = posting.when()
   match letter.news {
     :called_off => (
       "Leave the lock alone: {unit}",

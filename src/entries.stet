@@ -8,6 +8,7 @@ import ./opening { Attendee, Opening, Refusal, Status }
 import ./postings
 import ./sites
 import ./state { State }
+import ./units { are_surely_one }
 
 // `has_confirmed` is whether they've said that they know that it's called off.
 pub data Holder { id: Text, name: Text, workplace: Text, is_me: Bool, has_confirmed: Bool }
@@ -17,8 +18,9 @@ pub Holder is fields.Fields
 pub data Slot { key place: Place, holder: Holder?, refusal: Refusal? }
 pub Slot is fields.Fields
 
-// The day and time of a new opening for a unit that was called off.
-pub data Reposting { day: time.Date, time: time.TimeOfDay }
+// A new opening for a unit that was called off. `possible_unit` is its own spelling, if it only may
+// be the same unit.
+pub data Reposting { day: time.Date, time: time.TimeOfDay, possible_unit: Text? }
 pub Reposting is fields.Fields
 
 pub data Entry {
@@ -120,5 +122,10 @@ fn Holder.new(db: State, opening_id: Str, saved: Opening, id: Str, viewer_id: St
 fn reposting(db: State, saved: Opening, now: Moment) -> Reposting? {
   if saved.called_off is none { return none }
   posting = try postings.standing_posting(db, saved.posting.site_id, saved.posting.unit, now)
-  Reposting { day: posting.day, time: posting.time }
+  is_sure = are_surely_one(posting.unit, saved.posting.unit)
+  Reposting {
+    day: posting.day,
+    time: posting.time,
+    possible_unit: if is_sure { none } else { posting.unit },
+  }
 }

@@ -36,6 +36,9 @@ pub fn Posting.on_clock(self, clock: zone.Zone) -> Posting? {
   Posting { ..self, starts, closes: clock.start_of_day(next_day) }
 }
 
+// As in "Tue, Mar 2 at 10:00 AM".
+pub fn Posting.when(self) -> Text { zone.format("%a, %b %-d at %-I:%M %p", @day.at(@time)) }
+
 // Someone's name, and their site's, as they were when a unit was opened.
 pub data Attendee { name: Text, workplace: Text }
 

@@ -7,7 +7,7 @@ import ./access
 import ./opening { Note, Opening, Posting, Unit }
 import ./sites
 import ./state { State }
-import ./units { unit_key, would_open }
+import ./units { are_surely_one, unit_key, would_open }
 
 // A later date is more likely to be a slip than a plan.
 const max_days_ahead = 366
@@ -98,7 +98,8 @@ fn check_not_posted(db: State, posting: Posting, now: Moment) {
   }
 }
 
-// Returns what was posted for a unit's opening that's still on, if it has one.
+// Returns what was posted for a unit's opening that's still on, or else for the soonest that may be
+// its. So check the spelling before saying that it's that unit's.
 pub fn standing_posting(db: State, site_id: Str, unit: Str, now: Moment) -> Posting? {
   claim if result is some(found) {
     any id: Text {
@@ -115,8 +116,8 @@ pub fn standing_posting(db: State, site_id: Str, unit: Str, now: Moment) -> Post
     }
   }
 
-  ids = db.standing(site_id, unit, now)
-  db.openings.get(try ids.first())?.posting
+  standing = db.standing(site_id, unit, now).filter_map(id => db.openings.get(id))
+  standing.min_by(it => (not are_surely_one(it.posting.unit, unit), it.posting.starts))?.posting
 }
 
 // One that's surely the unit's comes before one that only may be. Of two alike, the sooner does.

@@ -23,6 +23,8 @@ pub fn UnitKey.may_be(self, other: UnitKey) -> Bool {
 // B2 is surely b-02, but 112 only may be 1-12.
 pub fn UnitKey.is_surely(self, other: UnitKey) -> Bool { @sure_reading() == other.sure_reading() }
 
+pub fn are_surely_one(unit: Str, other: Str) -> Bool { unit_key(unit).is_surely(unit_key(other)) }
+
 // What all the spellings that are surely one unit have in common.
 pub fn UnitKey.sure_reading(self) -> read Reading { @without_zeros }
 

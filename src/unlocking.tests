@@ -50,7 +50,7 @@ test "an opened unit keeps its crew and can't be called off, but can be posted a
     expect area.crew(id) == ["ann", "bo", "cy"]
     expect area.call_off(id, :paid) fails e
       and e.message
-        == "{refusal} Unit A1 has been posted again, and is still on. Call off its new opening."
+        == "{refusal} Unit A1 has been posted again, and is still on. Call off its new opening. It's set for Mon, Mar 1 at 4:00 PM."
   })
 }
 

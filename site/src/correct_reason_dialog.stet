@@ -27,8 +27,14 @@ pub view CorrectReasonDialog(entry: Entry, present: Reason, today: time.Date, on
       </p>
       if entry.reposted is some(next) {
         day = if next.day == today { "today" } else { "on {day_label(next.day)}" }
+        subject = if next.possible_unit is some(unit) {
+          "Unit {unit} may be the same unit, and"
+        } else {
+          "Unit {entry.unit}"
+        }
+
         <p class="alert warning still-on">
-          "Unit {entry.unit} has an opening {day} at {locale.time(next.time)}, which is still on. Correcting this reason won't call that one off."
+          "{subject} has an opening {day} at {locale.time(next.time)}, which is still on. Correcting this reason won't call that one off."
         </p>
       }
       <label>

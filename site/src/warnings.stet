@@ -24,9 +24,12 @@ pub view Warning(entry: Entry) {
         "The opening on {when_label(entry)} is called off. {entry.called_off?.sentence else ""}"
       </p>
       if entry.reposted is some(next) {
-        <p>
-          "The unit has a new opening, with its own crew, on {day_label(next.day)} at {locale.time(next.time)}."
-        </p>
+        when = "on {day_label(next.day)} at {locale.time(next.time)}"
+        if next.possible_unit is some(unit) {
+          <p>"Unit {unit} may be the same unit, and has an opening {when}, with its own crew."</p>
+        } else {
+          <p>"The unit has a new opening, with its own crew, {when}."</p>
+        }
       }
     </div>
     if needs_my_word(entry) {

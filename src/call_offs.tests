@@ -680,3 +680,48 @@ test "a form that was left open doesn't undo another manager's correction" with 
     expect area.entry(id).called_off is some(:postponed) and told(area, id).size == 3
   })
 }
+
+const call_it_off_first =
+  "Unit A1 has an opening on Mon, Mar 1 at 4:00 PM, which is still on. Call that one off first."
+
+test "a reason isn't corrected to paid until the unit's new opening is called off" with test_tabs {
+  set_time_limit(2m)
+  play(() => {
+    Morning { area, id, .. } = Morning()
+    area.call_off(id, :postponed)
+    later = area.post(area.north, "A1", "2027-03-01", "16:00")
+    others = [hired("di", area.north), hired("ed", area.north), hired("fay", area.river)]
+    for i, place in Place.all { others[i].sign_up(later, place) }
+
+    (office, earlier) = (area.manager.open_tab("/openings/{id}"), told(area, id))
+    office.click("Correct the reason")
+    office.type("Reason", "The tenant has paid.")
+    office.click("Save")
+    expect area.entry(id).called_off is some(:postponed) and told(area, id) == earlier
+    expect office.is_visible(call_it_off_first) and area.entry(later).status is :ready
+
+    office.type("Reason", "It was posted by mistake.")
+    office.click("Save")
+    expect area.entry(id).called_off is some(:mistake)
+    area.call_off(later, :paid)
+    for worker in others { expect warned_of(worker) == ["A1"] }
+    area.correct(id, :paid)
+  })
+}
+
+test "a reason that's paid already can be saved, and can be paid again once the new opening ends" {
+  play(() => {
+    scene = Morning()
+    Morning { area, bo, id, .. } = scene
+    area.call_off(id, :paid)
+    (later, earlier) = (scene.crewed("A1", "2027-03-01", "16:00"), told(area, id))
+    area.correct(id, :paid)
+    expect told(area, id) == earlier
+
+    area.correct(id, :postponed)
+    move_clock(14h + 59m)
+    expect area.correct(id, :paid) fails e and e.message == call_it_off_first
+    if each(false, true) { bo.open(later) } else { move_clock(1m) }
+    area.correct(id, :paid)
+  })
+}

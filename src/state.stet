@@ -11,7 +11,7 @@ import ./follow_ups
 import ./opening { Attendee, Opened, Opening, Posting, Status }
 import ./roles { Role }
 import ./unit_record { UnitRecord }
-import ./units { unit_key, would_open }
+import ./units { are_surely_one, unit_key, would_open }
 import ./unlocking
 
 // A form shows the message that follows each `where`.
@@ -282,6 +282,21 @@ pub State is saved_state.Stored {
     kept_reasons =
       tx.keeps_rule("the history has each reason, with who gave it and when", are_explained)
     proved require kept_reasons
+
+    // A correction tells no other crew, so they would cut the lock of a tenant who has paid.
+    leave_no_crew = openings.all_changes(before.openings, (_, old_row, new_row) => {
+      later = new_row else return true
+      if later.called_off is not some(:paid) { return true }
+      if old_row?.called_off is none | some(:paid) { return true }
+      after.standing(later.posting.site_id, later.posting.unit, tx.now).all(id => {
+        openings.get(id) is some(other)
+          and not are_surely_one(other.posting.unit, later.posting.unit)
+      })
+    })
+
+    kept_payments =
+      tx.keeps_rule("no reason is corrected to paid while its unit is still on", leave_no_crew)
+    proved require kept_payments
 
     are_in_order = openings.all_changes(before.openings, (_, old_row, new_row) => {
       later = new_row else return true

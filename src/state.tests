@@ -109,6 +109,30 @@ test "the history has each reason, with who gave it and when" {
   expect not is_allowed_on(told, "mia", morning, db => give_reason(edit db, id, :mistake))
 }
 
+// Whether a called-off opening of 1-02 may be given this reason, in a district that also has
+// `other`.
+fn may_correct(was: Reason, wanted: Reason, other: Opening, now: Moment = morning) -> Bool {
+  var before = sample_state()
+  before.openings.put("old", Opening { ..opening_for("1-02"), called_off: was })
+  before.openings.put("other", other)
+  before.kept_lines.put("old", morning)
+  is_allowed_on(before, "mia", now, db => give_reason(edit db, "old", wanted, at: now))
+}
+
+test "no reason is corrected to paid while its unit is still on" {
+  (was, again) = (each(Reason.postponed, Reason.mistake), opening_for("1-2"))
+  expect not may_correct(was, :paid, again)
+  expect may_correct(:paid, was, again)
+  expect may_correct(was, :paid, again, midnight)
+  for other in [
+    opening_for("102"),
+    opening_for("1-02", "river"),
+    Opening { ..again, called_off: :paid },
+  ] {
+    expect may_correct(was, :paid, other)
+  }
+}
+
 test "what was posted is never changed or deleted" {
   expect not is_allowed("mia", db => _ = db.openings.update("on", it => { it.posting.unit = "B2" }))
   expect not is_allowed("mia", db => db.openings.remove("on"))

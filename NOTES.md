@@ -35,6 +35,7 @@ Openings:
 - A called-off opening accepts nobody, keeps its crew's names, and is never on again.
 - The history keeps every reason that was given for a call-off, with who gave it and when.
 - Correcting a reason never puts an opening back on, calls another off, or changes a crew.
+- No reason becomes "paid" by a correction while that unit surely has an opening that's still on.
 - The crew of a called-off opening are told to leave the lock alone, each until they confirm it themselves
   or are disabled.
 - A page that's out of touch tells its reader to check with the manager before cutting a lock. That stays in
@@ -80,6 +81,9 @@ Records and following up:
   manager has "Correct the reason".
 - A call-off's reason can be corrected any number of times, on any later day. Choosing the present one changes
   nothing. The screens, the warnings and "Follow up" go by the latest reason.
+- A correction to paid that's refused gives the day and time of the opening that's still on, and says to call it
+  off first. It's accepted once that one is called off, opened or past. A spelling that only may be the unit
+  causes no refusal.
 - A correction mails nobody, and leaves the confirmations as they were. A call-off's mail that's still waiting
   to go gives the latest reason.
 - If another manager has corrected the reason since the form was opened, the form shows that before it saves.

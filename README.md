@@ -59,6 +59,7 @@ These hold for every change that the server can make. Most are also checked each
 - A called-off opening accepts nobody, keeps its crew and stays off.
 - Once an opening has closed, it never changes, apart from its record and the reason for its call-off.
 - Each call-off and each change of its reason adds a line to the history, with that reason, who gave it and when.
+- No reason is corrected to paid while that unit surely has an opening that's still on.
 - Only its recorder opens a unit, and only while it's ready, from its time onward. No opening is both opened
   and called off.
 - An opened opening stays opened. Its crew, the names and sites that they had then, and the moment of opening
@@ -84,8 +85,9 @@ These are proved of what each of today's requests saves or answers.
   Otherwise nothing changes. Either way, nobody loses a place.
 - While an opening is on, a place's holder or a manager can always empty that place, and no other changes.
 - A manager can always call off an opening that's still on. It keeps its crew, and no other opening changes.
-- A manager who has seen a call-off's present reason can change it to any other, on any day. The rest of that
-  opening, all other openings and all confirmations stay as they were, and no mail is queued for its crew.
+- A manager who has seen a call-off's present reason can change it to any other, on any day, except to paid
+  while that unit surely has an opening that's still on. The rest of that opening, all other openings and all
+  confirmations stay as they were, and no mail is queued for its crew.
   Choosing the present reason changes nothing. That a form which is out of date is refused is only tested.
 - Each of a called-off opening's crew is warned until they confirm, which they can always do. Nobody else is
   warned. Unconfirmed warnings for openings that haven't closed come first.

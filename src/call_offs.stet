@@ -97,13 +97,18 @@ export mutation correct_reason(
   id: Text,
   change: Edit<Reason>,
 ) -> Reason {
-  // A manager who has seen the present reason can choose any, on any day.
+  // A manager who has seen the present reason can choose any, on any day. The one exception is a
+  // change to paid while the unit surely has a crew on the way.
   claim every present: Reason {
     every wanted: Reason {
       if roles.is_manager(old tx.role)
           and (old db).openings.row(id)?.called_off == present
           and change == Edit.of(present, wanted) {
-        succeeds and result == wanted
+        if wanted is :paid and present is not :paid and is_on_again(old db, id, old tx.now) {
+          fails
+        } else {
+          succeeds and result == wanted
+        }
       }
     }
   }
@@ -140,6 +145,7 @@ export mutation correct_reason(
   if saved.opened is not none { panic("no opening is both opened and called off") }
   reason = change.over(present)
   if reason == present { return reason }
+  if reason is :paid { check_none_is_on(db, saved.posting, tx.now) }
   if present is :postponed and follow_ups.is_listed(db, id, tx.now) {
     db.kept_lines.put(id, tx.now)
   }
@@ -147,6 +153,17 @@ export mutation correct_reason(
   db.openings.put(id, Opening { ..saved, called_off: reason })
   db.record(edit tx, id, :corrected_reason(reason))
   reason
+}
+
+// A correction tells no other crew, so the unit's newer opening has to be called off by itself.
+fn check_none_is_on(db: State, posting: Posting, now: Moment) {
+  Posting { site_id, unit, .. } = posting
+  if postings.standing_posting(db, site_id, unit, now) is some(next)
+      and are_surely_one(next.unit, unit) {
+    fail calls.invalid(
+      "Unit {unit} has an opening on {next.when()}, which is still on. Call that one off first."
+    )
+  }
 }
 
 // One of the crew says that they'll leave the lock alone, so the manager needn't phone them.
@@ -278,6 +295,19 @@ spec fn is_due_to_open(db: State, saved: Opening, person_id: Text, now: Moment) 
       and other.called_off is none
       and now < other.posting.closes
       and is_on_crew(other, person_id)
+      and other.posting.site_id == saved.posting.site_id
+      and unit_key(other.posting.unit).is_surely(unit_key(saved.posting.unit))
+  }
+}
+
+// Surely the same unit has an opening at that site which is still on.
+spec fn is_on_again(db: State, id: Text, now: Moment) -> Bool {
+  saved = db.openings.row(id) else return false
+  any other_id: Text {
+    db.openings.row(other_id) is some(other)
+      and other.called_off is none
+      and other.opened is none
+      and now < other.posting.closes
       and other.posting.site_id == saved.posting.site_id
       and unit_key(other.posting.unit).is_surely(unit_key(saved.posting.unit))
   }

@@ -518,18 +518,26 @@ test "the latest reason decides whether the unit's new crew are still warned" wi
     expect warned_of(ann) == ["A1"] and listed(area).is_empty()
 
     office = area.manager.open_tab("/openings/{id}")
-    for reason in [Reason.postponed, Reason.paid, Reason.mistake] {
+    for reason in [Reason.postponed, Reason.mistake] {
       office.click("Correct the reason")
       expect office.texts(css(".still-on")) == [
         "Unit A1 has an opening today at 4:00 PM, which is still on. Correcting this reason won't call that one off.",
       ]
       office.type("Reason", reason.sentence)
       office.click("Save")
-      expect warned_of(ann).is_empty() == (reason is not :paid)
+      expect warned_of(ann).is_empty()
       expect warned_of(bo) == ["A1"] and warned_of(cy) == ["A1"]
       expect area.entry(later).is_on and area.crew(later) == ["ann", "", ""]
       expect listed(area).is_empty()
     }
+
+    bo.sign_up(later, :recorder)
+    cy.sign_up(later, :witness)
+    move_clock(7h)
+    bo.open(later)
+    expect warned_of(ann).is_empty()
+    area.correct(id, :paid)
+    expect warned_of(ann) == ["A1"] and listed(area).is_empty()
   })
 }
 

@@ -54,7 +54,8 @@ pub fn District.call_off(self, id: Str, reason: Reason) {
 pub fn District.correct(self, id: Str, reason: Reason) {
   present =
     @manager.send(Server.history.of_opening(id)).entry.called_off else panic("not called off")
-  expect @manager.send(Server.call_offs.correct_reason(id, Edit.of(present, reason))) == reason
+  saved = @manager.send(Server.call_offs.correct_reason(id, Edit.of(present, reason)))
+  expect saved == reason
 }
 
 pub data Worker { client: TestClient, id: Text }

@@ -194,8 +194,9 @@ test "a postponement that wasn't listed when it was corrected is never listed" {
     id = area.post(area.north, "A1")
     area.call_off(id, :postponed)
     again = area.post(area.north, "A1", "2027-03-03")
+    area.call_off(again, :paid)
     area.correct(id, each(:paid, :mistake))
-    area.call_off(again, :mistake)
+    area.correct(again, :mistake)
     expect listed(area).is_empty()
   })
 }

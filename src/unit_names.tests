@@ -1,9 +1,10 @@
 // How a unit's name is shown.
 import test_tabs { BrowserTab, css }
 import server/scenarios { move_clock }
-import ./district { District }
+import ./district { District, Morning }
 import ./main { play }
 import ./opening { Unit }
+import ./places
 
 with scenarios, test_tabs
 
@@ -37,6 +38,51 @@ test "a long unit shows whole in each table, beside its status and Call off" {
         expect office.count(css(".unit")) == 3
         expect_whole(office, ".unit", width)
       }
+    }
+  })
+}
+
+// The layout changes after 768 and at 1,024.
+fn expect_whole_at_every_width(tab: BrowserTab, selector: Str) {
+  var widths: List<Int> = [768, 769, 1023, 1024, 1920]
+  for width in 320..1400 by 45 { widths.push(width) }
+  for width in widths {
+    tab.resize(width, 800)
+    expect_whole(tab, selector, width)
+    expect not tab.overflows_horizontally(css(selector))
+  }
+}
+
+test "the widest units show whole wherever they're named, with any status and at any width" {
+  set_time_limit(5m)
+  play(() => {
+    scene = Morning()
+    Morning { area, ann, bo, .. } = scene
+
+    letter = each("W", "\u{1c4}", "\u{9fa0}")
+    ids = ["B", "C", "D", "E"].map(first => {
+      unit = Unit.of(first + letter.repeat(11)) else panic("that's 12 characters")
+      scene.crewed(unit, "2027-03-01", "10:00")
+    })
+
+    // The first stays ready, with its recorder's button beside it.
+    ann.client.send(Server.places.vacate(ids[1], :cutter, ann.id))
+    area.call_off(ids[2], :postponed)
+    move_clock(1h)
+    bo.open(ids[3])
+
+    named = "main :is(h1, h2, p, .unit, .standing, .status-cell button), dialog :is(h2, p)"
+    office = area.manager.open_tab("/")
+    for tab in [bo.client.open_tab("/"), office] { expect_whole_at_every_width(tab, named) }
+    office.click("Call off B{letter.repeat(11)} at Northgate")
+    expect_whole_at_every_width(office, named)
+    office.click("Keep it on")
+
+    move_clock(24h)
+    paths: List<Text> = ["/past", "/follow-up", "/openings/{ids[2]}"]
+    for path in paths {
+      office.visit(path)
+      expect_whole_at_every_width(office, named)
     }
   })
 }

@@ -7,6 +7,10 @@
 
 .shell > main { max-width: 76rem }
 .alert { max-width: none }
+
+/* Any of these may name a unit that's wider than a phone. */
+h1, h2, p { overflow-wrap: anywhere }
+
 input[role=combobox] { width: 100% }
 .short-form { max-width: 28rem }
 
@@ -19,6 +23,7 @@ main > .sign-in { margin-top: 12vh }
 .sign-in-again::backdrop { background: var(--background) }
 
 .filters select { width: auto }
+.filters .segmented { flex-wrap: wrap; max-width: 100%; height: auto }
 .history div { overflow-wrap: anywhere }
 
 /* On a phone, the menu's count would otherwise be red. */
@@ -32,11 +37,15 @@ main > .sign-in { margin-top: 12vh }
 .trip h2 { margin: 0; font-size: 1em; color: var(--foreground) }
 .trip button { border: 1px solid var(--primary-text); background: var(--card); color: var(--primary-text) }
 .trip-address { display: inline-flex; align-items: center; gap: 0.2rem }
-.time-and-unit { display: grid; grid-template-columns: 4.75rem 1fr; align-items: baseline; font-variant-numeric: tabular-nums }
-.time-and-unit small { grid-column: 1 / -1; color: var(--muted-foreground); font-weight: 400; overflow-wrap: anywhere }
-.time-and-unit button { grid-column: 1 / -1; justify-self: start; margin-block: 0.3rem }
-.unit { justify-self: start; font-weight: 650 }
-.status-cell { display: flex; align-items: center; justify-content: space-between; gap: 0.5rem }
+
+/* A unit that doesn't fit beside its time goes under it, and is broken only if it doesn't fit there. */
+.time-and-unit { display: flex; flex-wrap: wrap; align-items: baseline; font-variant-numeric: tabular-nums }
+.time-and-unit time { width: 4.75rem }
+.time-and-unit :is(small, div) { width: 100% }
+.time-and-unit small { color: var(--muted-foreground); font-weight: 400; overflow-wrap: anywhere }
+.time-and-unit button { margin-block: 0.3rem }
+.unit { font-weight: 650; overflow-wrap: anywhere }
+.status-cell { display: flex; flex-wrap: wrap; align-items: center; justify-content: space-between; gap: 0 0.5rem }
 .call-off { white-space: normal; text-align: start }
 .badge.stop { background: var(--stop); border-color: var(--stop); color: white }
 .opening[data-status=called_off] { --row-background: color-mix(in srgb, var(--stop) 9%, var(--background)) }
@@ -57,14 +66,15 @@ main > .sign-in { margin-top: 12vh }
   .ledger :is(td, th) + :is(td, th) { border-inline-start: 1px solid var(--border) }
   .ledger .trip:not(:first-child) td { border-top: 3px double var(--input) }
   .ledger td.place { width: 19%; white-space: normal }
+  .ledger thead th:last-child { width: 14.5rem }
 }
 
 /* On a tablet, the status and the end of a manager's menu would otherwise be pushed out of view. */
 @media (48rem < width < 64rem) {
   .shell nav svg { display: none }
   .ledger table { width: 100%; min-width: 0 !important; table-layout: fixed }
-  .ledger thead th:first-child, .ledger thead th:last-child { width: 11rem }
-  .status-cell { flex-wrap: wrap; row-gap: 0 }
+  .ledger thead th:first-child { width: 12rem }
+  .ledger thead th:last-child { width: 11rem }
 }
 
 /* A place on an opening. */

@@ -92,7 +92,7 @@ view Cell(entry: Entry, field: Text) {
       <time>{locale.time(entry.time)}</time>
       <a class="unit" href="/openings/{entry.id}">{entry.unit}</a>
       if not entry.note.is_blank() { <small>{entry.note}</small> }
-      if entry.is_mine_to_open { <OpenButton entry={entry} class="primary"/> }
+      if entry.is_mine_to_open { <div><OpenButton entry={entry} class="primary"/></div> }
     </div>
   }
 }

@@ -1,7 +1,8 @@
 // How a unit's name is shown.
 import test_tabs { BrowserTab, css }
-import server/scenarios { move_clock }
-import ./district { District, Morning }
+import server/scenarios { checkpoint, move_clock, wait }
+import ./crew_mail { mailed }
+import ./district { District, Morning, hired }
 import ./main { play }
 import ./opening { Unit }
 import ./places
@@ -84,5 +85,29 @@ test "the widest units show whole wherever they're named, with any status and at
       office.visit(path)
       expect_whole_at_every_width(office, named)
     }
+  })
+}
+
+test "a unit that's typed with the word Unit doesn't get it twice" {
+  set_time_limit(2m)
+  play(() => {
+    area = District()
+    (ann, since) = (hired("ann", area.north), checkpoint())
+    (id, other_id) = (area.post(area.north, "Unit b-02"), area.post(area.north, "A1", at: "11:00"))
+    for each_id in [id, other_id] { ann.sign_up(each_id, :cutter) }
+    area.call_off(id, :paid)
+    wait(30s)
+    expect mailed("ann", since)[0] == "Leave the lock alone on Unit b-02 at Northgate."
+    office = area.manager.open_tab("/")
+    expect office.texts(css(".to-phone"))
+      == ["Unit b-02 at Northgate is called off, but there's no word yet from ann."]
+    office.click("Unit b-02")
+    expect office.texts(css("h1")) == ["Unit b-02 at Northgate"]
+
+    area.call_off(other_id, :paid)
+    expect ann.client.open_tab("/").texts(css(".stop-sign h2")) == [
+      "Leave the lock alone: Unit b-02 at Northgate",
+      "Leave the lock alone: unit A1 at Northgate",
+    ]
   })
 }

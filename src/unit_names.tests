@@ -1,11 +1,18 @@
 // How a unit's name is shown.
+import calls { CallError, Edit }
 import test_tabs { BrowserTab, css }
 import server/scenarios { checkpoint, move_clock, wait }
+import ./call_offs
 import ./crew_mail { mailed }
-import ./district { District, Morning, hired }
+import ./district { District, Morning, details, hired }
+import ./follow_ups
 import ./main { play }
 import ./opening { Unit }
 import ./places
+import ./postings
+import ./records { signs }
+import ./sites { rezone_north }
+import ./unlocking
 
 with scenarios, test_tabs
 
@@ -109,5 +116,87 @@ test "a unit that's typed with the word Unit doesn't get it twice" {
       "Leave the lock alone: Unit b-02 at Northgate",
       "Leave the lock alone: unit A1 at Northgate",
     ]
+  })
+}
+
+fn refusal(attempt: fn() fails CallError) -> Text {
+  attempt() catch e { return e.message }
+  panic("it wasn't refused")
+}
+
+// What the page shows after a press, which is then taken back.
+fn asked(tab: BrowserTab, button: Str) -> Text {
+  tab.click(button)
+  shown = tab.screen()
+  tab.press("escape")
+  shown
+}
+
+// Every screen, question, refusal and mail that names a unit, over the life of `unit`, which ends
+// in 1-12.
+fn all_said_of(unit: Unit) -> List<Text> {
+  area = District()
+  (ann, bo, cy) = (hired("ann", area.north), hired("bo", area.north), hired("cy", area.river))
+  scene = Morning { area, ann, bo, cy, id: "" }
+  (since, id) = (checkpoint(), scene.crewed(unit, "2027-03-01", "10:00"))
+  (office, yard) = (area.manager.open_tab("/"), bo.client.open_tab("/"))
+  var said: List<Text> = [
+    refusal(() => _ = area.post(area.north, unit)),
+    refusal(() => bo.open(id)),
+    refusal(() => ann.open(id)),
+    refusal(() => signs(cy, id)),
+    refusal(() => bo.sign_up(id, :cutter)),
+    refusal(() => bo.client.send(Server.places.witness_all([id]))),
+    refusal(() => area.manager.send(Server.follow_ups.dismiss(id, "Paid"))),
+    refusal(
+      () => _ = area.manager.send(Server.call_offs.correct_reason(id, Edit.of(:paid, :paid)))
+    ),
+    asked(office, "Call off {unit.trim()} at Northgate"),
+  ]
+
+  area.manager.send(Server.places.vacate(id, :cutter, ann.id))
+  said.push(refusal(() => bo.open(id)))
+  area.call_off(id, :postponed)
+  said.push(refusal(() => ann.sign_up(id, :cutter)))
+  office.visit("/follow-up")
+  said.push(asked(office, "Dismiss {unit.trim()} at Northgate"))
+
+  // It's posted again, first in a spelling that only may be it.
+  joined = Unit.of(unit.replace("1-12", "112")) else panic("that's shorter")
+  for (again, at) in [(joined, "12:00"), (unit, "15:00")] {
+    later = scene.crewed(again, "2027-03-01", at)
+    said.push(refusal(() => area.call_off(id, :paid)))
+    office.visit("/openings/{id}")
+    said.extend([office.title(), asked(office, "Correct the reason")])
+    move_clock(3h)
+    if again == unit {
+      said.push(refusal(() => area.correct(id, :paid)))
+      said.push(refusal(() => rezone_north(area, "Asia/Tokyo")))
+    }
+
+    yard.reload()
+    said.push(asked(yard, css(".time-and-unit button")))
+    bo.open(later)
+    for ended in [id, later] { said.push(refusal(() => area.call_off(ended, :paid))) }
+  }
+
+  for tab in [office, yard] {
+    tab.visit("/")
+    said.push(tab.screen())
+  }
+
+  for mail in since.outgoing_calls("MAIL") { said.extend([mail.header("subject"), mail.body]) }
+
+  said
+}
+
+test "whatever is said of a unit has the word before its number just once" {
+  set_time_limit(5m)
+  play(() => {
+    unit = each(Unit("1-12"), "Unit 1-12", "uNiT1-12", " UNIT: 1-12")
+    for words in all_said_of(unit) {
+      letters = words.lower_ascii().bytes.filter(it => it is 'a'..='z' | '0'..='9')
+      expect letters.contains("unit112") and not letters.contains("unitunit")
+    }
   })
 }

@@ -63,6 +63,7 @@ Records and following up:
   and ~ do tell units apart.
 - Two spellings are a repeat if they are so with each number's leading zeros kept, or with them dropped. So
   1-02 keeps out 1-2, 102 and 12. A unit is shown as it was typed, and whole at every width from 320 up.
+- No screen, refusal or mail puts the word "unit" before a unit that begins with those four letters, in any case.
 - A new unit needs a letter or a digit, apart from that "Unit". Openings that are already saved stay as they
   are, even if they have none, or repeat each other.
 - Two sites can't have one name, even in another case or with other spaces or dashes between its words. A

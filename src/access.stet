@@ -1,6 +1,7 @@
 // Who may do what. Queries and mutations ask here, and don't test the user themselves.
 import calls
 import server/backend { Tx, User }
+import ../share/labels { unit_phrase, unit_title }
 import ../share/terms { Place }
 import ./opening { Opening }
 import ./roles
@@ -27,14 +28,14 @@ pub fn opening_to_change(db: State, id: Str, now: Moment) -> Opening {
 pub fn why_closed(db: State, saved: Opening) -> Text {
   if saved.opened is some(opened) {
     when = sites.time_at(db, saved.posting.site_id, opened.at)
-    return "Unit {saved.posting.unit} was already opened at {when}."
+    return "{unit_title(saved.posting.unit)} was already opened at {when}."
   }
 
   if saved.called_off is none {
     return "That opening's day has passed, so it can't be changed."
   }
 
-  "Unit {saved.posting.unit} has been called off. Leave the lock alone."
+  "{unit_title(saved.posting.unit)} has been called off. Leave the lock alone."
 }
 
 // Whether to offer the buttons that call an opening off and take others off its crew.
@@ -62,7 +63,7 @@ pub fn is_about_to_open(db: State, user: User, saved: Opening, now: Moment) -> B
 // `deed` ends a sentence such as "Only the recorder for unit A1 can…". A manager is no exception.
 pub fn check_holds(tx: Tx, saved: Opening, place: Place, deed: Str) {
   if saved.crew.holder(place) != tx.user_id {
-    fail calls.forbidden("Only the {place.noun} for unit {saved.posting.unit} can {deed}.")
+    fail calls.forbidden("Only the {place.noun} for {unit_phrase(saved.posting.unit)} can {deed}.")
   }
 }
 
@@ -71,7 +72,9 @@ pub fn check_was_there(db: State, tx: Tx, id: Str, place: Place, deed: Str) {
   saved = find_opening(db, id)
   check_holds(tx, saved, place, deed)
   if saved.opened is none {
-    fail calls.invalid("Unit {saved.posting.unit} hasn't been opened, so it can't have a record.")
+    fail calls.invalid(
+      "{unit_title(saved.posting.unit)} hasn't been opened, so it can't have a record."
+    )
   }
 }
 

@@ -1,6 +1,7 @@
 // Calling an opening off, and making sure that its crew know.
 import calls { Edit }
 import server/backend { Now, Tx, User }
+import ../share/labels { unit_phrase, unit_title }
 import ../share/terms { Place, Reason }
 import ./access
 import ./crew_mail
@@ -50,27 +51,27 @@ fn check_not_reposted(db: State, id: Str, now: Moment) {
   Posting { site_id, unit, .. } = saved.posting
   still_on = postings.standing_posting(db, site_id, unit, now)
   if still_on is some(next) and are_surely_one(next.unit, unit) {
-    advice = "Unit {unit} has been posted again, and is still on. Call off its new opening. It's set for {next.when()}."
+    advice = "{unit_title(unit)} has been posted again, and is still on. Call off its new opening. It's set for {next.when()}."
     if saved.opened is none { fail calls.invalid(advice) }
     fail calls.invalid("{access.why_closed(db, saved)} {advice}")
   }
 
   cut = opened_since(db, id, saved, now)
   if cut is some(other) and are_surely_one(other.posting.unit, unit) {
-    fail calls.invalid("Unit {unit} has been posted again. {access.why_closed(db, other)}")
+    fail calls.invalid("{unit_title(unit)} has been posted again. {access.why_closed(db, other)}")
   }
 
   closed = access.why_closed(db, saved)
   if still_on is some(next) {
     fail calls.invalid(
-      "{closed} Unit {next.unit} may be the same unit, and has an opening on {next.when()}, which is still on."
+      "{closed} {unit_title(next.unit)} may be the same unit, and has an opening on {next.when()}, which is still on."
     )
   }
 
   if cut is some(other) and other.opened is some(opened) {
     when = sites.time_at(db, site_id, opened.at)
     fail calls.invalid(
-      "{closed} Unit {other.posting.unit} may be the same unit, and was already opened at {when}."
+      "{closed} {unit_title(other.posting.unit)} may be the same unit, and was already opened at {when}."
     )
   }
 }
@@ -140,7 +141,7 @@ export mutation correct_reason(
   access.check_manager(tx.role, "correct the reason for a call-off")
   saved = access.find_opening(db, id)
   present = saved.called_off else fail calls.invalid(
-    "This opening of unit {saved.posting.unit} isn't called off, so it has no reason to correct."
+    "This opening of {unit_phrase(saved.posting.unit)} isn't called off, so it has no reason to correct."
   )
   if saved.opened is not none { panic("no opening is both opened and called off") }
   reason = change.over(present)
@@ -161,7 +162,7 @@ fn check_none_is_on(db: State, posting: Posting, now: Moment) {
   if postings.standing_posting(db, site_id, unit, now) is some(next)
       and are_surely_one(next.unit, unit) {
     fail calls.invalid(
-      "Unit {unit} has an opening on {next.when()}, which is still on. Call that one off first."
+      "{unit_title(unit)} has an opening on {next.when()}, which is still on. Call that one off first."
     )
   }
 }

@@ -5,6 +5,7 @@ import smtp
 import server/backend { Tx }
 import server/jobs
 import server/mail
+import ../share/labels { unit_phrase }
 import ./mail_settings { Mailer }
 import ./opening { Opening }
 import ./state { database, State }
@@ -67,7 +68,7 @@ fn opening_of(db: State, letter: Letter) -> Opening {
 // Returns the subject and the text.
 fn written(db: State, letter: Letter) -> (Text, Text) {
   Opening { posting, called_off, .. } = opening_of(db, letter)
-  unit = "unit {posting.unit} at {db.site_name(posting.site_id)}"
+  unit = "{unit_phrase(posting.unit)} at {db.site_name(posting.site_id)}"
   when = posting.when()
   match letter.news {
     :called_off => (

@@ -3,6 +3,7 @@ import calls
 import fields
 import time
 import server/backend { Now, Staff, Tx }
+import ../share/labels { unit_title }
 import ../share/terms { Reason }
 import ./access
 import ./opening { Opening }
@@ -62,7 +63,7 @@ export mutation dismiss(edit db: State, edit tx: Tx, id: Text, reason: Dismissal
   saved = access.find_opening(db, id)
   if not is_listed(db, id, tx.now) {
     fail calls.invalid(
-      "Unit {saved.posting.unit} isn't on the list now, so there's nothing to dismiss."
+      "{unit_title(saved.posting.unit)} isn't on the list now, so there's nothing to dismiss."
     )
   }
 

@@ -2,6 +2,7 @@
 // reach for a place, the second finds it taken.
 import calls
 import server/backend { Tx }
+import ../share/labels { unit_phrase }
 import ../share/terms { Place }
 import ./access
 import ./crew_mail
@@ -41,7 +42,7 @@ export mutation witness_all(edit db: State, edit tx: Tx, ids: List<Text>) {
     saved = access.find_opening(db, id)
     if saved.crew.place_of(tx.user_id) is some(held) and held is not :witness {
       fail calls.invalid(
-        "You're already the {held.noun} for unit {saved.posting.unit}. {none_taken}"
+        "You're already the {held.noun} for {unit_phrase(saved.posting.unit)}. {none_taken}"
       )
     }
 
@@ -156,7 +157,7 @@ fn explanation(db: State, saved: Opening, place: Place, refusal: Refusal) -> Tex
     :has_no_site => "The witness has to work at another site, and you have no site yet."
     :taken => {
       holder = db.name_of(saved.crew.holder(place) else "")
-      "{holder} got there first, and is the {place.noun} for unit {saved.posting.unit}."
+      "{holder} got there first, and is the {place.noun} for {unit_phrase(saved.posting.unit)}."
     }
   }
 }

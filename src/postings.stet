@@ -3,6 +3,7 @@ import calls
 import time
 import zone
 import server/backend { Tx }
+import ../share/labels { unit_title }
 import ./access
 import ./opening { Note, Opening, Posting, Unit }
 import ./sites
@@ -92,7 +93,7 @@ fn check_not_posted(db: State, posting: Posting, now: Moment) {
 
   if standing_posting(db, posting.site_id, posting.unit, now) is some(other) {
     fail calls.invalid(
-      "Unit {other.unit} is already on the roster. Call that opening off first.",
+      "{unit_title(other.unit)} is already on the roster. Call that opening off first.",
       field: "unit",
     )
   }

@@ -5,6 +5,7 @@ import tzdata
 import unicode
 import zone
 import server/backend { Tx, User }
+import ../share/labels { unit_title }
 import ./access
 import ./opening { Opening }
 import ./spelling { plain_spelling }
@@ -79,7 +80,7 @@ fn retime_openings(edit db: State, site_id: Str, clock: zone.Zone, now: Moment) 
     // A past opening can't be brought back, so a slip in the zone mustn't end one.
     if saved.posting.closes <= now {
       fail calls.invalid(
-        "Unit {saved.posting.unit}'s day is already over in that zone. Wait until it has left the roster.",
+        "{unit_title(saved.posting.unit)}'s day is already over in that zone. Wait until it has left the roster.",
         field: "time_zone",
       )
     }

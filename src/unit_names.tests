@@ -9,10 +9,8 @@ import ./follow_ups
 import ./main { play }
 import ./opening { Unit }
 import ./places
-import ./postings
 import ./records { signs }
 import ./sites { rezone_north }
-import ./unlocking
 
 with scenarios, test_tabs
 

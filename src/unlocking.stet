@@ -1,6 +1,7 @@
 // Opening a unit, which its recorder does just before the lock is cut.
 import calls
 import server/backend { Tx }
+import ../share/labels { unit_title }
 import ./access
 import ./opening { Attendee, Opening }
 import ./sites
@@ -28,7 +29,7 @@ export mutation open(edit db: State, edit tx: Tx, id: Text) {
   if db.status_of(saved, tx.now) is not :ready { fail calls.invalid(why_not_ready(saved)) }
   if tx.now < saved.posting.starts {
     due = sites.time_at(db, saved.posting.site_id, saved.posting.starts)
-    fail calls.invalid("Unit {saved.posting.unit} can't be opened before its time, {due}.")
+    fail calls.invalid("{unit_title(saved.posting.unit)} can't be opened before its time, {due}.")
   }
 
   saved.opened = db.opened_by(saved.crew, tx.now) else panic("a ready opening has a full crew")
@@ -38,10 +39,10 @@ export mutation open(edit db: State, edit tx: Tx, id: Text) {
 
 fn why_not_ready(saved: Opening) -> Text {
   if not saved.crew.is_full() {
-    return "Unit {saved.posting.unit} can't be opened until all three places are taken."
+    return "{unit_title(saved.posting.unit)} can't be opened until all three places are taken."
   }
 
-  "Unit {saved.posting.unit} can't be opened until it has a witness who works at another site."
+  "{unit_title(saved.posting.unit)} can't be opened until it has a witness who works at another site."
 }
 
 // ## What the claims mean

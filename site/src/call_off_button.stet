@@ -1,5 +1,6 @@
 // The manager's button for calling an opening off, and the question that it asks first.
 import widgets/dialog
+import ../../share/labels { unit_phrase }
 import ../../share/terms { Reason }
 import ../../src/call_offs
 import ../../src/entries { Entry }
@@ -22,7 +23,7 @@ pub view CallOffDialog() {
       aria-label="Call off this opening?"
       on.close={@asked_about = none}
     >
-      <h2>"Call off unit {unit_label(entry)}?"</h2>
+      <h2>"Call off {unit_phrase(unit_label(entry))}?"</h2>
       <form
         on.submit={
           await Server.call_offs.call_off(entry.id, form)

@@ -3,6 +3,7 @@ import editing { Draft }
 import locale
 import time
 import widgets/dialog
+import ../../share/labels { unit_phrase, unit_title }
 import ../../share/terms { Reason }
 import ../../src/call_offs
 import ../../src/entries { Entry }
@@ -13,7 +14,7 @@ pub view CorrectReasonDialog(entry: Entry, present: Reason, today: time.Date, on
   var draft = Draft.of(present)
 
   <dialog.Dialog aria-label="Correct this call-off" on.close={on.close()}>
-    <h2>"Why was unit {unit_label(entry)} called off?"</h2>
+    <h2>"Why was {unit_phrase(unit_label(entry))} called off?"</h2>
     <form
       edits={edit @draft}
       key={entry.id}
@@ -28,9 +29,9 @@ pub view CorrectReasonDialog(entry: Entry, present: Reason, today: time.Date, on
       if entry.reposted is some(next) {
         day = if next.day == today { "today" } else { "on {day_label(next.day)}" }
         subject = if next.possible_unit is some(unit) {
-          "Unit {unit} may be the same unit, and"
+          "{unit_title(unit)} may be the same unit, and"
         } else {
-          "Unit {entry.unit}"
+          unit_title(entry.unit)
         }
 
         <p class="alert warning still-on">

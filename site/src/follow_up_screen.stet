@@ -3,6 +3,7 @@
 import locale
 import extra/data_table
 import widgets/dialog
+import ../../share/labels { unit_phrase }
 import ../../src/follow_ups { Line }
 import ../../src/sites
 import ./layout { Field, Shell }
@@ -68,7 +69,7 @@ view FollowUpScreen() at "/follow-up" in Shell {
 
 view DismissDialog(line: Line, on.close) {
   <dialog.Dialog aria-label="Dismiss this line?" on.close={on.close()}>
-    <h2>"Dismiss unit {label(line)}?"</h2>
+    <h2>"Dismiss {unit_phrase(label(line))}?"</h2>
     <form
       on.submit={
         await Server.follow_ups.dismiss(line.id, form)

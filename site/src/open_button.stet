@@ -1,6 +1,7 @@
 // The recorder's button for opening a unit, and the question that it asks first.
 import icons { Icon }
 import widgets/dialog
+import ../../share/labels { unit_phrase }
 import ../../src/entries { Entry }
 import ../../src/unlocking
 import ./wording { unit_label }
@@ -8,7 +9,11 @@ import ./wording { unit_label }
 var asked_about: Entry? = none
 
 pub view OpenButton(entry: Entry, ...button) {
-  <button aria-label="Open the unit {unit_label(entry)}" on.click={@asked_about = entry} ...>
+  <button
+    aria-label="Open the {unit_phrase(unit_label(entry))}"
+    on.click={@asked_about = entry}
+    ...
+  >
     <Icon name={icons.lock_open}/>"Open the unit"
   </button>
 }
@@ -18,7 +23,7 @@ pub view OpenButton(entry: Entry, ...button) {
 pub view OpenDialog() {
   if @asked_about is some(entry) {
     <dialog.AlertDialog aria-label="Open this unit?" on.close={@asked_about = none}>
-      <h2>"Open unit {unit_label(entry)}?"</h2>
+      <h2>"Open {unit_phrase(unit_label(entry))}?"</h2>
       <form
         on.submit={
           await Server.unlocking.open(entry.id)

@@ -1,6 +1,7 @@
 // One opening, with its crew and its history.
 import locale
 import widgets/dialog
+import ../../share/labels { unit_title }
 import ../../src/call_offs
 import ../../src/entries { Entry, Holder, Slot }
 import ../../src/history
@@ -21,10 +22,10 @@ view OpeningScreen(id: Text) at "/openings/{id}" in Shell {
   live entry = @sheet.entry
   var is_correcting = false
 
-  <title>"Unit {unit_label(@entry)}"</title>
+  <title>{unit_title(unit_label(@entry))}</title>
   <header>
     <hgroup>
-      <h1>"Unit {unit_label(@entry)}"</h1>
+      <h1>{unit_title(unit_label(@entry))}</h1>
       <p>
         "{locale.date(@entry.day, :full)}, at {locale.time(@entry.time)}"
         if not @sheet.address.is_blank() { " · {@sheet.address}" }

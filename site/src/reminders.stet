@@ -1,5 +1,6 @@
 // Reminds someone of the records that are waiting for them.
 import icons { Icon }
+import ../../share/labels { unit_phrase }
 import ../../src/entries { Entry }
 import ./wording { day_label, unit_label }
 
@@ -9,7 +10,7 @@ pub view Reminders(waiting: [Entry]) {
     <p class="alert primary reminder">
       <Icon name={icons.pen_line}/>
       <a href="/openings/{entry.id}">
-        "{verb} the record for unit {unit_label(entry)}, opened on {day_label(entry.day)}."
+        "{verb} the record for {unit_phrase(unit_label(entry))}, opened on {day_label(entry.day)}."
       </a>
     </p>
   }

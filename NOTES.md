@@ -62,7 +62,9 @@ Records and following up:
   tell units apart. But 1-12 and 11-2 are two units, and 112 is refused while either is on. Symbols such as +
   and ~ do tell units apart.
 - Two spellings are a repeat if they are so with each number's leading zeros kept, or with them dropped. So
-  1-02 keeps out 1-2, 102 and 12. A unit is shown as it was typed, and whole at every width from 320 up.
+  1-02 keeps out 1-2, 102 and 12. They're surely one unit if they differ only in the ways above and in those
+  zeros, as 1-02 and 1-2 do. Any other repeat, such as 102, only may be that unit.
+- A unit is shown as it was typed, and whole at every width from 320 up.
 - No screen, refusal or mail puts the word "unit" before a unit that begins with those four letters, in any case.
 - A new unit needs a letter or a digit, apart from that "Unit". Openings that are already saved stay as they
   are, even if they have none, or repeat each other.
@@ -77,7 +79,8 @@ Records and following up:
   soonest that may be, in that opening's own spelling, and says only that it may be the same unit. A repeated
   posting's refusal picks its opening in the same way, and says only that that spelling is on the roster.
 - A manager who calls off a unit's old opening is told the day and time of a newer one, which stays on, or else
-  of one that was opened today. Calling off an opened one is refused, with the time of opening on the site's clock.
+  of one that was opened today. One that's surely the unit comes first even if it's opened.
+- Calling off an opened unit is refused, with the time of opening on the site's clock.
 - A called-off opening's row and screen read the same for everyone, even the unit's new crew, though only a
   manager has "Correct the reason".
 - A call-off's reason can be corrected any number of times, on any later day. Choosing the present one changes

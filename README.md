@@ -43,6 +43,7 @@ src/state.stet and src/access.stet. The page is in site/src.
 - An opening that wasn't opened shows where people work today, and not where they worked then. A witness who
   has since moved to its site looks like one of its own staff.
 - Once this release has sent an invitation, an earlier one won't start on its data. Back up first.
+- A page can take about 40 seconds to notice that it has lost its signal.
 - A hidden tab's title can be five minutes late in showing a call-off.
 - A warning that returns only because time has passed can take five minutes to reach a screen that's open.
   So can "Missed", and a line that joins "Follow up" at midnight.
@@ -87,8 +88,8 @@ These are proved of what each of today's requests saves or answers.
 - A manager can always call off an opening that's still on. It keeps its crew, and no other opening changes.
 - A manager who has seen a call-off's present reason can change it to any other, on any day, except to paid
   while that unit surely has an opening that's still on. The rest of that opening, all other openings and all
-  confirmations stay as they were, and no mail is queued for its crew.
-  Choosing the present reason changes nothing. That a form which is out of date is refused is only tested.
+  confirmations stay as they were, and no mail is queued for its crew. Choosing the present reason changes
+  nothing. That a form which is out of date is refused is only tested.
 - Each of a called-off opening's crew is warned until they confirm, which they can always do. Nobody else is
   warned. Unconfirmed warnings for openings that haven't closed come first.
 - A confirmed warning shows from 24 hours before the opening's time until it closes. The one exception is when
@@ -117,6 +118,8 @@ These are proved of a function that requests call. That they call it as they sho
   existed.
 - A unit is refused as a repeat just if an opening that's still on is for that unit, or for a spelling that may
   be it. So 112 is refused while 1-12 is on.
+- Of the openings that are still on, the one that's found for a unit is surely that unit's, if any is. Otherwise
+  it's the soonest that may be.
 - Someone who leaves loses their places on the openings that are still on. Someone who moves to another site
   loses the witness places that they're now unfit for, on openings that haven't begun. No other place changes.
 
@@ -143,19 +146,22 @@ These are proved of a function that requests call. That they call it as they sho
 ## What's only tested
 
 - Signing in, invitations and roles, and that a visitor gets nothing.
+- That disabling or demoting a manager withdraws their unaccepted invitations, and no others.
 - That only a manager can learn an email address, even from a refusal. The compiler also checks that only
   the modules that package.stet names look up an account.
 - Requests that really overlap: for the last place, for a trip, to post one unit, against a call-off or a
   disabling, between managers who remove each other, dismiss one line or correct one reason, an opening
-  against a call-off, and a signing against a correction. Most races are run in only about a dozen orders. Lost
-  replies, crashes and restarts are simulated too.
+  against a call-off, a signing against a correction, and an invitation or its acceptance against its sender's
+  removal. Most races are run in only about a dozen orders. Lost replies, crashes and restarts are simulated too.
 - That the recorder can save a record and it's kept as typed, the limits on its length, and that only a
   manager sees "Follow up".
-- That an earlier release's data loads. src/old_data has a small store from before units could be opened.
+- That an earlier release's data loads. src/old_data has a small store from before units could be opened, and
+  src/old_invitations has one from before an invitation's sender was kept.
 - Dates and time zones, that an opening closes at its site's midnight, and that a valid posting is accepted.
 - Which spellings are one unit and which only may be, that a new unit needs a letter or a digit, and that
   two sites can't have one name.
-- The roster's order, past months, the mail, what the history says, and all that the page shows or prints.
+- The roster's order, past months, the mail, what the history says, and all that the page shows or prints. That
+  includes the warning on a page that's out of touch, and that a unit shows whole.
 
 ## The page's parts
 

@@ -4,17 +4,17 @@ import server/access_test { Customer }
 import server/scenarios { Reply, anonymous, checkpoint }
 import server/two_worlds
 import ../share/terms { Place }
-import ./account { mailed_code, signed_in }
+import ./account
 import ./call_offs
-import ./district { District, details, hired }
+import ./district { District, details, hired, invited, mailed_code, signed_in, site_details }
 import ./follow_ups
 import ./main { play }
-import ./people { invited }
+import ./people
 import ./places
 import ./postings
 import ./reset
 import ./roster
-import ./sites { site_details }
+import ./sites
 
 // The staff all work on one roster, so its routes are shared. This tries every export, including
 // any that's added later, as an employee, as someone who has signed out and as someone who has

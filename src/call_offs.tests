@@ -3,20 +3,16 @@ import test_tabs { css }
 import server/scenarios {
   Checkpoint, anonymous, becomes_true, checkpoint, kill, move_clock, start, wait,
 }
-import ./district { District, Morning, Worker, details, hired, sole_winner }
-import ./follow_ups { listed }
+import ./district {
+  District, Morning, Worker, details, hired, invited, listed, site_details, sole_winner, warned_of,
+}
 import ./history
 import ./main { play }
-import ./people { invited }
 import ./places
 import ./postings
-import ./sites { site_details }
+import ./sites
 
 with scenarios
-
-pub fn warned_of(worker: Worker) -> List<Text> {
-  worker.client.send(Server.call_offs.my_warnings()).map(entry => copy entry.unit)
-}
 
 test "only the manager calls off an opening, and only its crew confirm" {
   play(() => {

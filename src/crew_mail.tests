@@ -3,17 +3,11 @@ import server/scenarios {
 }
 import ../share/terms { Place }
 import ./call_offs
-import ./district { District, hired }
+import ./district { District, hired, mailed }
 import ./main { play }
 import ./places
 
 with scenarios
-
-// The lines of the newest mail to them, if there's been one.
-pub fn mailed(name: Str, since: Checkpoint) -> List<Text> {
-  sent = since.outgoing_calls("MAIL {name}@example.com")
-  if sent.is_empty() { [] } else { last_as_reply(sent).body.lines().map(line => Text(line)) }
-}
 
 test "a call-off is mailed to just its crew, even through an outage and a restart" {
   play(() => {

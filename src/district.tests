@@ -1,20 +1,74 @@
-// The district that most scenes are set in. A scene starts on Monday 2027-03-01, just after 09:00.
-import calls { Edit }
+// The helpers that scenes share, and the district that most are set in. A scene starts on Monday
+// 2027-03-01, just after 09:00.
+import calls { Edit, Seen }
+import test_tabs { BrowserTab }
 import time
-import server/scenarios { Reply, TestClient, move_clock }
+import server/scenarios {
+  Checkpoint, Reply, TestClient, anonymous, as_user, becomes_true, checkpoint, last_as_reply,
+  move_clock,
+}
 import ../share/terms { Place, Reason }
-import ./account { signed_in }
+import ./account
 import ./call_offs
 import ./entries { Entry }
+import ./follow_ups
 import ./history
 import ./opening { Unit }
-import ./people { Profile, invited }
+import ./people { Profile }
 import ./places
 import ./postings { Details }
+import ./records { Paperwork }
+import ./reset
+import ./roles { Role }
 import ./roster
-import ./sites { site_details }
-import ./state { UserName }
+import ./samples { twelve }
+import ./sites
+import ./state { SiteName, UserName }
+import ./unit_record { Inventory }
 import ./unlocking
+
+// ## Accounts and mail
+
+// The settings in `play` add a manager, who is `signed_in("manager")`.
+pub fn signed_in(name: Str) -> TestClient {
+  signing_in = Server.account.sign_in("{name}@example.com", "a-password")
+  as_user(name).with_login(anonymous().post_call(signing_in))
+}
+
+pub fn sign_in_by_form(tab: BrowserTab, name: Str, password: Str) {
+  tab.type("Email", "{name}@example.com")
+  tab.type("Password", password)
+  tab.click("Sign in")
+}
+
+// Returns someone whom the manager has invited, and their account's id.
+pub fn invited(name: Str, role: Role = :employee, site_id: Text? = none) -> (TestClient, Text) {
+  (manager, since) = (signed_in("manager"), checkpoint())
+  manager.send(Server.people.invite(name, "{name}@example.com", role, site_id))
+  anonymous().send(Server.reset.set_password(mailed_code(name, since), "a-password"))
+  (signed_in(name), id_of(manager, name))
+}
+
+pub fn id_of(manager: TestClient, name: Str) -> Text {
+  everyone = manager.send(Server.people.list())
+  copy (everyone.first_where(it => it.email == "{name}@example.com") else panic("not listed")).id
+}
+
+// Returns the code in the newest mail to them, which starts with a link that ends in it.
+pub fn mailed_code(name: Str, since: Checkpoint) -> Text {
+  to_them: Text = "MAIL {name.lower_ascii()}@example.com"
+  expect becomes_true(20s, () => not since.outgoing_calls(to_them).is_empty())
+  line = copy last_as_reply(since.outgoing_calls(to_them)).body.lines()[0]
+  Text(line.cut('#').1 else line)
+}
+
+// The lines of the newest mail to them, if there's been one.
+pub fn mailed(name: Str, since: Checkpoint) -> List<Text> {
+  sent = since.outgoing_calls("MAIL {name}@example.com")
+  if sent.is_empty() { [] } else { last_as_reply(sent).body.lines().map(line => Text(line)) }
+}
+
+// ## What the manager does
 
 // `north` and `river` are the ids of its two sites.
 pub data District { manager: TestClient, north: Text, river: Text }
@@ -24,6 +78,24 @@ pub fn District.new() -> District {
   river = manager.send(Server.sites.add(site_details("Riverside")))
   north = manager.send(Server.sites.add(site_details("Northgate")))
   District { manager, north, river }
+}
+
+pub fn site_details(name: SiteName, time_zone: Str = "UTC") -> sites.Details {
+  sites.Details { name, address: "", time_zone: Text(time_zone) }
+}
+
+pub fn rezone_north(area: District, time_zone: Str) {
+  change = Edit.of(site_details("Northgate"), site_details("Northgate", time_zone))
+  _ = area.manager.send(Server.sites.update(area.north, change))
+}
+
+pub fn District.set_profile(self, worker: Worker, name: UserName, site_id: Text) {
+  everyone = @manager.send(Server.people.list())
+  person = everyone.first_where(it => it.id == worker.id) else panic("not listed")
+  _ = @manager.send(Server.people.update(worker.id, Edit.of(person.profile, Profile {
+    name,
+    site_id,
+  })))
 }
 
 pub fn details(site_id: Str, unit: Unit, day: Str = "2027-03-02", at: Str = "10:00") -> Details {
@@ -58,6 +130,8 @@ pub fn District.correct(self, id: Str, reason: Reason) {
   expect saved == reason
 }
 
+// ## What the staff do
+
 pub data Worker { client: TestClient, id: Text }
 
 pub fn hired(name: Str, site_id: Str) -> Worker {
@@ -71,14 +145,49 @@ pub fn Worker.sign_up(self, id: Str, place: Place) {
 
 pub fn Worker.open(self, id: Str) { @client.send(Server.unlocking.open(id)) }
 
-pub fn District.set_profile(self, worker: Worker, name: UserName, site_id: Text) {
-  everyone = @manager.send(Server.people.list())
-  person = everyone.first_where(it => it.id == worker.id) else panic("not listed")
-  _ = @manager.send(Server.people.update(worker.id, Edit.of(person.profile, Profile {
-    name,
-    site_id,
-  })))
+pub fn writes(worker: Worker, id: Str, inventory: Inventory = twelve) {
+  change = Edit.of(read_by(worker.client, id).inventory, some(inventory))
+  _ = worker.client.send(Server.records.save(id, change))
 }
+
+pub fn signs(worker: Worker, id: Str, inventory: Inventory = twelve) {
+  worker.client.send(Server.records.sign(id, Seen.of(inventory)))
+}
+
+// ## What they see
+
+pub fn District.entry(self, id: Str) -> Entry {
+  upcoming = @manager.send(Server.roster.upcoming()).flat_map(trip => trip.openings)
+  copy (upcoming.first_where(entry => entry.id == id) else panic("it isn't on the roster"))
+}
+
+// The names of an opening's cutter, recorder and witness, with "" for an open place.
+pub fn District.crew(self, id: Str) -> List<Text> {
+  @entry(id).slots.map(slot => Text(slot.holder?.name else ""))
+}
+
+// Each "Follow up" line's unit, day of the month and cause, and whom it's waiting for.
+pub fn listed(area: District) -> List<Text> {
+  found = area.manager.send(Server.follow_ups.list())
+  expect area.manager.send(Server.follow_ups.count()) == found.size
+  found.map(it => Text("{it.unit} {it.day.day} {it.cause.name} {it.waiting_for else ""}".trim()))
+}
+
+// The units that they're told to leave alone, in the order of their warnings.
+pub fn warned_of(worker: Worker) -> List<Text> {
+  worker.client.send(Server.call_offs.my_warnings()).map(entry => copy entry.unit)
+}
+
+// The units whose records are waiting for them.
+pub fn reminded_of(worker: Worker) -> Text {
+  worker.client.send(Server.records.my_reminders()).map(entry => copy entry.unit).join(" ")
+}
+
+pub fn read_by(client: TestClient, id: Str) -> Paperwork {
+  copy (client.send(Server.history.of_opening(id)).paperwork else panic("it isn't opened"))
+}
+
+// ## Scenes to start from
 
 // `id` is A1 at Northgate, today at 10:00. Ann cuts, Bo records, and Cy of Riverside witnesses.
 pub data Morning { area: District, ann: Worker, bo: Worker, cy: Worker, id: Text }
@@ -108,15 +217,7 @@ pub fn Morning.crewed(self, unit: Unit, day: Str, at: Str) -> Text {
   id
 }
 
-pub fn District.entry(self, id: Str) -> Entry {
-  listed = @manager.send(Server.roster.upcoming()).flat_map(trip => trip.openings)
-  copy (listed.first_where(entry => entry.id == id) else panic("it isn't on the roster"))
-}
-
-// The names of an opening's cutter, recorder and witness, with "" for an open place.
-pub fn District.crew(self, id: Str) -> List<Text> {
-  @entry(id).slots.map(slot => Text(slot.holder?.name else ""))
-}
+// ## Races
 
 // Expects that just one of these calls was accepted, and returns which.
 pub fn sole_winner(replies: [Reply]) -> Int {

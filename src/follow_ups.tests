@@ -3,26 +3,20 @@ import tasks
 import test_tabs { css }
 import server/scenarios { becomes_true, kill, move_clock, start }
 import ../share/terms { Reason }
-import ./account { signed_in }
 import ./call_offs
-import ./district { District, Morning, details, sole_winner }
+import ./district {
+  District, Morning, details, invited, listed, reminded_of, signed_in, signs, site_details,
+  sole_winner, writes,
+}
 import ./history
 import ./main { play }
-import ./people { invited }
+import ./people
 import ./postings { Details }
-import ./records { reminded_of, signs, writes }
 import ./roster
-import ./sites { site_details }
+import ./sites
 import ./unlocking
 
 with scenarios
-
-// Each line's unit, day of the month and cause, and whom it's waiting for.
-pub fn listed(area: District) -> List<Text> {
-  found = area.manager.send(Server.follow_ups.list())
-  expect area.manager.send(Server.follow_ups.count()) == found.size
-  found.map(it => Text("{it.unit} {it.day.day} {it.cause.name} {it.waiting_for else ""}".trim()))
-}
 
 test "an opened unit is listed from its midnight until it's signed, with whom it's waiting for" {
   play(() => {

@@ -1,6 +1,5 @@
 // Scenes run the real main on a simulated network, disk and clock.
 import server/scenarios
-import ./account { signed_in }  // so that stet eval has it
 
 // Starts the server and runs a scene. `files` are what its disk starts with.
 pub fn play(files: [(Str, [u8])] = [], scene: fn()) {

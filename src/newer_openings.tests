@@ -2,8 +2,7 @@
 import test_tabs { BrowserTab, css }
 import server/scenarios { becomes_true, move_clock }
 import ./call_offs
-import ./district { District, Morning, hired }
-import ./follow_ups { listed }
+import ./district { District, Morning, hired, listed }
 import ./main { play }
 import ./opening { Unit }
 

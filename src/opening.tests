@@ -1,22 +1,4 @@
-pub const morning = Moment.from_ms(1_800_000_000_000)  // 2027-01-15 at 08:00 UTC
-pub const midnight = morning + 16h
-
-// An opening at the site "north", at ten that morning.
-pub fn sample_opening(crew: Crew) -> Opening {
-  starts = morning + 2h
-  posting = Posting {
-    site_id: "north",
-    unit: "A1",
-    note: "",
-    day: time.date(starts),
-    time: time.time_of_day(starts),
-    starts,
-    closes: midnight,
-    is_tracked: true,
-  }
-
-  Opening { posting, crew }
-}
+import ./samples { midnight, morning, sample_opening }
 
 test "a full crew is ready only if its witness works at another site" {
   full = sample_opening(Crew { cutter: "ann", recorder: "bo", witness: "cy" })

@@ -1,29 +1,15 @@
 import tasks
 import test_tabs { css }
 import server/scenarios { TestClient, anonymous, checkpoint, kill, move_clock, start }
-import ./account { mailed_code, signed_in }
+import ./account
 import ./call_offs
-import ./district { District, Worker, hired }
+import ./district { District, Worker, hired, id_of, invited, mailed_code, signed_in, site_details }
 import ./history
 import ./main { play }
 import ./people
 import ./places
 import ./reset
-import ./roles { Role }
-import ./sites { site_details }
-
-// Returns someone whom the manager has invited, and their account's id.
-pub fn invited(name: Str, role: Role = :employee, site_id: Text? = none) -> (TestClient, Text) {
-  (manager, since) = (signed_in("manager"), checkpoint())
-  manager.send(Server.people.invite(name, "{name}@example.com", role, site_id))
-  anonymous().send(Server.reset.set_password(mailed_code(name, since), "a-password"))
-  (signed_in(name), id_of(manager, name))
-}
-
-pub fn id_of(manager: TestClient, name: Str) -> Text {
-  everyone = manager.send(Server.people.list())
-  copy (everyone.first_where(it => it.email == "{name}@example.com") else panic("not listed")).id
-}
+import ./sites
 
 test "the manager invites a deputy, demotes them, and disables them" with scenarios, test_tabs {
   play(() => {

@@ -2,10 +2,10 @@ import tasks
 import test_tabs { css }
 import server/scenarios { anonymous, becomes_true, kill, move_clock, start, wait }
 import ./call_offs
-import ./district { District, hired, sole_winner }
+import ./district { District, hired, site_details, sole_winner }
 import ./history
 import ./main { play }
-import ./sites { site_details }
+import ./sites
 
 with scenarios
 

@@ -2,11 +2,10 @@ import tasks
 import test_tabs { css }
 import server/scenarios { anonymous }
 import ./call_offs
-import ./district { District, details, sole_winner }
+import ./district { District, details, invited, site_details, sole_winner }
 import ./main { play }
-import ./people { invited }
 import ./roster
-import ./sites { site_details }
+import ./sites
 
 with scenarios
 

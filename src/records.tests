@@ -1,27 +1,12 @@
 import tasks
 import test_tabs { BrowserTab, css }
 import server/scenarios { TestClient, becomes_true, kill, move_clock, start }
-import ./district { Morning, Worker, sole_winner }
+import ./district { Morning, read_by, reminded_of, signs, sole_winner, writes }
 import ./history
 import ./main { play }
+import ./samples { fourteen, twelve }
 
 with scenarios
-
-pub const twelve = Inventory { seal: "004417", contents: "Sofa\n12 boxes" }
-pub const fourteen = Inventory { seal: "004417", contents: "Sofa\n14 boxes" }
-
-fn read_by(client: TestClient, id: Str) -> Paperwork {
-  copy (client.send(Server.history.of_opening(id)).paperwork else panic("it isn't opened"))
-}
-
-pub fn writes(worker: Worker, id: Str, inventory: Inventory = twelve) {
-  change = Edit.of(read_by(worker.client, id).inventory, some(inventory))
-  _ = worker.client.send(Server.records.save(id, change))
-}
-
-pub fn signs(worker: Worker, id: Str, inventory: Inventory = twelve) {
-  worker.client.send(Server.records.sign(id, Seen.of(inventory)))
-}
 
 test "a seal has 1 to 20 characters and the contents 1 to 2,000, and neither is just spaces" {
   expect unit_record.Seal.of("é".repeat(20)) is not none
@@ -129,10 +114,6 @@ test "of a correction and a signing at the same time, just one happens" {
     expect (final.signed_on is not none) == is_signed
     expect final.inventory == if is_signed { twelve } else { fourteen }
   })
-}
-
-pub fn reminded_of(worker: Worker) -> Text {
-  worker.client.send(Server.records.my_reminders()).map(entry => copy entry.unit).join(" ")
 }
 
 test "whoever is next is reminded, earliest opening first, until the record is signed" {

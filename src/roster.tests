@@ -1,11 +1,10 @@
 import test_tabs { css }
 import server/scenarios { becomes_true, move_clock, wait }
-import ./account { signed_in }
 import ./call_offs
-import ./district { District, hired }
+import ./district { District, hired, signed_in, site_details }
 import ./main { play }
 import ./places
-import ./sites { site_details }
+import ./sites
 
 with scenarios
 

@@ -1,15 +1,9 @@
 import test_tabs { css }
 import server/scenarios { move_clock }
-import ./account { signed_in }
 import ./call_offs
-import ./district { District, hired }
+import ./district { District, hired, invited, rezone_north, signed_in, site_details }
 import ./main { play }
-import ./people { invited }
 import ./roster
-
-pub fn site_details(name: SiteName, time_zone: Str = "UTC") -> Details {
-  Details { name, address: "", time_zone: Text(time_zone) }
-}
 
 test "the manager adds a site and corrects it" with scenarios, test_tabs {
   play(() => {
@@ -89,11 +83,6 @@ test "staff can't add or change a site" with scenarios {
     expect ann.send(Server.sites.update(id, Edit.of(details, site_details("Mine")))) fails e
       and e.message == "Only a manager can change a site."
   })
-}
-
-pub fn rezone_north(area: District, time_zone: Str) {
-  change = Edit.of(site_details("Northgate"), site_details("Northgate", time_zone))
-  _ = area.manager.send(Server.sites.update(area.north, change))
 }
 
 test "once a site's zone is corrected, an opening can still be called off before its time"

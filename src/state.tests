@@ -2,9 +2,9 @@
 // would notice if a rule were weakened or removed.
 import time
 import ./call_offs
-import ./opening { Unit, midnight, morning, sample_opening }
+import ./opening { Unit }
 import ./places
-import ./records { fourteen, twelve }
+import ./samples { fourteen, midnight, morning, sample_opening, twelve }
 
 // Ann works at "north", where the openings are, and is cutting their locks. Bo works at "river".
 // Mia is the manager, and has no site. She records "ready" and "opened", which Bo witnesses.

@@ -3,14 +3,11 @@ import calls { CallError, Edit }
 import test_tabs { BrowserTab, css }
 import server/scenarios { checkpoint, move_clock, wait }
 import ./call_offs
-import ./crew_mail { mailed }
-import ./district { District, Morning, details, hired }
+import ./district { District, Morning, hired, mailed, rezone_north, signs }
 import ./follow_ups
 import ./main { play }
 import ./opening { Unit }
 import ./places
-import ./records { signs }
-import ./sites { rezone_north }
 
 with scenarios, test_tabs
 

@@ -2,13 +2,13 @@ import calls { Edit }
 import tasks
 import test_tabs { css }
 import server/scenarios { becomes_true, checkpoint, kill, move_clock, start, wait }
-import ./call_offs { warned_of }
-import ./district { Morning, sole_winner }
+import ./call_offs
+import ./district { Morning, rezone_north, site_details, sole_winner, warned_of }
 import ./history
 import ./main { play }
 import ./people
 import ./places
-import ./sites { rezone_north, site_details }
+import ./sites
 
 with scenarios
 

@@ -9,7 +9,7 @@ import ./district {
   sole_winner, writes,
 }
 import ./history
-import ./main { play }
+import ./main { play, play_on_old_data }
 import ./people
 import ./postings { Details }
 import ./roster
@@ -215,18 +215,11 @@ test "of two managers who dismiss a line at the same time, one gives the reason"
 
 // The last release that couldn't open a unit saved these, in a scene on February 22. They have G7
 // on that day, `Morning`'s A1 and its crew, F6 today at 11:00, and H8 at 12:00, which is postponed.
-const old_state_0: [u8] = embed "old_data/state.0"
-const old_state_1: [u8] = embed "old_data/state.1"
-const old_state_end: [u8] = embed "old_data/state.end"
+const old_data = embed "old_data/"
 
 test "an older release's openings can be opened, and are never listed otherwise" with test_tabs {
   set_time_limit(2m)
-  files: [(Str, [u8])] = [
-    ("data/state.0", old_state_0),
-    ("data/state.1", old_state_1),
-    ("data/state.end", old_state_end),
-  ]
-  play(files, () => {
+  play_on_old_data(old_data, () => {
     (manager, bo) = (signed_in("manager"), signed_in("bo"))
     (office, rows) = (manager.open_tab("/"), css(".unit, .standing"))
     expect office.texts(rows)

@@ -4,7 +4,7 @@ import test_tabs
 import server/scenarios { TestClient, anonymous, checkpoint, kill, move_clock, start }
 import ./account
 import ./district { id_of, invited, mailed_code, signed_in }
-import ./main { play }
+import ./main { play, play_on_old_data }
 import ./people
 import ./reset
 import ./roles { Role }
@@ -194,18 +194,11 @@ test "the question before disabling a manager says that their invitations go too
 
 // The last release that didn't keep senders saved these, in a scene. Dee is a manager, and has just
 // invited Eve and Flo.
-const old_state_0: [u8] = embed "old_invitations/state.0"
-const old_state_1: [u8] = embed "old_invitations/state.1"
-const old_state_end: [u8] = embed "old_invitations/state.end"
+const old_invitations = embed "old_invitations/"
 const eves_old_code = "1d14f298811f907c5f6dcef0fd164d9n"
 
 test "an invitation that an older release sent stays, unless it's been sent again" {
-  files: [(Str, [u8])] = [
-    ("data/state.0", old_state_0),
-    ("data/state.1", old_state_1),
-    ("data/state.end", old_state_end),
-  ]
-  play(files, () => {
+  play_on_old_data(old_invitations, () => {
     // Each scene numbers its requests alike, so until then these would be taken for repeats.
     move_clock(48h)
     manager = signed_in("manager")

@@ -62,7 +62,7 @@ test "a crew, a history, a warning or a refusal doesn't give away an address" wi
         () => ann_witnesses(area, "amy", [id, paid]),
       )
 
-      area.manager.send(Server.call_offs.call_off(paid, :paid))
+      area.call_off(paid, :paid)
       for call in [Server.places.sign_up(id, :witness), Server.places.witness_all([id])] {
         expect bo.client.post_call(call).contains("Ann got there first")
       }

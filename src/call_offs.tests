@@ -4,7 +4,8 @@ import server/scenarios {
   Checkpoint, anonymous, becomes_true, checkpoint, kill, move_clock, start, wait,
 }
 import ./district {
-  District, Morning, Worker, details, hired, invited, listed, site_details, sole_winner, warned_of,
+  District, Morning, Team, Worker, details, hired, invited, listed, site_details, sole_winner,
+  warned_of,
 }
 import ./history
 import ./main { play }
@@ -23,9 +24,9 @@ test "only the manager calls off an opening, and only its crew confirm" {
     expect ann.client.send(calling_off) fails e
       and e.message == "Only a manager can call off an opening."
     expect anonymous().send(calling_off) fails e and e.kind is :signed_out
-    expect ann.client.send(Server.call_offs.confirm(id)) fails e and e.kind is :forbidden
+    expect ann.confirm(id) fails e and e.kind is :forbidden
     area.manager.send(calling_off)
-    expect bo.client.send(Server.call_offs.confirm(id)) fails e and e.kind is :forbidden
+    expect bo.confirm(id) fails e and e.kind is :forbidden
     expect warned_of(ann) == ["A1"] and warned_of(bo).is_empty()
   })
 }
@@ -35,7 +36,7 @@ test "a called-off opening accepts nobody, even after a restart, but its unit ca
     area = District()
     (ann, bo, id) = (hired("ann", area.north), hired("bo", area.river), area.post(area.north, "A1"))
     ann.sign_up(id, :cutter)
-    area.manager.send(Server.call_offs.call_off(id, :postponed))
+    area.call_off(id, :postponed)
     kill()
     start([])
     refusal = "Unit A1 has been called off. Leave the lock alone."
@@ -70,8 +71,8 @@ test "a warning stays until it's confirmed, and comes back for the day itself" {
     id = area.post(area.north, "A1", "2027-03-03")
     ann.sign_up(id, :recorder)
     bo.sign_up(id, :witness)
-    area.manager.send(Server.call_offs.call_off(id, :paid))
-    ann.client.send(Server.call_offs.confirm(id))
+    area.call_off(id, :paid)
+    ann.confirm(id)
     move_clock(24h)
     expect warned_of(ann).is_empty()
     move_clock(1h)
@@ -87,8 +88,8 @@ test "confirming twice is recorded once, and leaves another warning up" {
     ann = hired("ann", area.north)
     ids = ["A1", "A2", "A3"].map(unit => area.post(area.north, unit, "2027-03-09"))
     for id in ids { ann.sign_up(id, :cutter) }
-    for id in ids[..2] { area.manager.send(Server.call_offs.call_off(id, :paid)) }
-    for _ in 0..2 { ann.client.send(Server.call_offs.confirm(ids[0])) }
+    for id in ids[..2] { area.call_off(id, :paid) }
+    for _ in 0..2 { ann.confirm(ids[0]) }
     expect warned_of(ann) == ["A2"]
     lines = ann.client.send(Server.history.of_opening(ids[0])).lines
     expect lines.count(line => line.text == "ann will leave the lock alone.") == 1
@@ -102,7 +103,7 @@ test "a warning is on each of the screens that staff have" with test_tabs {
     (ann, paid, other) =
       (hired("ann", area.north), area.post(area.north, "A1"), area.post(area.north, "A2"))
     ann.sign_up(paid, :recorder)
-    area.manager.send(Server.call_offs.call_off(paid, :paid))
+    area.call_off(paid, :paid)
     tab = ann.client.open_tab("/")
     paths: List<Text> = ["/", "/past", "/sites", "/account", "/openings/{other}"]
     mistaken: List<Text> = [
@@ -124,7 +125,7 @@ test "no address hides a warning" (segments: List<Segment>) with test_tabs {
     (ann, id) = (hired("ann", area.north), area.post(area.north, "A1"))
     ann.sign_up(id, :cutter)
     tab = ann.client.open_tab("/" + segments.map(segment => segment.name).join("/"))
-    area.manager.send(Server.call_offs.call_off(id, :paid))
+    area.call_off(id, :paid)
     expect becomes_true(15s, () => tab.is_visible("Leave the lock alone: unit A1 at Northgate"))
   })
 }
@@ -133,8 +134,7 @@ test "the tenant pays that morning, the crew are told, and the manager sees who 
     with test_tabs {
   set_time_limit(2m)
   play(() => {
-    area = District()
-    (ann, bo, cy) = (hired("ann", area.north), hired("bo", area.north), hired("cy", area.river))
+    Team { area, ann, bo, cy } = Team()
     id = area.post(area.north, "A1", "2027-03-01")
     ann.sign_up(id, :cutter)
     bo.sign_up(id, :recorder)
@@ -170,7 +170,7 @@ test "a warning says if its unit has been posted again" with test_tabs {
     area = District()
     (ann, id) = (hired("ann", area.north), area.post(area.north, "A1"))
     ann.sign_up(id, :cutter)
-    area.manager.send(Server.call_offs.call_off(id, :postponed))
+    area.call_off(id, :postponed)
     _ = area.post(area.north, "A1", at: "14:00")
     expect ann.client.open_tab("/").texts(css(".stop-sign p")) == [
       "The opening on Tue, Mar 2 at 10:00 AM is called off. It has been postponed.",
@@ -187,7 +187,7 @@ test "a phone with no signal says not to trust it, and then catches up" with tes
     ann.sign_up(id, :cutter)
     phone = ann.client.open_tab("/")
     phone.set_network(:offline)
-    area.manager.send(Server.call_offs.call_off(id, :paid))
+    area.call_off(id, :paid)
     expect becomes_true(1m, () => phone.is_visible(css(".out-of-touch")))
     phone.set_network(:ok)
     expect becomes_true(
@@ -208,14 +208,14 @@ test "on a phone, a new call-off isn't hidden under those that are confirmed or 
     for unit in ["B1", "B2", "B3", "B4"] {
       earlier = area.post(area.north, unit, "2027-03-01")
       ann.sign_up(earlier, :cutter)
-      area.manager.send(Server.call_offs.call_off(earlier, :paid))
-      if not are_past { ann.client.send(Server.call_offs.confirm(earlier)) }
+      area.call_off(earlier, :paid)
+      if not are_past { ann.confirm(earlier) }
     }
 
     if are_past { move_clock(24h) }
     phone = ann.client.open_tab("/")
     phone.resize(390, 700)
-    area.manager.send(Server.call_offs.call_off(id, :paid))
+    area.call_off(id, :paid)
     expect becomes_true(15s, () => phone.count(css(".stop-sign")) == 5)
 
     // The warnings scroll inside a box of their own.
@@ -231,7 +231,7 @@ test "a manager whose screen is behind isn't told that a reposted unit is safe" 
     (deputy, id) = (invited("mia", :manager).0, area.post(area.north, "A1"))
     deputy.send(Server.call_offs.call_off(id, :postponed))
     _ = deputy.send(Server.postings.post(details(area.north, "A1", at: "14:00")))
-    expect area.manager.send(Server.call_offs.call_off(id, :paid)) fails e
+    expect area.call_off(id, :paid) fails e
       and e.message
         == "Unit A1 has been posted again, and is still on. Call off its new opening. It's set for Tue, Mar 2 at 2:00 PM."
   })
@@ -244,16 +244,16 @@ test "a repeated call-off says truly whether its unit is still on" {
   play(() => {
     area = District()
     id = area.post(area.north, "A1")
-    area.manager.send(Server.call_offs.call_off(id, each(:paid, :postponed, :mistake)))
+    area.call_off(id, each(:paid, :postponed, :mistake))
 
     (site_id, unit) = (each(area.north, area.river), each("A1", "#a 1", "A2"))
     next_id = area.post(site_id, unit, "2027-03-04")
     fate = each(Fate.on, Fate.called_off, Fate.past)
-    if fate is :called_off { area.manager.send(Server.call_offs.call_off(next_id, :paid)) }
+    if fate is :called_off { area.call_off(next_id, :paid) }
     move_clock(if fate is :past { 96h } else { 48h })
 
     is_on = site_id == area.north and unit != "A2" and fate is :on
-    expect area.manager.send(Server.call_offs.call_off(id, :paid)) fails e
+    expect area.call_off(id, :paid) fails e
       and e.message.contains("is still on") == is_on
       and e.message.contains("has been called off") != is_on
   })
@@ -262,10 +262,10 @@ test "a repeated call-off says truly whether its unit is still on" {
 test "a call-off isn't dropped when the last place is taken while the manager is being asked"
     with test_tabs {
   play(() => {
-    area = District()
-    (cy, id) = (hired("cy", area.river), area.post(area.north, "A1"))
-    hired("ann", area.north).sign_up(id, :cutter)
-    hired("bo", area.north).sign_up(id, :recorder)
+    Team { area, ann, bo, cy } = Team()
+    id = area.post(area.north, "A1")
+    ann.sign_up(id, :cutter)
+    bo.sign_up(id, :recorder)
     office = area.manager.open_tab("/")
     office.click("Need people 1")
     office.click("Call off A1 at Northgate")
@@ -280,12 +280,11 @@ test "a call-off isn't dropped when the last place is taken while the manager is
 data Postponement { area: District, bo: Worker, cy: Worker, first: Text, later: Text }
 
 fn Postponement.new() -> Postponement {
-  area = District()
-  (bo, cy) = (hired("bo", area.north), hired("cy", area.river))
+  Team { area, bo, cy, .. } = Team()
   first = area.post(area.north, "B2", "2027-03-01", "14:00")
   bo.sign_up(first, :cutter)
   cy.sign_up(first, :witness)
-  area.manager.send(Server.call_offs.call_off(first, :postponed))
+  area.call_off(first, :postponed)
   later = area.post(area.north, "b-02", "2027-03-01", "16:00")
   bo.sign_up(later, :cutter)
   Postponement { area, bo, cy, first, later }
@@ -300,7 +299,7 @@ test "a confirmed warning is left out while they're on the unit's new crew" with
     tab.click("I won't open B2 at Northgate")
     expect tab.texts(sign).is_empty()
 
-    cy.client.send(Server.call_offs.confirm(first))
+    cy.confirm(first)
     expect warned_of(cy) == ["B2"]
 
     tab.click("Give up lock cutter for b-02 at Northgate")
@@ -314,9 +313,9 @@ test "if the new opening is called off too, its warning comes first, and the old
   set_time_limit(2m)
   play(() => {
     Postponement { area, bo, first, later, .. } = Postponement()
-    bo.client.send(Server.call_offs.confirm(first))
+    bo.confirm(first)
     tab = bo.client.open_tab("/")
-    area.manager.send(Server.call_offs.call_off(later, :paid))
+    area.call_off(later, :paid)
     expect becomes_true(15s, () => tab.count(css(".stop-sign")) == 2)
     expect tab.texts(css(".stop-sign h2, .stop-sign button")) == [
       "Leave the lock alone: unit b-02 at Northgate",
@@ -333,8 +332,8 @@ test "a warning stays if the tenant paid, or if the new opening only may be the 
     for (unit, reason, again) in [("C3", Reason.paid, "C3"), ("1-12", Reason.postponed, "112")] {
       id = area.post(area.north, unit, "2027-03-01")
       bo.sign_up(id, :cutter)
-      area.manager.send(Server.call_offs.call_off(id, reason))
-      bo.client.send(Server.call_offs.confirm(id))
+      area.call_off(id, reason)
+      bo.confirm(id)
       bo.sign_up(area.post(area.north, again, "2027-03-01", "16:00"), :cutter)
     }
 
@@ -347,8 +346,8 @@ test "a warning is back once the new opening's day is over, or they're taken off
     area = District()
     (bo, first) = (hired("bo", area.river), area.post(area.north, "B2", at: "08:00"))
     bo.sign_up(first, :cutter)
-    area.manager.send(Server.call_offs.call_off(first, :mistake))
-    bo.client.send(Server.call_offs.confirm(first))
+    area.call_off(first, :mistake)
+    bo.confirm(first)
     bo.sign_up(area.post(area.river, "B2"), :cutter)
     bo.sign_up(area.post(area.north, "B3"), :cutter)
     expect warned_of(bo) == ["B2"]
@@ -374,7 +373,7 @@ test "an opened unit keeps its crew's confirmed warnings out until its midnight"
     day = each("2027-03-01", "2027-03-02")
     first = scene.crewed("B2", day, "14:00")
     area.call_off(first, :postponed)
-    for worker in [ann, bo, cy] { worker.client.send(Server.call_offs.confirm(first)) }
+    for worker in [ann, bo, cy] { worker.confirm(first) }
     later = scene.crewed("b-02", "2027-03-01", "16:00")
     move_clock(7h)
     bo.open(later)
@@ -410,9 +409,7 @@ fn mail_counts(since: Checkpoint) -> List<Int> {
 }
 
 fn all_confirm(scene: Morning) {
-  for worker in [scene.ann, scene.bo, scene.cy] {
-    worker.client.send(Server.call_offs.confirm(scene.id))
-  }
+  for worker in [scene.ann, scene.bo, scene.cy] { worker.confirm(scene.id) }
 }
 
 test "a corrected reason reaches the crew and Follow up, with no new mail or confirming"
@@ -424,7 +421,7 @@ test "a corrected reason reaches the crew and Follow up, with no new mail or con
     area.call_off(id, :paid)
     wait(30s)
     expect mail_counts(since) == [1, 1, 1]
-    ann.client.send(Server.call_offs.confirm(id))
+    ann.confirm(id)
     expect listed(area).is_empty()
 
     move_clock(10m)

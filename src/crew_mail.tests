@@ -2,7 +2,6 @@ import server/scenarios {
   Checkpoint, checkpoint, kill, last_as_reply, move_clock, set_peer, start, wait,
 }
 import ../share/terms { Place }
-import ./call_offs
 import ./district { District, hired, mailed }
 import ./main { play }
 import ./places
@@ -18,7 +17,7 @@ test "a call-off is mailed to just its crew, even through an outage and a restar
     bo.sign_up(id, :witness)
     hired("di", area.north).sign_up(id, :recorder)
     set_peer("smtp", :down)
-    area.manager.send(Server.call_offs.call_off(id, :paid))
+    area.call_off(id, :paid)
     wait(5s)
     kill()
     set_peer("smtp", :ok)
@@ -79,7 +78,7 @@ test "a call-off is mailed again if the relay refuses it at first, as for a full
     (ann, id) = (hired("ann", area.north), area.post(area.north, "A1"))
     ann.sign_up(id, :cutter)
     set_peer("smtp", :status(each(451, 452, 550, 552, 554)))
-    area.manager.send(Server.call_offs.call_off(id, :paid))
+    area.call_off(id, :paid)
     wait(20s)
     set_peer("smtp", :ok)
     since = checkpoint()
@@ -94,7 +93,7 @@ test "a mail that keeps being refused is tried until three days after its openin
     (ann, id) = (hired("ann", area.north), area.post(area.north, "A1", "2027-03-01"))
     ann.sign_up(id, :cutter)
     set_peer("smtp", :status(550))
-    area.manager.send(Server.call_offs.call_off(id, :paid))
+    area.call_off(id, :paid)
     wait(20s)
     after_midnight = each(71h, 72h)
     move_clock(15h + after_midnight)
@@ -115,13 +114,13 @@ test "mail that keeps being refused doesn't hold up a new call-off's" {
     for number in 0..12 {
       earlier = area.post(area.north, "B{number}")
       ann.sign_up(earlier, :cutter)
-      area.manager.send(Server.call_offs.call_off(earlier, :paid))
+      area.call_off(earlier, :paid)
     }
 
     wait(30m)
     set_peer("smtp", :ok)
     since = checkpoint()
-    area.manager.send(Server.call_offs.call_off(id, :paid))
+    area.call_off(id, :paid)
     wait(10s)
     expect mailed("bo", since).first() == "Leave the lock alone on unit A1 at Northgate."
   })
@@ -166,7 +165,7 @@ test "mail that has waited is still true when it's sent" {
     }
 
     is_paid = each(false, true)
-    if is_paid { area.manager.send(Server.call_offs.call_off(id, :paid)) }
+    if is_paid { area.call_off(id, :paid) }
     since = checkpoint()
     set_peer("smtp", :ok)
     wait(5m)

@@ -143,6 +143,8 @@ pub fn Worker.sign_up(self, id: Str, place: Place) {
   @client.send(Server.places.sign_up(id, place))
 }
 
+pub fn Worker.confirm(self, id: Str) { @client.send(Server.call_offs.confirm(id)) }
+
 pub fn Worker.open(self, id: Str) { @client.send(Server.unlocking.open(id)) }
 
 pub fn writes(worker: Worker, id: Str, inventory: Inventory = twelve) {
@@ -189,15 +191,31 @@ pub fn read_by(client: TestClient, id: Str) -> Paperwork {
 
 // ## Scenes to start from
 
-// `id` is A1 at Northgate, today at 10:00. Ann cuts, Bo records, and Cy of Riverside witnesses.
+// Ann and Bo work at Northgate, and Cy at Riverside. Nothing is posted yet.
+pub data Team { area: District, ann: Worker, bo: Worker, cy: Worker }
+
+pub fn Team.new() -> Team {
+  area = District()
+  (ann, bo, cy) = (hired("ann", area.north), hired("bo", area.north), hired("cy", area.river))
+  Team { area, ann, bo, cy }
+}
+
+// Posts an opening at Northgate, and returns its id. Ann cuts, Bo records, and Cy witnesses.
+pub fn Team.crewed(self, unit: Unit, day: Str = "2027-03-02", at: Str = "10:00") -> Text {
+  id = @area.post(@area.north, unit, day, at)
+  @ann.sign_up(id, :cutter)
+  @bo.sign_up(id, :recorder)
+  @cy.sign_up(id, :witness)
+  id
+}
+
+// That team is the crew of `id`, which is A1, today at 10:00.
 pub data Morning { area: District, ann: Worker, bo: Worker, cy: Worker, id: Text }
 
 pub fn Morning.new() -> Morning {
-  area = District()
-  (ann, bo, cy) = (hired("ann", area.north), hired("bo", area.north), hired("cy", area.river))
-  var scene = Morning { area, ann, bo, cy, id: "" }
-  scene.id = scene.crewed("A1", "2027-03-01", "10:00")
-  scene
+  team = Team()
+  Team { area, ann, bo, cy } = team
+  Morning { area, ann, bo, cy, id: team.crewed("A1", "2027-03-01") }
 }
 
 // It's 10:00, and Bo has just opened A1.
@@ -208,13 +226,9 @@ pub fn Morning.opened() -> Morning {
   scene
 }
 
-// Posts an opening at Northgate, puts the same three on it, and returns its id.
+// Posts another opening with the same crew, and returns its id.
 pub fn Morning.crewed(self, unit: Unit, day: Str, at: Str) -> Text {
-  id = @area.post(@area.north, unit, day, at)
-  @ann.sign_up(id, :cutter)
-  @bo.sign_up(id, :recorder)
-  @cy.sign_up(id, :witness)
-  id
+  Team { area: @area, ann: @ann, bo: @bo, cy: @cy }.crewed(unit, day, at)
 }
 
 // ## Races

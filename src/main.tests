@@ -1,6 +1,6 @@
 // Scenes run the real main on a simulated network, disk and clock.
 import server/scenarios
-import ./district { District, Morning, hired, signed_in }  // so that stet eval has them
+import ./district { District, Morning, Team, hired, signed_in }  // so that stet eval has them
 
 with scenarios
 

@@ -2,8 +2,7 @@ import tasks
 import test_tabs { css }
 import server/scenarios { TestClient, anonymous, checkpoint, kill, move_clock, start }
 import ./account
-import ./call_offs
-import ./district { District, Worker, hired, id_of, invited, mailed_code, signed_in, site_details }
+import ./district { District, Team, hired, id_of, invited, mailed_code, signed_in, site_details }
 import ./history
 import ./main { play }
 import ./people
@@ -128,14 +127,6 @@ test "the manager says where someone works, which has to be a real site" with sc
   })
 }
 
-fn move_north(area: District, worker: Worker) {
-  change = Edit.of(
-    Profile { name: "cy", site_id: area.river },
-    Profile { name: "cy", site_id: area.north },
-  )
-  _ = area.manager.send(Server.people.update(worker.id, change))
-}
-
 test "someone who moves to a site stops being its witness, and someone who leaves stops everything"
     with scenarios {
   play(() => {
@@ -146,12 +137,11 @@ test "someone who moves to a site stops being its witness, and someone who leave
     cy.sign_up(witnessed, :witness)
     cy.sign_up(cut, :cutter)
     cy.sign_up(paid, :witness)
-    area.manager.send(Server.call_offs.call_off(paid, :paid))
+    area.call_off(paid, :paid)
 
-    same = Profile { name: "cy", site_id: area.river }
-    _ = area.manager.send(Server.people.update(cy.id, Edit.of(same, same)))
+    area.set_profile(cy, "cy", area.river)
     expect area.crew(witnessed) == ["", "", "cy"]
-    move_north(area, cy)
+    area.set_profile(cy, "cy", area.north)
     expect area.crew(witnessed) == ["", "", ""] and area.crew(cut) == ["cy", "", ""]
     area.manager.send(Server.people.set_disabled(cy.id, true))
     expect area.crew(cut) == ["", "", ""] and area.crew(paid) == ["", "", "cy"]
@@ -167,7 +157,7 @@ test "an opening that has begun keeps a witness who moves to its site, but isn't
     hired("bo", area.river).sign_up(id, :recorder)
     cy.sign_up(id, :witness)
     move_clock(1h + 5m)
-    move_north(area, cy)
+    area.set_profile(cy, "cy", area.north)
     expect area.crew(id) == ["ann", "bo", "cy"] and area.entry(id).status is :needs_crew
     expect area.manager.open_tab("/").texts(css(".standing")) == ["Needs another witness"]
   })
@@ -177,17 +167,17 @@ test "a cutter who is disabled after the opening's time loses the place, and it 
     with scenarios, test_tabs {
   set_time_limit(2m)
   play(() => {
-    area = District()
-    (ann, di) = (hired("ann", area.north), hired("di", area.north))
+    Team { area, ann, bo, cy } = Team()
+    di = hired("di", area.north)
     (begun, past, paid) = (
       area.post(area.north, "A1"),
       area.post(area.north, "A2", "2027-03-01"),
       area.post(area.north, "A3"),
     )
     for id in [begun, past, paid] { ann.sign_up(id, :cutter) }
-    hired("bo", area.north).sign_up(begun, :recorder)
-    hired("cy", area.river).sign_up(begun, :witness)
-    area.manager.send(Server.call_offs.call_off(paid, :paid))
+    bo.sign_up(begun, :recorder)
+    cy.sign_up(begun, :witness)
+    area.call_off(paid, :paid)
     move_clock(25h + 5m)
     expect area.entry(begun).status is :ready
 

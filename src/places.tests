@@ -1,8 +1,7 @@
 import tasks
 import test_tabs { css }
 import server/scenarios { anonymous, becomes_true, kill, move_clock, start, wait }
-import ./call_offs
-import ./district { District, hired, site_details, sole_winner }
+import ./district { District, Team, hired, site_details, sole_winner }
 import ./history
 import ./main { play }
 import ./sites
@@ -11,8 +10,7 @@ with scenarios
 
 test "an opening is ready once its third place is taken, until someone leaves" {
   play(() => {
-    area = District()
-    (ann, bo, cy) = (hired("ann", area.north), hired("bo", area.north), hired("cy", area.river))
+    Team { area, ann, bo, cy } = Team()
     id = area.post(area.north, "A1")
     ann.sign_up(id, :cutter)
     cy.sign_up(id, :recorder)
@@ -132,7 +130,7 @@ test "a trip may repeat an opening, but one that can't be witnessed refuses all 
     area = District()
     (bo, id, paid) =
       (hired("bo", area.river), area.post(area.north, "A1"), area.post(area.north, "A2"))
-    area.manager.send(Server.call_offs.call_off(paid, :paid))
+    area.call_off(paid, :paid)
     for (other, why) in [
       (paid, "Unit A2 has been called off. Leave the lock alone."),
       (
@@ -214,8 +212,7 @@ test "a trip is saved whole or not at all, even if the server crashes or its dis
 
 test "a row shows its crew, what's missing and what this person can take" with test_tabs {
   play(() => {
-    area = District()
-    (ann, bo, cy) = (hired("ann", area.north), hired("bo", area.north), hired("cy", area.river))
+    Team { area, ann, bo, cy } = Team()
     id = area.post(area.north, "A1")
     (tab, row) = (ann.client.open_tab("/"), css(".slot, .standing"))
     expect tab.texts(row) == ["Sign up", "Sign up", "Open to other sites", "Needs 3 people"]

@@ -1,7 +1,6 @@
 import tasks
 import test_tabs { css }
 import server/scenarios { anonymous }
-import ./call_offs
 import ./district { District, details, invited, site_details, sole_winner }
 import ./main { play }
 import ./roster
@@ -72,7 +71,7 @@ test "unit 12 in building 1 doesn't keep out unit 2 in building 11" {
     area = District()
     id = area.post(area.north, "1-12")
     _ = area.post(area.north, "11-2")
-    area.manager.send(Server.call_offs.call_off(id, :paid))
+    area.call_off(id, :paid)
     expect area.entry(id).reposted is none
   })
 }
@@ -89,10 +88,10 @@ fn repeats_of(area: District, on: Unit, tried: [Unit]) -> List<Unit> {
       continue
     }
 
-    area.manager.send(Server.call_offs.call_off(id, :mistake))
+    area.call_off(id, :mistake)
   }
 
-  area.manager.send(Server.call_offs.call_off(on_id, :mistake))
+  area.call_off(on_id, :mistake)
   refused
 }
 
@@ -105,7 +104,7 @@ test "punctuation, leading zeros and the word Unit don't make another unit" {
 
     id = area.post(area.north, "B-12")
     _ = area.post(area.river, "B-012")
-    area.manager.send(Server.call_offs.call_off(id, :postponed))
+    area.call_off(id, :postponed)
     expect area.entry(area.post(area.north, "B-012")).unit == "B-012"
   })
 }

@@ -1,7 +1,6 @@
 import test_tabs { css }
 import server/scenarios { becomes_true, move_clock, wait }
-import ./call_offs
-import ./district { District, hired, signed_in, site_details }
+import ./district { District, Team, hired, signed_in, site_details }
 import ./main { play }
 import ./places
 import ./sites
@@ -35,16 +34,14 @@ test "the ledger groups openings by day and site, in order of time" with test_ta
 
 test "the counts leave out what's called off, and a filter keeps whole trips" with test_tabs {
   play(() => {
-    area = District()
-    (ann, bo, cy) = (hired("ann", area.north), hired("bo", area.north), hired("cy", area.river))
-    (full, lacks_witness) = (area.post(area.north, "N1"), area.post(area.north, "N2"))
-    ann.sign_up(full, :cutter)
-    bo.sign_up(full, :recorder)
-    cy.sign_up(full, :witness)
+    team = Team()
+    Team { area, ann, bo, cy } = team
+    _ = team.crewed("N1")
+    lacks_witness = area.post(area.north, "N2")
     bo.sign_up(lacks_witness, :cutter)
     cy.sign_up(lacks_witness, :recorder)
     for unit in ["R1", "R2"] { _ = area.post(area.river, unit) }
-    area.manager.send(Server.call_offs.call_off(area.post(area.river, "R3", "2027-03-05"), :paid))
+    area.call_off(area.post(area.river, "R3", "2027-03-05"), :paid)
 
     (tab, units) = (ann.client.open_tab("/"), css(".unit"))
     expect tab.is_visible("1 of 4 openings ready")
@@ -72,7 +69,7 @@ test "someone is warned only if they're down for two sites within an hour" with 
     _ = area.post(area.north, "N3", at: "11:45")
     paid = area.post(area.north, "N4", at: "11:50")
     ann.sign_up(paid, :cutter)
-    area.manager.send(Server.call_offs.call_off(paid, :paid))
+    area.call_off(paid, :paid)
     expect ann.client.open_tab("/").texts(css(".clash")) == [
       "You're down for R1 at Riverside on Tue, Mar 2 at 9:01 AM, and for N1 at Northgate within the hour.",
     ]
@@ -124,7 +121,7 @@ test "no question goes without a word when a filter drops the row that asked it"
     tab.click(each("Need people 1", "Open to me 1"))
     deed = each("Call off", "Give up lock cutter for")
     tab.click("{deed} A1 at Northgate")
-    area.manager.send(Server.call_offs.call_off(other, :paid))
+    area.call_off(other, :paid)
     expect becomes_true(15s, () => tab.count(css(".unit")) == 0)
     if deed == "Call off" {
       expect tab.is_visible("Call off unit A1 at Northgate?")

@@ -1,7 +1,6 @@
 import test_tabs { css }
 import server/scenarios { move_clock }
-import ./call_offs
-import ./district { District, hired, invited, rezone_north, signed_in, site_details }
+import ./district { District, hired, invited, rezone_north, signed_in, site_details, warned_of }
 import ./main { play }
 import ./roster
 
@@ -92,7 +91,7 @@ test "once a site's zone is corrected, an opening can still be called off before
     id = area.post(area.north, "A1", "2027-03-01", "17:00")
     rezone_north(area, "America/Los_Angeles")
     move_clock(15h + 10m)  // It's 16:10 there.
-    area.manager.send(Server.call_offs.call_off(id, :paid))
+    area.call_off(id, :paid)
     expect area.entry(id).status is :called_off
   })
 }
@@ -106,8 +105,8 @@ test "a site's upcoming openings close at its new zone's midnight, and no others
     _ = area.post(area.river, "R1")
     (on, off) = (area.post(area.north, "A1"), area.post(area.north, "A2", at: "11:00"))
     for id in [on, off] { ann.sign_up(id, :witness) }
-    area.manager.send(Server.call_offs.call_off(off, :paid))
-    ann.client.send(Server.call_offs.confirm(off))
+    area.call_off(off, :paid)
+    ann.confirm(off)
     in_utc = area.entry(on).starts
 
     move_clock(16h)  // It's 01:00 on the openings' day in UTC.
@@ -117,7 +116,7 @@ test "a site's upcoming openings close at its new zone's midnight, and no others
     expect listed_units(area) == ["A1", "A2", "R1"]
 
     move_clock(23h + behind - 1m)
-    expect area.entry(on).is_on and ann.client.send(Server.call_offs.my_warnings()).size == 1
+    expect area.entry(on).is_on and warned_of(ann).size == 1
     move_clock(1m)
     expect listed_units(area).join(" ") == if behind < 0h { "R1" } else { "" }
   })

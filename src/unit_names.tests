@@ -3,7 +3,7 @@ import calls { CallError, Edit }
 import test_tabs { BrowserTab, css }
 import server/scenarios { checkpoint, move_clock, wait }
 import ./call_offs
-import ./district { District, Morning, hired, mailed, rezone_north, signs }
+import ./district { District, Morning, Team, hired, mailed, rezone_north, signs }
 import ./follow_ups
 import ./main { play }
 import ./opening { Unit }
@@ -130,10 +130,9 @@ fn asked(tab: BrowserTab, button: Str) -> Text {
 // Every screen, question, refusal and mail that names a unit, over the life of `unit`, which ends
 // in 1-12.
 fn all_said_of(unit: Unit) -> List<Text> {
-  area = District()
-  (ann, bo, cy) = (hired("ann", area.north), hired("bo", area.north), hired("cy", area.river))
-  scene = Morning { area, ann, bo, cy, id: "" }
-  (since, id) = (checkpoint(), scene.crewed(unit, "2027-03-01", "10:00"))
+  team = Team()
+  Team { area, ann, bo, cy } = team
+  (since, id) = (checkpoint(), team.crewed(unit, "2027-03-01", "10:00"))
   (office, yard) = (area.manager.open_tab("/"), bo.client.open_tab("/"))
   var said: List<Text> = [
     refusal(() => _ = area.post(area.north, unit)),
@@ -159,7 +158,7 @@ fn all_said_of(unit: Unit) -> List<Text> {
   // It's posted again, first in a spelling that only may be it.
   joined = Unit.of(unit.replace("1-12", "112")) else panic("that's shorter")
   for (again, at) in [(joined, "12:00"), (unit, "15:00")] {
-    later = scene.crewed(again, "2027-03-01", at)
+    later = team.crewed(again, "2027-03-01", at)
     said.push(refusal(() => area.call_off(id, :paid)))
     office.visit("/openings/{id}")
     said.extend([office.title(), asked(office, "Correct the reason")])

@@ -96,6 +96,21 @@ test "confirming twice is recorded once, and leaves another warning up" {
   })
 }
 
+test "unconfirmed warnings come first, then confirmed ones, and last those whose day is over" {
+  play(() => {
+    scene = Morning()
+    Morning { area, ann, id, .. } = scene
+    tuesday = scene.crewed("B2", "2027-03-02", "08:00")
+    friday = scene.crewed("C3", "2027-03-05", "10:00")
+    wednesday = scene.crewed("D4", "2027-03-03", "10:00")
+    for paid in [id, tuesday, friday, wednesday] { area.call_off(paid, :paid) }
+    ann.confirm(tuesday)
+    expect warned_of(ann) == ["A1", "D4", "C3", "B2"]
+    move_clock(22h)
+    expect warned_of(ann) == ["D4", "C3", "B2", "A1"]
+  })
+}
+
 test "a warning is on each of the screens that staff have" with test_tabs {
   set_time_limit(2m)
   play(() => {

@@ -67,6 +67,24 @@ test "a unit isn't said to be posted again when only a spelling that may be it i
   })
 }
 
+test "a second call-off is told of an opening that's still on before one that's opened" {
+  play(() => {
+    scene = Morning()
+    Morning { area, bo, id, .. } = scene
+    area.call_off(id, :postponed)
+    eleven = scene.crewed("a-01", "2027-03-01", "11:00")
+    move_clock(2h)
+    bo.open(eleven)
+    friday = area.post(area.north, "A1", "2027-03-05", "15:00")
+    expect area.call_off(id, :paid) fails e
+      and e.message
+        == "Unit A1 has been posted again, and is still on. Call off its new opening. It's set for Fri, Mar 5 at 3:00 PM."
+    area.call_off(friday, :mistake)
+    expect area.call_off(id, :paid) fails e
+      and e.message == "Unit A1 has been posted again. Unit a-01 was already opened at 11:00 AM."
+  })
+}
+
 // How each of these stands to 1-02.
 table Spelling | unit: Unit | may_be_it: Bool | is_surely_it: Bool {
   short        | "1-2"      | true            | true

@@ -1,8 +1,11 @@
 import tasks
 import test_tabs { css }
-import server/scenarios { TestClient, anonymous, checkpoint, kill, move_clock, start }
+import server/scenarios { TestClient, anonymous, checkpoint, kill, move_clock, start, wait }
 import ./account
-import ./district { District, Team, hired, id_of, invited, mailed_code, signed_in, site_details }
+import ./district {
+  District, Morning, Team, hired, id_of, invited, mailed, mailed_code, sign_in_by_form, signed_in,
+  site_details,
+}
 import ./history
 import ./main { play }
 import ./people
@@ -93,6 +96,21 @@ test "an invitation can be withdrawn until it's accepted, so no place is left to
     area.manager.send(Server.people.invite("bo", "bo@example.com", :employee, area.north))
     area.manager.send(Server.people.withdraw(id_of(area.manager, "bo")))
     expect area.manager.send(Server.people.list()).size == 2
+  })
+}
+
+test "the menu of someone who hasn't accepted offers to withdraw their invitation"
+    with scenarios, test_tabs {
+  play(() => {
+    manager = signed_in("manager")
+    manager.send(Server.people.invite("eve", "eve@example.com", :employee, none))
+    office = manager.open_tab("/people")
+    expect office.is_visible("eve@example.com")
+    office.click("Change eve")
+    expect office.texts(css("[role=menuitem]"))
+      == ["Edit name or site", "Make a manager", "Withdraw the invitation"]
+    office.click("Withdraw the invitation")
+    expect office.texts(css("tbody td:nth-child(3)")) == ["manager@example.com"]
   })
 }
 
@@ -195,6 +213,28 @@ test "a cutter who is disabled after the opening's time loses the place, and it 
     expect area.crew(begun) == ["", "bo", "cy"]
     di.sign_up(begun, :cutter)
     expect area.entry(begun).status is :ready
+  })
+}
+
+test "a disabled cutter's open tab hides the roster, and once she's enabled her place is gone"
+    with scenarios, test_tabs {
+  set_time_limit(5m)
+  play(() => {
+    Morning { area, ann, .. } = Morning()
+    (yard, office, since) =
+      (ann.client.open_tab("/"), area.manager.open_tab("/people"), checkpoint())
+    expect yard.is_visible("A1")
+    office.click("Change ann")
+    office.click("Disable")
+    office.click("Disable them")
+    wait(6m)
+    expect yard.title() == "Sign in again" and yard.is_visible("Your session has ended.")
+    expect not yard.screen().contains("A1") and mailed("ann", since).is_empty()
+
+    office.click("Change ann")
+    office.click("Enable")
+    sign_in_by_form(yard, "ann", "a-password")
+    expect yard.texts(css(".unit, .standing")) == ["A1", "Needs a lock cutter"]
   })
 }
 

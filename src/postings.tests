@@ -39,6 +39,15 @@ test "an opening has to be in the coming year, by its own site's clock" {
   })
 }
 
+test "a time that comes twice, as the clocks go back, is the first of the two" {
+  play(() => {
+    area = District()
+    lake = area.manager.send(Server.sites.add(site_details("Lakeview", "America/Chicago")))
+    id = area.post(lake, "L1", "2027-11-07", "01:30")
+    expect area.entry(id).starts == time.parse("2027-11-07T06:30:00Z")
+  })
+}
+
 test "a unit can't be on the roster twice, however it's written" {
   play(() => {
     area = District()
@@ -172,5 +181,29 @@ test "the manager posts a trip's units one after another, and is told of a mista
     tab.click("Close")
     expect tab.texts(css(".trip h2, .time-and-unit > *"))
       == ["Wed, Mar 3 · Riverside", "9:15 AM", "A1", "Disc lock", "9:15 AM", "A2"]
+  })
+}
+
+test "a unit or a note that's too long is refused, and stays in its field" with test_tabs {
+  play(() => {
+    (tab, note) = (District().manager.open_tab("/"), "Note for the crew (optional)")
+    tab.click("Post an opening")
+    tab.type("Site", "Northgate")
+    tab.type("Day", "2027-03-01")
+    tab.type("Time at the site", "10:00")
+    tab.type("Unit", "ABCDEFGHIJKLM")
+    tab.click("Post")
+    expect tab.texts(css(".field-error")) == ["Enter a unit number of up to 12 characters."]
+    expect tab.value("Unit") == "ABCDEFGHIJKLM"
+
+    tab.type("Unit", "ABCDEFGHIJKL")
+    tab.type(note, "x".repeat(141))
+    tab.click("Post")
+    expect tab.texts(css(".field-error")) == ["Keep the note to 140 characters."]
+    expect tab.value(note) == "x".repeat(141)
+
+    tab.type(note, "x".repeat(140))
+    tab.click("Post")
+    expect tab.is_visible("Posted ABCDEFGHIJKL.")
   })
 }

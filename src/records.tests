@@ -220,6 +220,26 @@ test "a witness whose screen is corrected as they read has to read it again" wit
   })
 }
 
+test "a record that's saved again unchanged doesn't stop its signing" with test_tabs {
+  set_time_limit(2m)
+  play(() => {
+    Morning { bo, cy, id, .. } = Morning.opened()
+    recorder = bo.client.open_tab("/openings/{id}")
+    save_by_form(recorder, "004417", "Sofa")
+    (witness, lines) = (cy.client.open_tab("/openings/{id}"), css(".history div"))
+    recorder.click("Correct the record")
+    recorder.click("Save the record")
+    expect becomes_true(15s, () => witness.texts(lines)[1] == "bo saved the record.")
+    witness.click("Sign the record")
+    expect witness.texts(lines)[..4] == [
+      "cy signed the record.",
+      "bo saved the record.",
+      "bo saved the record.",
+      "bo opened the unit.",
+    ]
+  })
+}
+
 test "a correction that's overtaken by the signing is refused, and stays in its form"
     with test_tabs {
   set_time_limit(2m)

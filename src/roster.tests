@@ -1,6 +1,6 @@
 import test_tabs { css }
 import server/scenarios { becomes_true, move_clock, wait }
-import ./district { District, Team, hired, signed_in, site_details }
+import ./district { District, Morning, Team, hired, signed_in, site_details }
 import ./main { play }
 import ./places
 import ./sites
@@ -95,6 +95,15 @@ test "at midnight an opening moves from the roster to its month of the past" wit
     expect tab.texts(css(".unit, .slot, .status-cell")) == ["N1", "ann", "—", "—", "Missed"]
     tab.click("April 2027")
     expect tab.texts(units) == ["N2"]
+  })
+}
+
+test "until an opening's day is over, the past is this month, with no link to another"
+    with test_tabs {
+  play(() => {
+    tab = Morning().area.manager.open_tab("/past")
+    expect tab.is_visible("March 2027") and tab.is_visible("This month has no past openings.")
+    expect tab.count(css("main a")) == 0
   })
 }
 

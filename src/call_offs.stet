@@ -37,7 +37,7 @@ export mutation call_off(edit db: State, edit tx: Tx, id: Text, reason: Reason) 
   var saved = access.opening_to_change(db, id, tx.now)
   saved.called_off = reason
   db.openings.put(id, saved)
-  db.record(edit tx, id, :called_off(reason))
+  db.add_to_history(edit tx, id, :called_off(reason))
   for place in Place.all {
     if saved.crew.holder(place) is some(holder) { crew_mail.tell(edit tx, holder, id, :called_off) }
   }
@@ -152,7 +152,7 @@ export mutation correct_reason(
   }
 
   db.openings.put(id, Opening { ..saved, called_off: reason })
-  db.record(edit tx, id, :corrected_reason(reason))
+  db.add_to_history(edit tx, id, :corrected_reason(reason))
   reason
 }
 
@@ -180,7 +180,7 @@ export mutation confirm(edit db: State, edit tx: Tx, id: Text) {
   access.check_may_confirm(db, tx, id)
   if db.has_confirmed(id, tx.user_id) { return }
   db.confirmations.put((id, tx.user_id), tx.now)
-  db.record(edit tx, id, :confirmed)
+  db.add_to_history(edit tx, id, :confirmed)
 }
 
 // The openings that this person is told to leave alone at the top of every screen.

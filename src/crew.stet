@@ -1,7 +1,7 @@
 // The three places on an opening, and who holds them.
 import ../share/terms { Place }
 
-// Each place has its holder's account id, or none while it's open.
+// Each place has its holder's account id, or none while it's empty.
 pub data Crew { cutter: Text? = none, recorder: Text? = none, witness: Text? = none }
   where (cutter is none or (cutter != recorder and cutter != witness))
     and (recorder is none or recorder != witness)
@@ -27,7 +27,7 @@ pub fn Crew.is_full(self) -> Bool {
 }
 
 pub fn Crew.without(self, person_id: Str) -> Crew {
-  // Their place is open, and the others are as they were.
+  // Their place is empty, and the others are as they were.
   claim every place: Place {
     if @holder(place) == person_id {
       result.holder(place) is none

@@ -163,7 +163,7 @@ pub fn District.entry(self, id: Str) -> Entry {
   copy (upcoming.first_where(entry => entry.id == id) else panic("it isn't on the roster"))
 }
 
-// The names of an opening's cutter, recorder and witness, with "" for an open place.
+// The names of an opening's cutter, recorder and witness, with "" for an empty place.
 pub fn District.crew(self, id: Str) -> List<Text> {
   @entry(id).slots.map(slot => Text(slot.holder?.name else ""))
 }

@@ -93,9 +93,7 @@ pub fn Entry.new(db: State, id: Str, viewer: User, now: Moment) -> Entry {
     is_on: saved.is_on(now),
     called_off: saved.called_off,
     reposted: reposting(db, saved, now),
-    opened_at: saved.opened.map(
-      it => sites.clock_of(db, saved.posting.site_id).to_local(it.at).time
-    ),
+    opened_at: saved.opened.map(it => db.site_clock(saved.posting.site_id).to_local(it.at).time),
     slots: Place.all.map(place => Slot {
       place,
       holder: saved.crew.holder(place)

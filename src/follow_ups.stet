@@ -68,7 +68,7 @@ export mutation dismiss(edit db: State, edit tx: Tx, id: Text, reason: Dismissal
   }
 
   db.dismissals.put(id, tx.now)
-  db.record(edit tx, id, :dismissed(reason))
+  db.add_to_history(edit tx, id, :dismissed(reason))
 }
 
 pub fn is_listed(db: State, id: Text, now: Moment) -> Bool {
@@ -77,9 +77,10 @@ pub fn is_listed(db: State, id: Text, now: Moment) -> Bool {
   cause_of(db, latest_postings(db), id, now) is not none
 }
 
-// This is false if a change corrects a listed postponement to another reason, and doesn't keep its
-// line. `State.rules` requires it of each opening that changes, and it's true of any other.
+// Giving a postponed opening another reason would take its line off the list. So if it was listed,
+// that change has to put it in `kept_lines`. Returns whether the change did, or had no need to.
 pub fn keeps_line(before: State, after: State, id: Text, now: Moment) -> Bool {
+  // That's why `State.rules` only has to ask about the openings that changed.
   claim if before.openings.row(id) == after.openings.row(id) { result }
 
   before.openings.get(id)?.called_off is not some(:postponed)

@@ -25,7 +25,7 @@ export query of_opening(user: User, db: State, now: Now, id: Text) -> Sheet {
   saved = access.find_opening(db, id)
   entry = Entry(db, id, user, now)
   site = sites.find(db, entry.site_id)
-  clock = sites.clock_at(site)
+  clock = site.clock()
   lines = db.events.all().under(id).reversed().map(row => {
     event = row.value()
     Line {

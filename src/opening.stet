@@ -113,7 +113,7 @@ pub fn Opening.sign_up(
   workplace: Text?,
   now: Moment,
 ) -> Refusal? {
-  // An open place goes to anyone who is fit for it, and to nobody else.
+  // An empty place goes to anyone who is fit for it, and to nobody else.
   claim (result is none)
     == (old @called_off is none
       and old @opened is none

@@ -16,7 +16,7 @@ export mutation sign_up(edit db: State, edit tx: Tx, id: Text, place: Place) {
   // Whoever is refused keeps all that they held, on this opening and on every other.
   claim if fails { identical(db, old db) }
 
-  // Otherwise they have this place, any other that they had here is open, and no more has changed.
+  // Otherwise they have this place, any other that they had here is empty, and no more has changed.
   claim if succeeds { has_moved_to(old db, db, id, place, old tx.user_id) }
   claim every other_id: Text {
     if other_id != id { db.openings.row(other_id) == (old db).openings.row(other_id) }
@@ -61,7 +61,11 @@ fn fill(edit db: State, edit tx: Tx, id: Str, place: Place) {
   filled = signed_up(db, tx, id, place)
   if held == place { return }
   db.openings.put(id, filled)
-  db.record(edit tx, id, if held is some(left) { :moved(left, place) } else { :signed_up(place) })
+  db.add_to_history(
+    edit tx,
+    id,
+    if held is some(left) { :moved(left, place) } else { :signed_up(place) },
+  )
 }
 
 // Returns the opening as it would be with the caller in that place, or fails and says why not.
@@ -75,7 +79,7 @@ fn signed_up(db: State, tx: Tx, id: Str, place: Place) -> Opening {
   saved
 }
 
-// This names the place and its holder, so that a screen that's out of date can't open the wrong
+// This names the place and its holder, so that a screen that's out of date can't empty the wrong
 // one.
 export mutation vacate(edit db: State, edit tx: Tx, id: Text, place: Place, holder_id: Text) {
   claim succeeds
@@ -92,10 +96,10 @@ export mutation vacate(edit db: State, edit tx: Tx, id: Text, place: Place, hold
   }
 
   access.check_may_vacate(tx, holder_id)
-  open_up(edit db, edit tx, id, place, holder_id)
+  empty_place(edit db, edit tx, id, place, holder_id)
 }
 
-// Opens the places that someone can no longer fill, once they've left or moved to another site. A
+// Empties the places that someone can no longer fill, once they've left or moved to another site. A
 // witness who moves stays on an opening that has begun, since they may already have worked it.
 // Someone who has left doesn't, since a call-off couldn't reach them.
 pub fn release_unfit(edit db: State, edit tx: Tx, person_id: Str, has_left: Bool) {
@@ -124,11 +128,11 @@ pub fn release_unfit(edit db: State, edit tx: Tx, person_id: Str, has_left: Bool
     is_unfit_witness =
       place is :witness and saved.witness_refusal(db.workplace(person_id)) is not none
     must_leave = has_left or (is_unfit_witness and tx.now < saved.posting.starts)
-    if must_leave and saved.is_on(tx.now) { open_up(edit db, edit tx, id, place, person_id) }
+    if must_leave and saved.is_on(tx.now) { empty_place(edit db, edit tx, id, place, person_id) }
   }
 }
 
-fn open_up(edit db: State, edit tx: Tx, id: Str, place: Place, holder_id: Str) {
+fn empty_place(edit db: State, edit tx: Tx, id: Str, place: Place, holder_id: Str) {
   claim if succeeds {
     (old db).openings.row(id) is some(earlier)
       and db.openings.row(id) == some(Opening { ..earlier, crew: earlier.crew.without(holder_id) })
@@ -143,9 +147,9 @@ fn open_up(edit db: State, edit tx: Tx, id: Str, place: Place, holder_id: Str) {
   saved.crew = saved.crew.without(holder_id)
   db.openings.put(id, saved)
   if holder_id == tx.user_id {
-    db.record(edit tx, id, :gave_up(place))
+    db.add_to_history(edit tx, id, :gave_up(place))
   } else {
-    db.record(edit tx, id, :took_off(place, holder_id))
+    db.add_to_history(edit tx, id, :took_off(place, holder_id))
     crew_mail.tell(edit tx, holder_id, id, :taken_off)
   }
 }
@@ -190,8 +194,8 @@ spec fn works_elsewhere(db: State, person_id: Str, saved: Opening) -> Bool {
   db.people.row(person_id)?.site_id is some(site_id) and site_id != saved.posting.site_id
 }
 
-// The opening is still on, and the place is already the caller's, or is open and they're fit for
-// it.
+// The opening is still on, and the place is already the caller's, or is empty and they're fit
+// for it.
 spec fn may_have(db: State, tx: Tx, id: Text, place: Place) -> Bool {
   saved = db.openings.row(id) else return false
   if not is_still_on(db, id, tx.now) { return false }

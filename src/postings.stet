@@ -35,12 +35,12 @@ export mutation post(edit db: State, edit tx: Tx, details: Details) -> Text {
   }
 
   access.check_manager(tx.role, "post an opening")
-  posting = scheduled(details, sites.clock_at(sites.find(db, details.site_id)), tx.now)
+  posting = scheduled(details, sites.find(db, details.site_id).clock(), tx.now)
   check_names_a_unit(posting.unit)
   check_not_posted(db, posting, tx.now)
   id = tx.new_id()
   db.openings.insert(id, Opening { posting })
-  db.record(edit tx, id, :posted)
+  db.add_to_history(edit tx, id, :posted)
   id
 }
 

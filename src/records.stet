@@ -29,7 +29,7 @@ export mutation save(
   inventory = change.over(earlier?.inventory)
     else fail calls.invalid("Enter the seal's number and the contents.")
   db.unit_records.put(id, UnitRecord { inventory })
-  db.record(edit tx, id, :saved_record)
+  db.add_to_history(edit tx, id, :saved_record)
   inventory
 }
 
@@ -50,7 +50,7 @@ export mutation sign(edit db: State, edit tx: Tx, id: Text, seen: Seen<Inventory
   if written.signed_at is not none { fail calls.invalid("You've already signed this record.") }
   seen.check_unchanged(written.inventory, message: changed_since_read)
   db.unit_records.put(id, UnitRecord { ..written, signed_at: tx.now })
-  db.record(edit tx, id, :signed_record)
+  db.add_to_history(edit tx, id, :signed_record)
 }
 
 const changed_since_read =
@@ -71,7 +71,7 @@ export query my_reminders(user: User, db: State, now: Now) -> List<Entry> {
     }
   }
 
-  waiting = db.openings.all_with_key(it => it.has_paperwork, user.id).keys().filter(id => {
+  waiting = db.openings.all_with_key(it => it.record_keepers, user.id).keys().filter(id => {
     next_place(db, id) is some(place)
       and not db.dismissals.has(id)
       and db.openings.get(id) is some(saved)
@@ -87,7 +87,7 @@ pub data Paperwork { inventory: Inventory?, signed_on: Text?, may_write: Bool, m
 // Returns none until the unit is opened.
 pub fn paperwork(db: State, id: Str, saved: Opening, viewer: User) -> Paperwork? {
   if saved.opened is none { return none }
-  (written, clock) = (db.unit_records.get(id), sites.clock_of(db, saved.posting.site_id))
+  (written, clock) = (db.unit_records.get(id), db.site_clock(saved.posting.site_id))
   signed_at = written?.signed_at
   Paperwork {
     inventory: written?.inventory,

@@ -66,7 +66,7 @@ fn in_trips(db: State, listed: [Entry], now: Moment) -> List<Trip> {
   by_site_and_day(in_order).map((key, openings) => {
     (site_id, day) = key
     site = sites.find(db, site_id)
-    days_away = time.days_between(sites.clock_at(site).to_local(now).date, day)
+    days_away = time.days_between(site.clock().to_local(now).date, day)
     Trip { site_id, site_name: site.name, address: site.address, day, days_away, openings }
   })
 }

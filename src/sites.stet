@@ -41,7 +41,7 @@ export mutation update(edit db: State, edit tx: Tx, id: Text, change: Edit<Detai
   earlier = find(db, id)
   site = checked(db, id, change.over(Details(earlier)))
   db.sites.put(id, site)
-  if site.time_zone != earlier.time_zone { retime_openings(edit db, id, clock_at(site), tx.now) }
+  if site.time_zone != earlier.time_zone { retime_openings(edit db, id, site.clock(), tx.now) }
   Details(site)
 }
 
@@ -93,17 +93,9 @@ pub fn find(db: State, id: Str) -> state.Site {
   db.sites.get(id) else fail calls.not_found("There's no such site.")
 }
 
-pub fn clock_at(site: state.Site) -> zone.Zone {
-  tzdata.load(site.time_zone) else panic("a site's zone is checked when it's saved")
-}
-
-pub fn clock_of(db: State, site_id: Str) -> zone.Zone {
-  clock_at(db.sites.get(site_id) else panic("no site is ever deleted"))
-}
-
 // As in "10:00 AM", on the site's clock.
 pub fn time_at(db: State, site_id: Str, moment: Moment) -> Text {
-  clock_of(db, site_id).format("%-I:%M %p", moment)
+  db.site_clock(site_id).format("%-I:%M %p", moment)
 }
 
 // If one site were listed twice, its staff could witness their own site's openings.

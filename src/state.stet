@@ -1,6 +1,7 @@
 // What the server saves, and the rules that it follows. Rows are held in memory, and each change is
 // synced to a log on disk before the reply is sent.
 import tzdata
+import zone
 import server/members
 import server/saved_state
 import server/store
@@ -28,23 +29,27 @@ pub type DismissalReason = Text
 // `time_zone` is a name such as America/Chicago.
 pub data Site { name: SiteName, address: Address, time_zone: Text }
 
+pub fn Site.clock(self) -> zone.Zone {
+  tzdata.load(@time_zone) else panic("a site's zone is checked when it's saved")
+}
+
 // `site_id` is where they work. A district manager may have no site.
 pub data Person { name: UserName, site_id: Text? }
 
-// `stood_down` finds a called-off opening by each person on its crew, and `has_paperwork` finds an
+// `stood_down` finds a called-off opening by each person on its crew, and `record_keepers` finds an
 // opened one by its recorder and by its witness.
 pub data OpeningIndexes {
   closes: store.Index<Moment>,
   stood_down: store.Index<Text>,
-  has_paperwork: store.Index<Text>,
+  record_keepers: store.Index<Text>,
 }
 
 pub OpeningIndexes is store.Indexes<Text, Opening> {
   fn add_keys(edit self, _id: Text, saved: Opening) {
     @closes.add(saved.posting.closes)
     if saved.opened is not none {
-      if saved.crew.recorder is some(recorder) { @has_paperwork.add(recorder) }
-      if saved.crew.witness is some(witness) { @has_paperwork.add(witness) }
+      if saved.crew.recorder is some(recorder) { @record_keepers.add(recorder) }
+      if saved.crew.witness is some(witness) { @record_keepers.add(witness) }
     }
 
     if saved.called_off is none { return }
@@ -99,6 +104,10 @@ pub State is store.Tables
 
 pub fn State.name_of(self, person_id: Str) -> Text { @people.get(person_id)?.name else "" }
 pub fn State.site_name(self, site_id: Str) -> Text { @sites.get(site_id)?.name else "" }
+
+pub fn State.site_clock(self, site_id: Str) -> zone.Zone {
+  (@sites.get(site_id) else panic("no site is ever deleted")).clock()
+}
 
 // Returns the id of the site where someone works.
 pub fn State.workplace(self, person_id: Str) -> Text? { copy (try @people.get(person_id)).site_id }
@@ -174,8 +183,8 @@ pub fn State.has_confirmed(self, opening_id: Str, person_id: Str) -> Bool {
   @confirmations.has((opening_id, person_id))
 }
 
-// Adds a line to an opening's history.
-pub fn State.record(edit self, edit tx: saved_state.Tx, opening_id: Str, take deed: Deed) {
+// Saves that the caller did this to an opening just now.
+pub fn State.add_to_history(edit self, edit tx: saved_state.Tx, opening_id: Str, take deed: Deed) {
   @events.insert((opening_id, tx.new_id()), Event { at: tx.now, by_id: tx.user_id, deed })
 }
 
@@ -459,7 +468,7 @@ pub State is saved_state.Stored {
   }
 }
 
-// People take only open places, and only for themselves. Only its holder or a manager opens one.
+// People take only empty places, and only for themselves. Only its holder or a manager empties one.
 fn is_fair(old_holder: Text?, new_holder: Text?, user_id: Str, is_manager: Bool) -> Bool {
   if old_holder == new_holder { return true }
   if new_holder is none { return old_holder == user_id or is_manager }

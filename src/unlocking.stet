@@ -34,7 +34,7 @@ export mutation open(edit db: State, edit tx: Tx, id: Text) {
 
   saved.opened = db.opened_by(saved.crew, tx.now) else panic("a ready opening has a full crew")
   db.openings.put(id, saved)
-  db.record(edit tx, id, :opened)
+  db.add_to_history(edit tx, id, :opened)
 }
 
 fn why_not_ready(saved: Opening) -> Text {

@@ -114,10 +114,10 @@ pub view StatusBadge(entry: Entry) {
 }
 
 fn shortfall(entry: Entry) -> Text {
-  open = entry.slots.filter(slot => slot.holder is none)
-  match open {
+  empty = entry.slots.filter(slot => slot.holder is none)
+  match empty {
     [] => "Needs another witness"
     [only] => "Needs a {only.place.noun}"
-    else => "Needs {open.size} people"
+    else => "Needs {empty.size} people"
   }
 }

@@ -7,12 +7,12 @@ import ./access
 import ./crew_mail
 import ./entries { Entry }
 import ./follow_ups
+import ./newer_openings { Found }
 import ./opening { Opening, Posting }
-import ./postings
 import ./roles
 import ./sites
 import ./state { State }
-import ./units { are_surely_one, unit_key }
+import ./units { unit_key }
 
 // This takes no `Seen`, since a change in the crew must never hold up a call-off.
 export mutation call_off(edit db: State, edit tx: Tx, id: Text, reason: Reason) {
@@ -48,47 +48,29 @@ export mutation call_off(edit db: State, edit tx: Tx, id: Text, reason: Reason) 
 fn check_not_reposted(db: State, id: Str, now: Moment) {
   saved = access.find_opening(db, id)
   if saved.is_on(now) { return }
-  Posting { site_id, unit, .. } = saved.posting
-  still_on = postings.standing_posting(db, site_id, unit, now)
-  if still_on is some(next) and are_surely_one(next.unit, unit) {
-    advice = "{unit_title(unit)} has been posted again, and is still on. Call off its new opening. It's set for {next.when()}."
-    if saved.opened is none { fail calls.invalid(advice) }
-    fail calls.invalid("{access.why_closed(db, saved)} {advice}")
-  }
-
-  cut = opened_since(db, id, saved, now)
-  if cut is some(other) and are_surely_one(other.posting.unit, unit) {
-    fail calls.invalid("{unit_title(unit)} has been posted again. {access.why_closed(db, other)}")
-  }
-
-  closed = access.why_closed(db, saved)
-  if still_on is some(next) {
-    fail calls.invalid(
-      "{closed} {unit_title(next.unit)} may be the same unit, and has an opening on {next.when()}, which is still on."
-    )
-  }
-
-  if cut is some(other) and other.opened is some(opened) {
-    when = sites.time_at(db, site_id, opened.at)
-    fail calls.invalid(
-      "{closed} {unit_title(other.posting.unit)} may be the same unit, and was already opened at {when}."
-    )
-  }
+  newer = newer_openings.still_on_or_opened(db, id, saved, now) else return
+  fail calls.invalid(news_of_reposting(db, saved, newer))
 }
 
-// Returns a later posting of an unopened unit that was opened today, or else the soonest that may
-// be one.
-fn opened_since(db: State, id: Str, saved: Opening, now: Moment) -> Opening? {
-  if saved.opened is not none { return none }
-  Posting { site_id, unit, .. } = saved.posting
-  later = db.upcoming(now).filter(other_id => other_id > id).map(it => access.find_opening(db, it))
-  opened = later.filter(other => {
-    other.opened is not none
-      and other.posting.site_id == site_id
-      and unit_key(other.posting.unit).may_be(unit_key(unit))
-  })
+fn news_of_reposting(db: State, ended: Opening, newer: Found) -> Text {
+  unit = unit_title(ended.posting.unit)
+  match newer {
+    :surely(own) if own.opened is not none =>
+      "{unit} has been posted again. {access.why_closed(db, own)}"
+    :surely(own) => {
+      advice = "{unit} has been posted again, and is still on. Call off its new opening. It's set for {own.posting.when()}."
+      if ended.opened is none { advice } else { "{access.why_closed(db, ended)} {advice}" }
+    }
+    :maybe(other) => {
+      fate = if other.opened is some(opened) {
+        "was already opened at {sites.time_at(db, other.posting.site_id, opened.at)}"
+      } else {
+        "has an opening on {other.posting.when()}, which is still on"
+      }
 
-  opened.min_by(it => (not are_surely_one(it.posting.unit, unit), it.posting.starts))
+      "{access.why_closed(db, ended)} {unit_title(other.posting.unit)} may be the same unit, and {fate}."
+    }
+  }
 }
 
 // Returns the reason that's now saved, which the form goes on from.
@@ -158,11 +140,9 @@ export mutation correct_reason(
 
 // A correction tells no other crew, so the unit's newer opening has to be called off by itself.
 fn check_none_is_on(db: State, posting: Posting, now: Moment) {
-  Posting { site_id, unit, .. } = posting
-  if postings.standing_posting(db, site_id, unit, now) is some(next)
-      and are_surely_one(next.unit, unit) {
+  if newer_openings.still_on(db, posting, now) is some(:surely(own)) {
     fail calls.invalid(
-      "{unit_title(unit)} has an opening on {next.when()}, which is still on. Call that one off first."
+      "{unit_title(posting.unit)} has an opening on {own.posting.when()}, which is still on. Call that one off first."
     )
   }
 }

@@ -4,11 +4,10 @@ import time
 import server/backend { User }
 import ../share/terms { Place, Reason }
 import ./access
+import ./newer_openings
 import ./opening { Attendee, Opening, Refusal, Status }
-import ./postings
 import ./sites
 import ./state { State }
-import ./units { are_surely_one }
 
 // `has_confirmed` is whether they've said that they know that it's called off.
 pub data Holder { id: Text, name: Text, workplace: Text, is_me: Bool, has_confirmed: Bool }
@@ -119,11 +118,12 @@ fn Holder.new(db: State, opening_id: Str, saved: Opening, id: Str, viewer_id: St
 
 fn reposting(db: State, saved: Opening, now: Moment) -> Reposting? {
   if saved.called_off is none { return none }
-  posting = try postings.standing_posting(db, saved.posting.site_id, saved.posting.unit, now)
-  is_sure = are_surely_one(posting.unit, saved.posting.unit)
-  Reposting {
-    day: posting.day,
-    time: posting.time,
-    possible_unit: if is_sure { none } else { posting.unit },
+  match try newer_openings.still_on(db, saved.posting, now) {
+    :surely(own) => Reposting { day: own.posting.day, time: own.posting.time, possible_unit: none }
+    :maybe(other) => Reposting {
+      day: other.posting.day,
+      time: other.posting.time,
+      possible_unit: other.posting.unit,
+    }
   }
 }

@@ -5,10 +5,11 @@ import zone
 import server/backend { Tx }
 import ../share/labels { unit_title }
 import ./access
+import ./newer_openings
 import ./opening { Note, Opening, Posting, Unit }
 import ./sites
 import ./state { State }
-import ./units { are_surely_one, unit_key, would_open }
+import ./units { unit_key, would_open }
 
 // A later date is more likely to be a slip than a plan.
 const max_days_ahead = 366
@@ -91,39 +92,10 @@ fn check_not_posted(db: State, posting: Posting, now: Moment) {
     db.openings.row(id) is some(saved) and would_open(saved, posting.site_id, posting.unit, now)
   }
 
-  if standing_posting(db, posting.site_id, posting.unit, now) is some(other) {
+  if newer_openings.still_on(db, posting, now) is some(:surely(other) | :maybe(other)) {
     fail calls.invalid(
-      "{unit_title(other.unit)} is already on the roster. Call that opening off first.",
+      "{unit_title(other.posting.unit)} is already on the roster. Call that opening off first.",
       field: "unit",
     )
   }
-}
-
-// Returns what was posted for a unit's opening that's still on, or else for the soonest that may be
-// its. So check the spelling before saying that it's that unit's.
-pub fn standing_posting(db: State, site_id: Str, unit: Str, now: Moment) -> Posting? {
-  claim if result is some(found) {
-    any id: Text {
-      db.openings.row(id) is some(saved)
-        and would_open(saved, site_id, unit, now)
-        and saved.posting == found
-    }
-  }
-
-  // Nobody is pointed at what may be another unit's opening while this one has its own.
-  claim every id: Text {
-    if db.openings.row(id) is some(other) and would_open(other, site_id, unit, now) {
-      result is some(found) and is_as_likely(found, other.posting, unit)
-    }
-  }
-
-  standing = db.standing(site_id, unit, now).filter_map(id => db.openings.get(id))
-  standing.min_by(it => (not are_surely_one(it.posting.unit, unit), it.posting.starts))?.posting
-}
-
-// One that's surely the unit's comes before one that only may be. Of two alike, the sooner does.
-spec fn is_as_likely(found: Posting, other: Posting, unit: Str) -> Bool {
-  is_sure = unit_key(found.unit).is_surely(unit_key(unit))
-  is_other_sure = unit_key(other.unit).is_surely(unit_key(unit))
-  if is_sure == is_other_sure { found.starts <= other.starts } else { is_sure }
 }

@@ -1,6 +1,4 @@
-import server/scenarios {
-  Checkpoint, checkpoint, kill, last_as_reply, move_clock, set_peer, start, wait,
-}
+import server/scenarios { checkpoint, kill, move_clock, set_peer, start, wait }
 import ../share/terms { Place }
 import ./district { District, hired, mailed }
 import ./main { play }

@@ -1,12 +1,116 @@
-// What's said of a unit's newer opening, when another spelling only may be that unit.
+// What's said of a unit's newer opening.
 import test_tabs { BrowserTab, css }
 import server/scenarios { becomes_true, move_clock }
 import ./call_offs
-import ./district { District, Morning, hired, listed }
+import ./district { District, Morning, details, hired, invited, listed, site_details }
 import ./main { play }
 import ./opening { Unit }
+import ./postings
+import ./sites
 
 with scenarios, test_tabs
+
+// ## When it's surely that unit
+
+test "a warning says if its unit has been posted again" {
+  play(() => {
+    area = District()
+    (ann, id) = (hired("ann", area.north), area.post(area.north, "A1"))
+    ann.sign_up(id, :cutter)
+    area.call_off(id, :postponed)
+    _ = area.post(area.north, "A1", at: "14:00")
+    expect ann.client.open_tab("/").texts(css(".stop-sign p")) == [
+      "The opening on Tue, Mar 2 at 10:00 AM is called off. It has been postponed.",
+      "The unit has a new opening, with its own crew, on Tue, Mar 2 at 2:00 PM.",
+    ]
+  })
+}
+
+test "the form says that a newer opening stays on, even one that's posted meanwhile" {
+  set_time_limit(2m)
+  play(() => {
+    area = District()
+
+    // It's still Sunday in Honolulu.
+    (zone_name, day) = each(("UTC", "2027-03-01"), ("Pacific/Honolulu", "2027-02-28"))
+    site_id = area.manager.send(Server.sites.add(site_details("Harbor", zone_name)))
+    id = area.post(site_id, "A1", "2027-03-01")
+    area.call_off(id, :postponed)
+    office = area.manager.open_tab("/openings/{id}")
+    office.click("Correct the reason")
+    later = area.post(site_id, "A1", day, "23:30")
+    expect becomes_true(15s, () => office.is_visible(css(".still-on")))
+    expect office.has_text(css(".still-on"), "today at 11:30 PM")
+    area.call_off(later, :mistake)
+    expect becomes_true(15s, () => not office.is_visible(css(".still-on")))
+  })
+}
+
+test "a manager whose screen is behind isn't told that a reposted unit is safe" {
+  play(() => {
+    area = District()
+    (deputy, id) = (invited("mia", :manager).0, area.post(area.north, "A1"))
+    deputy.send(Server.call_offs.call_off(id, :postponed))
+    _ = deputy.send(Server.postings.post(details(area.north, "A1", at: "14:00")))
+    expect area.call_off(id, :paid) fails e
+      and e.message
+        == "Unit A1 has been posted again, and is still on. Call off its new opening. It's set for Tue, Mar 2 at 2:00 PM."
+  })
+}
+
+test "a manager whose screen is behind is told that a reposted unit has been opened" {
+  play(() => {
+    scene = Morning()
+    scene.area.call_off(scene.id, :postponed)
+    later = scene.crewed("a-01", "2027-03-01", "11:00")
+    move_clock(2h)
+    scene.bo.open(later)
+    expect scene.area.call_off(scene.id, :paid) fails e
+      and e.message == "Unit A1 has been posted again. Unit a-01 was already opened at 11:00 AM."
+  })
+}
+
+type Ending = on | called_off | past
+
+test "a repeated call-off says truly whether its unit is still on" {
+  set_time_limit(2m)
+  play(() => {
+    area = District()
+    id = area.post(area.north, "A1")
+    area.call_off(id, each(:paid, :postponed, :mistake))
+
+    (site_id, unit) = (each(area.north, area.river), each("A1", "#a 1", "A2"))
+    next_id = area.post(site_id, unit, "2027-03-04")
+    ending = each(Ending.on, Ending.called_off, Ending.past)
+    if ending is :called_off { area.call_off(next_id, :paid) }
+    move_clock(if ending is :past { 96h } else { 48h })
+
+    is_on = site_id == area.north and unit != "A2" and ending is :on
+    expect area.call_off(id, :paid) fails e
+      and e.message.contains("is still on") == is_on
+      and e.message.contains("has been called off") != is_on
+  })
+}
+
+test "a second call-off is told of an opening that's still on before one that's opened" {
+  play(() => {
+    scene = Morning()
+    Morning { area, bo, id, .. } = scene
+    area.call_off(id, :postponed)
+    eleven = scene.crewed("a-01", "2027-03-01", "11:00")
+    move_clock(2h)
+    bo.open(eleven)
+    friday = area.post(area.north, "A1", "2027-03-05", "15:00")
+    expect area.call_off(id, :paid) fails e
+      and e.message
+        == "Unit A1 has been posted again, and is still on. Call off its new opening. It's set for Fri, Mar 5 at 3:00 PM."
+    area.call_off(friday, :mistake)
+    expect area.call_off(id, :paid) fails e
+      and e.message == "Unit A1 has been posted again. Unit a-01 was already opened at 11:00 AM."
+  })
+}
+
+// ## When a spelling only may be that unit
 
 // What a warning says after its reason.
 fn news_in_warning(tab: BrowserTab) -> List<Text> { tab.texts(css(".stop-sign p"))[1..] }
@@ -64,24 +168,6 @@ test "a unit isn't said to be posted again when only a spelling that may be it i
         == "Unit 1-12 has been called off. Leave the lock alone. {possibility}, which is still on."
     expect news_in_warning(area.manager.open_tab("/openings/{id}"))
       == ["{possibility}, with its own crew."]
-  })
-}
-
-test "a second call-off is told of an opening that's still on before one that's opened" {
-  play(() => {
-    scene = Morning()
-    Morning { area, bo, id, .. } = scene
-    area.call_off(id, :postponed)
-    eleven = scene.crewed("a-01", "2027-03-01", "11:00")
-    move_clock(2h)
-    bo.open(eleven)
-    friday = area.post(area.north, "A1", "2027-03-05", "15:00")
-    expect area.call_off(id, :paid) fails e
-      and e.message
-        == "Unit A1 has been posted again, and is still on. Call off its new opening. It's set for Fri, Mar 5 at 3:00 PM."
-    area.call_off(friday, :mistake)
-    expect area.call_off(id, :paid) fails e
-      and e.message == "Unit A1 has been posted again. Unit a-01 was already opened at 11:00 AM."
   })
 }
 

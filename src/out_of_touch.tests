@@ -1,7 +1,7 @@
 // What a phone with no signal says.
 import test_tabs { BrowserTab, css }
 import server/scenarios { becomes_true, wait }
-import ./district { Morning }
+import ./district { District, Morning, hired }
 import ./main { play }
 
 with scenarios, test_tabs
@@ -11,6 +11,24 @@ const instruction =
 
 fn dismiss_all(phone: BrowserTab) {
   while phone.is_visible("Dismiss") { phone.click(css("#notices > :first-child button")) }
+}
+
+test "a phone with no signal says not to trust it, and then catches up" {
+  set_time_limit(2m)
+  play(() => {
+    area = District()
+    (ann, id) = (hired("ann", area.north), area.post(area.north, "A1"))
+    ann.sign_up(id, :cutter)
+    phone = ann.client.open_tab("/")
+    phone.set_network(:offline)
+    area.call_off(id, :paid)
+    expect becomes_true(1m, () => phone.is_visible(css(".out-of-touch")))
+    phone.set_network(:ok)
+    expect becomes_true(
+      1m,
+      () => phone.is_visible(css(".stop-sign")) and not phone.is_visible(css(".out-of-touch")),
+    )
+  })
 }
 
 test "a phone with no signal says to check with the manager, whatever is dismissed" {

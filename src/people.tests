@@ -1,6 +1,6 @@
 import tasks
 import test_tabs { css }
-import server/scenarios { TestClient, anonymous, checkpoint, kill, move_clock, start, wait }
+import server/scenarios { anonymous, checkpoint, kill, move_clock, start, wait }
 import ./account
 import ./district {
   District, Morning, Team, hired, id_of, invited, mailed, mailed_code, sign_in_by_form, signed_in,

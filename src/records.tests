@@ -1,6 +1,6 @@
 import tasks
 import test_tabs { BrowserTab, css }
-import server/scenarios { TestClient, becomes_true, kill, move_clock, start }
+import server/scenarios { becomes_true, kill, move_clock, start }
 import ./district { Morning, read_by, reminded_of, signs, sole_winner, writes }
 import ./history
 import ./main { play }

@@ -1,5 +1,5 @@
-// What the server saves, and the rules that it follows. Rows are held in memory, and each change is
-// synced to a log on disk before the reply is sent.
+// What the server saves. Rows are held in memory, and each change is synced to a log on disk before
+// the reply is sent.
 import tzdata
 import zone
 import server/members
@@ -11,8 +11,9 @@ import ./crew { Crew }
 import ./follow_ups
 import ./opening { Attendee, Opened, Opening, Posting, Status }
 import ./roles { Role }
+import ./rules
 import ./unit_record { UnitRecord }
-import ./units { are_surely_one, unit_key, would_open }
+import ./units { unit_key, would_open }
 import ./unlocking
 
 // A form shows the message that follows each `where`.
@@ -173,12 +174,6 @@ pub fn State.standing(self, site_id: Str, unit: Str, now: Moment) -> List<Text> 
   })
 }
 
-fn State.is_on_site_clock(self, posting: Posting) -> Bool {
-  @sites.get(posting.site_id) is some(site)
-    and tzdata.load(site.time_zone) is some(clock)
-    and posting.on_clock(clock) == posting
-}
-
 pub fn State.has_confirmed(self, opening_id: Str, person_id: Str) -> Bool {
   @confirmations.has((opening_id, person_id))
 }
@@ -205,272 +200,46 @@ pub State is saved_state.Stored {
   keeps_jobs = true
   staff_role = Role.manager.rank()  // The lowest rank for an export that takes `Staff`.
 
-  // These run after every change, and nothing is saved if one is broken. Each `proved require`
-  // also has `stet prove` show that no mutation, even one that's added later, breaks its rule.
+  // This runs after every change, and nothing is saved if one of the rules in rules.stet is broken.
   fn rules(before: State, after: State, edit tx: saved_state.Tx) {
-    // A new table won't compile until it's listed here.
+    // A new table won't compile until it's listed here. Give it a rule when you list it.
     State {
-      people,
-      sites,
-      openings,
-      events,
-      confirmations,
-      unit_records,
-      dismissals,
-      kept_lines,
-      inviters,
+      people: _,
+      sites: _,
+      openings: _,
+      events: _,
+      confirmations: _,
+      unit_records: _,
+      dismissals: _,
+      kept_lines: _,
+      inviters: _,
     } = after
 
-    is_manager = roles.is_manager(tx.role)
+    rules.of_staff_and_sites(before, after, edit tx)
+    rules.of_postings(before, after, edit tx)
+    rules.of_time(before, after, edit tx)
+    rules.of_crews(before, after, edit tx)
+    rules.of_call_offs(before, after, edit tx)
+    rules.of_unlocking(before, after, edit tx)
+    rules.of_records(before, after, edit tx)
+    rules.of_history(before, after, edit tx)
+    rules.of_follow_ups(before, after, edit tx)
 
-    same_people = people.all_changes(before.people, (_, _, _) => false)
-    kept_people = tx.keeps_rule("only a manager changes the staff list", same_people or is_manager)
-    proved require kept_people
-
-    are_by_sender = inviters.all_changes(before.inviters, (_, _, new_row) => {
-      is_manager and (new_row is none or new_row == tx.user_id)
-    })
-
-    kept_inviters =
-      tx.keeps_rule("an invitation is kept under the manager who sent it", are_by_sender)
-    proved require kept_inviters
-
-    same_sites = sites.all_changes(before.sites, (_, _, _) => false)
-    kept_sites = tx.keeps_rule("only a manager changes the sites", same_sites or is_manager)
-    proved require kept_sites
-
-    sites_remain = sites.all_changes(before.sites, (_, _, new_row) => new_row is not none)
-    kept_site_list = tx.keeps_rule("a site is never deleted", sites_remain)
-    proved require kept_site_list
-
-    only_crews_change = openings.all_changes(before.openings, (_, old_row, new_row) => {
-      old_row is some(earlier)
-        and new_row is some(later)
-        and earlier.called_off == later.called_off
-        and earlier.posting == later.posting
-    })
-
-    kept_authority = tx.keeps_rule(
-      "only a manager posts an opening, calls one off or corrects why",
-      only_crews_change or is_manager,
-    )
-    proved require kept_authority
-
-    same_postings = openings.all_changes(before.openings, (_, old_row, new_row) => {
-      earlier = old_row?.posting else return true
-      later = new_row?.posting else return false
-      later == Posting { ..earlier, starts: later.starts, closes: later.closes }
-    })
-
-    kept_postings = tx.keeps_rule("what was posted is never changed or deleted", same_postings)
-    proved require kept_postings
-
-    stay_off = openings.all_changes(before.openings, (_, old_row, new_row) => {
-      old_row?.called_off is none
-        or (new_row?.called_off is not none and old_row?.crew == new_row?.crew)
-    })
-
-    kept_call_offs = tx.keeps_rule("a called-off opening stays off, and keeps its crew", stay_off)
-    proved require kept_call_offs
-
-    are_explained = openings.all_changes(before.openings, (id, old_row, new_row) => {
-      reason = new_row?.called_off else return true
-      if old_row?.called_off == reason { return true }
-      deed: Deed = if old_row?.called_off is none {
-        :called_off(reason)
-      } else {
-        :corrected_reason(reason)
-      }
-
-      events.all().under(id).keys().any(key => {
-        not before.events.has(key)
-          and events.get(key) == Event { at: tx.now, by_id: tx.user_id, deed }
-      })
-    })
-
-    kept_reasons =
-      tx.keeps_rule("the history has each reason, with who gave it and when", are_explained)
-    proved require kept_reasons
-
-    // A correction tells no other crew, so they would cut the lock of a tenant who has paid.
-    leave_no_crew = openings.all_changes(before.openings, (_, old_row, new_row) => {
-      later = new_row else return true
-      if later.called_off is not some(:paid) { return true }
-      if old_row?.called_off is none | some(:paid) { return true }
-      after.standing(later.posting.site_id, later.posting.unit, tx.now).all(id => {
-        openings.get(id) is some(other)
-          and not are_surely_one(other.posting.unit, later.posting.unit)
-      })
-    })
-
-    kept_payments =
-      tx.keeps_rule("no reason is corrected to paid while its unit is still on", leave_no_crew)
-    proved require kept_payments
-
-    are_in_order = openings.all_changes(before.openings, (_, old_row, new_row) => {
-      later = new_row else return true
-      if later.opened is none or old_row?.opened is not none { return true }
-      old_row is some(earlier)
-        and earlier.crew.recorder == tx.user_id
-        and before.status_of(earlier, tx.now) is :ready
-        and earlier.posting.starts <= tx.now
-        and later == Opening { ..earlier, opened: before.opened_by(earlier.crew, tx.now) }
-    })
-
-    kept_locks =
-      tx.keeps_rule("only its recorder opens a unit, once it's ready and due", are_in_order)
-    proved require kept_locks
-
-    stay_opened = openings.all_changes(before.openings, (_, old_row, new_row) => {
-      old_row?.opened is none
-        or (old_row?.opened == new_row?.opened
-          and old_row?.crew == new_row?.crew
-          and old_row?.called_off == new_row?.called_off)
-    })
-
-    kept_opened =
-      tx.keeps_rule("an opened unit stays so, keeps its crew and isn't called off", stay_opened)
-    proved require kept_opened
-
+    // These three are about all the openings at once, so they're proved of every change, and never
+    // run. The `if` is for state.tests, which breaks rules on purpose, and so skips the proofs. No
+    // real change can skip them, since package.stet forbids it. Keep them here: this function hands
+    // rules.stet's proofs on to each mutation only while it has a `proved require` of its own.
     if not tx.skips_proof {
+      // No opening ends up both opened and called off.
       proved require if unlocking.none_is_opened_and_off(before) {
         unlocking.none_is_opened_and_off(after)
       }
-    }
 
-    stay_upcoming = openings.all_changes(before.openings, (_, old_row, new_row) => {
-      earlier = old_row else return true
-      later = new_row else return false
-      if tx.now < earlier.posting.closes { return tx.now < later.posting.closes }
-      earlier.called_off is not none
-        and later == Opening { ..earlier, called_off: later.called_off }
-    })
-
-    kept_closed = tx.keeps_rule(
-      "only time makes an opening past, and then only its reason changes",
-      stay_upcoming,
-    )
-    proved require kept_closed
-
-    // Otherwise an opening could close before it's due, and nobody could call it off.
-    keep_time = sites.all_changes(before.sites, (site_id, old_row, new_row) => {
-      old_row is none
-        or old_row?.time_zone == new_row?.time_zone
-        or after.upcoming(tx.now).all(id => {
-          posting = (openings.get(id) else return false).posting
-          posting.site_id != site_id or after.is_on_site_clock(posting)
-        })
-    })
-
-    are_timed = openings.all_new_values(
-      before.openings,
-      it => it.posting,
-      posting => after.is_on_site_clock(posting),
-    )
-    kept_clocks =
-      tx.keeps_rule("an upcoming opening is timed by its site's clock", keep_time and are_timed)
-    proved require kept_clocks
-
-    are_alone = openings.all_changes(before.openings, (id, old_row, new_row) => {
-      added = new_row else return true
-      old_row is not none
-        or after.standing(added.posting.site_id, added.posting.unit, tx.now)
-          .all(other => other == id)
-    })
-
-    kept_units = tx.keeps_rule("a unit has only one opening that's still on", are_alone)
-    proved require kept_units
-
-    // That rule looks only at new openings. This shows that no other change can add a second crew.
-    if not tx.skips_proof {
+      // Neither a new posting nor any other change gives a unit a second crew.
       proved require units.adds_no_second_crew(before, after, tx.now)
-    }
 
-    are_fair = openings.all_changes(before.openings, (_, old_row, new_row) => {
-      (earlier, later) = (old_row?.crew else Crew {}, new_row?.crew else Crew {})
-      is_fair(earlier.cutter, later.cutter, tx.user_id, is_manager)
-        and is_fair(earlier.recorder, later.recorder, tx.user_id, is_manager)
-        and is_fair(earlier.witness, later.witness, tx.user_id, is_manager)
-    })
-
-    kept_places = tx.keeps_rule("a place changes hands only fairly", are_fair)
-    proved require kept_places
-
-    are_outsiders = openings.all_changes(before.openings, (_, old_row, new_row) => {
-      later = new_row else return true
-      witness = later.crew.witness else return true
-      old_row?.crew.witness == witness
-        or (after.workplace(witness) is some(site_id) and site_id != later.posting.site_id)
-    })
-
-    kept_witnesses = tx.keeps_rule("a new witness works at another site", are_outsiders)
-    proved require kept_witnesses
-
-    same_history = events.all_old_rows(before.events, _ => false)
-    kept_history = tx.keeps_rule("the history is never rewritten", same_history)
-    proved require kept_history
-
-    are_own = confirmations.all_changes(before.confirmations, (key, _, _) => key.1 == tx.user_id)
-    kept_confirmations = tx.keeps_rule("nobody confirms a call-off for someone else", are_own)
-    proved require kept_confirmations
-
-    // A confirmation that was saved before the call-off would hide its warning.
-    are_due = confirmations.all_changes(before.confirmations, (key, _, _) => {
-      before.openings.get(key.0) is some(saved)
-        and saved.called_off is not none
-        and saved.crew.place_of(key.1) is not none
-    })
-
-    kept_warnings = tx.keeps_rule("only the crew of a called-off opening confirm", are_due)
-    proved require kept_warnings
-
-    stay_signed = unit_records.all_old_rows(before.unit_records, it => it.signed_at is none)
-    kept_signatures = tx.keeps_rule("a signed record never changes", stay_signed)
-    proved require kept_signatures
-
-    are_by_crew = unit_records.all_changes(before.unit_records, (id, old_row, new_row) => {
-      later = new_row else return false
-      saved = before.openings.get(id) else return false
-      if saved.opened is none { return false }
-      if later.signed_at is none { return saved.crew.recorder == tx.user_id }
-      saved.crew.witness == tx.user_id and old_row?.inventory == later.inventory
-    })
-
-    kept_records = tx.keeps_rule(
-      "an opened unit's recorder writes its record, and its witness signs",
-      are_by_crew,
-    )
-    proved require kept_records
-
-    are_for_good =
-      dismissals.all_changes(before.dismissals, (_, old_row, _) => is_manager and old_row is none)
-    kept_dismissals = tx.keeps_rule("only a manager dismisses a line, and for good", are_for_good)
-    proved require kept_dismissals
-
-    stay_listed = kept_lines.all_changes(
-      before.kept_lines,
-      (_, _, new_row) => is_manager and new_row is not none,
-    )
-    kept_follow_ups = tx.keeps_rule("only a manager keeps a line listed, and for good", stay_listed)
-    proved require kept_follow_ups
-
-    // These two show that nothing leaves "Follow up" unless it's posted again, signed or dismissed.
-    lose_no_line = openings.all_changes(
-      before.openings,
-      (id, _, _) => follow_ups.keeps_line(before, after, id, tx.now),
-    )
-    kept_postponements = tx.keeps_rule("a correction takes no line off the list", lose_no_line)
-    proved require kept_postponements
-
-    if not tx.skips_proof {
+      // An opening that has ended stays ended, or "Follow up" could lose its line.
       proved require follow_ups.keeps_endings(before, after, tx.now)
     }
   }
-}
-
-// People take only empty places, and only for themselves. Only its holder or a manager empties one.
-fn is_fair(old_holder: Text?, new_holder: Text?, user_id: Str, is_manager: Bool) -> Bool {
-  if old_holder == new_holder { return true }
-  if new_holder is none { return old_holder == user_id or is_manager }
-  old_holder is none and new_holder == user_id
 }

@@ -1,4 +1,4 @@
-// These tests break each rule in `State.rules` on purpose. The mutations never do, so nothing else
+// These tests break each rule in rules.stet on purpose. The mutations never do, so nothing else
 // would notice if a rule were weakened or removed.
 import time
 import ./call_offs
@@ -54,6 +54,16 @@ fn only_manager_may(make_edit: fn(edit State)) -> Bool {
   is_allowed("mia", db => make_edit(edit db)) and not is_allowed("ann", db => make_edit(edit db))
 }
 
+// Sets an opening's reason, and adds the line that its history then needs.
+fn give_reason(edit db: State, id: Str, reason: Reason, by_id: Str = "mia", at: Moment = morning) {
+  is_first = db.openings.get(id)?.called_off is none
+  deed: Deed = if is_first { :called_off(reason) } else { :corrected_reason(reason) }
+  _ = db.openings.update(id, it => { it.called_off = reason })
+  db.events.put((id, "2"), Event { at, by_id, deed })
+}
+
+// ## Staff and sites
+
 test "only a manager changes the staff list or the sites" {
   expect only_manager_may(db => db.people.put("ann", Person { name: "Ann", site_id: "river" }))
   expect only_manager_may(db => db.people.put("cy", Person { name: "Cy", site_id: "river" }))
@@ -76,13 +86,7 @@ test "an invitation is kept under the manager who sent it" {
 
 test "a site is never deleted" { expect not is_allowed("mia", db => db.sites.remove("north")) }
 
-// Sets an opening's reason, and adds the line that its history then needs.
-fn give_reason(edit db: State, id: Str, reason: Reason, by_id: Str = "mia", at: Moment = morning) {
-  is_first = db.openings.get(id)?.called_off is none
-  deed: Deed = if is_first { :called_off(reason) } else { :corrected_reason(reason) }
-  _ = db.openings.update(id, it => { it.called_off = reason })
-  db.events.put((id, "2"), Event { at, by_id, deed })
-}
+// ## Postings
 
 test "only a manager posts an opening, calls one off or corrects why" {
   expect only_manager_may(db => db.openings.put("new", opening_for("B2")))
@@ -92,135 +96,9 @@ test "only a manager posts an opening, calls one off or corrects why" {
   }
 }
 
-test "the history has each reason, with who gave it and when" {
-  id = each("on", "off")
-  expect not is_allowed("mia", db => _ = db.openings.update(id, it => { it.called_off = :mistake }))
-  expect not is_allowed("mia", db => give_reason(edit db, id, :mistake, by_id: "ann"))
-  expect not is_allowed("mia", db => give_reason(edit db, id, :mistake, at: ten))
-  expect not is_allowed("mia", db => {
-    give_reason(edit db, id, :postponed)
-    _ = db.openings.update(id, it => { it.called_off = :mistake })
-  })
-
-  // A line that was there already doesn't count.
-  var told = sample_state()
-  give_reason(edit told, id, :mistake)
-  _ = told.openings.update(id, it => { it.called_off = :paid })
-  expect not is_allowed_on(told, "mia", morning, db => give_reason(edit db, id, :mistake))
-}
-
-// Whether a called-off opening of 1-02 may be given this reason, in a district that also has
-// `other`.
-fn may_correct(was: Reason, wanted: Reason, other: Opening, now: Moment = morning) -> Bool {
-  var before = sample_state()
-  before.openings.put("old", Opening { ..opening_for("1-02"), called_off: was })
-  before.openings.put("other", other)
-  before.kept_lines.put("old", morning)
-  is_allowed_on(before, "mia", now, db => give_reason(edit db, "old", wanted, at: now))
-}
-
-test "no reason is corrected to paid while its unit is still on" {
-  (was, again) = (each(Reason.postponed, Reason.mistake), opening_for("1-2"))
-  expect not may_correct(was, :paid, again)
-  expect may_correct(:paid, was, again)
-  expect may_correct(was, :paid, again, midnight)
-  for other in [
-    opening_for("102"),
-    opening_for("1-02", "river"),
-    Opening { ..again, called_off: :paid },
-  ] {
-    expect may_correct(was, :paid, other)
-  }
-}
-
 test "what was posted is never changed or deleted" {
   expect not is_allowed("mia", db => _ = db.openings.update("on", it => { it.posting.unit = "B2" }))
   expect not is_allowed("mia", db => db.openings.remove("on"))
-}
-
-test "a called-off or past opening never changes, but for its reason" {
-  with_bo = Crew { cutter: "ann", recorder: "bo" }
-  expect may_set_crew("bo", with_bo)
-  expect not may_set_crew("bo", with_bo, id: "off")
-  expect not may_set_crew("bo", with_bo, now: midnight)
-  expect not is_allowed("mia", midnight, db => give_reason(edit db, "on", :paid, at: midnight))
-
-  now = each(morning, midnight)
-  expect not is_allowed("mia", now, db => db.openings.put("off", anns_opening()))
-  expect is_allowed("mia", now, db => give_reason(edit db, "off", :postponed, at: now))
-  expect not is_allowed("mia", now, db => {
-    give_reason(edit db, "off", :postponed, at: now)
-    _ = db.openings.update("off", it => { it.crew = Crew {} })
-  })
-}
-
-fn open_unit(edit db: State, id: Str = "ready", at: Moment = ten) {
-  opened = db.opened_by(full_crew(), at)
-  _ = db.openings.update(id, it => { it.opened = opened })
-}
-
-test "only its recorder opens a unit, once it's ready and due" {
-  expect is_allowed("mia", ten, db => open_unit(edit db))
-  for other in ["ann", "bo"] { expect not is_allowed(other, ten, db => open_unit(edit db)) }
-  for now in [ten - 1ms, midnight] {
-    expect not is_allowed("mia", now, db => open_unit(edit db, at: now))
-  }
-
-  expect not is_allowed("mia", ten + 1m, db => open_unit(edit db))
-  expect not is_allowed("mia", ten, db => {
-    open_unit(edit db)
-    give_reason(edit db, "ready", :paid, at: ten)
-  })
-
-  var unready = sample_state()
-  match each(0..3) {
-    0 => unready.people.put("bo", Person { name: "Bo", site_id: "north" })
-    1 => _ = unready.openings.update("ready", it => { it.crew = it.crew.without("ann") })
-    else => _ = unready.openings.update("ready", it => { it.called_off = :paid })
-  }
-
-  expect not is_allowed_on(unready, "mia", ten, db => open_unit(edit db))
-}
-
-fn may_edit_opened(make_edit: fn(edit Opening)) -> Bool {
-  is_allowed("mia", ten, db => _ = db.openings.update("opened", it => make_edit(edit it)))
-}
-
-test "an opened unit stays so, keeps its crew and isn't called off, but can be posted again" {
-  expect not may_edit_opened(it => { it.opened = none })
-  expect not may_edit_opened(it => { it.crew = it.crew.without("ann") })
-  expect not is_allowed("mia", ten, db => give_reason(edit db, "opened", :paid, at: ten))
-  expect not is_allowed("mia", ten + 1m, db => open_unit(edit db, "opened", ten + 1m))
-  expect is_allowed("mia", ten, db => db.openings.put("new", opening_for("D4")))
-}
-
-fn move_site(edit db: State, time_zone: Str) {
-  _ = db.sites.update("north", it => { it.time_zone = Text(time_zone) })
-}
-
-fn move_site_and_openings(edit db: State, time_zone: Str) {
-  move_site(edit db, time_zone)
-  clock = tzdata.load(time_zone) else panic("not a zone")
-  for id in db.openings.all().keys() {
-    _ = db.openings.update(id, it => {
-      it.posting = it.posting.on_clock(clock) else panic("no end")
-    })
-  }
-}
-
-test "a change of zone neither ends an opening nor brings one back" {
-  expect only_manager_may(db => move_site_and_openings(edit db, "Asia/Tokyo"))
-  expect not is_allowed("mia", midnight - 9h, db => move_site_and_openings(edit db, "Asia/Tokyo"))
-  expect not is_allowed("mia", midnight, db => move_site_and_openings(edit db, "America/Chicago"))
-}
-
-test "an upcoming opening is timed by its site's clock" {
-  expect not is_allowed("mia", db => move_site(edit db, "America/Chicago"))
-  expect is_allowed("mia", midnight, db => move_site(edit db, "America/Chicago"))
-
-  var early = opening_for("B2")
-  if each(true, false) { early.posting.closes -= 1h } else { early.posting.starts -= 1h }
-  expect not is_allowed("mia", db => db.openings.put("new", early))
 }
 
 test "a unit has only one opening that's still on" {
@@ -278,6 +156,39 @@ test "a unit's opening is found by every spelling of its building and door, and 
   }
 }
 
+// ## Time
+
+fn move_site(edit db: State, time_zone: Str) {
+  _ = db.sites.update("north", it => { it.time_zone = Text(time_zone) })
+}
+
+fn move_site_and_openings(edit db: State, time_zone: Str) {
+  move_site(edit db, time_zone)
+  clock = tzdata.load(time_zone) else panic("not a zone")
+  for id in db.openings.all().keys() {
+    _ = db.openings.update(id, it => {
+      it.posting = it.posting.on_clock(clock) else panic("no end")
+    })
+  }
+}
+
+test "a change of zone neither ends an opening nor brings one back" {
+  expect only_manager_may(db => move_site_and_openings(edit db, "Asia/Tokyo"))
+  expect not is_allowed("mia", midnight - 9h, db => move_site_and_openings(edit db, "Asia/Tokyo"))
+  expect not is_allowed("mia", midnight, db => move_site_and_openings(edit db, "America/Chicago"))
+}
+
+test "an upcoming opening is timed by its site's clock" {
+  expect not is_allowed("mia", db => move_site(edit db, "America/Chicago"))
+  expect is_allowed("mia", midnight, db => move_site(edit db, "America/Chicago"))
+
+  var early = opening_for("B2")
+  if each(true, false) { early.posting.closes -= 1h } else { early.posting.starts -= 1h }
+  expect not is_allowed("mia", db => db.openings.put("new", early))
+}
+
+// ## Crews
+
 test "a place changes hands only fairly" {
   expect not may_set_crew(each("ann", "mia"), Crew { cutter: "ann", recorder: "bo" })
   expect not may_set_crew("mia", Crew { cutter: "ann", witness: "bo" })
@@ -293,8 +204,46 @@ test "a new witness works at another site" {
   expect not may_set_crew("mia", Crew { cutter: "ann", witness: "mia" })
 }
 
-test "the history is never rewritten" {
-  expect not is_allowed("mia", db => db.events.remove(("on", "1")))
+// ## Call-offs
+
+test "a called-off or past opening never changes, but for its reason" {
+  with_bo = Crew { cutter: "ann", recorder: "bo" }
+  expect may_set_crew("bo", with_bo)
+  expect not may_set_crew("bo", with_bo, id: "off")
+  expect not may_set_crew("bo", with_bo, now: midnight)
+  expect not is_allowed("mia", midnight, db => give_reason(edit db, "on", :paid, at: midnight))
+
+  now = each(morning, midnight)
+  expect not is_allowed("mia", now, db => db.openings.put("off", anns_opening()))
+  expect is_allowed("mia", now, db => give_reason(edit db, "off", :postponed, at: now))
+  expect not is_allowed("mia", now, db => {
+    give_reason(edit db, "off", :postponed, at: now)
+    _ = db.openings.update("off", it => { it.crew = Crew {} })
+  })
+}
+
+// Whether a called-off opening of 1-02 may be given this reason, in a district that also has
+// `other`.
+fn may_correct(was: Reason, wanted: Reason, other: Opening, now: Moment = morning) -> Bool {
+  var before = sample_state()
+  before.openings.put("old", Opening { ..opening_for("1-02"), called_off: was })
+  before.openings.put("other", other)
+  before.kept_lines.put("old", morning)
+  is_allowed_on(before, "mia", now, db => give_reason(edit db, "old", wanted, at: now))
+}
+
+test "no reason is corrected to paid while its unit is still on" {
+  (was, again) = (each(Reason.postponed, Reason.mistake), opening_for("1-2"))
+  expect not may_correct(was, :paid, again)
+  expect may_correct(:paid, was, again)
+  expect may_correct(was, :paid, again, midnight)
+  for other in [
+    opening_for("102"),
+    opening_for("1-02", "river"),
+    Opening { ..again, called_off: :paid },
+  ] {
+    expect may_correct(was, :paid, other)
+  }
 }
 
 test "nobody confirms a call-off for someone else" {
@@ -306,6 +255,50 @@ test "only the crew of a called-off opening confirm" {
   expect not is_allowed("ann", db => db.confirmations.put(("on", "ann"), morning))
   expect not is_allowed("bo", db => db.confirmations.put(("off", "bo"), morning))
 }
+
+// ## Opening a unit
+
+fn open_unit(edit db: State, id: Str = "ready", at: Moment = ten) {
+  opened = db.opened_by(full_crew(), at)
+  _ = db.openings.update(id, it => { it.opened = opened })
+}
+
+test "only its recorder opens a unit, once it's ready and due" {
+  expect is_allowed("mia", ten, db => open_unit(edit db))
+  for other in ["ann", "bo"] { expect not is_allowed(other, ten, db => open_unit(edit db)) }
+  for now in [ten - 1ms, midnight] {
+    expect not is_allowed("mia", now, db => open_unit(edit db, at: now))
+  }
+
+  expect not is_allowed("mia", ten + 1m, db => open_unit(edit db))
+  expect not is_allowed("mia", ten, db => {
+    open_unit(edit db)
+    give_reason(edit db, "ready", :paid, at: ten)
+  })
+
+  var unready = sample_state()
+  match each(0..3) {
+    0 => unready.people.put("bo", Person { name: "Bo", site_id: "north" })
+    1 => _ = unready.openings.update("ready", it => { it.crew = it.crew.without("ann") })
+    else => _ = unready.openings.update("ready", it => { it.called_off = :paid })
+  }
+
+  expect not is_allowed_on(unready, "mia", ten, db => open_unit(edit db))
+}
+
+fn may_edit_opened(make_edit: fn(edit Opening)) -> Bool {
+  is_allowed("mia", ten, db => _ = db.openings.update("opened", it => make_edit(edit it)))
+}
+
+test "an opened unit stays so, keeps its crew and isn't called off, but can be posted again" {
+  expect not may_edit_opened(it => { it.opened = none })
+  expect not may_edit_opened(it => { it.crew = it.crew.without("ann") })
+  expect not is_allowed("mia", ten, db => give_reason(edit db, "opened", :paid, at: ten))
+  expect not is_allowed("mia", ten + 1m, db => open_unit(edit db, "opened", ten + 1m))
+  expect is_allowed("mia", ten, db => db.openings.put("new", opening_for("D4")))
+}
+
+// ## Records
 
 // Who may take the record of an opening with the full crew from `earlier` to `later`.
 fn who_may_set_record(earlier: UnitRecord?, later: UnitRecord?, id: Str = "opened") -> List<Text> {
@@ -340,6 +333,31 @@ test "a signed record never changes" {
     expect who_may_set_record(signed, later).is_empty()
   }
 }
+
+// ## History
+
+test "the history is never rewritten" {
+  expect not is_allowed("mia", db => db.events.remove(("on", "1")))
+}
+
+test "the history has each reason, with who gave it and when" {
+  id = each("on", "off")
+  expect not is_allowed("mia", db => _ = db.openings.update(id, it => { it.called_off = :mistake }))
+  expect not is_allowed("mia", db => give_reason(edit db, id, :mistake, by_id: "ann"))
+  expect not is_allowed("mia", db => give_reason(edit db, id, :mistake, at: ten))
+  expect not is_allowed("mia", db => {
+    give_reason(edit db, id, :postponed)
+    _ = db.openings.update(id, it => { it.called_off = :mistake })
+  })
+
+  // A line that was there already doesn't count.
+  var told = sample_state()
+  give_reason(edit told, id, :mistake)
+  _ = told.openings.update(id, it => { it.called_off = :paid })
+  expect not is_allowed_on(told, "mia", morning, db => give_reason(edit db, id, :mistake))
+}
+
+// ## Following up
 
 test "only a manager dismisses a line, and for good" {
   expect only_manager_may(db => db.dismissals.put("off", morning))

@@ -1,7 +1,7 @@
 // Calling an opening off.
 import calls { Edit }
 import server/backend { Now, Tx, User }
-import ../share/labels { unit_phrase, unit_title }
+import ../share/labels { possibly_same, unit_phrase, unit_title }
 import ../share/terms { Place, Reason }
 import ./access
 import ./crew_mail
@@ -71,7 +71,7 @@ fn news_of_reposting(db: State, ended: Opening, newer: Found) -> Text {
         "has an opening on {other.posting.when()}, which is still on"
       }
 
-      "{access.why_closed(db, ended)} {unit_title(other.posting.unit)} may be the same unit, and {fate}."
+      "{access.why_closed(db, ended)} {possibly_same(other.posting.unit)}, and {fate}."
     }
   }
 }

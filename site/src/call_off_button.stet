@@ -1,10 +1,9 @@
 // The manager's button for calling an opening off, and the question that it asks first.
 import widgets/dialog
-import ../../share/labels { unit_phrase }
-import ../../share/terms { Reason }
 import ../../src/call_offs
 import ../../src/entries { Entry }
-import ./wording { unit_label, when_label }
+import ./reason_options { ReasonOptions }
+import ./wording { unit_label, unit_label_phrase, when_label }
 
 var asked_about: Entry? = none
 
@@ -23,7 +22,7 @@ pub view CallOffDialog() {
       aria-label="Call off this opening?"
       on.close={@asked_about = none}
     >
-      <h2>"Call off {unit_phrase(unit_label(entry))}?"</h2>
+      <h2>"Call off {unit_label_phrase(entry)}?"</h2>
       <form
         on.submit={
           await Server.call_offs.call_off(entry.id, form)
@@ -31,13 +30,11 @@ pub view CallOffDialog() {
         }
       >
         <p>
-          "It's set for {when_label(entry)}. Its crew will be told to leave the lock alone. This can't be undone."
+          "It's set for {when_label(entry.day, entry.time)}. Its crew will be told to leave the lock alone. This can't be undone."
         </p>
         <label>
           "Reason"
-          <select name="reason">
-            for reason in Reason.all { <option value={reason.name}>{reason.sentence}</option> }
-          </select>
+          <select name="reason"><ReasonOptions/></select>
         </label>
         <footer>
           <button type="button" on.click={@asked_about = none}>"Keep it on"</button>

@@ -12,7 +12,7 @@ pub view Clashes(listed: [Entry]) {
         and second.site_id != first.site_id
         and second.starts - first.starts < 1h {
       <p class="alert warning clash">
-        "You're down for {unit_label(first)} on {when_label(first)}, and for {unit_label(second)} within the hour."
+        "You're down for {unit_label(first)} on {when_label(first.day, first.time)}, and for {unit_label(second)} within the hour."
       </p>
     }
   }

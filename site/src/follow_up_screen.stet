@@ -1,14 +1,12 @@
 // The manager's list of openings to follow up. For anyone else the query is refused, and they get
 // the error page.
-import locale
 import extra/data_table
 import widgets/dialog
-import ../../share/labels { unit_phrase }
 import ../../src/follow_ups { Line }
 import ../../src/sites
 import ./layout { Field, Shell }
 import ./post_dialog { PostDialog }
-import ./wording { day_label }
+import ./wording { unit_label, unit_label_phrase, when_label }
 
 view FollowUpScreen() at "/follow-up" in Shell {
   live lines = await Server.follow_ups.list()
@@ -37,16 +35,24 @@ view FollowUpScreen() at "/follow-up" in Shell {
   >
     view cell(line, field) {
       match field {
-        "unit" => <a class="unit" href="/openings/{line.id}">{label(line)}</a>
-        "day" => "{day_label(line.day)} at {locale.time(line.time)}"
+        "unit" => <a class="unit" href="/openings/{line.id}">{unit_label(line)}</a>
+        "day" => "{when_label(line.day, line.time)}"
         "cause" => "{cause_label(line)}"
         else => <div class="row">
           if line.cause is :missed | :postponed {
-            <button class="small" aria-label="Post again {label(line)}" on.click={@reposted = line}>
+            <button
+              class="small"
+              aria-label="Post again {unit_label(line)}"
+              on.click={@reposted = line}
+            >
               "Post again"
             </button>
           }
-          <button class="small" aria-label="Dismiss {label(line)}" on.click={@dismissed = line}>
+          <button
+            class="small"
+            aria-label="Dismiss {unit_label(line)}"
+            on.click={@dismissed = line}
+          >
             "Dismiss"
           </button>
         </div>
@@ -69,7 +75,7 @@ view FollowUpScreen() at "/follow-up" in Shell {
 
 view DismissDialog(line: Line, on.close) {
   <dialog.Dialog aria-label="Dismiss this line?" on.close={on.close()}>
-    <h2>"Dismiss {unit_phrase(label(line))}?"</h2>
+    <h2>"Dismiss {unit_label_phrase(line)}?"</h2>
     <form
       on.submit={
         await Server.follow_ups.dismiss(line.id, form)
@@ -85,8 +91,6 @@ view DismissDialog(line: Line, on.close) {
     </form>
   </dialog.Dialog>
 }
-
-fn label(line: Line) -> Text { "{line.unit} at {line.site_name}" }
 
 fn cause_label(line: Line) -> Text {
   match line.cause {

@@ -1,19 +1,14 @@
 // The recorder's button for opening a unit, and the question that it asks first.
 import icons { Icon }
 import widgets/dialog
-import ../../share/labels { unit_phrase }
 import ../../src/entries { Entry }
 import ../../src/unlocking
-import ./wording { unit_label }
+import ./wording { unit_label_phrase }
 
 var asked_about: Entry? = none
 
 pub view OpenButton(entry: Entry, ...button) {
-  <button
-    aria-label="Open the {unit_phrase(unit_label(entry))}"
-    on.click={@asked_about = entry}
-    ...
-  >
+  <button aria-label="Open the {unit_label_phrase(entry)}" on.click={@asked_about = entry} ...>
     <Icon name={icons.lock_open}/>"Open the unit"
   </button>
 }
@@ -23,7 +18,7 @@ pub view OpenButton(entry: Entry, ...button) {
 pub view OpenDialog() {
   if @asked_about is some(entry) {
     <dialog.AlertDialog aria-label="Open this unit?" on.close={@asked_about = none}>
-      <h2>"Open {unit_phrase(unit_label(entry))}?"</h2>
+      <h2>"Open {unit_label_phrase(entry)}?"</h2>
       <form
         on.submit={
           await Server.unlocking.open(entry.id)

@@ -1,7 +1,6 @@
 // One opening, with its crew and its history.
 import locale
 import widgets/dialog
-import ../../share/labels { unit_title }
 import ../../src/call_offs
 import ../../src/entries { Entry, Holder, Slot }
 import ../../src/history
@@ -14,7 +13,7 @@ import ./open_button { OpenButton }
 import ./place_cell { PlaceCell }
 import ./record_section { RecordSection }
 import ./warnings { Warning }
-import ./wording { unit_label }
+import ./wording { unit_label_title }
 
 view OpeningScreen(id: Text) at "/openings/{id}" in Shell {
   live sheet = await Server.history.of_opening(id)
@@ -22,10 +21,10 @@ view OpeningScreen(id: Text) at "/openings/{id}" in Shell {
   live entry = @sheet.entry
   var is_correcting = false
 
-  <title>{unit_title(unit_label(@entry))}</title>
+  <title>{unit_label_title(@entry)}</title>
   <header>
     <hgroup>
-      <h1>{unit_title(unit_label(@entry))}</h1>
+      <h1>{unit_label_title(@entry)}</h1>
       <p>
         "{locale.date(@entry.day, :full)}, at {locale.time(@entry.time)}"
         if not @sheet.address.is_blank() { " · {@sheet.address}" }

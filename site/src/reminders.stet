@@ -1,8 +1,7 @@
 // Reminds someone of the records that are waiting for them.
 import icons { Icon }
-import ../../share/labels { unit_phrase }
 import ../../src/entries { Entry }
-import ./wording { day_label, unit_label }
+import ./wording { day_label, unit_label_phrase }
 
 pub view Reminders(waiting: [Entry]) {
   for entry in waiting {
@@ -10,7 +9,7 @@ pub view Reminders(waiting: [Entry]) {
     <p class="alert primary reminder">
       <Icon name={icons.pen_line}/>
       <a href="/openings/{entry.id}">
-        "{verb} the record for {unit_phrase(unit_label(entry))}, opened on {day_label(entry.day)}."
+        "{verb} the record for {unit_label_phrase(entry)}, opened on {day_label(entry.day)}."
       </a>
     </p>
   }

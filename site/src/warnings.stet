@@ -2,10 +2,10 @@
 import icons { Icon }
 import locale
 import notices { Notice, Notices }
-import ../../share/labels { unit_phrase, unit_title }
+import ../../share/labels { possibly_same }
 import ../../src/call_offs
 import ../../src/entries { Entry }
-import ./wording { day_label, unit_label, when_label }
+import ./wording { unit_label, unit_label_phrase, unit_label_title, when_label }
 
 // The instructions to this person, which follow them down the page until they've confirmed.
 pub view MyWarnings(warnings: [Entry]) {
@@ -20,18 +20,16 @@ pub view Warning(entry: Entry) {
   <div class="stop-sign" role="alert">
     <Icon name={icons.lock}/>
     <div>
-      <h2>"Leave the lock alone: {unit_phrase(unit_label(entry))}"</h2>
+      <h2>"Leave the lock alone: {unit_label_phrase(entry)}"</h2>
       <p>
-        "The opening on {when_label(entry)} is called off. {entry.called_off?.sentence else ""}"
+        "The opening on {when_label(entry.day, entry.time)} is called off. {entry.called_off?.sentence else ""}"
       </p>
       if entry.reposted is some(next) {
-        when = "on {day_label(next.day)} at {locale.time(next.time)}"
+        when = when_label(next.day, next.time)
         if next.possible_unit is some(unit) {
-          <p>
-            "{unit_title(unit)} may be the same unit, and has an opening {when}, with its own crew."
-          </p>
+          <p>"{possibly_same(unit)}, and has an opening on {when}, with its own crew."</p>
         } else {
-          <p>"The unit has a new opening, with its own crew, {when}."</p>
+          <p>"The unit has a new opening, with its own crew, on {when}."</p>
         }
       }
     </div>
@@ -84,7 +82,7 @@ pub view UnconfirmedCrews(listed: [Entry]) {
     if not names.is_empty() {
       <p class="alert warning to-phone">
         <Icon name={icons.phone}/>
-        "{unit_title(unit_label(entry))} is called off, but there's no word yet from {locale.list(names)}."
+        "{unit_label_title(entry)} is called off, but there's no word yet from {locale.list(names)}."
       </p>
     }
   }

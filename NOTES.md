@@ -68,7 +68,8 @@ Posting, and a unit's spellings:
 
 - An opening has to be in the future, and within a year. A time that the clocks skip is refused, and one that
   comes twice means the first.
-- A unit has up to 12 characters, with a letter or a digit apart from any "Unit" at its start. A note has up to 140.
+- A unit has up to 12 characters, and a note up to 140. A new unit needs a letter or a digit, apart from any
+  "Unit" at its start.
 - Two spellings are *surely* one unit if they differ only in case, width, spaces, punctuation, characters that
   don't show, the letters "Unit" at the start, and their numbers' leading zeros, as 1-02 and 1-2 do. One that
   runs the other's numbers together, with those zeros or without, only *may be* that unit, as 102 and 12 may
@@ -85,7 +86,7 @@ The roster:
 
 Call-offs:
 
-- To move an opening, a manager calls it off and posts it again.
+- An opening is called off as paid, as postponed or as a mistake. To move one, call it off and post it again.
 - Unconfirmed warnings come first, then confirmed ones, and last those whose day is over, each soonest first.
 - Someone who is taken off a crew is mailed, unless they're back on it by then. That mail and a call-off's are
   tried until three days after the opening's day.
